@@ -9,7 +9,7 @@ import server/http
 import server/members
 import server/saved_state
 import ./accounts
-import ./state { curator_role, database }
+import ./state { database, Role }
 import ./studies
 
 fn add_routes(edit router: http.Router<Text>) {
@@ -26,12 +26,12 @@ fn main() {
   system.private_file_modes()  // so that this machine's other users can't read what it saves
   host = settings.host("HOST") else "127.0.0.1"
   port = settings.port("PORT") else 8080
-  http_config = http.Config { max_body: 65_536, staff_role: curator_role }
+  http_config = http.Config { max_body: 65_536, staff_role: Role.curator.rank }
 
   // Check the settings first, since opening the data may upgrade it, and that can't be undone.
   http_config.validate(host)
   with saved_state.Store = database.open() {
-    members.add_admin_from_env("CURATOR_NAME", "CURATOR_PASSWORD", database, curator_role)
+    members.add_admin_from_env("CURATOR_NAME", "CURATOR_PASSWORD", database, Role.head_curator.rank)
     cores.each(config.core_count(port), _ => {
       http.serve(
         host,

@@ -1,5 +1,5 @@
 import server/scenarios { anonymous, kill, start }
-import ./cabinet { log_in, open_study, server_settings }
+import ./cabinet { add_member, invite, join, log_in, open_study, server_settings }
 
 fn with_server(scene: fn()) { scenarios.run(main, settings: server_settings, scene) }
 
@@ -15,5 +15,44 @@ test "a curator opens a study, which survives a crash" with scenarios {
     expect listed.int_at("studies.size") == 1
     expect "/studies/{listed.text_at("studies.0.id")}" == study
     expect anonymous().get("/studies").status() == 401
+  })
+}
+
+test "an invitation works once, and gives just its role" with scenarios {
+  with_server(() => {
+    clara = log_in("clara")
+    invitation = invite(clara, "rita", "researcher")
+    expect join(invitation, "rita").status() == 204
+    expect join(invitation, "thief").status() == 403
+    expect invite(clara, "rita", "curator").status() == 409
+
+    rita = log_in("rita")
+    expect rita.get("/studies").status() == 200
+    expect rita.post("/studies", `{"title":"Mine"}`).status() == 403
+    expect invite(rita, "friend", "researcher").status() == 403
+
+    carl = add_member(clara, "carl", "curator")
+    expect carl.post("/studies", `{"title":"Mine"}`).status() == 201
+    expect invite(carl, "friend", "head_curator").status() == 403
+  })
+}
+
+test "a member can be shut out only by someone above them" with scenarios {
+  with_server(() => {
+    clara = log_in("clara")
+    carl = add_member(clara, "carl", "curator")
+    listed = clara.get("/members")
+    expect carl.delete("/members/{listed.text_at("members.0.id")}").status() == 403
+    expect clara.delete("/members/{listed.text_at("members.1.id")}").status() == 204
+    expect carl.get("/studies").status() == 401
+  })
+}
+
+test "shutting out an invited member voids their code" with scenarios {
+  with_server(() => {
+    clara = log_in("clara")
+    invitation = invite(clara, "rita", "researcher")
+    expect clara.delete("/members/{invitation.text_at("id")}").status() == 204
+    expect join(invitation, "rita").status() == 403
   })
 }
