@@ -1,0 +1,16 @@
+// What a researcher can say about two coins.
+import json { Json }
+
+pub const max_coin_bytes = 64
+
+// A coin's name, such as its inventory number.
+pub type Coin = Text where 1 <= it.size <= max_coin_bytes
+
+pub type Side = front | back
+pub Side is Json
+
+pub type Verdict = same | different
+pub Verdict is Json
+
+// That one side of coin `a`, and that side of coin `b`, came from the same die or different dies.
+pub data Judgment { a: Coin, b: Coin, side: Side, verdict: Verdict }
