@@ -49,9 +49,7 @@ fn named_coins(judgments: [Judgment]) -> List<Coin> {
 fn group(judgments: [Judgment], side: Side, coins: [Coin], numbers: Map<Coin, Size>) -> List<Size> {
   var sets = UnionFind.new()
   for judgment in judgments {
-    if judgment.side == side and judgment.verdict is :same {
-      _ = sets.union(numbers[judgment.a], numbers[judgment.b])
-    }
+    if judgment.links(side) { _ = sets.union(numbers[judgment.a], numbers[judgment.b]) }
   }
 
   sets.labels(coins.size)

@@ -14,3 +14,11 @@ pub Verdict is Json
 
 // That one side of coin `a`, and that side of coin `b`, came from the same die or different dies.
 pub data Judgment { a: Coin, b: Coin, side: Side, verdict: Verdict }
+
+// Whether this says that the coins share their die on that side.
+pub fn Judgment.links(self, side: Side) -> Bool { @side == side and @verdict is :same }
+
+// The coin that this compares with `coin`.
+pub fn Judgment.other(self, coin: Coin) -> Coin {
+  if coin == @a { @b } else { @a }
+}

@@ -54,3 +54,14 @@ pub fn coins_in(judgments: [Judgment]) -> List<Coin> {
 
   coins.sorted()
 }
+
+// Whether these lead, one after another, from the first coin of `denial` to its second.
+pub fn is_chain_against(denial: Judgment, chain: [Judgment]) -> Bool {
+  var coin = denial.a
+  for it in chain {
+    if it.verdict is :different or it.side != denial.side { return false }
+    if it.a == coin { coin = it.b } else if it.b == coin { coin = it.a } else { return false }
+  }
+
+  coin == denial.b
+}
