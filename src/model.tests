@@ -1,6 +1,7 @@
 // A slow and plain model of a die study, written from the spec. It calls none of the service's
 // code.
 import ./judgments { Coin, Judgment, Side, Verdict }
+import ./production { Chain, Changes, Counts, Pairing }
 
 // Reads judgments such as "A=B", "B!C" and, for the coins' backs, "A=C/back".
 pub fn judged(text: Str) -> List<Judgment> {
@@ -64,4 +65,56 @@ pub fn is_chain_against(denial: Judgment, chain: [Judgment]) -> Bool {
   }
 
   coin == denial.b
+}
+
+// The first of the coins that "same" judgments on these sides connect with `coin`.
+pub fn first_with(judgments: [Judgment], sides: [Side], coin: Str) -> Coin {
+  coins_in(judgments).first_where(other => distance(judgments, sides, coin, other) is not none)
+    else panic("no judgment names this coin")
+}
+
+pub fn chains(judgments: [Judgment]) -> List<Chain> {
+  var found = List<Chain>()
+  for first in coins_in(judgments) {
+    var pairings = List<Pairing>(), fronts = List<Coin>(), backs = List<Coin>()
+    for coin in coins_in(judgments) {
+      if first_with(judgments, [:front, :back], coin) != first { continue }
+      front = first_with(judgments, [:front], coin)
+      back = first_with(judgments, [:back], coin)
+      fronts.push_unique(front)
+      backs.push_unique(back)
+      match pairings.find_where(it => it.front == front and it.back == back) {
+        some(at) => pairings[at].coins.push(coin)
+        none => pairings.push(Pairing { front, back, coins: [coin] })
+      }
+    }
+
+    if pairings.is_empty() { continue }
+    found.push(Chain { front_dies: fronts.size, back_dies: backs.size, pairings })
+  }
+
+  found
+}
+
+pub fn counts(judgments: [Judgment]) -> Counts {
+  coins = coins_in(judgments)
+  dies =
+    coins.map(coin => (first_with(judgments, [:front], coin), first_with(judgments, [:back], coin)))
+  Counts {
+    coins: coins.size,
+    front_dies: Set.of(dies.map(it => it.0)).size,
+    back_dies: Set.of(dies.map(it => it.1)).size,
+    pairings: Set.of(dies).size,
+    chains: chains(judgments).size,
+  }
+}
+
+pub fn changes(before: [Judgment], after: [Judgment]) -> Changes {
+  (was, now) = (chains(before), chains(after))
+  Changes {
+    before: counts(before),
+    after: counts(after),
+    removed_chains: was.filter(chain => not now.has(chain)),
+    added_chains: now.filter(chain => not was.has(chain)),
+  }
 }
