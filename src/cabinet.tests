@@ -1,6 +1,8 @@
 // Helpers for scenes, which run the real server on a simulated network, disk and clock.
 import json
 import server/scenarios { Reply, TestClient, anonymous, as_user }
+import ./judgments { Judgment }
+import ./model { judged }
 
 pub const server_settings: List<Text> = ["CURATOR_NAME=clara", "CURATOR_PASSWORD=clara password"]
 
@@ -26,4 +28,23 @@ pub fn join(invitation: Reply, name: Str) -> Reply {
 pub fn add_member(curator: TestClient, name: Str, role: Str = "researcher") -> TestClient {
   expect join(invite(curator, name, role), name).status() == 204
   log_in(name)
+}
+
+data SentJudgment { a: Text, b: Text, side: Text, verdict: Text }
+data SentBatch is json.Json { title: Text, judgments: List<SentJudgment> }
+
+pub fn try_upload(client: TestClient, study: Str, judgments: [Judgment]) -> Reply {
+  sent = judgments.map(it => SentJudgment {
+    a: it.a,
+    b: it.b,
+    side: it.side.name,
+    verdict: it.verdict.name,
+  })
+
+  client.post("{study}/batches", json.encode(SentBatch { title: "Tray 1", judgments: sent }))
+}
+
+// Takes judgments as `model.judged` reads them, and returns the new batch's path.
+pub fn upload(client: TestClient, study: Str, text: Str) -> Text {
+  "{study}/batches/{try_upload(client, study, judged(text)).text_at("id")}"
 }

@@ -1,10 +1,24 @@
 // What a researcher can say about two coins.
 import json { Json }
+import unicode
 
 pub const max_coin_bytes = 64
 
 // A coin's name, such as its inventory number.
 pub type Coin = Text where 1 <= it.size <= max_coin_bytes
+
+// Gives one spelling to names that differ only in ways that a reader can't see. Otherwise a stray
+// space would make a second coin, and hide a contradiction.
+pub fn coin_named(typed: Str) -> Coin? {
+  var visible = ""
+  for c in typed.chars {
+    if not unicode.is_default_ignorable(c) { visible.push_char(c) }
+  }
+
+  name = unicode.nfc(unicode.words(visible).join(" "))
+  if name.chars.any(c => c.is_unsafe_to_print()) { return none }
+  Coin.of(name)
+}
 
 pub type Side = front | back
 pub Side is Json

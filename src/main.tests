@@ -1,5 +1,8 @@
 import server/scenarios { anonymous, kill, start }
-import ./cabinet { add_member, invite, join, log_in, open_study, server_settings }
+import ./cabinet {
+  add_member, invite, join, log_in, open_study, server_settings, try_upload, upload,
+}
+import ./model { judged }
 
 fn with_server(scene: fn()) { scenarios.run(main, settings: server_settings, scene) }
 
@@ -54,5 +57,34 @@ test "shutting out an invited member voids their code" with scenarios {
     invitation = invite(clara, "rita", "researcher")
     expect clara.delete("/members/{invitation.text_at("id")}").status() == 204
     expect join(invitation, "rita").status() == 403
+  })
+}
+
+test "an uploaded batch reads back, in its own study alone" with scenarios {
+  with_server(() => {
+    clara = log_in("clara")
+    (rita, study, other) = (add_member(clara, "rita"), open_study(clara), open_study(clara))
+    batch = upload(rita, study, "A=B RO\u{308}!A/back")
+
+    shown = clara.get(batch)
+    expect shown.text_at("batch.uploaded.by") == "rita" and shown.int_at("batch.size") == 2
+    expect shown.json_at("judgments.1")
+      == `{"index":1,"a":"RÖ","b":"A","side":"back","verdict":"different"}`
+    expect rita.get("{study}/batches").json_at("batches.0") == shown.json_at("batch")
+    expect rita.get("{other}/batches").int_at("batches.size") == 0
+    expect rita.get(batch.replace(study, other)).status() == 404
+  })
+}
+
+test "a bad upload is refused whole, and says where it's wrong" with scenarios {
+  with_server(() => {
+    clara = log_in("clara")
+    study = open_study(clara)
+    refused = try_upload(clara, study, judged("A=B Ö!O\u{308}"))
+    expect refused.status() == 400 and refused.text_at("field") == "judgments[1].b"
+    expect try_upload(clara, study, judged("\u{7}=B")).text_at("field") == "judgments[0].a"
+    expect try_upload(clara, study, []).status() == 400
+    expect try_upload(clara, "/studies/none", judged("A=B")).status() == 404
+    expect clara.get("{study}/batches").int_at("batches.size") == 0
   })
 }

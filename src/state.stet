@@ -1,7 +1,9 @@
 // The stored data, and the rules that every change to it has to pass.
+import error
 import json { Json }
 import server/saved_state { Tx }
 import server/store
+import ./judgments { Judgment }
 
 // The head curator comes from the settings, and is the one who can shut out another curator.
 pub table Role | rank: Int {
@@ -17,8 +19,34 @@ pub type Title = Text where 1 <= it.char_count() <= 200
 // The coins of one mint, and all that has been said about their dies.
 pub data Study { title: Title }
 
-pub type State { pub studies: store.Table<Text, Study> = store.Table() }
+// Who did something, by their member id, and when.
+pub data Signature { member: Text, at: Moment }
+
+pub fn signature(tx: Tx) -> Signature { Signature { member: tx.user_id, at: tx.now } }
+
+// One upload. `size` is its number of judgments.
+pub data Batch { title: Title, size: Size, uploaded: Signature }
+
+// A study's id, and then the batch's.
+pub type BatchKey = (Text, Text)
+
+pub type State {
+  pub studies: store.Table<Text, Study> = store.Table(),
+  pub batches: store.Table<BatchKey, Batch> = store.Table(),
+
+  // These are apart from their batch, so that a decision on it doesn't write them again.
+  pub judgments: store.Table<BatchKey, List<Judgment>> = store.Table(),
+}
+
 pub State is store.Tables
+
+// These three fail with 404 if there's no such row.
+pub fn State.study(self, id: Str) -> Study { error.found(@studies.get(id)) }
+pub fn State.batch(self, key: BatchKey) -> Batch { error.found(@batches.get(key)) }
+
+pub fn State.judgments_of(self, key: BatchKey) -> List<Judgment> {
+  error.found(@judgments.get(key))
+}
 
 pub const database = saved_state.Database<State>.new()
 
@@ -26,9 +54,17 @@ pub State is saved_state.Stored {
   keeps_members = true
 
   fn rules(before: State, after: State, edit tx: Tx) {
-    State { studies } = after  // A new table won't compile until it's listed here.
+    // A new table won't compile until it's listed here.
+    State { studies, batches, judgments } = after
 
     by_curator = studies.all_changes(before.studies, (_, _, _) => tx.role >= Role.curator.rank)
     tx.guard_rule("only a curator changes a study", by_curator)
+
+    is_kept = judgments.all_old_rows(before.judgments, _ => false)
+      and batches.all_changes(before.batches, (key, _, now) => {
+        now is some(batch) and judgments.read(key, list => list.size) == batch.size
+      })
+
+    tx.guard_rule("uploaded judgments are never lost or altered", is_kept)
   }
 }

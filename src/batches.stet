@@ -1,0 +1,103 @@
+// Uploading batches of judgments, and reading them back.
+import error
+import json { Json }
+import server/http { Created, Reply, Request, Response, SignedIn }
+import server/members { Members }
+import server/verbs { Verbs }
+import ./judgments { Coin, Judgment, Side, Verdict }
+import ./state { Batch, BatchKey, database, Signature, State, Title }
+
+const max_batch_size = 10_000
+
+// Each answer about a study is worked out from all of its judgments, so this bounds that work.
+const max_study_size = 100_000
+
+pub fn add_routes(edit router: http.Router<Text>) {
+  router.with(http.Options { max_body: 8 << 20, cpu: 2s }, group => {
+    group.write("POST /studies/:study/batches", upload)
+  })
+
+  router.read("GET /studies/:study/batches", list)
+  router.read("GET /studies/:study/batches/:batch", show)
+}
+
+data NewJudgment { a: Text, b: Text, side: Side, verdict: Verdict }
+type NewJudgments = List<NewJudgment> where 1 <= it.size <= max_batch_size
+data NewBatch is Json { title: Title, judgments: NewJudgments }
+data Uploaded is Json { id: Text }
+
+// A batch is kept even if it contradicts itself or others, since that's for a curator to settle.
+fn upload(caller: SignedIn<Text>, request: Request, study: Str, new: NewBatch) -> Response {
+  tidied =
+    request.compute(() => List.filled_by(new.judgments.size, at => tidy(new.judgments[at], at)))
+  database.write(request, caller, (saved, tx) => {
+    check_room(saved, study, tidied.size, max_study_size)
+    id = tx.new_id()
+    batch = Batch { title: new.title, size: tidied.size, uploaded: state.signature(tx) }
+    saved.batches.insert((study, id), batch)
+    saved.judgments.insert((study, id), tidied)
+    Created(Uploaded { id }).respond()
+  })
+}
+
+fn tidy(new: NewJudgment, at: Int) -> Judgment {
+  (a, b) = (read_coin(new.a, "judgments[{at}].a"), read_coin(new.b, "judgments[{at}].b"))
+  if a == b {
+    fail error.with_field(error.bad_request("must be another coin than a"), "judgments[{at}].b")
+  }
+
+  Judgment { a, b, side: new.side, verdict: new.verdict }
+}
+
+fn read_coin(typed: Str, field: Str) -> Coin {
+  error.check_field(field, judgments.coin_named(typed), "must be 1 to 64 bytes of printable text")
+}
+
+fn check_room(saved: State, study: Str, added: Size, limit: Size) {
+  _ = saved.study(study)
+  held = saved.batches.all().under(study).values().sum(batch => batch.size)
+  if held + added > limit {
+    fail error.conflict("A study holds at most {limit} judgments.", code: "study_full")
+  }
+}
+
+data SignatureView { by: Text, at: Moment }
+data BatchView is Json { id: Text, title: Text, size: Size, uploaded: SignatureView }
+
+fn view(people: Members, id: Str, batch: Batch) -> BatchView {
+  BatchView { id, title: batch.title, size: batch.size, uploaded: signed(people, batch.uploaded) }
+}
+
+fn signed(people: Members, signature: Signature) -> SignatureView {
+  member = people.get(signature.member) else panic("members are shut out, but never removed")
+  SignatureView { by: member.name, at: signature.at }
+}
+
+data Cursor is http.Query { from: Text = "" }
+data BatchList is Json { batches: List<BatchView>, next: Text? }
+
+fn list(_: SignedIn<Text>, request: Request, study: Str, cursor: Cursor) -> BatchList {
+  page = database.read(request, saved => {
+    _ = saved.study(study)
+    saved.batches.all().under(study).page(cursor.from, 100, ((_, id), batch) => (id, batch))
+  })
+
+  // The members are read last, so they include everyone whom the batches name.
+  people = database.members()
+  BatchList { batches: page.items.map(((id, batch)) => view(people, id, batch)), next: page.next }
+}
+
+data JudgmentView { index: Size, a: Text, b: Text, side: Side, verdict: Verdict }
+data BatchDetails is Json { batch: BatchView, judgments: List<JudgmentView> }
+
+fn show(_: SignedIn<Text>, request: Request, study: Str, batch: Str) -> BatchDetails {
+  key: BatchKey = (study, batch)
+  (found, judged) = database.read(request, saved => (saved.batch(key), saved.judgments_of(key)))
+  BatchDetails {
+    batch: view(database.members(), batch, found),
+    judgments: List.filled_by(judged.size, index => {
+      Judgment { a, b, side, verdict } = judged[index]
+      JudgmentView { index, a, b, side, verdict }
+    }),
+  }
+}
