@@ -5,7 +5,7 @@ import server/http { Created, Reply, Request, Response, SignedIn }
 import server/members { Members }
 import server/verbs { Verbs }
 import ./judgments { Coin, Judgment, Side, Verdict }
-import ./state { Batch, BatchKey, database, Signature, State, Title }
+import ./state { Batch, BatchKey, database, Signature, State, Status, Title }
 
 const max_batch_size = 10_000
 
@@ -62,10 +62,27 @@ fn check_room(saved: State, study: Str, added: Size, limit: Size) {
 }
 
 data SignatureView { by: Text, at: Moment }
-data BatchView is Json { id: Text, title: Text, size: Size, uploaded: SignatureView }
+
+data BatchView is Json {
+  id: Text,
+  title: Text,
+  size: Size,
+  status: Status,
+  uploaded: SignatureView,
+  accepted: SignatureView?,
+  left_out: List<Size>,
+}
 
 fn view(people: Members, id: Str, batch: Batch) -> BatchView {
-  BatchView { id, title: batch.title, size: batch.size, uploaded: signed(people, batch.uploaded) }
+  BatchView {
+    id,
+    title: batch.title,
+    size: batch.size,
+    status: batch.status(),
+    uploaded: signed(people, batch.uploaded),
+    accepted: batch.accepted.map(it => signed(people, it.signature)),
+    left_out: batch.left_out(),
+  }
 }
 
 fn signed(people: Members, signature: Signature) -> SignatureView {

@@ -10,6 +10,7 @@ import server/members
 import server/saved_state
 import ./accounts
 import ./batches
+import ./decisions
 import ./state { database, Role }
 import ./studies
 
@@ -17,6 +18,12 @@ fn add_routes(edit router: http.Router<Text>) {
   accounts.add_routes(edit router)
   studies.add_routes(edit router)
   batches.add_routes(edit router)
+
+  // These work through all of a study's judgments.
+  router.with(http.Options { max_body: 1 << 20, cpu: 10s }, group => {
+    decisions.add_routes(edit group)
+  })
+
   router.health("/healthz", () => true)
 }
 

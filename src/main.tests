@@ -1,3 +1,4 @@
+import tasks
 import server/scenarios { anonymous, kill, start }
 import ./cabinet {
   add_member, invite, join, log_in, open_study, server_settings, try_upload, upload,
@@ -86,5 +87,59 @@ test "a bad upload is refused whole, and says where it's wrong" with scenarios {
     expect try_upload(clara, study, []).status() == 400
     expect try_upload(clara, "/studies/none", judged("A=B")).status() == 404
     expect clara.get("{study}/batches").int_at("batches.size") == 0
+  })
+}
+
+test "a curator accepts a batch once, and gets the new counts and chains" with scenarios {
+  with_server(() => {
+    clara = log_in("clara")
+    (rita, study) = (add_member(clara, "rita"), open_study(clara))
+    batch = upload(rita, study, "A=B B=C/back")
+    expect rita.post("{batch}/accept", "\{}").status() == 403
+
+    accepted = clara.post("{batch}/accept", "\{}")
+    expect accepted.json_at("changes.after")
+      == `{"coins":3,"front_dies":2,"back_dies":2,"pairings":3,"chains":1}`
+    expect accepted.json_at("changes.added_chains.0.pairings.2")
+      == `{"front":"C","back":"B","coins":["C"]}`
+    expect rita.get(batch).text_at("batch.accepted.by") == "clara"
+    expect clara.post("{batch}/accept", "\{}").text_at("error") == "not_pending"
+  })
+}
+
+test "a contradiction is refused with its chain, and the rest can be accepted" with scenarios {
+  with_server(() => {
+    clara = log_in("clara")
+    study = open_study(clara)
+    (first, second) = (upload(clara, study, "X=Y A!C A=B"), upload(clara, study, "C=D B=C"))
+    expect clara.post("{first}/accept", `{"leave_out":[0]}`).status() == 200
+
+    refused = clara.post("{second}/accept", "\{}")
+    expect refused.status() == 409 and refused.int_at("contradictions.total") == 1
+    cited = ["judgment", "chain.0", "chain.1"].map(part => {
+      at = "contradictions.items.0.{part}"
+      ("{study}/batches/{refused.text_at("{at}.batch")}", refused.int_at("{at}.index"))
+    })
+
+    expect cited == [(first, 1), (first, 2), (second, 1)]
+    expect clara.get(second).text_at("batch.status") == "pending"
+
+    expect clara.post("{second}/accept", `{"leave_out":[2]}`).status() == 400
+    expect clara.post("{second}/accept", `{"leave_out":[1,1]}`).int_at("changes.after.front_dies")
+      == 2
+    expect clara.get(second).json_at("batch.left_out") == "[1]"
+  })
+}
+
+test "when curators accept clashing batches at once, just one is refused" with scenarios {
+  with_server(() => {
+    clara = log_in("clara")
+    study = open_study(clara)
+    paths = ["A=B", "B=C", "A!C"].map(text => upload(clara, study, text))
+    statuses = simulate(only: [], () => {
+      tasks.map_index(3, at => clara.post("{paths[at]}/accept", "\{}").status())
+    })
+
+    expect statuses.sorted() == [200, 200, 409]
   })
 }

@@ -3,6 +3,8 @@ import error
 import json { Json }
 import server/saved_state { Tx }
 import server/store
+import ./contradictions
+import ./evidence { Evidence }
 import ./judgments { Judgment }
 
 // The head curator comes from the settings, and is the one who can shut out another curator.
@@ -24,8 +26,20 @@ pub data Signature { member: Text, at: Moment }
 
 pub fn signature(tx: Tx) -> Signature { Signature { member: tx.user_id, at: tx.now } }
 
+// `left_out` has the indexes of the batch's judgments that weren't accepted, in order.
+pub data Acceptance { signature: Signature, left_out: List<Size> }
+
 // One upload. `size` is its number of judgments.
-pub data Batch { title: Title, size: Size, uploaded: Signature }
+pub data Batch { title: Title, size: Size, uploaded: Signature, accepted: Acceptance? = none }
+
+pub type Status = pending | accepted
+pub Status is Json
+
+pub fn Batch.status(self) -> Status {
+  if @accepted is none { :pending } else { :accepted }
+}
+
+pub fn Batch.left_out(self) -> List<Size> { @accepted?.left_out else [] }
 
 // A study's id, and then the batch's.
 pub type BatchKey = (Text, Text)
@@ -48,6 +62,18 @@ pub fn State.judgments_of(self, key: BatchKey) -> List<Judgment> {
   error.found(@judgments.get(key))
 }
 
+// The judgments that a study's die groups rest on.
+pub fn State.accepted(self, study: Str) -> Evidence {
+  var found = Evidence.new()
+  for (key, batch) in @batches.all().under(study).to_list() {
+    if batch.status() is not :accepted { continue }
+    judged = @judgments.get(key) else panic("a batch is saved with its judgments")
+    found.add(key.1, judged, batch.left_out())
+  }
+
+  found
+}
+
 pub const database = saved_state.Database<State>.new()
 
 pub State is saved_state.Stored {
@@ -58,7 +84,12 @@ pub State is saved_state.Stored {
     State { studies, batches, judgments } = after
 
     by_curator = studies.all_changes(before.studies, (_, _, _) => tx.role >= Role.curator.rank)
-    tx.guard_rule("only a curator changes a study", by_curator)
+      and batches.all_changes(before.batches, (_, was, now) => {
+        is_upload = was is none and now?.status() == :pending
+        is_upload or tx.role >= Role.curator.rank
+      })
+
+    tx.guard_rule("only a curator changes a study or decides on a batch", by_curator)
 
     is_kept = judgments.all_old_rows(before.judgments, _ => false)
       and batches.all_changes(before.batches, (key, _, now) => {
@@ -66,5 +97,12 @@ pub State is saved_state.Stored {
       })
 
     tx.guard_rule("uploaded judgments are never lost or altered", is_kept)
+
+    // Only accepting can bring in a contradiction, since taking judgments away joins no groups.
+    is_consistent = batches.all_changes(before.batches, ((study, _), _, now) => {
+      now?.status() != :accepted or contradictions.is_consistent(after.accepted(study).judgments)
+    })
+
+    tx.guard_rule("coins judged different are never in one accepted die group", is_consistent)
   }
 }
