@@ -55,9 +55,13 @@ fn read_coin(typed: Str, field: Str) -> Coin {
 
 fn check_room(saved: State, study: Str, added: Size, limit: Size) {
   _ = saved.study(study)
-  held = saved.batches.all().under(study).values().sum(batch => batch.size)
+  batches = saved.batches.all().under(study).values()
+  held = batches.filter(it => it.status() is not :withdrawn).sum(it => it.size)
   if held + added > limit {
-    fail error.conflict("A study holds at most {limit} judgments.", code: "study_full")
+    fail error.conflict(
+      "A study holds at most {limit} judgments that aren't withdrawn.",
+      code: "study_full",
+    )
   }
 }
 
@@ -70,6 +74,7 @@ data BatchView is Json {
   status: Status,
   uploaded: SignatureView,
   accepted: SignatureView?,
+  withdrawn: SignatureView?,
   left_out: List<Size>,
 }
 
@@ -81,6 +86,7 @@ fn view(people: Members, id: Str, batch: Batch) -> BatchView {
     status: batch.status(),
     uploaded: signed(people, batch.uploaded),
     accepted: batch.accepted.map(it => signed(people, it.signature)),
+    withdrawn: batch.withdrawn.map(it => signed(people, it)),
     left_out: batch.left_out(),
   }
 }

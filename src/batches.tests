@@ -10,4 +10,7 @@ test "a study takes judgments up to its limit, whatever other studies hold" {
 
   check_room(saved, "one", 2, 5)
   expect check_room(saved, "one", 3, 5) fails error.Error { status: 409, .. }
+
+  expect saved.batches.update(("one", "first"), batch => { batch.withdrawn = uploaded })
+  check_room(saved, "one", 5, 5)
 }

@@ -9,6 +9,7 @@ import ./state { Acceptance, BatchKey, database, State }
 
 pub fn add_routes(edit router: http.Router<Text>) {
   router.write("POST /studies/:study/batches/:batch/accept", accept)
+  router.write("POST /studies/:study/batches/:batch/withdraw", withdraw)
 }
 
 // `leave_out` has the indexes of judgments that aren't to be accepted.
@@ -64,4 +65,26 @@ fn accept(
 fn refusal(contradictions: Report) -> Response {
   message = "Accepting these would put coins that are judged different in one die group."
   http.json(409, json.encode(Refused { error: "contradictions", message, contradictions }))
+}
+
+// Works out what withdrawing a batch would do. Withdrawing a pending one is how it's turned down.
+fn weigh_withdrawal(saved: State, key: BatchKey) -> Changes {
+  (study, id) = key
+  if saved.batch(key).status() is :withdrawn {
+    fail error.conflict("That batch is already withdrawn.", code: "already_withdrawn")
+  }
+
+  remaining = saved.gather(study, (other, status) => status is :accepted and other != id)
+  production.changes(saved.accepted(study).judgments, remaining.judgments)
+}
+
+fn withdraw(curator: Staff<Text>, request: Request, study: Str, batch: Str) -> Response {
+  key: BatchKey = (study, batch)
+  database.write(request, curator, (saved, tx) => {
+    changes = weigh_withdrawal(saved, key)
+    var decided = saved.batch(key)
+    decided.withdrawn = state.signature(tx)
+    saved.batches.put(key, decided)
+    http.json_of(200, Decided { changes })
+  })
 }

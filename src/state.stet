@@ -30,13 +30,19 @@ pub fn signature(tx: Tx) -> Signature { Signature { member: tx.user_id, at: tx.n
 pub data Acceptance { signature: Signature, left_out: List<Size> }
 
 // One upload. `size` is its number of judgments.
-pub data Batch { title: Title, size: Size, uploaded: Signature, accepted: Acceptance? = none }
+pub data Batch {
+  title: Title,
+  size: Size,
+  uploaded: Signature,
+  accepted: Acceptance? = none,
+  withdrawn: Signature? = none,
+}
 
-pub type Status = pending | accepted
+pub type Status = pending | accepted | withdrawn
 pub Status is Json
 
 pub fn Batch.status(self) -> Status {
-  if @accepted is none { :pending } else { :accepted }
+  if @withdrawn is not none { :withdrawn } else if @accepted is none { :pending } else { :accepted }
 }
 
 pub fn Batch.left_out(self) -> List<Size> { @accepted?.left_out else [] }
@@ -64,9 +70,14 @@ pub fn State.judgments_of(self, key: BatchKey) -> List<Judgment> {
 
 // The judgments that a study's die groups rest on.
 pub fn State.accepted(self, study: Str) -> Evidence {
+  @gather(study, (_, status) => status is :accepted)
+}
+
+// The judgments of the batches that are wanted, oldest first, without any that were left out.
+pub fn State.gather(self, study: Str, is_wanted: fn(Str, Status) -> Bool) -> Evidence {
   var found = Evidence.new()
   for (key, batch) in @batches.all().under(study).to_list() {
-    if batch.status() is not :accepted { continue }
+    if not is_wanted(key.1, batch.status()) { continue }
     judged = @judgments.get(key) else panic("a batch is saved with its judgments")
     found.add(key.1, judged, batch.left_out())
   }
