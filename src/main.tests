@@ -1,3 +1,4 @@
+import json
 import tasks
 import server/scenarios { anonymous, kill, start }
 import ./cabinet {
@@ -174,5 +175,47 @@ test "withdrawing a batch clears the way for one that contradicts it" with scena
     expect clara.post("{second}/accept", "\{}").status() == 409
     expect clara.post("{first}/withdraw", "\{}").int_at("changes.after.coins") == 0
     expect clara.post("{second}/accept", "\{}").int_at("changes.after.front_dies") == 2
+  })
+}
+
+test "a preview changes nothing, and shows what the decision then does" with scenarios {
+  with_server(() => {
+    clara = log_in("clara")
+    (rita, study) = (add_member(clara, "rita"), open_study(clara))
+    batch = upload(rita, study, "A=B B=C/back")
+    for revision, decision in ["accept", "withdraw"] {
+      preview = rita.post("{batch}/{decision}/preview", "\{}")
+      expect preview.int_at("revision") == revision
+      done = clara.post("{batch}/{decision}", json.object().put("revision", revision).finish())
+      expect done.json_at("changes") == preview.json_at("changes")
+      expect done.int_at("revision") == revision + 1
+    }
+  })
+}
+
+test "a decision on a stale preview is refused" with scenarios {
+  with_server(() => {
+    clara = log_in("clara")
+    study = open_study(clara)
+    (first, second) = (upload(clara, study, "A=B"), upload(clara, study, "B=C"))
+    expect clara.post("{first}/accept", `{"revision":0}`).status() == 200
+    expect clara.post("{second}/accept", `{"revision":0}`).text_at("error") == "study_changed"
+    expect clara.post("{first}/withdraw", `{"revision":0}`).text_at("error") == "study_changed"
+    expect clara.post("{second}/accept", `{"revision":1}`).status() == 200
+  })
+}
+
+test "a preview pages through contradictions that don't fit in one reply" with scenarios {
+  with_server(() => {
+    clara = log_in("clara")
+    batch = upload(clara, open_study(clara), "A=B " + "A!B ".repeat(51))
+    first = clara.post("{batch}/accept/preview", "\{}")
+    expect first.json_at("contradictions")
+      == clara.post("{batch}/accept", "\{}").json_at("contradictions")
+    expect first.int_at("contradictions.total") == 51 and first.int_at("contradictions.next") == 50
+
+    last = clara.post("{batch}/accept/preview?from=50", "\{}")
+    expect last.int_at("contradictions.items.0.judgment.index") == 51
+    expect not last.contains(`"next"`) and not last.contains(`"changes"`)
   })
 }

@@ -18,8 +18,9 @@ pub Role is Json
 
 pub type Title = Text where 1 <= it.char_count() <= 200
 
-// The coins of one mint, and all that has been said about their dies.
-pub data Study { title: Title }
+// The coins of one mint, and all that has been said about their dies. `revision` counts the
+// decisions on its batches.
+pub data Study { title: Title, revision: Int = 0 }
 
 // Who did something, by their member id, and when.
 pub data Signature { member: Text, at: Moment }
@@ -87,6 +88,9 @@ pub fn State.gather(self, study: Str, is_wanted: fn(Str, Status) -> Bool) -> Evi
 
 pub const database = saved_state.Database<State>.new()
 
+// Any other change to a batch is a decision.
+fn is_upload(was: Batch?, now: Batch?) -> Bool { was is none and now?.status() == :pending }
+
 pub State is saved_state.Stored {
   keeps_members = true
 
@@ -96,8 +100,7 @@ pub State is saved_state.Stored {
 
     by_curator = studies.all_changes(before.studies, (_, _, _) => tx.role >= Role.curator.rank)
       and batches.all_changes(before.batches, (_, was, now) => {
-        is_upload = was is none and now?.status() == :pending
-        is_upload or tx.role >= Role.curator.rank
+        is_upload(was, now) or tx.role >= Role.curator.rank
       })
 
     tx.guard_rule("only a curator changes a study or decides on a batch", by_curator)
@@ -108,6 +111,12 @@ pub State is saved_state.Stored {
       })
 
     tx.guard_rule("uploaded judgments are never lost or altered", is_kept)
+
+    is_counted = batches.all_changes(before.batches, ((study, _), was, now) => {
+      is_upload(was, now) or studies.get(study)?.revision != before.studies.get(study)?.revision
+    })
+
+    tx.guard_rule("each decision gives its study a new revision", is_counted)
 
     // Only accepting can bring in a contradiction, since taking judgments away joins no groups.
     is_consistent = batches.all_changes(before.batches, ((study, _), _, now) => {

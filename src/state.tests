@@ -13,13 +13,19 @@ fn upload(edit state: State, id: Str, text: Str) {
   })
 }
 
+fn revise(edit state: State) {
+  expect state.studies.update("study", study => { study.revision += 1 })
+}
+
 fn accept(edit state: State, id: Str, left_out: List<Size> = []) {
+  revise(edit state)
   expect state.batches.update(("study", id), batch => {
     batch.accepted = Acceptance { signature: signed(), left_out }
   })
 }
 
 fn withdraw(edit state: State, id: Str) {
+  revise(edit state)
   expect state.batches.update(("study", id), batch => { batch.withdrawn = signed() })
 }
 
@@ -54,5 +60,16 @@ test "not even a curator can save a contradiction" {
 test "not even a curator can alter or remove what was uploaded" {
   expect not is_allowed(:head_curator, state => upload(edit state, "new", "C=D B=E"))
   expect not is_allowed(:head_curator, state => state.judgments.remove(("study", "new")))
-  expect not is_allowed(:head_curator, state => state.batches.remove(("study", "new")))
+  expect not is_allowed(:head_curator, state => {
+    revise(edit state)
+    state.batches.remove(("study", "new"))
+  })
+}
+
+test "a decision can't leave the revision as it was" {
+  expect not is_allowed(:head_curator, state => {
+    study = state.study("study")
+    withdraw(edit state, "old")
+    state.studies.put("study", study)
+  })
 }
