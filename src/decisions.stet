@@ -5,6 +5,7 @@ import json { Json }
 import server/http { Request, Response, SignedIn, Staff }
 import server/verbs { Verbs }
 import ./evidence { Report }
+import ./findings { Offset }
 import ./production { Changes }
 import ./state { Acceptance, Batch, BatchKey, database, State }
 
@@ -67,8 +68,6 @@ fn weigh_withdrawal(saved: State, key: BatchKey, wanted: Withdrawing) -> Answer 
     changes: production.changes(saved.accepted(study).judgments, remaining.judgments),
   }
 }
-
-data Offset is http.Query { from: Size = 0 }
 
 fn preview_acceptance(
   _: SignedIn<Text>,

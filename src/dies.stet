@@ -35,6 +35,13 @@ pub fn Dies.share(self, side: Side, a: Coin, b: Coin) -> Bool {
   @on(side)[first] == @on(side)[second]
 }
 
+// The coins of each die on one side.
+pub fn Dies.groups(self, side: Side) -> List<List<Coin>> {
+  var by_die = Map<Size, List<Coin>>()
+  for coin, die in @on(side) { by_die.get_or_insert(die, []).push(@coins[coin]) }
+  by_die.values()
+}
+
 fn named_coins(judgments: [Judgment]) -> List<Coin> {
   var named = Set<Coin>()
   for judgment in judgments {

@@ -11,6 +11,7 @@ import server/saved_state
 import ./accounts
 import ./batches
 import ./decisions
+import ./findings
 import ./state { database, Role }
 import ./studies
 
@@ -22,6 +23,7 @@ fn add_routes(edit router: http.Router<Text>) {
   // These work through all of a study's judgments.
   router.with(http.Options { max_body: 1 << 20, cpu: 10s }, group => {
     decisions.add_routes(edit group)
+    findings.add_routes(edit group)
   })
 
   router.health("/healthz", () => true)

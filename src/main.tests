@@ -219,3 +219,35 @@ test "a preview pages through contradictions that don't fit in one reply" with s
     expect not last.contains(`"next"`) and not last.contains(`"changes"`)
   })
 }
+
+test "a study shows the dies and chains of what's accepted, and nothing else" with scenarios {
+  with_server(() => {
+    clara = log_in("clara")
+    (rita, study, other) = (add_member(clara, "rita"), open_study(clara), open_study(clara))
+    batch = upload(rita, study, "C=A B=C/back D!A")
+    _ = upload(rita, study, "A=B")
+    accepted = clara.post("{batch}/accept", "\{}")
+
+    expect rita.get(study).json_at("counts") == accepted.json_at("changes.after")
+    expect rita.get("{study}/chains").json_at("chains") == accepted.json_at("changes.added_chains")
+    expect rita.get("{study}/dies/front").json_at("dies.0") == `{"name":"A","coins":["A","C"]}`
+    expect rita.get("{study}/dies/back?from=1").json_at("dies.0")
+      == `{"name":"B","coins":["B","C"]}`
+    expect rita.get("{study}/dies/edge").status() == 404
+    expect rita.get(other).int_at("counts.coins") == 0
+    for part in ["", "/chains", "/dies/front", "/contradictions", "/batches"] {
+      expect rita.get("/studies/none{part}").status() == 404
+    }
+  })
+}
+
+test "two pending batches show their contradiction until one is turned down" with scenarios {
+  with_server(() => {
+    clara = log_in("clara")
+    study = open_study(clara)
+    (first, _) = (upload(clara, study, "A=B B=C"), upload(clara, study, "C!A"))
+    expect clara.get("{study}/contradictions").int_at("contradictions.items.0.chain.size") == 2
+    expect clara.post("{first}/withdraw", "\{}").int_at("changes.removed_chains.size") == 0
+    expect clara.get("{study}/contradictions").int_at("contradictions.total") == 0
+  })
+}
