@@ -1,10 +1,14 @@
 import json
 import tasks
-import server/scenarios { anonymous, kill, start }
+import server/access_test { Customer }
+import server/request_search
+import server/scenarios { Reply, TestClient, anonymous, kill, start }
 import ./cabinet {
   add_member, invite, join, log_in, open_study, server_settings, try_upload, upload,
 }
-import ./model { judged }
+import ./judgments { Judgment }
+import ./model { Drawn, judged }
+import ./state { Status }
 
 fn with_server(scene: fn()) { scenarios.run(main, settings: server_settings, scene) }
 
@@ -250,4 +254,152 @@ test "two pending batches show their contradiction until one is turned down" wit
     expect clara.post("{first}/withdraw", "\{}").int_at("changes.removed_chains.size") == 0
     expect clara.get("{study}/contradictions").int_at("contradictions.total") == 0
   })
+}
+
+// A decision is on the batch from this many uploads ago, or else on the oldest.
+type Age = Int where 0 <= it <= 2
+type SmallBatch = List<Drawn> where 1 <= it.size <= 6
+type Step = upload(SmallBatch) | accept(Age) | accept_without_first(Age) | withdraw(Age) | crash
+type Steps = List<Step> where it.size <= 14
+
+data ModelBatch { path: Text, judgments: List<Judgment>, status: Status = :pending }
+
+fn in_model(batches: [ModelBatch], statuses: [Status]) -> List<Judgment> {
+  batches.filter(it => statuses.has(it.status)).flat_map(it => it.judgments)
+}
+
+// Previews and makes a decision that should leave the batch as `decided`, and checks both replies.
+fn decide(
+  clara: TestClient,
+  edit batches: List<ModelBatch>,
+  at: Int,
+  body: Str,
+  decided: ModelBatch,
+) {
+  is_accepting = decided.status is :accepted
+  path = "{decided.path}/{if is_accepting { "accept" } else { "withdraw" }}"
+  replies = [clara.post("{path}/preview", body), clara.post(path, body)]
+  if batches[at].status is :withdrawn or batches[at].status == decided.status {
+    expect replies.all(reply => reply.status() == 409)
+    return
+  }
+
+  var then = copy batches
+  then[at] = decided
+  (before, after) = (in_model(batches, [:accepted]), in_model(then, [:accepted]))
+  count = model.contradiction_count(after)
+  expect replies.map(reply => reply.status()) == [200, if count > 0 { 409 } else { 200 }]
+  for reply in replies {
+    if count > 0 {
+      expect reply.int_at("contradictions.total") == count
+    } else {
+      expect reply.json_at("changes") == json.encode(model.changes(before, after))
+    }
+  }
+
+  if count == 0 { batches = then }
+}
+
+fn agrees_with_model(steps: [Step]) {
+  clara = log_in("clara")
+  study = open_study(clara)
+  var batches = List<ModelBatch>()
+  for step in steps {
+    match step {
+      :upload(drawn) => {
+        judgments = model.judgments_of(drawn)
+        if judgments.is_empty() { continue }
+        path = "{study}/batches/{try_upload(clara, study, judgments).text_at("id")}"
+        batches.push(ModelBatch { path, judgments })
+      }
+      :accept(age) | :accept_without_first(age) | :withdraw(age) => {
+        if batches.is_empty() { continue }
+        at = max(batches.size - 1 - age, 0)
+        var decided = copy batches[at], body = "\{}"
+        decided.status = if step is :withdraw(_) { :withdrawn } else { :accepted }
+        if step is :accept_without_first(_) {
+          if not decided.judgments.is_empty() { decided.judgments.remove(0) }
+          body = `{"leave_out":[0]}`
+        }
+
+        decide(clara, edit batches, at, body, decided)
+      }
+      :crash => {
+        kill()
+        start([])
+      }
+    }
+
+    chains = model.chains(in_model(batches, [:accepted]))
+    expect clara.get("{study}/chains").json_at("chains") == json.encode(chains)
+    count = model.contradiction_count(in_model(batches, [:pending, :accepted]))
+    expect clara.get("{study}/contradictions").int_at("contradictions.total") == count
+  }
+}
+
+test "the server agrees with the model" (steps: Steps) with scenarios {
+  set_time_limit(5m)
+  with_server(() => agrees_with_model(steps))
+}
+
+test "whatever fails, an acknowledged step is kept, and a retry doesn't take it twice"
+    with scenarios {
+  set_time_limit(5m)
+  with_server(() => {
+    clara = log_in("clara")
+    study = open_study(clara)
+    (earlier, later) = (upload(clara, study, "A=B"), upload(clara, study, "C=D"))
+    expect clara.post("{earlier}/accept", "\{}").status() == 200
+
+    replies = simulate(() => tasks.map_index(3, at => keyed_step(clara, at, study, earlier, later)))
+    listed = clara.get("{study}/batches")
+    if replies[0].end is :status(200) { expect listed.text_at("batches.0.status") == "withdrawn" }
+    if replies[1].end is :status(200) { expect listed.text_at("batches.1.status") == "accepted" }
+    if replies[2].end is :status(201) { expect listed.int_at("batches.size") == 3 }
+
+    retries = tasks.map_index(3, at => keyed_step(clara, at, study, earlier, later).status())
+    expect retries == [200, 200, 201]
+    expect clara.get("{study}/batches").int_at("batches.size") == 3
+    expect clara.get(study).int_at("revision") == 3
+    expect clara.get("{study}/dies/front").json_at("dies") == `[{"name":"C","coins":["C","D"]}]`
+  })
+}
+
+fn keyed_step(curator: TestClient, at: Int, study: Str, earlier: Str, later: Str) -> Reply {
+  keyed = curator.with_header("idempotency-key", "step-{at}")
+  match at {
+    0 => keyed.post("{earlier}/withdraw", "\{}")
+    1 => keyed.post("{later}/accept", "\{}")
+    else => try_upload(keyed, study, judged("E=F"))
+  }
+}
+
+// The next two tests find each route by themselves, starting from these requests.
+fn set_up_team(name: Str) -> Customer {
+  clara = log_in("clara")
+  (curator, researcher) = (add_member(clara, "{name}c", "curator"), add_member(clara, "{name}r"))
+  expect invite(clara, "{name}h", "head_curator").status() == 201
+  study = open_study(curator)
+  paths = ["A=B", "B=C", "A!C", "{name}=A/back"].map(text => upload(researcher, study, text))
+  for path in paths[..2] { expect curator.post("{path}/accept", "\{}").status() == 200 }
+  Customer {
+    people: [clara, curator, researcher],
+    refused: [
+      (researcher, "/members/*"),
+      (
+        researcher,
+        "POST /studies /studies/:study/batches/:batch/accept /studies/:study/batches/:batch/withdraw",
+      ),
+    ],
+  }
+}
+
+test "strangers get nothing, and researchers can't use the curators' routes" with scenarios {
+  set_time_limit(5m)
+  access_test.run(with_server, set_up_team, [:shared("/*")])
+}
+
+test "no sequence of requests breaks a rule" (seed: request_search.Seed) with scenarios {
+  set_time_limit(5m)
+  request_search.run(with_server, seed, set_up_team)
 }

@@ -118,3 +118,9 @@ pub fn changes(before: [Judgment], after: [Judgment]) -> Changes {
     added_chains: now.filter(chain => not was.has(chain)),
   }
 }
+
+pub fn contradiction_count(judgments: [Judgment]) -> Int {
+  judgments.count(
+    it => it.verdict is :different and distance(judgments, [it.side], it.a, it.b) is not none
+  )
+}
