@@ -1,5 +1,6 @@
 // Sorts coins into die groups.
 import graph { UnionFind }
+import ./connection { across, connected, leads, Walk }
 import ./judgments { Coin, Judgment, Side }
 
 // The dies of every coin that some judgments name. A coin's number is its position in `coins`,
@@ -13,9 +14,16 @@ pub type Dies {
 }
 
 pub fn Dies.of(judgments: [Judgment]) -> Dies {
+  // Two coins share a die if, and only if, a chain of judgments says so.
+  claim every side: Side, a: Coin, b: Coin {
+    result.share(side, a, b) == connected(judgments, side, a, b)
+  } by {
+    if not result.numbers.has(a) { connection.alone(judgments, side, b, a) }
+    if not result.numbers.has(b) { connection.alone(judgments, side, a, b) }
+  }
+
   coins = named_coins(judgments)
-  var numbers = Map<Coin, Size>()
-  for number, coin in coins { numbers[coin] = number }
+  numbers = numbered(coins)
 
   fronts = group(judgments, :front, coins, numbers)
   backs = group(judgments, :back, coins, numbers)
@@ -42,7 +50,18 @@ pub fn Dies.groups(self, side: Side) -> List<List<Coin>> {
   by_die.values()
 }
 
+fn numbered(coins: [Coin]) -> Map<Coin, Size> {
+  claim every coin in coins { result.has(coin) }
+  claim every coin, number in result { number < coins.size and coins[number] == coin }
+
+  var numbers = Map<Coin, Size>()
+  for number, coin in coins { numbers[coin] = number }
+  numbers
+}
+
 fn named_coins(judgments: [Judgment]) -> List<Coin> {
+  claim every judgment in judgments { result.has(judgment.a) and result.has(judgment.b) }
+
   var named = Set<Coin>()
   for judgment in judgments {
     named.add(judgment.a)
@@ -54,10 +73,87 @@ fn named_coins(judgments: [Judgment]) -> List<Coin> {
 
 // Returns each coin's die on one side.
 fn group(judgments: [Judgment], side: Side, coins: [Coin], numbers: Map<Coin, Size>) -> List<Size> {
-  var sets = UnionFind.new()
-  for judgment in judgments {
-    if judgment.links(side) { _ = sets.union(numbers[judgment.a], numbers[judgment.b]) }
+  proved require every coin, number in numbers { number < coins.size and coins[number] == coin }
+  proved require every judgment in judgments { numbers.has(judgment.a) and numbers.has(judgment.b) }
+  claim result.size == coins.size
+  claim every a, i in numbers {
+    every b, j in numbers { (result[i] == result[j]) == connected(judgments, side, a, b) }
   }
 
-  sets.labels(coins.size)
+  var sets = UnionFind.new()
+  proof every_coin_reaches_itself(judgments, side, coins)
+  for at, judgment in judgments {
+    invariant every i in 0..coins.size, j in 0..coins.size {
+      if sets.smallest_in_set(i) == sets.smallest_in_set(j) {
+        connected(judgments, side, coins[i], coins[j])
+      }
+    }
+
+    invariant every done in judgments[..at] {
+      if done.links(side) {
+        sets.smallest_in_set(numbers[done.a]) == sets.smallest_in_set(numbers[done.b])
+      }
+    }
+
+    if judgment.links(side) {
+      spec before = sets
+      (a, b) = (numbers[judgment.a], numbers[judgment.b])
+      _ = sets.union(a, b)
+      prove every i in 0..coins.size, j in 0..coins.size {
+        if sets.smallest_in_set(i) == sets.smallest_in_set(j) {
+          connected(judgments, side, coins[i], coins[j])
+        }
+      } by {
+        connection.bridged(judgments, side, at, coins[i], coins[j])
+      }
+    }
+  }
+
+  labels = sets.labels(coins.size)
+  prove every a: Coin, b: Coin, walk: Walk {
+    if numbers.has(a) and numbers.has(b) and leads(judgments, side, walk.steps, a, b) {
+      labels[numbers[a]] == labels[numbers[b]]
+    }
+  } by {
+    label_holds_along(judgments, side, numbers, labels, walk.steps, a, b)
+  }
+
+  labels
+}
+
+proof fn every_coin_reaches_itself(judgments: [Judgment], side: Side, coins: [Coin]) {
+  claim every coin in coins { connected(judgments, side, coin, coin) } by {
+    connection.reflexive(judgments, side, coin)
+  }
+}
+
+proof fn label_holds_along(
+  judgments: [Judgment],
+  side: Side,
+  numbers: Map<Coin, Size>,
+  labels: [Size],
+  steps: [Int],
+  a: Coin,
+  b: Coin,
+) {
+  require every _, number in numbers { number < labels.size }
+  require every judgment in judgments { numbers.has(judgment.a) and numbers.has(judgment.b) }
+  require every judgment in judgments {
+    if judgment.links(side) { labels[numbers[judgment.a]] == labels[numbers[judgment.b]] }
+  }
+
+  require numbers.has(a), numbers.has(b), leads(judgments, side, steps, a, b)
+  claim labels[numbers[a]] == labels[numbers[b]]
+
+  if steps.last() is some(at) {
+    label_holds_along(
+      judgments,
+      side,
+      numbers,
+      labels,
+      steps[..steps.size - 1],
+      a,
+      across(judgments[at], b),
+    )
+  }
 }

@@ -1,0 +1,128 @@
+// What it means for judgments to connect two coins. Only claims and proofs use this.
+import ./judgments { Coin, Judgment, Side }
+
+// Whether `judgment` says that this side of `coin` has the same die as another coin's.
+pub spec fn ties(judgment: Judgment, side: Side, coin: Coin) -> Bool {
+  judgment.verdict is :same and judgment.side == side and (judgment.a == coin or judgment.b == coin)
+}
+
+pub spec fn across(judgment: Judgment, coin: Coin) -> Coin {
+  if judgment.a == coin { judgment.b } else { judgment.a }
+}
+
+// Whether the judgments at these positions lead, one after another, from one coin to the other.
+pub spec fn leads(judgments: [Judgment], side: Side, steps: [Int], from: Coin, to: Coin) -> Bool {
+  at = steps.last() else return from == to
+  0 <= at < judgments.size
+    and ties(judgments[at], side, to)
+    and leads(judgments, side, steps[..steps.size - 1], from, across(judgments[at], to))
+}
+
+// A chain of any length.
+pub spec data Walk { steps: List<Int> }
+
+pub spec fn connected(judgments: [Judgment], side: Side, a: Coin, b: Coin) -> Bool {
+  any walk: Walk { leads(judgments, side, walk.steps, a, b) }
+}
+
+pub proof fn by_steps(judgments: [Judgment], side: Side, walk: Walk, a: Coin, b: Coin) {
+  require leads(judgments, side, walk.steps, a, b)
+  claim connected(judgments, side, a, b)
+}
+
+pub proof fn reflexive(judgments: [Judgment], side: Side, a: Coin) {
+  claim connected(judgments, side, a, a)
+
+  by_steps(judgments, side, Walk { steps: [] }, a, a)
+}
+
+pub proof fn one_step(judgments: [Judgment], side: Side, at: Int, coin: Coin) {
+  require 0 <= at < judgments.size, ties(judgments[at], side, coin)
+  claim connected(judgments, side, coin, across(judgments[at], coin))
+  claim connected(judgments, side, across(judgments[at], coin), coin)
+
+  by_steps(judgments, side, Walk { steps: [at] }, coin, across(judgments[at], coin))
+  by_steps(judgments, side, Walk { steps: [at] }, across(judgments[at], coin), coin)
+}
+
+proof fn joined(
+  judgments: [Judgment],
+  side: Side,
+  first: [Int],
+  second: [Int],
+  a: Coin,
+  b: Coin,
+  c: Coin,
+) {
+  require leads(judgments, side, first, a, b), leads(judgments, side, second, b, c)
+  claim leads(judgments, side, first + second, a, c)
+
+  if second.last() is some(at) {
+    joined(judgments, side, first, second[..second.size - 1], a, b, across(judgments[at], c))
+    prove (first + second)[..first.size + second.size - 1] == first + second[..second.size - 1]
+  }
+}
+
+pub proof fn transitive(judgments: [Judgment], side: Side, a: Coin, b: Coin, c: Coin) {
+  require connected(judgments, side, a, b), connected(judgments, side, b, c)
+  claim connected(judgments, side, a, c)
+  prove every first: Walk, second: Walk {
+    if leads(judgments, side, first.steps, a, b) and leads(judgments, side, second.steps, b, c) {
+      connected(judgments, side, a, c)
+    }
+  } by {
+    joined(judgments, side, first.steps, second.steps, a, b, c)
+    by_steps(judgments, side, Walk { steps: first.steps + second.steps }, a, c)
+  }
+}
+
+proof fn walked_back(judgments: [Judgment], side: Side, steps: [Int], a: Coin, b: Coin) {
+  require leads(judgments, side, steps, a, b)
+  claim connected(judgments, side, b, a)
+
+  if steps.last() is some(at) {
+    walked_back(judgments, side, steps[..steps.size - 1], a, across(judgments[at], b))
+    one_step(judgments, side, at, b)
+    transitive(judgments, side, b, across(judgments[at], b), a)
+  } else {
+    reflexive(judgments, side, a)
+  }
+}
+
+pub proof fn symmetric(judgments: [Judgment], side: Side, a: Coin, b: Coin) {
+  require connected(judgments, side, a, b)
+  claim connected(judgments, side, b, a)
+  prove every walk: Walk {
+    if leads(judgments, side, walk.steps, a, b) { connected(judgments, side, b, a) }
+  } by {
+    walked_back(judgments, side, walk.steps, a, b)
+  }
+}
+
+// A coin that no judgment names is connected with no other.
+pub proof fn alone(judgments: [Judgment], side: Side, a: Coin, b: Coin) {
+  require every judgment in judgments { judgment.a != b and judgment.b != b }
+  claim connected(judgments, side, a, b) == (a == b)
+  claim connected(judgments, side, b, a) == (a == b)
+
+  reflexive(judgments, side, a)
+  prove connected(judgments, side, a, b) == (a == b)
+  if connected(judgments, side, b, a) { symmetric(judgments, side, b, a) }
+}
+
+// A "same" judgment connects whatever is connected with one of its coins to whatever is with the
+// other.
+pub proof fn bridged(judgments: [Judgment], side: Side, at: Int, from: Coin, to: Coin) {
+  require 0 <= at < judgments.size, judgments[at].links(side)
+  claim every near: Coin {
+    if ties(judgments[at], side, near)
+        and connected(judgments, side, from, near)
+        and connected(judgments, side, across(judgments[at], near), to) {
+      connected(judgments, side, from, to)
+    }
+  } by {
+    one_step(judgments, side, at, near)
+    transitive(judgments, side, from, near, across(judgments[at], near))
+    transitive(judgments, side, from, across(judgments[at], near), to)
+  }
+}
