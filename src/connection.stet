@@ -25,6 +25,18 @@ pub spec fn connected(judgments: [Judgment], side: Side, a: Coin, b: Coin) -> Bo
   any walk: Walk { leads(judgments, side, walk.steps, a, b) }
 }
 
+pub spec fn is_shortest(
+  judgments: [Judgment],
+  side: Side,
+  steps: [Int],
+  from: Coin,
+  to: Coin,
+) -> Bool {
+  leads(judgments, side, steps, from, to) and every walk: Walk {
+    if leads(judgments, side, walk.steps, from, to) { steps.size <= walk.steps.size }
+  }
+}
+
 pub proof fn by_steps(judgments: [Judgment], side: Side, walk: Walk, a: Coin, b: Coin) {
   require leads(judgments, side, walk.steps, a, b)
   claim connected(judgments, side, a, b)
