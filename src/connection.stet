@@ -138,3 +138,29 @@ pub proof fn bridged(judgments: [Judgment], side: Side, at: Int, from: Coin, to:
     transitive(judgments, side, from, across(judgments[at], near), to)
   }
 }
+
+// More judgments never disconnect two coins.
+pub proof fn kept_among_more(fewer: [Judgment], more: [Judgment], side: Side, a: Coin, b: Coin) {
+  require every judgment in fewer { more.has(judgment) }
+  require connected(fewer, side, a, b)
+  claim connected(more, side, a, b)
+  prove every walk: Walk {
+    if leads(fewer, side, walk.steps, a, b) { connected(more, side, a, b) }
+  } by {
+    retraced(fewer, more, side, walk.steps, a, b)
+  }
+}
+
+proof fn retraced(fewer: [Judgment], more: [Judgment], side: Side, steps: [Int], a: Coin, b: Coin) {
+  require every judgment in fewer { more.has(judgment) }
+  require leads(fewer, side, steps, a, b)
+  claim connected(more, side, a, b)
+
+  if steps.last() is some(at) {
+    retraced(fewer, more, side, steps[..steps.size - 1], a, across(fewer[at], b))
+    if more.find(fewer[at]) is some(there) { one_step(more, side, there, b) }
+    transitive(more, side, a, across(fewer[at], b), b)
+  } else {
+    reflexive(more, side, a)
+  }
+}

@@ -1,6 +1,7 @@
 // Finds the judgments that call two coins different, though others put them in one die group.
+import ./connection { connected, is_shortest }
 import ./dies { Dies }
-import ./judgments { Judgment }
+import ./judgments { Coin, Judgment, Side }
 import ./search { Links }
 
 // Positions in a list of judgments: a "different" one, and the "same" ones that lead from its coin
@@ -14,16 +15,48 @@ pub data Page { total: Size, items: List<Contradiction> }
 pub data PageLimits { max_items: Size = 50, max_links: Size = 10_000 }
   where max_items > 0, max_links > 0
 
-pub fn is_consistent(judgments: [Judgment]) -> Bool { denials(judgments).is_empty() }
+pub spec fn is_contradicted(judgments: [Judgment], judgment: Judgment) -> Bool {
+  judgment.verdict is :different and connected(judgments, judgment.side, judgment.a, judgment.b)
+}
+
+pub spec fn contradicted(judgments: [Judgment]) -> [Int] {
+  range_list(0, judgments.size).filter(at => is_contradicted(judgments, judgments[at]))
+}
+
+pub fn is_consistent(judgments: [Judgment]) -> Bool {
+  claim result == every judgment in judgments { not is_contradicted(judgments, judgment) }
+
+  // No die group has two coins that were judged different.
+  claim if result {
+    every judgment in judgments {
+      if judgment.verdict is :different {
+        not Dies.of(judgments).share(judgment.side, judgment.a, judgment.b)
+      }
+    }
+  }
+
+  denials(judgments).is_empty()
+}
 
 // Returns the contradictions that follow the first `skipped`, in the order of their denials.
 pub fn page(judgments: [Judgment], skipped: Size, limits: PageLimits = PageLimits {}) -> Page {
+  // Paging reaches every contradiction, and nothing else.
+  claim result.total == contradicted(judgments).size
+  claim result.items.is_empty() == (skipped >= result.total)
+  claim every at, item in result.items { contradicted(judgments).get(skipped + at) == item.denial }
+  claim every item in result.items { is_explained(judgments, item) }
+
   all = denials(judgments)
   if skipped >= all.size { return Page { total: all.size, items: [] } }
 
   links = Links.of(judgments)
   var items = List<Contradiction>(), link_count = 0
-  for denial in all[skipped..] {
+  for done, denial in all[skipped..] {
+    invariant items.size == done and (done > 0 or link_count == 0)
+    invariant every at, item in items {
+      item.denial == all[skipped + at] and is_explained(judgments, item)
+    }
+
     if items.size >= limits.max_items or link_count >= limits.max_links { break }
     judgment = judgments[denial]
     chain = search.shortest_chain(judgments, links, judgment.side, judgment.a, judgment.b)
@@ -35,15 +68,42 @@ pub fn page(judgments: [Judgment], skipped: Size, limits: PageLimits = PageLimit
   Page { total: all.size, items }
 }
 
+pub spec fn is_explained(judgments: [Judgment], item: Contradiction) -> Bool {
+  judgments.get(item.denial) is some(denial)
+    and is_shortest(judgments, denial.side, item.chain, denial.a, denial.b)
+}
+
 // The positions of the judgments that the others contradict.
 fn denials(judgments: [Judgment]) -> List<Size> {
+  claim result == contradicted(judgments)
+
   dies = Dies.of(judgments)
   var found = List<Size>()
   for at, judgment in judgments {
+    invariant found == range_list(0, at).filter(done => is_contradicted(judgments, judgments[done]))
+
     if judgment.verdict is :different and dies.share(judgment.side, judgment.a, judgment.b) {
       found.push(at)
     }
   }
 
   found
+}
+
+// What a withdrawal does, where `remaining` is what's left of `before`, in any order.
+pub proof fn withdrawing(before: [Judgment], remaining: [Judgment], side: Side, a: Coin, b: Coin) {
+  require every judgment in remaining { before.has(judgment) }
+
+  // Two coins stay together if the remaining judgments connect them, and are otherwise apart.
+  claim Dies.of(remaining).share(side, a, b) == connected(remaining, side, a, b)
+
+  // It never joins two groups, and so never brings a contradiction.
+  claim if Dies.of(remaining).share(side, a, b) { Dies.of(before).share(side, a, b) }
+  claim if is_consistent(before) { is_consistent(remaining) }
+
+  prove every on: Side, from: Coin, to: Coin {
+    if connected(remaining, on, from, to) { connected(before, on, from, to) }
+  } by {
+    connection.kept_among_more(remaining, before, on, from, to)
+  }
 }
