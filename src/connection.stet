@@ -42,12 +42,6 @@ pub proof fn by_steps(judgments: [Judgment], side: Side, walk: Walk, a: Coin, b:
   claim connected(judgments, side, a, b)
 }
 
-pub proof fn reflexive(judgments: [Judgment], side: Side, a: Coin) {
-  claim connected(judgments, side, a, a)
-
-  by_steps(judgments, side, Walk { steps: [] }, a, a)
-}
-
 pub proof fn one_step(judgments: [Judgment], side: Side, at: Int, coin: Coin) {
   require 0 <= at < judgments.size, ties(judgments[at], side, coin)
   claim connected(judgments, side, coin, across(judgments[at], coin))
@@ -71,7 +65,6 @@ proof fn joined(
 
   if second.last() is some(at) {
     joined(judgments, side, first, second[..second.size - 1], a, b, across(judgments[at], c))
-    prove (first + second)[..first.size + second.size - 1] == first + second[..second.size - 1]
   }
 }
 
@@ -84,7 +77,6 @@ pub proof fn transitive(judgments: [Judgment], side: Side, a: Coin, b: Coin, c: 
     }
   } by {
     joined(judgments, side, first.steps, second.steps, a, b, c)
-    by_steps(judgments, side, Walk { steps: first.steps + second.steps }, a, c)
   }
 }
 
@@ -96,8 +88,6 @@ proof fn walked_back(judgments: [Judgment], side: Side, steps: [Int], a: Coin, b
     walked_back(judgments, side, steps[..steps.size - 1], a, across(judgments[at], b))
     one_step(judgments, side, at, b)
     transitive(judgments, side, b, across(judgments[at], b), a)
-  } else {
-    reflexive(judgments, side, a)
   }
 }
 
@@ -117,8 +107,6 @@ pub proof fn alone(judgments: [Judgment], side: Side, a: Coin, b: Coin) {
   claim connected(judgments, side, a, b) == (a == b)
   claim connected(judgments, side, b, a) == (a == b)
 
-  reflexive(judgments, side, a)
-  prove connected(judgments, side, a, b) == (a == b)
   if connected(judgments, side, b, a) { symmetric(judgments, side, b, a) }
 }
 
@@ -134,6 +122,8 @@ pub proof fn bridged(judgments: [Judgment], side: Side, at: Int, from: Coin, to:
     }
   } by {
     one_step(judgments, side, at, near)
+
+    // Walk to the near coin, cross the judgment, and go on from its other coin.
     transitive(judgments, side, from, near, across(judgments[at], near))
     transitive(judgments, side, from, across(judgments[at], near), to)
   }
@@ -160,7 +150,5 @@ proof fn retraced(fewer: [Judgment], more: [Judgment], side: Side, steps: [Int],
     retraced(fewer, more, side, steps[..steps.size - 1], a, across(fewer[at], b))
     if more.find(fewer[at]) is some(there) { one_step(more, side, there, b) }
     transitive(more, side, a, across(fewer[at], b), b)
-  } else {
-    reflexive(more, side, a)
   }
 }

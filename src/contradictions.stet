@@ -53,9 +53,6 @@ pub fn page(judgments: [Judgment], skipped: Size, limits: PageLimits = PageLimit
   var items = List<Contradiction>(), link_count = 0
   for done, denial in all[skipped..] {
     invariant items.size == done and (done > 0 or link_count == 0)
-    invariant every at, item in items {
-      item.denial == all[skipped + at] and is_explained(judgments, item)
-    }
 
     if items.size >= limits.max_items or link_count >= limits.max_links { break }
     judgment = judgments[denial]

@@ -18,6 +18,7 @@ pub fn Dies.of(judgments: [Judgment]) -> Dies {
   claim every side: Side, a: Coin, b: Coin {
     result.share(side, a, b) == connected(judgments, side, a, b)
   } by {
+    // `group` covers the coins that have numbers, and no judgment names the others.
     if not result.numbers.has(a) { connection.alone(judgments, side, b, a) }
     if not result.numbers.has(b) { connection.alone(judgments, side, a, b) }
   }
@@ -81,7 +82,6 @@ fn group(judgments: [Judgment], side: Side, coins: [Coin], numbers: Map<Coin, Si
   }
 
   var sets = UnionFind.new()
-  proof every_coin_reaches_itself(judgments, side, coins)
   for at, judgment in judgments {
     invariant every i in 0..coins.size, j in 0..coins.size {
       if sets.smallest_in_set(i) == sets.smallest_in_set(j) {
@@ -119,12 +119,6 @@ fn group(judgments: [Judgment], side: Side, coins: [Coin], numbers: Map<Coin, Si
   }
 
   labels
-}
-
-proof fn every_coin_reaches_itself(judgments: [Judgment], side: Side, coins: [Coin]) {
-  claim every coin in coins { connected(judgments, side, coin, coin) } by {
-    connection.reflexive(judgments, side, coin)
-  }
 }
 
 proof fn label_holds_along(

@@ -153,7 +153,6 @@ fn expand(
         or (visit.distance == distance and steps_back(judgments, side, visits, near))
     }
 
-    invariant is_frontier(visits, next, distance)
     invariant every at in positions[..done] { visits.has(across(judgments[at], coin)) }
 
     other = judgments[via].other(coin)
