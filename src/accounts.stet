@@ -27,10 +27,11 @@ data Invited is Json { id: Text }
 
 fn invite(curator: Staff<Text>, request: Request, invitation: Invitation) -> Response {
   code = auth.new_token()
-  response = database.write(request, curator, (_, tx) => {
+  response = database.write(request, curator, (state, tx) => {
     permission = members.as_staff(curator)
     member = password_reset.invite_by_hand(edit tx, invitation.name, code, permission, database)
     members.set_role(edit tx, member.id, invitation.role.rank, permission, database)
+    state.inviters.put(member.id, tx.user_id)
     Created(Invited { id: member.id }).respond()
   })
 
@@ -57,8 +58,17 @@ fn list(_: Staff<Text>) -> MemberList { MemberList { members: database.members()
 
 // The account stays, since the study's record names it.
 fn shut_out(curator: Staff<Text>, request: Request, id: Str) -> Response {
-  database.write(request, curator, (_, tx) => {
-    members.disable(edit tx, id, members.as_staff(curator), database)
+  database.write(request, curator, (state, tx) => {
+    permission = members.as_staff(curator)
+    members.disable(edit tx, id, permission, database)
+
+    // Void the unused codes that they gave out, or they could come back by one.
+    for (invitee, inviter) in state.inviters.all().to_list() {
+      if inviter == id and tx.members.get(invitee)?.invited == true {
+        members.end_sessions(edit tx, invitee, permission, database)
+      }
+    }
+
     http.empty(204)
   })
 }

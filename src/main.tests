@@ -403,3 +403,35 @@ test "no sequence of requests breaks a rule" (seed: request_search.Seed) with sc
   set_time_limit(5m)
   request_search.run(with_server, seed, set_up_team)
 }
+
+test "a curator who is shut out can't come back by an invitation that they kept" with scenarios {
+  with_server(() => {
+    clara = log_in("clara")
+    carl = add_member(clara, "carl", "curator")
+    (rita, spare) = (add_member(carl, "rita"), invite(carl, "spare", "curator"))
+    other = invite(clara, "rolf", "researcher")
+    expect clara.delete("/members/{clara.get("/members").text_at("members.1.id")}").status() == 204
+    expect join(spare, "spare").status() == 403
+    expect join(other, "rolf").status() == 204 and rita.get("/studies").status() == 200
+    expect join(invite(clara, "spare", "researcher"), "spare").status() == 204
+  })
+}
+
+test "a new invitation replaces an earlier one" with scenarios {
+  with_server(() => {
+    clara = log_in("clara")
+    earlier = invite(add_member(clara, "carl", "curator"), "rita", "researcher")
+    later = invite(clara, "rita", "curator")
+    expect join(earlier, "rita").status() == 403 and join(later, "rita").status() == 204
+  })
+}
+
+test "an invitation that has expired can be given again" with scenarios {
+  with_server(() => {
+    clara = log_in("clara")
+    first = invite(clara, "rita", "researcher")
+    scenarios.wait(8 * 24h)
+    expect join(first, "rita").status() == 403
+    expect join(invite(clara, "rita", "researcher"), "rita").status() == 204
+  })
+}

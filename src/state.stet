@@ -57,6 +57,9 @@ pub type State {
 
   // These are apart from their batch, so that a decision on it doesn't write them again.
   pub judgments: store.Table<BatchKey, List<Judgment>> = store.Table(),
+
+  // For each invited member's id, that of the curator who gave them their latest code.
+  pub inviters: store.Table<Text, Text> = store.Table(),
 }
 
 pub State is store.Tables
@@ -96,7 +99,7 @@ pub State is saved_state.Stored {
 
   fn rules(before: State, after: State, edit tx: Tx) {
     // A new table won't compile until it's listed here.
-    State { studies, batches, judgments } = after
+    State { studies, batches, judgments, inviters: _ } = after
 
     by_curator = studies.all_changes(before.studies, (_, _, _) => tx.role >= Role.curator.rank)
       and batches.all_changes(before.batches, (_, was, now) => {
