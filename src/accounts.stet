@@ -19,6 +19,7 @@ pub fn add_routes(edit router: http.Router<Text>) {
   router.with(members.slow, group => {
     group.write("POST /join", join)
     group.write("POST /login", log_in)
+    group.write("POST /password", change_password)
   })
 }
 
@@ -50,6 +51,19 @@ fn log_in(_: Anyone<NoLimit>, request: Request) -> Response {
 
 fn log_out(caller: SignedIn<Text>, request: Request) -> Response {
   members.log_out(request, caller, database)
+}
+
+// This ends the member's sessions, and replies with a new token.
+fn change_password(caller: SignedIn<Text>, request: Request) -> Response {
+  (current, wanted) = (account.password_in(request), account.password_in(request, "new_password"))
+  members.new_password(
+    request,
+    caller,
+    current,
+    wanted,
+    database,
+    (_, member) => member.to_response(),
+  )
 }
 
 data MemberList is Json { members: List<members.Member> }

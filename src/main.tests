@@ -2,7 +2,7 @@ import json
 import tasks
 import server/access_test { Customer }
 import server/request_search
-import server/scenarios { Reply, TestClient, anonymous, kill, start }
+import server/scenarios { Reply, TestClient, anonymous, as_user, kill, start }
 import ./cabinet {
   add_member, invite, join, log_in, open_study, server_settings, try_upload, upload,
 }
@@ -377,8 +377,10 @@ fn keyed_step(curator: TestClient, at: Int, study: Str, earlier: Str, later: Str
 // The next two tests find each route by themselves, starting from these requests.
 fn set_up_team(name: Str) -> Customer {
   clara = log_in("clara")
-  (curator, researcher) = (add_member(clara, "{name}c", "curator"), add_member(clara, "{name}r"))
+  (curator, joined) = (add_member(clara, "{name}c", "curator"), add_member(clara, "{name}r"))
   expect invite(clara, "{name}h", "head_curator").status() == 201
+  researcher =
+    as_user("{name}r").with_login(change_password(joined, "{name}r password", "a new password"))
   study = open_study(curator)
   paths = ["A=B", "B=C", "A!C", "{name}=A/back"].map(text => upload(researcher, study, text))
   for path in paths[..2] { expect curator.post("{path}/accept", "\{}").status() == 200 }
@@ -433,5 +435,23 @@ test "an invitation that has expired can be given again" with scenarios {
     scenarios.wait(8 * 24h)
     expect join(first, "rita").status() == 403
     expect join(invite(clara, "rita", "researcher"), "rita").status() == 204
+  })
+}
+
+fn change_password(member: TestClient, current: Str, wanted: Str) -> Reply {
+  member.post(
+    "/password",
+    json.object().put("password", current).put("new_password", wanted).finish(),
+  )
+}
+
+test "a member changes their password by giving the current one" with scenarios {
+  with_server(() => {
+    clara = log_in("clara")
+    expect change_password(clara, "a wrong guess", "a new password").status() == 403
+    expect change_password(clara, "clara password", "a new password").status() == 200
+    expect clara.get("/studies").status() == 401
+    expect anonymous().post("/login", `{"name":"clara","password":"a new password"}`).status()
+      == 200
   })
 }
