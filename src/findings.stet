@@ -67,7 +67,7 @@ fn list_chains(_: SignedIn<Text>, request: Request, study: Str, offset: Offset) 
   })
 }
 
-data Disputes is Json { contradictions: Report }
+data Disputes is Json { revision: Int, contradictions: Report }
 
 // This takes all of the pending batches together with what's accepted, so it shows where two
 // researchers disagree before a curator has sided with either.
@@ -78,8 +78,8 @@ fn list_contradictions(
   offset: Offset,
 ) -> Disputes {
   database.read(request, saved => {
-    _ = saved.study(study)
+    revision = saved.study(study).revision
     standing = saved.gather(study, (_, status) => status is not :withdrawn)
-    Disputes { contradictions: standing.report(offset.from) }
+    Disputes { revision, contradictions: standing.report(offset.from) }
   })
 }

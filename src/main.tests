@@ -252,7 +252,8 @@ test "two pending batches show their contradiction until one is turned down" wit
     (first, _) = (upload(clara, study, "A=B B=C"), upload(clara, study, "C!A"))
     expect clara.get("{study}/contradictions").int_at("contradictions.items.0.chain.size") == 2
     expect clara.post("{first}/withdraw", "\{}").int_at("changes.removed_chains.size") == 0
-    expect clara.get("{study}/contradictions").int_at("contradictions.total") == 0
+    settled = clara.get("{study}/contradictions")
+    expect settled.int_at("contradictions.total") == 0 and settled.int_at("revision") == 1
   })
 }
 
