@@ -20,3 +20,23 @@
 5. What a preview shows is what the curator gets, unless the study has changed in between.
 6. Only a curator changes what is accepted.
 7. An uploaded judgment is never lost or altered, even once its batch is withdrawn.
+
+## Other rules
+
+- A batch has 1 to 10,000 judgments. A study holds 100,000 in batches that aren't withdrawn, and
+  then refuses uploads with 409 `study_full`. A title has 1 to 200 characters.
+- A coin's name has 1 to 64 bytes. Invisible characters are dropped, spaces are trimmed and
+  collapsed, and accents are composed. Case counts, so "RÖ 1" and "rö 1" are two coins.
+- A judgment that compares a coin with itself refuses its whole batch. Repeated judgments are kept.
+- A coin is in a study for as long as an accepted judgment names it.
+- A die is named after its first coin, in byte order, so its name can change when its group does.
+- A contradiction is one "different" judgment. If chains tie for shortest, one of them is shown.
+- A page has 50 contradictions, or fewer once their chains reach 10,000 judgments. A chain is never cut.
+- A batch is accepted once, and withdrawing is final. To bring back a judgment that was withdrawn or
+  left out, upload it again.
+- Every member can read every study. A curator may accept their own batch.
+- An invitation's code works once, for seven days. It's void once the name is invited again, or the
+  invitee or their inviter is shut out.
+- A head curator can invite another, and can shut out a curator. Shutting out is final, and the
+  member's batches stay.
+- There's no reset for a forgotten password. Invite the person under a new name.
