@@ -7,7 +7,7 @@ import ./cabinet {
   add_member, invite, join, log_in, open_study, server_settings, try_upload, upload,
 }
 import ./judgments { Judgment }
-import ./model { Drawn, judged }
+import ./model { Cited, Drawn, judged, Shown }
 import ./state { Status }
 
 fn with_server(scene: fn()) { scenarios.run(main, settings: server_settings, scene) }
@@ -257,16 +257,80 @@ test "two pending batches show their contradiction until one is turned down" wit
   })
 }
 
+test "a contradiction cites each judgment as it was uploaded" with scenarios {
+  with_server(() => {
+    clara = log_in("clara")
+    study = open_study(clara)
+    first = upload(clara, study, "A=C/back A=C B=A/back")
+    second = upload(clara, study, "B=C/back A!C/back")
+    expect clara.post("{first}/accept", `{"leave_out":[0]}`).status() == 200
+
+    (one, two) = (id_of(first), id_of(second))
+    expected = Shown {
+      judgment: Cited { batch: two, index: 1, a: "A", b: "C", side: :back, verdict: :different },
+      chain: [
+        Cited { batch: one, index: 2, a: "B", b: "A", side: :back, verdict: :same },
+        Cited { batch: two, index: 0, a: "B", b: "C", side: :back, verdict: :same },
+      ],
+    }
+
+    replies = [
+      clara.get("{study}/contradictions"),
+      clara.post("{second}/accept/preview", "\{}"),
+      clara.post("{second}/accept", "\{}"),
+    ]
+
+    for reply in replies {
+      expect reply.json_at("contradictions.items") == json.encode([expected])
+    }
+  })
+}
+
+fn id_of(path: Str) -> Text { path.cut_last('/').1 else panic("a path has a slash") }
+
 // A decision is on the batch from this many uploads ago, or else on the oldest.
 type Age = Int where 0 <= it <= 2
+type Index = Int where 0 <= it <= 5
 type SmallBatch = List<Drawn> where 1 <= it.size <= 6
-type Step = upload(SmallBatch) | accept(Age) | accept_without_first(Age) | withdraw(Age) | crash
+type Step = upload(SmallBatch) | accept(Age) | accept_without(Age, Index) | withdraw(Age) | crash
 type Steps = List<Step> where it.size <= 14
 
-data ModelBatch { path: Text, judgments: List<Judgment>, status: Status = :pending }
+data ModelBatch {
+  path: Text,
+  judgments: List<Judgment>,
+  status: Status = :pending,
+  left_out: List<Int> = [],
+}
+
+fn cited_in(batches: [ModelBatch], statuses: [Status]) -> List<Cited> {
+  var cited = List<Cited>()
+  for batch in batches {
+    for index, it in batch.judgments {
+      if not statuses.has(batch.status) or batch.left_out.has(index) { continue }
+      Judgment { a, b, side, verdict } = it
+      cited.push(Cited { batch: id_of(batch.path), index, a, b, side, verdict })
+    }
+  }
+
+  cited
+}
 
 fn in_model(batches: [ModelBatch], statuses: [Status]) -> List<Judgment> {
-  batches.filter(it => statuses.has(it.status)).flat_map(it => it.judgments)
+  cited_in(batches, statuses).map(it => it.judgment())
+}
+
+// Checks a first page of contradictions, and those that follow it, against the model.
+fn check_contradictions(first: Reply, cited: [Cited], read_from: fn(Int) -> Reply) {
+  total = first.int_at("contradictions.total")
+  expect total == model.contradiction_count(cited.map(it => it.judgment()))
+  var shown = json.decode<List<Shown>>(first.json_at("contradictions.items"))
+  while shown.size < total {
+    more = json.decode<List<Shown>>(read_from(shown.size).json_at("contradictions.items"))
+    expect not more.is_empty()
+    shown.append(more)
+  }
+
+  model.check_shown(shown, cited)
 }
 
 // Previews and makes a decision that should leave the batch as `decided`, and checks both replies.
@@ -292,7 +356,8 @@ fn decide(
   expect replies.map(reply => reply.status()) == [200, if count > 0 { 409 } else { 200 }]
   for reply in replies {
     if count > 0 {
-      expect reply.int_at("contradictions.total") == count
+      cited = cited_in(then, [:accepted])
+      check_contradictions(reply, cited, from => clara.post("{path}/preview?from={from}", body))
     } else {
       expect reply.json_at("changes") == json.encode(model.changes(before, after))
     }
@@ -313,14 +378,14 @@ fn agrees_with_model(steps: [Step]) {
         path = "{study}/batches/{try_upload(clara, study, judgments).text_at("id")}"
         batches.push(ModelBatch { path, judgments })
       }
-      :accept(age) | :accept_without_first(age) | :withdraw(age) => {
+      :accept(age) | :accept_without(age, _) | :withdraw(age) => {
         if batches.is_empty() { continue }
         at = max(batches.size - 1 - age, 0)
         var decided = copy batches[at], body = "\{}"
         decided.status = if step is :withdraw(_) { :withdrawn } else { :accepted }
-        if step is :accept_without_first(_) {
-          if not decided.judgments.is_empty() { decided.judgments.remove(0) }
-          body = `{"leave_out":[0]}`
+        if step is :accept_without(_, index) {
+          decided.left_out = [index % decided.judgments.size]
+          body = json.object().put("leave_out", decided.left_out).finish()
         }
 
         decide(clara, edit batches, at, body, decided)
@@ -333,8 +398,11 @@ fn agrees_with_model(steps: [Step]) {
 
     chains = model.chains(in_model(batches, [:accepted]))
     expect clara.get("{study}/chains").json_at("chains") == json.encode(chains)
-    count = model.contradiction_count(in_model(batches, [:pending, :accepted]))
-    expect clara.get("{study}/contradictions").int_at("contradictions.total") == count
+    check_contradictions(
+      clara.get("{study}/contradictions"),
+      cited_in(batches, [:pending, :accepted]),
+      from => clara.get("{study}/contradictions?from={from}"),
+    )
   }
 }
 

@@ -1,5 +1,6 @@
 // A slow and plain model of a die study, written from the spec. It calls none of the service's
 // code.
+import json { Json }
 import ./judgments { Coin, Judgment, Side, Verdict }
 import ./production { Chain, Changes, Counts, Pairing }
 
@@ -123,4 +124,27 @@ pub fn contradiction_count(judgments: [Judgment]) -> Int {
   judgments.count(
     it => it.verdict is :different and distance(judgments, [it.side], it.a, it.b) is not none
   )
+}
+
+// A judgment with the place where it was uploaded, and a contradiction, as a client reads them.
+pub data Cited { batch: Text, index: Int, a: Coin, b: Coin, side: Side, verdict: Verdict }
+pub data Shown { judgment: Cited, chain: List<Cited> }
+pub Shown is Json
+
+pub fn Cited.judgment(self) -> Judgment {
+  Judgment { a: @a, b: @b, side: @side, verdict: @verdict }
+}
+
+// Expects each contradiction among `cited` to be shown once, with a shortest chain made of them.
+pub fn check_shown(shown: [Shown], cited: [Cited]) {
+  judgments = cited.map(it => it.judgment())
+  expect shown.size == contradiction_count(judgments)
+  for denial in cited {
+    if denial.verdict is :same { continue }
+    shortest = distance(judgments, [denial.side], denial.a, denial.b) else continue
+    chains = shown.filter(it => it.judgment == denial).map(it => it.chain)
+    expect chains.map(chain => chain.size) == [shortest]
+    expect chains[0].all(link => cited.has(link))
+    expect is_chain_against(denial.judgment(), chains[0].map(link => link.judgment()))
+  }
 }
