@@ -27,6 +27,5 @@ test "coins share a die just where the model connects them" (drawn: List<Drawn>,
 
 test "the listed groups are the model's" (drawn: List<Drawn>, side: Side) {
   judgments = model.judgments_of(drawn)
-  by_first = model.coins_in(judgments).group_by(coin => model.first_with(judgments, [side], coin))
-  expect Dies.of(judgments).groups(side) == by_first.values()
+  expect Dies.of(judgments).groups(side) == model.dies(judgments, side).map(die => die.coins)
 }

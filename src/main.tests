@@ -6,7 +6,7 @@ import server/scenarios { Reply, TestClient, anonymous, as_user, kill, start }
 import ./cabinet {
   add_member, invite, join, log_in, open_study, server_settings, try_upload, upload,
 }
-import ./judgments { Judgment }
+import ./judgments { Coin, Judgment, Side, Verdict }
 import ./model { Cited, Drawn, judged, Shown }
 import ./state { Status }
 
@@ -237,6 +237,11 @@ test "a study shows the dies and chains of what's accepted, and nothing else" wi
     expect rita.get("{study}/dies/front").json_at("dies.0") == `{"name":"A","coins":["A","C"]}`
     expect rita.get("{study}/dies/back?from=1").json_at("dies.0")
       == `{"name":"B","coins":["B","C"]}`
+    for part in ["", "/chains", "/dies/front", "/dies/back", "/contradictions"] {
+      expect rita.get("{study}{part}").int_at("revision") == 1
+      expect rita.get("{other}{part}").int_at("revision") == 0
+    }
+
     expect rita.get("{study}/dies/edge").status() == 404
     expect rita.get(other).int_at("counts.coins") == 0
     for part in ["", "/chains", "/dies/front", "/contradictions", "/batches"] {
@@ -334,19 +339,20 @@ fn check_contradictions(first: Reply, cited: [Cited], read_from: fn(Int) -> Repl
 }
 
 // Previews and makes a decision that should leave the batch as `decided`, and checks both replies.
+// Returns false if it was refused.
 fn decide(
   clara: TestClient,
   edit batches: List<ModelBatch>,
   at: Int,
   body: Str,
   decided: ModelBatch,
-) {
+) -> Bool {
   is_accepting = decided.status is :accepted
   path = "{decided.path}/{if is_accepting { "accept" } else { "withdraw" }}"
   replies = [clara.post("{path}/preview", body), clara.post(path, body)]
   if batches[at].status is :withdrawn or batches[at].status == decided.status {
     expect replies.all(reply => reply.status() == 409)
-    return
+    return false
   }
 
   var then = copy batches
@@ -364,12 +370,15 @@ fn decide(
   }
 
   if count == 0 { batches = then }
+  count == 0
 }
+
+data Uploaded is json.Json { a: Coin, b: Coin, side: Side, verdict: Verdict }
 
 fn agrees_with_model(steps: [Step]) {
   clara = log_in("clara")
   study = open_study(clara)
-  var batches = List<ModelBatch>()
+  var batches = List<ModelBatch>(), decisions = 0
   for step in steps {
     match step {
       :upload(drawn) => {
@@ -388,7 +397,7 @@ fn agrees_with_model(steps: [Step]) {
           body = json.object().put("leave_out", decided.left_out).finish()
         }
 
-        decide(clara, edit batches, at, body, decided)
+        if decide(clara, edit batches, at, body, decided) { decisions += 1 }
       }
       :crash => {
         kill()
@@ -396,13 +405,44 @@ fn agrees_with_model(steps: [Step]) {
       }
     }
 
-    chains = model.chains(in_model(batches, [:accepted]))
-    expect clara.get("{study}/chains").json_at("chains") == json.encode(chains)
-    check_contradictions(
-      clara.get("{study}/contradictions"),
-      cited_in(batches, [:pending, :accepted]),
-      from => clara.get("{study}/contradictions?from={from}"),
-    )
+    check_study(clara, study, batches, decisions)
+  }
+
+  // Whatever was decided, each batch still reads as it was uploaded.
+  for batch in batches {
+    shown = json.decode<List<Uploaded>>(clara.get(batch.path).json_at("judgments"))
+    expect shown.map(it => Judgment { a: it.a, b: it.b, side: it.side, verdict: it.verdict })
+      == batch.judgments
+  }
+}
+
+// Checks all that can be read about a study.
+fn check_study(clara: TestClient, study: Str, batches: [ModelBatch], decisions: Int) {
+  [summary, fronts, backs, chains, disputes] = [
+    "", "/dies/front", "/dies/back", "/chains", "/contradictions",
+  ].map(part => {
+    reply = clara.get("{study}{part}")
+    expect reply.int_at("revision") == decisions
+    reply
+  }) else panic("there's a reply for each part")
+
+  accepted = in_model(batches, [:accepted])
+  expect summary.json_at("counts") == json.encode(model.counts(accepted))
+  expect fronts.json_at("dies") == json.encode(model.dies(accepted, :front))
+  expect backs.json_at("dies") == json.encode(model.dies(accepted, :back))
+  expect chains.json_at("chains") == json.encode(model.chains(accepted))
+  check_contradictions(
+    disputes,
+    cited_in(batches, [:pending, :accepted]),
+    from => clara.get("{study}/contradictions?from={from}"),
+  )
+
+  listed = clara.get("{study}/batches")
+  expect listed.int_at("batches.size") == batches.size
+  for at, batch in batches {
+    expect listed.text_at("batches.{at}.id") == id_of(batch.path)
+    expect listed.text_at("batches.{at}.status") == batch.status.name
+    expect listed.json_at("batches.{at}.left_out") == json.encode(batch.left_out)
   }
 }
 

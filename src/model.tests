@@ -74,6 +74,14 @@ pub fn first_with(judgments: [Judgment], sides: [Side], coin: Str) -> Coin {
     else panic("no judgment names this coin")
 }
 
+pub data Die { name: Coin, coins: List<Coin> }
+pub Die is Json
+
+pub fn dies(judgments: [Judgment], side: Side) -> List<Die> {
+  by_first = coins_in(judgments).group_by(coin => first_with(judgments, [side], coin))
+  by_first.map((name, coins) => Die { name, coins })
+}
+
 pub fn chains(judgments: [Judgment]) -> List<Chain> {
   var found = List<Chain>()
   for first in coins_in(judgments) {
