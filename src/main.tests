@@ -224,6 +224,66 @@ test "a preview pages through contradictions that don't fit in one reply" with s
   })
 }
 
+// Follows a list's `next` to its end, and returns the items of each page.
+fn pages(client: TestClient, path: Str, field: Str) -> List<List<json.RawJson>> {
+  var found = List<List<json.RawJson>>(), query = ""
+  loop {
+    expect found.size < 5  // A list that ignored `from` would never end.
+    reply = client.get("{path}{query}")
+    found.push(json.decode<List<json.RawJson>>(reply.json_at(field)))
+    if not reply.contains(`"next"`) { return found }
+    query = "?from={reply.text_at("next").percent_encode()}"
+  }
+}
+
+// One text field of every item on these pages.
+fn listed_in(all: [List<json.RawJson>], field: Str) -> List<Text> {
+  all.flat_map(page => page.map(item => item.decode<json.Tree>().at(field).text()))
+}
+
+test "the pages of studies and of batches reach each one, oldest first" with scenarios {
+  with_server(() => {
+    clara = log_in("clara")
+    studies = List.filled_by(101, _ => open_study(clara))
+    batches = List.filled_by(101, _ => upload(clara, studies[0], "A=B"))
+    _ = upload(clara, studies[1], "A=B")
+
+    (paths, field) = each((studies, "studies"), (batches, "batches"))
+    found = pages(clara, paths[0].cut_last('/').0, field)
+    expect found.map(page => page.size) == [100, 1]
+    expect listed_in(found, "id") == paths.map(path => id_of(path))
+  })
+}
+
+test "the pages of dies and of chains reach each one, in the order of their coins" with scenarios {
+  with_server(() => {
+    clara = log_in("clara")
+    study = open_study(clara)
+    coins = List.filled_by(1_002, number => number.zero_pad(4))
+    batch = upload(clara, study, coins.chunks(2).map(pair => pair.join("!")).reversed().join(" "))
+    added = clara.post("{batch}/accept", "\{}").json_at("changes.added_chains")
+
+    for side in ["front", "back"] {
+      dies = pages(clara, "{study}/dies/{side}", "dies")
+      expect dies.map(page => page.size) == [1_000, 2] and listed_in(dies, "name") == coins
+    }
+
+    chains = pages(clara, "{study}/chains", "chains")
+    expect chains.map(page => page.size) == [1_000, 2]
+    expect json.encode(chains[0] + chains[1]) == added
+  })
+}
+
+test "the pages of a study's contradictions reach each one" with scenarios {
+  with_server(() => {
+    clara = log_in("clara")
+    (study, text) = (open_study(clara), "A=B " + "A!B ".repeat(101))
+    batch = ModelBatch { path: upload(clara, study, text), judgments: judged(text) }
+    check_study(clara, study, [batch], 0)
+    expect clara.get("{study}/contradictions?from=50").int_at("contradictions.next") == 100
+  })
+}
+
 test "a study shows the dies and chains of what's accepted, and nothing else" with scenarios {
   with_server(() => {
     clara = log_in("clara")
