@@ -61,8 +61,9 @@ Bodies are JSON. Members send `Authorization: Bearer TOKEN`. A write that repeat
 - **Send a preview's `revision` with the decision,** and it gets 409 `study_changed` if any other
   decision has come between.
 - **If a list has a `next`,** ask again with `?from=NEXT` for more. For the rest of a refused
-  acceptance's contradictions, ask its preview. A changed `revision` means that the list may have
-  shifted.
+  acceptance's contradictions, ask its preview. If `revision` changes between pages, the list may
+  have shifted, so start it again. A study's contradictions also shift with an upload, so their
+  pages have a count of `uploads` to watch as well.
 
 ## What's proved, and what isn't
 

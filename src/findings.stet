@@ -67,7 +67,9 @@ fn list_chains(_: SignedIn<Text>, request: Request, study: Str, offset: Offset) 
   })
 }
 
-data Disputes is Json { revision: Int, contradictions: Report }
+// Pending batches count here, so an upload can shift the pages as a decision can. `uploads` is the
+// number of batches that the study has ever had, which shows that as `revision` shows a decision.
+data Disputes is Json { revision: Int, uploads: Int, contradictions: Report }
 
 // This takes all of the pending batches together with what's accepted, so it shows where two
 // researchers disagree before a curator has sided with either.
@@ -80,6 +82,7 @@ fn list_contradictions(
   database.read(request, saved => {
     revision = saved.study(study).revision
     standing = saved.gather(study, (_, status) => status is not :withdrawn)
-    Disputes { revision, contradictions: standing.report(offset.from) }
+    uploads = saved.batches.count_under(study)
+    Disputes { revision, uploads, contradictions: standing.report(offset.from) }
   })
 }

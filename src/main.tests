@@ -284,6 +284,28 @@ test "the pages of a study's contradictions reach each one" with scenarios {
   })
 }
 
+test "a reader can tell that an upload has shifted the pages of contradictions" with scenarios {
+  with_server(() => {
+    clara = log_in("clara")
+    (study, other) = (open_study(clara), open_study(clara))
+    denial = upload(clara, study, "X!Y")
+    _ = upload(clara, study, "A=B " + "A!B ".repeat(60))
+    _ = upload(clara, other, "X=Y")
+    first = clara.get("{study}/contradictions")
+    expect first.int_at("uploads") == 2
+
+    _ = upload(clara, study, "X=Y")
+    second = clara.get("{study}/contradictions?from=50")
+    expect second.json_at("contradictions.items.0") == first.json_at("contradictions.items.49")
+    expect second.int_at("uploads") == 3
+    expect clara.get("{study}/contradictions").text_at("contradictions.items.0.judgment.a") == "X"
+
+    // An upload changes nothing that's accepted, so it leaves a curator's preview good.
+    expect second.int_at("revision") == 0
+    expect clara.post("{denial}/accept", `{"revision":0}`).status() == 200
+  })
+}
+
 test "a study shows the dies and chains of what's accepted, and nothing else" with scenarios {
   with_server(() => {
     clara = log_in("clara")
@@ -491,6 +513,7 @@ fn check_study(clara: TestClient, study: Str, batches: [ModelBatch], decisions: 
   expect fronts.json_at("dies") == json.encode(model.dies(accepted, :front))
   expect backs.json_at("dies") == json.encode(model.dies(accepted, :back))
   expect chains.json_at("chains") == json.encode(model.chains(accepted))
+  expect disputes.int_at("uploads") == batches.size
   check_contradictions(
     disputes,
     cited_in(batches, [:pending, :accepted]),
