@@ -94,6 +94,19 @@ pub const database = saved_state.Database<State>.new()
 // Any other change to a batch is a decision.
 fn is_upload(was: Batch?, now: Batch?) -> Bool { was is none and now?.status() == :pending }
 
+// A batch's life, in which `none` is before its upload.
+table is_next(was: Status?, now: Status?) -> Bool {
+  none            | some(:pending)                      => true
+  some(:pending)  | some(:accepted) or some(:withdrawn) => true
+  some(:accepted) | some(:withdrawn)                    => true
+  _               | _                                   => false
+}
+
+// Whether a step in a batch's life is either as it was, or signed by whoever is making this change.
+fn is_signed(was: Signature?, now: Signature?, tx: Tx) -> Bool {
+  now == was or now == signature(tx)
+}
+
 pub State is saved_state.Stored {
   keeps_members = true
 
@@ -115,11 +128,40 @@ pub State is saved_state.Stored {
 
     tx.guard_rule("uploaded judgments are never lost or altered", is_kept)
 
+    is_in_order = batches.all_changes(before.batches, (_, was, now) => {
+      is_next(was?.status(), now?.status())
+    })
+
+    tx.guard_rule("a batch is accepted once, and withdrawing is final", is_in_order)
+
+    is_only_added_to = batches.all_changes(before.batches, (_, was, now) => {
+      earlier = was else return true
+      now is some(later)
+        and (later.title, later.size, later.uploaded)
+          == (earlier.title, earlier.size, earlier.uploaded)
+        and (earlier.accepted is none or later.accepted == earlier.accepted)
+    })
+
+    tx.guard_rule("a batch's upload and acceptance are never rewritten", is_only_added_to)
+
+    is_attributed = batches.all_changes(before.batches, (_, was, now) => {
+      is_signed(was?.uploaded, now?.uploaded, tx)
+        and is_signed(was?.accepted?.signature, now?.accepted?.signature, tx)
+        and is_signed(was?.withdrawn, now?.withdrawn, tx)
+    })
+
+    tx.guard_rule("nobody uploads or decides in another's name", is_attributed)
+
+    // A revision that came round again would let a stale preview pass for a fresh one.
     is_counted = batches.all_changes(before.batches, ((study, _), was, now) => {
       is_upload(was, now) or studies.get(study)?.revision != before.studies.get(study)?.revision
     })
+      and studies.all_changes(before.studies, (_, was, now) => {
+        earlier = was else return true
+        now is some(later) and later.revision >= earlier.revision
+      })
 
-    tx.guard_rule("each decision gives its study a new revision", is_counted)
+    tx.guard_rule("each decision gives its study a revision that it never had", is_counted)
 
     // Only accepting can bring in a contradiction, since taking judgments away joins no groups.
     is_consistent = batches.all_changes(before.batches, ((study, _), _, now) => {

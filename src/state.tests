@@ -2,7 +2,7 @@
 // notice if a rule were weakened.
 import ./model { judged }
 
-fn signed() -> Signature { Signature { member: "clara", at: Moment.epoch() } }
+fn signed(member: Str = "clara") -> Signature { Signature { member, at: Moment.epoch() } }
 
 fn upload(edit state: State, id: Str, text: Str) {
   state.judgments.put(("study", id), judged(text))
@@ -17,30 +17,49 @@ fn revise(edit state: State) {
   expect state.studies.update("study", study => { study.revision += 1 })
 }
 
-fn accept(edit state: State, id: Str, left_out: List<Size> = []) {
+// Edits a batch and gives its study a new revision, as a decision does.
+fn decide(edit state: State, id: Str, change: fn(edit Batch)) {
   revise(edit state)
-  expect state.batches.update(("study", id), batch => {
+  expect state.batches.update(("study", id), change)
+}
+
+fn accept(edit state: State, id: Str, left_out: List<Size> = []) {
+  decide(edit state, id, batch => {
     batch.accepted = Acceptance { signature: signed(), left_out }
   })
 }
 
 fn withdraw(edit state: State, id: Str) {
-  revise(edit state)
-  expect state.batches.update(("study", id), batch => { batch.withdrawn = signed() })
+  decide(edit state, id, batch => { batch.withdrawn = signed() })
 }
 
-// Starts from a study with one accepted batch, and a pending one that contradicts it.
-fn is_allowed(role: Role, make_edit: fn(edit State)) -> Bool {
+// Starts from a study with an accepted batch, a pending one that contradicts it, one that was
+// withdrawn and one that was turned down. Returns the first rule that Clara's edit breaks.
+fn broken_rule(role: Role, make_edit: fn(edit State)) -> Text? {
   var before = State {}
   before.studies.put("study", Study { title: "Carnuntum" })
   upload(edit before, "old", "A=B A!C")
   accept(edit before, "old")
   upload(edit before, "new", "C=D B=C")
+  upload(edit before, "withdrawn", "X=Y")
+  accept(edit before, "withdrawn")
+  withdraw(edit before, "withdrawn")
+  upload(edit before, "turned down", "Y=Z")
+  withdraw(edit before, "turned down")
 
-  var after = copy before, tx = saved_state.fake_tx("someone", Moment.epoch(), role.rank)
+  var after = copy before, tx = saved_state.fake_tx("clara", Moment.epoch(), role.rank)
   make_edit(edit after)
   saved_state.run_rules(before, after, edit tx)
-  tx.broken_rule is none
+  tx.broken_rule.map(name => "{name}")
+}
+
+fn is_allowed(role: Role, make_edit: fn(edit State)) -> Bool {
+  broken_rule(role, make_edit) is none
+}
+
+// This names the rule, so that a test can't pass just because its edit breaks another.
+fn breaks(rule: Str, make_edit: fn(edit State)) -> Bool {
+  broken_rule(:head_curator, make_edit) is some(name) and name.contains(rule)
 }
 
 test "a researcher can upload, but only a curator decides" {
@@ -48,28 +67,83 @@ test "a researcher can upload, but only a curator decides" {
   is_curator = role is not :researcher
   expect is_allowed(role, state => upload(edit state, "more", "A=C"))
   expect is_allowed(role, state => accept(edit state, "new", [1])) == is_curator
-  expect is_allowed(role, state => withdraw(edit state, "old")) == is_curator
+  expect is_allowed(role, state => withdraw(edit state, each("old", "new"))) == is_curator
   expect is_allowed(role, state => state.studies.put("two", Study { title: "Two" })) == is_curator
 }
 
 test "not even a curator can save a contradiction" {
-  expect not is_allowed(:head_curator, state => accept(edit state, "new"))
-  expect not is_allowed(:head_curator, state => accept(edit state, "new", [0]))
+  expect breaks("judged different", state => accept(edit state, "new"))
+  expect breaks("judged different", state => accept(edit state, "new", [0]))
 }
 
 test "not even a curator can alter or remove what was uploaded" {
-  expect not is_allowed(:head_curator, state => upload(edit state, "new", "C=D B=E"))
-  expect not is_allowed(:head_curator, state => state.judgments.remove(("study", "new")))
-  expect not is_allowed(:head_curator, state => {
+  expect breaks("never lost", state => upload(edit state, "new", "C=D B=E"))
+  expect breaks("never lost", state => state.judgments.remove(("study", "new")))
+  expect breaks("never lost", state => {
     revise(edit state)
     state.batches.remove(("study", "new"))
   })
 }
 
+test "a withdrawn batch can't come back, or be withdrawn again" {
+  id = each("withdrawn", "turned down")
+  expect breaks("is final", state => decide(edit state, id, batch => { batch.withdrawn = none }))
+  expect breaks("is final", state => accept(edit state, id, [0]))
+  expect breaks("is final", state => {
+    decide(edit state, id, batch => { batch.withdrawn = signed("carl") })
+  })
+}
+
+test "a batch is accepted once, and only after its upload" {
+  expect breaks("accepted once", state => accept(edit state, "old", [1]))
+  expect breaks("accepted once", state => {
+    decide(edit state, "old", batch => { batch.accepted = none })
+  })
+
+  expect breaks("accepted once", state => {
+    upload(edit state, "more", "E=F")
+    accept(edit state, "more")
+  })
+}
+
+test "a decision can't rewrite a batch's past" {
+  rewrite = each(0..4)
+  expect breaks("never rewritten", state => {
+    withdraw(edit state, "old")
+    decide(edit state, "old", batch => match rewrite {
+      0 => batch.title = "Tray 2"
+      1 => batch.uploaded = signed("rita")
+      2 => batch.accepted = Acceptance { signature: signed(), left_out: [1] }
+      else => batch.accepted = none
+    })
+  })
+}
+
+test "nobody can sign for someone else" {
+  expect breaks("another's name", state => {
+    upload(edit state, "more", "E=F")
+    decide(edit state, "more", batch => { batch.uploaded = signed("rita") })
+  })
+
+  forged = Acceptance { signature: signed("carl"), left_out: [1] }
+  expect breaks("another's name", state => {
+    decide(edit state, "new", batch => { batch.accepted = forged })
+  })
+
+  expect breaks("another's name", state => {
+    decide(edit state, "old", batch => { batch.withdrawn = signed("carl") })
+  })
+}
+
 test "a decision can't leave the revision as it was" {
-  expect not is_allowed(:head_curator, state => {
+  expect breaks("revision", state => {
     study = state.study("study")
     withdraw(edit state, "old")
     state.studies.put("study", study)
   })
+}
+
+test "a study can't go back to an earlier revision, or be removed" {
+  expect breaks("revision", state => state.studies.put("study", Study { title: "Carnuntum" }))
+  expect breaks("revision", state => state.studies.remove("study"))
 }
