@@ -119,20 +119,24 @@ pub State is saved_state.Stored {
         is_upload(was, now) or tx.role >= Role.curator.rank
       })
 
-    tx.guard_rule("only a curator changes a study or decides on a batch", by_curator)
+    kept_roles = tx.keeps_rule("only a curator changes a study or decides on a batch", by_curator)
+    proved require kept_roles
 
     is_kept = judgments.all_old_rows(before.judgments, _ => false)
-      and batches.all_changes(before.batches, (key, _, now) => {
-        now is some(batch) and judgments.read(key, list => list.size) == batch.size
+      and batches.all_changes(before.batches, (key, was, now) => {
+        now is some(batch)
+          and (was?.size == batch.size or judgments.read(key, list => list.size) == batch.size)
       })
 
-    tx.guard_rule("uploaded judgments are never lost or altered", is_kept)
+    kept_judgments = tx.keeps_rule("uploaded judgments are never lost or altered", is_kept)
+    proved require kept_judgments
 
     is_in_order = batches.all_changes(before.batches, (_, was, now) => {
       is_next(was?.status(), now?.status())
     })
 
-    tx.guard_rule("a batch is accepted once, and withdrawing is final", is_in_order)
+    kept_order = tx.keeps_rule("a batch is accepted once, and withdrawing is final", is_in_order)
+    proved require kept_order
 
     is_only_added_to = batches.all_changes(before.batches, (_, was, now) => {
       earlier = was else return true
@@ -142,7 +146,9 @@ pub State is saved_state.Stored {
         and (earlier.accepted is none or later.accepted == earlier.accepted)
     })
 
-    tx.guard_rule("a batch's upload and acceptance are never rewritten", is_only_added_to)
+    kept_past =
+      tx.keeps_rule("a batch's upload and acceptance are never rewritten", is_only_added_to)
+    proved require kept_past
 
     is_attributed = batches.all_changes(before.batches, (_, was, now) => {
       is_signed(was?.uploaded, now?.uploaded, tx)
@@ -150,7 +156,8 @@ pub State is saved_state.Stored {
         and is_signed(was?.withdrawn, now?.withdrawn, tx)
     })
 
-    tx.guard_rule("nobody uploads or decides in another's name", is_attributed)
+    kept_names = tx.keeps_rule("nobody uploads or decides in another's name", is_attributed)
+    proved require kept_names
 
     // A revision that came round again would let a stale preview pass for a fresh one.
     is_counted = batches.all_changes(before.batches, ((study, _), was, now) => {
@@ -161,7 +168,9 @@ pub State is saved_state.Stored {
         now is some(later) and later.revision >= earlier.revision
       })
 
-    tx.guard_rule("each decision gives its study a revision that it never had", is_counted)
+    kept_count =
+      tx.keeps_rule("each decision gives its study a revision that it never had", is_counted)
+    proved require kept_count
 
     // Only accepting can bring in a contradiction, since taking judgments away joins no groups.
     is_consistent = batches.all_changes(before.batches, ((study, _), _, now) => {

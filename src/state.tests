@@ -85,6 +85,19 @@ test "not even a curator can alter or remove what was uploaded" {
   })
 }
 
+test "a batch is saved with all of its judgments" {
+  batch = Batch { title: "Tray 1", size: 2, uploaded: signed() }
+  expect breaks("never lost", state => state.batches.put(("study", "more"), batch))
+  expect breaks("never lost", state => {
+    upload(edit state, "more", "E=F")
+    state.batches.put(("study", "more"), batch)
+  })
+
+  expect breaks("never lost", state => decide(edit state, "old", old_batch => {
+    old_batch.size = 1
+  }))
+}
+
 test "a withdrawn batch can't come back, or be withdrawn again" {
   id = each("withdrawn", "turned down")
   expect breaks("is final", state => decide(edit state, id, batch => { batch.withdrawn = none }))
