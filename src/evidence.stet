@@ -1,11 +1,16 @@
 // Judgments that are gathered from several batches, along with where each came from.
 import json { Json }
-import ./contradictions
+import ./connection { is_shortest, Walk }
+import ./contradictions { contradicted }
 import ./judgments { Judgment, Side, Verdict }
 
-data Source { batch: Text, index: Size }
+pub data Source { batch: Text, index: Size }
 
-pub type Evidence { pub readonly judgments: List<Judgment> = [], sources: List<Source> = [] }
+pub type Evidence {
+  pub readonly judgments: List<Judgment> = [],
+  pub readonly sources: List<Source> = [],
+}
+  claim @sources.size == @judgments.size
 
 pub fn Evidence.new() -> Evidence { Evidence {} }
 
@@ -26,21 +31,67 @@ data Contradiction { judgment: Citation, chain: List<Citation> }
 pub data Report { total: Size, items: List<Contradiction>, next: Int? }
 pub Report is Json
 
+// Whether `cited` quotes the judgment at this position, and says where it came from.
+spec fn Evidence.quotes(self, at: Int, cited: Citation) -> Bool {
+  @sources.get(at) is some(source)
+    and @judgments.get(at) is some(judgment)
+    and cited.batch == source.batch
+    and cited.index == source.index
+    and cited.a == judgment.a
+    and cited.b == judgment.b
+    and cited.side == judgment.side
+    and cited.verdict == judgment.verdict
+}
+
+// Whether `shown` quotes the judgment at `denial`, and then each step of a shortest chain between
+// its coins.
+spec fn Evidence.explains(self, denial: Int, shown: Contradiction) -> Bool {
+  @quotes(denial, shown.judgment) and @judgments.get(denial) is some(denied) and any walk: Walk {
+    is_shortest(@judgments, denied.side, walk.steps, denied.a, denied.b)
+      and shown.chain.size == walk.steps.size
+      and every step, link in shown.chain { @quotes(walk.steps[step], link) }
+  }
+}
+
+// Whether this is the page of contradictions that follows the first `from` of them.
+pub spec fn Evidence.is_reported_by(self, from: Int, report: Report) -> Bool {
+  denials = contradicted(@judgments)
+  end = from + report.items.size
+  report.total == denials.size
+    and report.items.is_empty() == (from >= denials.size)
+    and (if end < denials.size {
+      report.next is some(next) and next == end
+    } else {
+      report.next is none
+    })
+    and every at, shown in report.items {
+      denials.get(from + at) is some(denial) and @explains(denial, shown)
+    }
+}
+
 // Returns a page of contradictions, after skipping `from` of them.
 pub fn Evidence.report(self, from: Size) -> Report {
+  claim @is_reported_by(from, result)
+
   page = contradictions.page(@judgments, from)
   end = from + page.items.size
   Report {
     total: page.total,
-    items: page.items.map(it => Contradiction {
-      judgment: @cite(it.denial),
-      chain: it.chain.map(at => @cite(at)),
-    }),
+    items: page.items.map(it => @show(it)),
     next: if end < page.total { end } else { none },
   }
 }
 
+fn Evidence.show(self, found: contradictions.Contradiction) -> Contradiction {
+  claim if contradictions.is_explained(@judgments, found) { @explains(found.denial, result) }
+
+  spec walk = Walk { steps: found.chain }
+  Contradiction { judgment: @cite(found.denial), chain: found.chain.map(at => @cite(at)) }
+}
+
 fn Evidence.cite(self, at: Size) -> Citation {
+  claim @quotes(at, result)
+
   Source { batch, index } = @sources[at]
   Judgment { a, b, side, verdict } = @judgments[at]
   Citation { batch, index, a, b, side, verdict }
