@@ -62,7 +62,7 @@ fn weigh_withdrawal(saved: State, key: BatchKey, wanted: Withdrawing) -> Answer 
   }
 
   revision = check_revision(saved, study, wanted.revision)
-  remaining = saved.gather(study, (other, status) => status is :accepted and other != id)
+  remaining = saved.accepted_without(study, id)
   Answer {
     revision,
     changes: production.changes(saved.accepted(study).judgments, remaining.judgments),

@@ -14,10 +14,45 @@ pub type Evidence {
 
 pub fn Evidence.new() -> Evidence { Evidence {} }
 
+// Whether this has that judgment, from that source.
+pub spec fn Evidence.has(self, source: Source, judgment: Judgment) -> Bool {
+  any at in 0..@sources.size { @sources[at] == source and @judgments.get(at) == judgment }
+}
+
+// Whether no judgment was gathered twice, which would show its contradiction twice.
+pub spec fn Evidence.has_no_repeats(self) -> Bool { @sources.all_distinct(source => source) }
+
 // Adds a batch's judgments, apart from those whose indexes are in `left_out`.
 pub fn Evidence.add(edit self, batch: Str, judged: [Judgment], left_out: [Size]) {
+  claim every source: Source, judgment: Judgment {
+    @has(source, judgment)
+      == ((old self).has(source, judgment)
+        or (source.batch == batch
+          and judged.get(source.index) == judgment
+          and not left_out.has(source.index)))
+  }
+
+  claim if (old self).has_no_repeats() and every source in old @sources { source.batch != batch } {
+    @has_no_repeats()
+  }
+
   skipped = Set.of(left_out)
   for index, judgment in judged {
+    invariant every source: Source, done: Judgment {
+      @has(source, done)
+        == ((old self).has(source, done)
+          or (source.batch == batch
+            and source.index < index
+            and judged.get(source.index) == done
+            and not left_out.has(source.index)))
+    }
+
+    invariant if (old self).has_no_repeats()
+        and every source in old @sources { source.batch != batch } {
+      @has_no_repeats()
+        and every source in @sources { source.batch != batch or source.index < index }
+    }
+
     if skipped.has(index) { continue }
     @judgments.push(judgment)
     @sources.push(Source { batch, index })

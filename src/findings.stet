@@ -81,8 +81,7 @@ fn list_contradictions(
 ) -> Disputes {
   database.read(request, saved => {
     revision = saved.study(study).revision
-    standing = saved.gather(study, (_, status) => status is not :withdrawn)
     uploads = saved.batches.count_under(study)
-    Disputes { revision, uploads, contradictions: standing.report(offset.from) }
+    Disputes { revision, uploads, contradictions: saved.standing(study).report(offset.from) }
   })
 }

@@ -4,7 +4,7 @@ import json { Json }
 import server/saved_state { Tx }
 import server/store
 import ./contradictions
-import ./evidence { Evidence }
+import ./evidence { Evidence, Source }
 import ./judgments { Judgment }
 
 // The head curator comes from the settings, and is the one who can shut out another curator.
@@ -72,16 +72,85 @@ pub fn State.judgments_of(self, key: BatchKey) -> List<Judgment> {
   error.found(@judgments.get(key))
 }
 
+// Whether this judgment was uploaded at `source`, and wasn't left out or withdrawn. These two read
+// the rows' own fields, and share no helper with the code that they describe.
+pub spec fn State.stands(self, study: Text, source: Source, judgment: Judgment) -> Bool {
+  @batches.row((study, source.batch)) is some(batch)
+    and batch.withdrawn is none
+    and not (batch.accepted is some(acceptance) and acceptance.left_out.has(source.index))
+    and @judgments.row((study, source.batch)) is some(judged)
+    and judged.get(source.index) == judgment
+}
+
+// Whether it also has been accepted.
+pub spec fn State.accepts(self, study: Text, source: Source, judgment: Judgment) -> Bool {
+  @stands(study, source, judgment) and @batches.row((study, source.batch))?.accepted is not none
+}
+
 // The judgments that a study's die groups rest on.
 pub fn State.accepted(self, study: Str) -> Evidence {
+  claim result.has_no_repeats()
+  claim every source: Source, judgment: Judgment {
+    result.has(source, judgment) == @accepts(study, source, judgment)
+  }
+
   @gather(study, (_, status) => status is :accepted)
 }
 
-// The judgments of the batches that are wanted, oldest first, without any that were left out.
-pub fn State.gather(self, study: Str, is_wanted: fn(Str, Status) -> Bool) -> Evidence {
+// Those that would be left if one batch were withdrawn.
+pub fn State.accepted_without(self, study: Str, batch: Str) -> Evidence {
+  claim every source: Source, judgment: Judgment {
+    result.has(source, judgment) == (@accepts(study, source, judgment) and source.batch != batch)
+  }
+
+  @gather(study, (id, status) => status is :accepted and id != batch)
+}
+
+// The accepted judgments together with all that are pending.
+pub fn State.standing(self, study: Str) -> Evidence {
+  claim result.has_no_repeats()
+  claim every source: Source, judgment: Judgment {
+    result.has(source, judgment) == @stands(study, source, judgment)
+  }
+
+  @gather(study, (_, _) => true)
+}
+
+// The judgments of the batches that are wanted, oldest first, without any that were left out or
+// withdrawn.
+fn State.gather(self, study: Str, is_wanted: fn(Str, Status) -> Bool) -> Evidence {
+  claim result.has_no_repeats()
+  claim every source: Source, judgment: Judgment {
+    result.has(source, judgment)
+      == (@stands(study, source, judgment)
+        and @batches.row((study, source.batch)) is some(batch)
+        and is_wanted(source.batch, batch.status()))
+  }
+
+  rows = @batches.all().under(study).to_list()
+  prove every (key, _) in rows { key.0 == study }
+  prove rows.all_distinct(row => row.0)
+  prove every id: Text {
+    if @batches.row((study, id)) is not none {
+      any row in rows { row.0.1 == id }
+    }
+  }
+
   var found = Evidence.new()
-  for (key, batch) in @batches.all().under(study).to_list() {
-    if not is_wanted(key.1, batch.status()) { continue }
+  for done, (key, batch) in rows {
+    invariant found.has_no_repeats()
+    invariant every source in found.sources {
+      any at in 0..done { rows[at].0.1 == source.batch }
+    }
+
+    invariant every source: Source, judgment: Judgment {
+      found.has(source, judgment)
+        == (@stands(study, source, judgment) and any at in 0..done {
+          rows[at].0.1 == source.batch and is_wanted(source.batch, rows[at].1.status())
+        })
+    }
+
+    if batch.status() is :withdrawn or not is_wanted(key.1, batch.status()) { continue }
     judged = @judgments.get(key) else panic("a batch is saved with its judgments")
     found.add(key.1, judged, batch.left_out())
   }
