@@ -25,6 +25,26 @@ pub spec fn connected(judgments: [Judgment], side: Side, a: Coin, b: Coin) -> Bo
   any walk: Walk { leads(judgments, side, walk.steps, a, b) }
 }
 
+pub spec fn is_named(judgments: [Judgment], coin: Coin) -> Bool {
+  any judgment in judgments { judgment.a == coin or judgment.b == coin }
+}
+
+pub spec fn is_in_order(coins: [Coin]) -> Bool {
+  every j in 0..coins.size, i in 0..j { coins[i] < coins[j] }
+}
+
+// Whether `coins` has each coin that the judgments name, once, and no other.
+pub spec fn are_coins_of(judgments: [Judgment], coins: [Coin]) -> Bool {
+  is_in_order(coins) and every coin: Coin { coins.has(coin) == is_named(judgments, coin) }
+}
+
+// Whether this is the first coin of its die. Each die has just one, and is named after it.
+pub spec fn is_first(judgments: [Judgment], side: Side, coin: Coin) -> Bool {
+  every other: Coin {
+    if connected(judgments, side, coin, other) { coin <= other }
+  }
+}
+
 pub spec fn is_shortest(
   judgments: [Judgment],
   side: Side,

@@ -1,6 +1,7 @@
 // Sorts coins into die groups.
 import graph { UnionFind }
-import ./connection { across, connected, leads, Walk }
+import ./connection { across, are_coins_of, connected, is_in_order, leads, Walk }
+import ./grouping
 import ./judgments { Coin, Judgment, Side }
 
 // The dies of every coin that some judgments name. A coin's number is its position in `coins`,
@@ -13,7 +14,24 @@ pub type Dies {
   numbers: Map<Coin, Size>,
 }
 
+// Whether each coin's label is the number of the first coin that's connected with it.
+pub spec fn are_labels(judgments: [Judgment], side: Side, coins: [Coin], labels: [Size]) -> Bool {
+  labels.size == coins.size
+    and (every number, label in labels { label <= number and labels[label] == label })
+    and every i in 0..coins.size, j in 0..coins.size {
+      (labels[i] == labels[j]) == connected(judgments, side, coins[i], coins[j])
+    }
+}
+
+pub spec fn Dies.are_of(self, judgments: [Judgment]) -> Bool {
+  are_coins_of(judgments, @coins)
+    and are_labels(judgments, :front, @coins, @fronts)
+    and are_labels(judgments, :back, @coins, @backs)
+}
+
 pub fn Dies.of(judgments: [Judgment]) -> Dies {
+  claim result.are_of(judgments)
+
   // Two coins share a die if, and only if, a chain of judgments says so.
   claim every side: Side, a: Coin, b: Coin {
     result.share(side, a, b) == connected(judgments, side, a, b)
@@ -45,10 +63,73 @@ pub fn Dies.share(self, side: Side, a: Coin, b: Coin) -> Bool {
 }
 
 // The coins of each die on one side.
-pub fn Dies.groups(self, side: Side) -> List<List<Coin>> {
-  var by_die = Map<Size, List<Coin>>()
-  for coin, die in @on(side) { by_die.get_or_insert(die, []).push(@coins[coin]) }
-  by_die.values()
+pub fn groups(judgments: [Judgment], side: Side) -> List<List<Coin>> {
+  // Each group is the whole of one die, and is listed once.
+  claim every coins in result {
+    coins.size > 0 and is_in_order(coins) and every coin: Coin {
+      coins.has(coin) == connected(judgments, side, coins[0], coin)
+    }
+  }
+
+  claim every j in 0..result.size, i in 0..j { result[i][0] < result[j][0] }
+  claim every coin: Coin {
+    (any coins in result { coins.has(coin) }) == connection.is_named(judgments, coin)
+  }
+
+  dies = Dies.of(judgments)
+  (all, labels) = (dies.all_numbers(), dies.on(side))
+  by_die = grouping.by_key(all, labels)
+  found = by_die.map(numbers => dies.names(numbers))
+  prove every at, coins in found {
+    coins.size > 0 and is_in_order(coins) and every coin: Coin {
+      coins.has(coin) == connected(judgments, side, coins[0], coin)
+    }
+  } by {
+    whole_group(judgments, side, dies.coins, labels, all, by_die[at], coins)
+  }
+
+  found
+}
+
+// The names of the coins that have one label are those of all that are connected with the first.
+pub proof fn whole_group(
+  judgments: [Judgment],
+  side: Side,
+  coins: [Coin],
+  labels: [Size],
+  all: [Size],
+  numbers: [Size],
+  names: [Coin],
+) {
+  require are_coins_of(judgments, coins), are_labels(judgments, side, coins, labels)
+  require all.size == coins.size, every at, number in all { number == at }
+  require numbers.size > 0, numbers == grouping.with_key_of(all, labels, numbers[0])
+  require grouping.is_ascending(numbers)
+  require names.size == numbers.size, every at, number in numbers { coins.get(number) == names[at] }
+  claim is_in_order(names)
+  claim every coin: Coin {
+    names.has(coin) == connected(judgments, side, names[0], coin)
+  } by {
+    if coins.find(coin) is some(number) {
+      prove all[number] == number
+      prove numbers.has(number) == (labels[number] == labels[numbers[0]])
+    } else {
+      connection.alone(judgments, side, names[0], coin)
+    }
+  }
+}
+
+pub fn Dies.all_numbers(self) -> List<Size> {
+  claim result.size == @coins.size and every at, number in result { number == at }
+
+  List.filled_by(@coins.size, number => number)
+}
+
+pub fn Dies.names(self, numbers: [Size]) -> List<Coin> {
+  claim result.size == numbers.size
+  claim every at, number in numbers { @coins.get(number) == result[at] }
+
+  numbers.map(number => @coins[number])
 }
 
 fn numbered(coins: [Coin]) -> Map<Coin, Size> {
@@ -61,7 +142,7 @@ fn numbered(coins: [Coin]) -> Map<Coin, Size> {
 }
 
 fn named_coins(judgments: [Judgment]) -> List<Coin> {
-  claim every judgment in judgments { result.has(judgment.a) and result.has(judgment.b) }
+  claim are_coins_of(judgments, result)
 
   var named = Set<Coin>()
   for judgment in judgments {
@@ -77,12 +158,18 @@ fn group(judgments: [Judgment], side: Side, coins: [Coin], numbers: Map<Coin, Si
   proved require every coin, number in numbers { number < coins.size and coins[number] == coin }
   proved require every judgment in judgments { numbers.has(judgment.a) and numbers.has(judgment.b) }
   claim result.size == coins.size
+  claim every number, label in result { label <= number and result[label] == label }
   claim every a, i in numbers {
     every b, j in numbers { (result[i] == result[j]) == connected(judgments, side, a, b) }
   }
 
   var sets = UnionFind.new()
   for at, judgment in judgments {
+    invariant every i in 0..coins.size {
+      0 <= sets.smallest_in_set(i) <= i
+        and sets.smallest_in_set(sets.smallest_in_set(i)) == sets.smallest_in_set(i)
+    }
+
     invariant every i in 0..coins.size, j in 0..coins.size {
       if sets.smallest_in_set(i) == sets.smallest_in_set(j) {
         connected(judgments, side, coins[i], coins[j])

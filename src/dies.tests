@@ -27,5 +27,5 @@ test "coins share a die just where the model connects them" (drawn: List<Drawn>,
 
 test "the listed groups are the model's" (drawn: List<Drawn>, side: Side) {
   judgments = model.judgments_of(drawn)
-  expect Dies.of(judgments).groups(side) == model.dies(judgments, side).map(die => die.coins)
+  expect groups(judgments, side) == model.dies(judgments, side).map(die => die.coins)
 }

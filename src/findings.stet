@@ -3,7 +3,7 @@
 import json { Json }
 import server/http { Request, SignedIn }
 import server/verbs { Verbs }
-import ./dies { Dies }
+import ./dies
 import ./evidence { Report }
 import ./judgments { Coin, Side }
 import ./production { Chain, Counts }
@@ -52,7 +52,7 @@ fn list_dies(
 ) -> DieList {
   database.read(request, saved => {
     revision = saved.study(study).revision
-    (groups, next) = page(Dies.of(saved.accepted(study).judgments).groups(side), offset.from)
+    (groups, next) = page(dies.groups(saved.accepted(study).judgments, side), offset.from)
     DieList { revision, dies: groups.map(coins => Die { name: coins[0], coins }), next }
   })
 }
