@@ -25,6 +25,17 @@ pub spec fn connected(judgments: [Judgment], side: Side, a: Coin, b: Coin) -> Bo
   any walk: Walk { leads(judgments, side, walk.steps, a, b) }
 }
 
+// The same judgments, as if each were about fronts.
+pub spec fn on_one_side(judgments: [Judgment]) -> [Judgment] {
+  judgments.map(it => Judgment { ..it, side: :front })
+}
+
+// Whether "same" judgments on either side connect two coins, which puts them in one chain of
+// production.
+pub spec fn linked(judgments: [Judgment], a: Coin, b: Coin) -> Bool {
+  connected(on_one_side(judgments), :front, a, b)
+}
+
 pub spec fn is_named(judgments: [Judgment], coin: Coin) -> Bool {
   any judgment in judgments { judgment.a == coin or judgment.b == coin }
 }
@@ -130,25 +141,6 @@ pub proof fn alone(judgments: [Judgment], side: Side, a: Coin, b: Coin) {
   if connected(judgments, side, b, a) { symmetric(judgments, side, b, a) }
 }
 
-// A "same" judgment connects whatever is connected with one of its coins to whatever is with the
-// other.
-pub proof fn bridged(judgments: [Judgment], side: Side, at: Int, from: Coin, to: Coin) {
-  require 0 <= at < judgments.size, judgments[at].links(side)
-  claim every near: Coin {
-    if ties(judgments[at], side, near)
-        and connected(judgments, side, from, near)
-        and connected(judgments, side, across(judgments[at], near), to) {
-      connected(judgments, side, from, to)
-    }
-  } by {
-    one_step(judgments, side, at, near)
-
-    // Walk to the near coin, cross the judgment, and go on from its other coin.
-    transitive(judgments, side, from, near, across(judgments[at], near))
-    transitive(judgments, side, from, across(judgments[at], near), to)
-  }
-}
-
 // More judgments never disconnect two coins.
 pub proof fn kept_among_more(fewer: [Judgment], more: [Judgment], side: Side, a: Coin, b: Coin) {
   require every judgment in fewer { more.has(judgment) }
@@ -170,5 +162,41 @@ proof fn retraced(fewer: [Judgment], more: [Judgment], side: Side, steps: [Int],
     retraced(fewer, more, side, steps[..steps.size - 1], a, across(fewer[at], b))
     if more.find(fewer[at]) is some(there) { one_step(more, side, there, b) }
     transitive(more, side, a, across(fewer[at], b), b)
+  }
+}
+
+// Coins that share a die are in one chain of production.
+pub proof fn die_links(judgments: [Judgment], side: Side, a: Coin, b: Coin) {
+  require connected(judgments, side, a, b)
+  claim linked(judgments, a, b)
+  prove every walk: Walk {
+    if leads(judgments, side, walk.steps, a, b) { linked(judgments, a, b) }
+  } by {
+    leads_on_one_side(judgments, side, walk.steps, a, b)
+  }
+}
+
+proof fn leads_on_one_side(judgments: [Judgment], side: Side, steps: [Int], a: Coin, b: Coin) {
+  require leads(judgments, side, steps, a, b)
+  claim leads(on_one_side(judgments), :front, steps, a, b)
+
+  if steps.last() is some(at) {
+    leads_on_one_side(judgments, side, steps[..steps.size - 1], a, across(judgments[at], b))
+  }
+}
+
+// `connected` is an equivalence, so whatever is connected with one of two connected coins is with
+// the other.
+pub proof fn interchangeable(judgments: [Judgment], side: Side, a: Coin, b: Coin) {
+  require connected(judgments, side, a, b)
+  claim every other: Coin {
+    connected(judgments, side, a, other) == connected(judgments, side, b, other)
+      and connected(judgments, side, other, a) == connected(judgments, side, other, b)
+  } by {
+    symmetric(judgments, side, a, b)
+    if connected(judgments, side, a, other) { transitive(judgments, side, b, a, other) }
+    if connected(judgments, side, b, other) { transitive(judgments, side, a, b, other) }
+    if connected(judgments, side, other, a) { transitive(judgments, side, other, a, b) }
+    if connected(judgments, side, other, b) { transitive(judgments, side, other, b, a) }
   }
 }

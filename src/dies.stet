@@ -165,17 +165,7 @@ fn group(judgments: [Judgment], side: Side, coins: [Coin], numbers: Map<Coin, Si
 
   var sets = UnionFind.new()
   for at, judgment in judgments {
-    invariant every i in 0..coins.size {
-      0 <= sets.smallest_in_set(i) <= i
-        and sets.smallest_in_set(sets.smallest_in_set(i)) == sets.smallest_in_set(i)
-    }
-
-    invariant every i in 0..coins.size, j in 0..coins.size {
-      if sets.smallest_in_set(i) == sets.smallest_in_set(j) {
-        connected(judgments, side, coins[i], coins[j])
-      }
-    }
-
+    invariant are_sound(judgments, side, coins, sets)
     invariant every done in judgments[..at] {
       if done.links(side) {
         sets.smallest_in_set(numbers[done.a]) == sets.smallest_in_set(numbers[done.b])
@@ -183,16 +173,8 @@ fn group(judgments: [Judgment], side: Side, coins: [Coin], numbers: Map<Coin, Si
     }
 
     if judgment.links(side) {
-      spec before = sets
-      (a, b) = (numbers[judgment.a], numbers[judgment.b])
-      _ = sets.union(a, b)
-      prove every i in 0..coins.size, j in 0..coins.size {
-        if sets.smallest_in_set(i) == sets.smallest_in_set(j) {
-          connected(judgments, side, coins[i], coins[j])
-        }
-      } by {
-        connection.bridged(judgments, side, at, coins[i], coins[j])
-      }
+      proof connection.one_step(judgments, side, at, judgment.a)
+      join(edit sets, numbers[judgment.a], numbers[judgment.b], proof_only(judgments), side, coins)
     }
   }
 
@@ -206,6 +188,51 @@ fn group(judgments: [Judgment], side: Side, coins: [Coin], numbers: Map<Coin, Si
   }
 
   labels
+}
+
+// Whether each set is named after its first coin, and has only coins that are connected.
+pub spec fn are_sound(judgments: [Judgment], side: Side, coins: [Coin], sets: UnionFind) -> Bool {
+  (every i in 0..coins.size {
+    0 <= sets.smallest_in_set(i) <= i
+      and sets.smallest_in_set(sets.smallest_in_set(i)) == sets.smallest_in_set(i)
+  })
+    and every i in 0..coins.size, j in 0..coins.size {
+      if sets.smallest_in_set(i) == sets.smallest_in_set(j) {
+        connected(judgments, side, coins[i], coins[j])
+      }
+    }
+}
+
+// Merges the sets of two coins that the judgments connect.
+pub inline fn join(
+  edit sets: UnionFind,
+  a: Size,
+  b: Size,
+  judgments: ProofOnly<List<Judgment>>,
+  side: Side,
+  coins: [Coin],
+) {
+  proved require a < coins.size, b < coins.size
+  proved require are_sound(judgments, side, coins, sets),
+    connected(judgments, side, coins[a], coins[b])
+  claim are_sound(judgments, side, coins, sets)
+
+  spec before = sets
+  _ = sets.union(a, b)
+  prove every i in 0..coins.size, j in 0..coins.size {
+    if sets.smallest_in_set(i) == sets.smallest_in_set(j) {
+      connected(judgments, side, coins[i], coins[j])
+    }
+  } by {
+    connection.interchangeable(judgments, side, coins[a], coins[b])
+    if before.smallest_in_set(i) == before.smallest_in_set(a) {
+      connection.interchangeable(judgments, side, coins[i], coins[a])
+    }
+
+    if before.smallest_in_set(i) == before.smallest_in_set(b) {
+      connection.interchangeable(judgments, side, coins[i], coins[b])
+    }
+  }
 }
 
 proof fn label_holds_along(

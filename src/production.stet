@@ -2,10 +2,11 @@
 //
 // A die is named after the first of its coins, and everything is listed in the order of the coins'
 // names. So a chain stays equal to itself for as long as the judgments about it say the same.
-import graph { UnionFind }
 import json { Json }
 import ./dies { Dies }
+import ./grouping
 import ./judgments { Coin, Judgment }
+import ./linking
 
 // A front die and a back die, and the coins that were struck between them.
 pub data Pairing { front: Coin, back: Coin, coins: List<Coin> }
@@ -19,18 +20,11 @@ pub Counts is Json
 
 pub fn chains(judgments: [Judgment]) -> List<Chain> {
   dies = Dies.of(judgments)
-  numbers = List.filled_by(dies.coins.size, coin => coin)
-  var sets = UnionFind.new()
-  for coin in numbers {
-    _ = sets.union(coin, dies.fronts[coin])
-    _ = sets.union(coin, dies.backs[coin])
-  }
-
-  chain_of = sets.labels(numbers.size)
-  numbers.group_by(coin => chain_of[coin]).map((_, coins) => chain(dies, coins))
+  chain_of = linking.chain_labels(dies, proof_only(judgments))
+  grouping.by_key(dies.all_numbers(), chain_of).map(coins => chain(dies, coins))
 }
 
-fn chain(dies: Dies, coins: [Int]) -> Chain {
+fn chain(dies: Dies, coins: [Size]) -> Chain {
   by_dies = coins.group_by(coin => (dies.fronts[coin], dies.backs[coin]))
   Chain {
     // Each die has just one first coin.
