@@ -125,9 +125,12 @@ pub fn Dies.all_numbers(self) -> List<Size> {
   List.filled_by(@coins.size, number => number)
 }
 
+pub spec fn Dies.are_named(self, numbers: [Size], names: [Coin]) -> Bool {
+  names.size == numbers.size and every at, number in numbers { @coins.get(number) == names[at] }
+}
+
 pub fn Dies.names(self, numbers: [Size]) -> List<Coin> {
-  claim result.size == numbers.size
-  claim every at, number in numbers { @coins.get(number) == result[at] }
+  claim @are_named(numbers, result)
 
   numbers.map(number => @coins[number])
 }

@@ -54,3 +54,23 @@ pub fn by_key<K: Key + Copy>(numbers: [Size], keys: [K]) -> List<List<Size>> {
 
   groups
 }
+
+// The groups have just the numbers, and the first number is in the first of them.
+pub proof fn covers<K: Exact>(groups: [List<Size>], numbers: [Size], keys: [K]) {
+  require are_groups(groups, numbers, keys), is_ascending(numbers), numbers.size > 0
+  claim every group in groups {
+    every number in group { numbers.has(number) }
+  }
+
+  claim every number in numbers {
+    any group in groups { group.has(number) }
+  }
+
+  claim groups.size > 0 and groups[0][0] == numbers[0]
+
+  prove every group in groups {
+    numbers.has(group[0])
+      and numbers[0] <= group[0]
+      and (keys.get(group[0]) != keys.get(numbers[0]) or group[0] == numbers[0])
+  }
+}

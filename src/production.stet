@@ -2,10 +2,15 @@
 //
 // A die is named after the first of its coins, and everything is listed in the order of the coins'
 // names. So a chain stays equal to itself for as long as the judgments about it say the same.
+part proofs/production
+
 import json { Json }
-import ./dies { Dies }
-import ./grouping
-import ./judgments { Coin, Judgment }
+import ./connection {
+  are_coins_of, connected, is_first, is_in_order, is_named, linked, on_one_side,
+}
+import ./dies { are_labels, Dies }
+import ./grouping { are_groups, is_ascending, with_key_of }
+import ./judgments { Coin, Judgment, Side }
 import ./linking
 
 // A front die and a back die, and the coins that were struck between them.
@@ -18,24 +23,117 @@ pub Chain is Json
 pub data Counts { coins: Int, front_dies: Int, back_dies: Int, pairings: Int, chains: Int }
 pub Counts is Json
 
-pub fn chains(judgments: [Judgment]) -> List<Chain> {
-  dies = Dies.of(judgments)
-  chain_of = linking.chain_labels(dies, proof_only(judgments))
-  grouping.by_key(dies.all_numbers(), chain_of).map(coins => chain(dies, coins))
+// Whether this names two dies, and has just the coins that have both.
+pub spec fn Pairing.is_of(self, judgments: [Judgment]) -> Bool {
+  is_first(judgments, :front, @front)
+    and is_first(judgments, :back, @back)
+    and @coins.size > 0
+    and is_in_order(@coins)
+    and every coin: Coin {
+      @coins.has(coin)
+        == (connected(judgments, :front, @front, coin) and connected(judgments, :back, @back, coin))
+    }
 }
 
-fn chain(dies: Dies, coins: [Size]) -> Chain {
-  by_dies = coins.group_by(coin => (dies.fronts[coin], dies.backs[coin]))
-  Chain {
+pub spec fn Chain.has(self, coin: Coin) -> Bool {
+  any pairing in @pairings { pairing.coins.has(coin) }
+}
+
+pub spec fn Chain.first(self) -> Coin { @pairings[0].coins[0] }
+
+// Whether this has all the coins that are linked with its first, and each of their pairings once.
+pub spec fn Chain.is_of(self, judgments: [Judgment]) -> Bool {
+  @pairings.size > 0
+    and (every pairing in @pairings { pairing.is_of(judgments) })
+    and (every j in 0..@pairings.size, i in 0..j { @pairings[i].coins[0] < @pairings[j].coins[0] })
+    and every coin: Coin { @has(coin) == linked(judgments, @first(), coin) }
+}
+
+// Whether these are the chains of all the coins that the judgments name, each once and in order.
+pub spec fn are_chains_of(judgments: [Judgment], all: [Chain]) -> Bool {
+  (every chain in all { chain.is_of(judgments) })
+    and (every j in 0..all.size, i in 0..j { all[i].first() < all[j].first() })
+    and every coin: Coin {
+      (any chain in all { chain.has(coin) }) == is_named(judgments, coin)
+    }
+}
+
+pub fn chains(judgments: [Judgment]) -> List<Chain> {
+  claim are_chains_of(judgments, result)
+
+  dies = Dies.of(judgments)
+  chain_of = linking.chain_labels(dies, proof_only(judgments))
+  all = dies.all_numbers()
+  pairs = all.map(coin => (dies.fronts[coin], dies.backs[coin]))
+  by_chain = grouping.by_key(all, chain_of)
+  var found = List<Chain>()
+  for done, coins in by_chain {
+    invariant found.size == done
+    invariant every at, it in found {
+      it.is_of(judgments) and it.first() == dies.coins[by_chain[at][0]]
+    }
+
+    proof whole_chain(judgments, dies, chain_of, all, coins)
+    found.push(chain(dies, pairs, coins, proof_only(judgments)))
+  }
+
+  prove every coin: Coin {
+    (any it in found { it.has(coin) }) == is_named(judgments, coin)
+  } by {
+    if dies.coins.find(coin) is some(number) {
+      prove all[number] == number
+      prove every at, coins in by_chain {
+        found[at].has(coin) == (chain_of[coins[0]] == chain_of[number])
+      }
+    } else {
+      prove every it in found { not it.has(coin) } by {
+        connection.alone(on_one_side(judgments), :front, it.first(), coin)
+      }
+    }
+  }
+
+  found
+}
+
+// `pairs` has the front and back die of every coin, and `coins` has the numbers of one chain's.
+fn chain(
+  dies: Dies,
+  pairs: [(Size, Size)],
+  coins: [Size],
+  judgments: ProofOnly<List<Judgment>>,
+) -> Chain {
+  proved require dies.are_of(judgments), are_pairs_of(dies, pairs)
+  proved require is_whole_chain(judgments, dies.coins, coins)
+  claim result.is_of(judgments) and result.first() == dies.coins[coins[0]]
+
+  by_dies = grouping.by_key(coins, pairs)
+  var pairings = List<Pairing>()
+  for done, struck in by_dies {
+    invariant pairings.size == done
+    invariant every at, it in pairings {
+      it.is_of(judgments) and dies.are_named(by_dies[at], it.coins)
+    }
+
+    (front, back) = pairs[struck[0]]
+    pairing = Pairing {
+      front: dies.coins[front],
+      back: dies.coins[back],
+      coins: dies.names(struck),
+    }
+
+    proof whole_pairing(judgments, dies, pairs, coins, struck, pairing)
+    pairings.push(pairing)
+  }
+
+  found = Chain {
     // Each die has just one first coin.
     front_dies: coins.count(coin => dies.fronts[coin] == coin),
     back_dies: coins.count(coin => dies.backs[coin] == coin),
-    pairings: by_dies.map(((front, back), struck) => Pairing {
-      front: dies.coins[front],
-      back: dies.coins[back],
-      coins: struck.map(coin => dies.coins[coin]),
-    }),
+    pairings,
   }
+
+  proof chain_of_pairings(judgments, dies, pairs, coins, by_dies, found)
+  found
 }
 
 pub fn counts(all: [Chain]) -> Counts {
