@@ -74,3 +74,119 @@ pub proof fn covers<K: Exact>(groups: [List<Size>], numbers: [Size], keys: [K]) 
       and (keys.get(group[0]) != keys.get(numbers[0]) or group[0] == numbers[0])
   }
 }
+
+// Whether no smaller number has this one's key.
+pub spec fn is_first_with_key<K: Exact>(keys: [K], number: Int) -> Bool {
+  every earlier in 0..number { keys.get(earlier) != keys.get(number) }
+}
+
+pub spec fn first_count<K: Exact>(numbers: [Size], keys: [K]) -> Int {
+  numbers.count(number => is_first_with_key(keys, number))
+}
+
+spec fn belongs<K: Exact>(number: Int, group: [Size], keys: [K]) -> Bool {
+  group.first() is some(first) and keys.get(number) == keys.get(first)
+}
+
+// A count can be taken group by group.
+proof fn count_by_groups<K: Exact>(
+  groups: [List<Size>],
+  numbers: [Size],
+  keys: [K],
+  test: fn(Size) -> Bool,
+) {
+  require every group in groups {
+    group.size > 0 and group == with_key_of(numbers, keys, group[0])
+  }
+
+  require every j in 0..groups.size, i in 0..j { keys.get(groups[i][0]) != keys.get(groups[j][0]) }
+  claim groups.sum(group => group.count(test)) == numbers.count(number => {
+    test(number) and any group in groups { belongs(number, group, keys) }
+  })
+
+  if groups.last() is some(last) {
+    earlier = groups[..groups.size - 1]
+    count_by_groups(earlier, numbers, keys, test)
+    prove last.count(test) == numbers.count(number => test(number) and belongs(number, last, keys))
+    count_in_two(
+      numbers,
+      number => test(number) and any group in groups { belongs(number, group, keys) },
+      number => test(number) and any group in earlier { belongs(number, group, keys) },
+      number => test(number) and belongs(number, last, keys),
+    )
+  }
+}
+
+proof fn count_in_two(
+  numbers: [Size],
+  whole: fn(Size) -> Bool,
+  one: fn(Size) -> Bool,
+  other: fn(Size) -> Bool,
+) {
+  require every number in numbers { Int(whole(number)) == Int(one(number)) + Int(other(number)) }
+  claim numbers.count(whole) == numbers.count(one) + numbers.count(other)
+}
+
+pub proof fn sizes_add_up<K: Exact>(groups: [List<Size>], numbers: [Size], keys: [K]) {
+  require are_groups(groups, numbers, keys)
+  claim groups.sum(group => group.size) == numbers.size
+
+  count_by_groups(groups, numbers, keys, _ => true)
+}
+
+pub proof fn firsts_add_up<K: Exact, L: Exact>(
+  groups: [List<Size>],
+  numbers: [Size],
+  keys: [K],
+  others: [L],
+) {
+  require are_groups(groups, numbers, keys)
+  claim groups.sum(group => first_count(group, others)) == first_count(numbers, others)
+
+  count_by_groups(groups, numbers, keys, number => is_first_with_key(others, number))
+}
+
+// If the numbers include all that have their keys, then each group has just one first number.
+pub proof fn one_first_each<K: Exact>(groups: [List<Size>], numbers: [Size], keys: [K]) {
+  require are_groups(groups, numbers, keys), every group in groups { is_ascending(group) }
+  require every number in numbers {
+    every earlier in 0..number {
+      if keys.get(earlier) == keys.get(number) {
+        any it in numbers { it == earlier }
+      }
+    }
+  }
+
+  claim groups.size == first_count(numbers, keys)
+
+  firsts_add_up(groups, numbers, keys, keys)
+  prove every group in groups { first_count(group, keys) == 1 } by {
+    prove every number in group {
+      numbers.has(number) and keys.get(number) == keys.get(group[0])
+    }
+
+    prove every earlier in 0..group[0] { keys.get(earlier) != keys.get(group[0]) } by {
+      prove if keys.get(earlier) == keys.get(group[0]) {
+        any it in group { it == earlier }
+      }
+    }
+
+    prove every at, number in group { is_first_with_key(keys, number) == (at == 0) }
+    count_differs_at(group, 0, number => is_first_with_key(keys, number), _ => false)
+  }
+}
+
+// Two lists have the same sum or count if their items do, one by one.
+pub proof fn sums_agree<A: Exact, B: Exact>(a: [A], f: fn(A) -> Int, b: [B], g: fn(B) -> Int) {
+  require a.size == b.size, every at in 0..a.size { f(a[at]) == g(b[at]) }
+  claim a.sum(f) == b.sum(g)
+
+  if a.size > 0 { sums_agree(a[..a.size - 1], f, b[..b.size - 1], g) }
+}
+
+pub proof fn counts_agree<A: Exact, B: Exact>(a: [A], f: fn(A) -> Bool, b: [B], g: fn(B) -> Bool) {
+  require a.size == b.size, every at in 0..a.size { f(a[at]) == g(b[at]) }
+  claim a.count(f) == b.count(g)
+
+  if a.size > 0 { counts_agree(a[..a.size - 1], f, b[..b.size - 1], g) }
+}

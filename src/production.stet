@@ -9,7 +9,7 @@ import ./connection {
   are_coins_of, connected, is_first, is_in_order, is_named, linked, on_one_side,
 }
 import ./dies { are_labels, Dies }
-import ./grouping { are_groups, is_ascending, with_key_of }
+import ./grouping { are_groups, first_count, is_ascending, is_first_with_key, with_key_of }
 import ./judgments { Coin, Judgment, Side }
 import ./linking
 
@@ -58,8 +58,51 @@ pub spec fn are_chains_of(judgments: [Judgment], all: [Chain]) -> Bool {
     }
 }
 
+// Dies, pairings and chains are each counted by their first coins.
+pub spec fn die_count(judgments: [Judgment], side: Side, coins: [Coin]) -> Int {
+  coins.count(coin => is_first(judgments, side, coin))
+}
+
+pub spec fn is_first_of_pairing(judgments: [Judgment], coin: Coin) -> Bool {
+  every other: Coin {
+    if connected(judgments, :front, coin, other) and connected(judgments, :back, coin, other) {
+      coin <= other
+    }
+  }
+}
+
+pub spec fn Chain.counts_its_dies(self, judgments: [Judgment]) -> Bool {
+  @front_dies == @pairings.sum(it => die_count(judgments, :front, it.coins))
+    and @back_dies == @pairings.sum(it => die_count(judgments, :back, it.coins))
+}
+
+pub spec data Roll { coins: List<Coin> }
+
+pub spec fn Counts.are_of(self, judgments: [Judgment]) -> Bool {
+  any roll: Roll {
+    are_coins_of(judgments, roll.coins)
+      and @coins == roll.coins.size
+      and @front_dies == die_count(judgments, :front, roll.coins)
+      and @back_dies == die_count(judgments, :back, roll.coins)
+      and @pairings == roll.coins.count(coin => is_first_of_pairing(judgments, coin))
+      and @chains == die_count(on_one_side(judgments), :front, roll.coins)
+  }
+}
+
+pub spec fn Counts.add_up(self, all: [Chain]) -> Bool {
+  @coins == all.sum(it => it.pairings.sum(pairing => pairing.coins.size))
+    and @front_dies == all.sum(it => it.front_dies)
+    and @back_dies == all.sum(it => it.back_dies)
+    and @pairings == all.sum(it => it.pairings.size)
+    and @chains == all.size
+}
+
 pub fn chains(judgments: [Judgment]) -> List<Chain> {
   claim are_chains_of(judgments, result)
+  claim every chain in result { chain.counts_its_dies(judgments) }
+  claim every total: Counts {
+    if total.add_up(result) { total.are_of(judgments) }
+  }
 
   dies = Dies.of(judgments)
   chain_of = linking.chain_labels(dies, proof_only(judgments))
@@ -73,10 +116,17 @@ pub fn chains(judgments: [Judgment]) -> List<Chain> {
       it.is_of(judgments) and it.first() == dies.coins[by_chain[at][0]]
     }
 
+    invariant every at, it in found {
+      it.counts_its_dies(judgments) and it.has_totals_of(dies, pairs, by_chain[at])
+    }
+
     proof whole_chain(judgments, dies, chain_of, all, coins)
     found.push(chain(dies, pairs, coins, proof_only(judgments)))
   }
 
+  proof totals(judgments, dies, pairs, chain_of, all, by_chain, found)
+  spec roll = Roll { coins: dies.coins }
+  prove are_coins_of(judgments, roll.coins)
   prove every coin: Coin {
     (any it in found { it.has(coin) }) == is_named(judgments, coin)
   } by {
@@ -105,6 +155,7 @@ fn chain(
   proved require dies.are_of(judgments), are_pairs_of(dies, pairs)
   proved require is_whole_chain(judgments, dies.coins, coins)
   claim result.is_of(judgments) and result.first() == dies.coins[coins[0]]
+  claim result.counts_its_dies(judgments) and result.has_totals_of(dies, pairs, coins)
 
   by_dies = grouping.by_key(coins, pairs)
   var pairings = List<Pairing>()
@@ -133,10 +184,13 @@ fn chain(
   }
 
   proof chain_of_pairings(judgments, dies, pairs, coins, by_dies, found)
+  proof chain_totals(judgments, dies, pairs, coins, by_dies, found)
   found
 }
 
 pub fn counts(all: [Chain]) -> Counts {
+  claim result.add_up(all)
+
   Counts {
     coins: all.sum(it => it.pairings.sum(pairing => pairing.coins.size)),
     front_dies: all.sum(it => it.front_dies),
@@ -157,6 +211,8 @@ pub data Changes {
 pub Changes is Json
 
 pub fn changes(judged_before: [Judgment], judged_after: [Judgment]) -> Changes {
+  claim result.before.are_of(judged_before) and result.after.are_of(judged_after)
+
   (before, after) = (chains(judged_before), chains(judged_after))
   Changes {
     before: counts(before),

@@ -134,3 +134,212 @@ proof fn first_by_label(
     }
   }
 }
+
+spec fn Chain.has_totals_of(self, dies: Dies, pairs: [(Size, Size)], numbers: [Size]) -> Bool {
+  @pairings.sum(pairing => pairing.coins.size) == numbers.size
+    and @front_dies == first_count(numbers, dies.fronts)
+    and @back_dies == first_count(numbers, dies.backs)
+    and @pairings.size == first_count(numbers, pairs)
+}
+
+proof fn die_count_by_label(
+  judgments: [Judgment],
+  side: Side,
+  dies: Dies,
+  labels: [Size],
+  numbers: [Size],
+  names: [Coin],
+) {
+  require is_in_order(dies.coins), are_labels(judgments, side, dies.coins, labels)
+  require every judgment in judgments { dies.coins.has(judgment.a) and dies.coins.has(judgment.b) }
+  require dies.are_named(numbers, names)
+  claim die_count(judgments, side, names) == first_count(numbers, labels)
+
+  prove every at, number in numbers {
+    is_first(judgments, side, names[at]) == is_first_with_key(labels, number)
+  } by {
+    first_by_label(judgments, side, dies.coins, labels, number)
+    prove labels.get(labels[number]) == labels.get(number)
+  }
+
+  grouping.counts_agree(
+    names,
+    coin => is_first(judgments, side, coin),
+    numbers,
+    number => is_first_with_key(labels, number),
+  )
+}
+
+// One side's dies in a chain, counted from its coins' numbers and from its pairings.
+proof fn dies_in_chain(
+  judgments: [Judgment],
+  side: Side,
+  dies: Dies,
+  labels: [Size],
+  pairs: [(Size, Size)],
+  coins: [Size],
+  by_dies: [List<Size>],
+  pairings: [Pairing],
+) {
+  require are_coins_of(judgments, dies.coins), are_labels(judgments, side, dies.coins, labels)
+  require every coin in coins { coin < labels.size }
+  require are_groups(by_dies, coins, pairs), pairings.size == by_dies.size
+  require every at, it in pairings { dies.are_named(by_dies[at], it.coins) }
+  claim coins.count(coin => labels.get(coin) == coin) == first_count(coins, labels)
+  claim pairings.sum(it => die_count(judgments, side, it.coins)) == first_count(coins, labels)
+
+  prove every coin in coins {
+    (labels.get(coin) == coin) == is_first_with_key(labels, coin)
+  } by {
+    prove labels.get(labels[coin]) == labels.get(coin)
+  }
+
+  prove every at, it in pairings {
+    die_count(judgments, side, it.coins) == first_count(by_dies[at], labels)
+  } by {
+    die_count_by_label(judgments, side, dies, labels, by_dies[at], it.coins)
+  }
+
+  grouping.sums_agree(
+    pairings,
+    it => die_count(judgments, side, it.coins),
+    by_dies,
+    group => first_count(group, labels),
+  )
+  grouping.firsts_add_up(by_dies, coins, pairs, labels)
+}
+
+proof fn chain_totals(
+  judgments: [Judgment],
+  dies: Dies,
+  pairs: [(Size, Size)],
+  coins: [Size],
+  by_dies: [List<Size>],
+  found: Chain,
+) {
+  require dies.are_of(judgments),
+    are_pairs_of(dies, pairs),
+    is_whole_chain(judgments, dies.coins, coins)
+  require are_groups(by_dies, coins, pairs), every group in by_dies { is_ascending(group) }
+  require found.pairings.size == by_dies.size
+  require every at, it in found.pairings { dies.are_named(by_dies[at], it.coins) }
+  require found.front_dies == coins.count(coin => dies.fronts.get(coin) == coin)
+  require found.back_dies == coins.count(coin => dies.backs.get(coin) == coin)
+  claim found.counts_its_dies(judgments) and found.has_totals_of(dies, pairs, coins)
+
+  dies_in_chain(judgments, :front, dies, dies.fronts, pairs, coins, by_dies, found.pairings)
+  dies_in_chain(judgments, :back, dies, dies.backs, pairs, coins, by_dies, found.pairings)
+  grouping.sizes_add_up(by_dies, coins, pairs)
+  grouping.sums_agree(found.pairings, pairing => pairing.coins.size, by_dies, group => group.size)
+  prove every number in coins {
+    every earlier in 0..number {
+      if pairs.get(earlier) == pairs.get(number) {
+        any it in coins { it == earlier }
+      }
+    }
+  } by {
+    connection.die_links(judgments, :front, dies.coins[number], dies.coins[earlier])
+    connection.transitive(
+      on_one_side(judgments),
+      :front,
+      dies.coins[coins[0]],
+      dies.coins[number],
+      dies.coins[earlier],
+    )
+  }
+
+  grouping.one_first_each(by_dies, coins, pairs)
+}
+
+proof fn first_by_pair(judgments: [Judgment], dies: Dies, pairs: [(Size, Size)], number: Int) {
+  require dies.are_of(judgments), are_pairs_of(dies, pairs), 0 <= number < dies.coins.size
+  claim is_first_of_pairing(judgments, dies.coins[number]) == is_first_with_key(pairs, number)
+
+  coin = dies.coins[number]
+  prove every at, other in dies.coins {
+    (pairs.get(at) == pairs.get(number))
+      == (connected(judgments, :front, coin, other) and connected(judgments, :back, coin, other))
+  }
+
+  prove if is_first_of_pairing(judgments, coin) { is_first_with_key(pairs, number) } by {
+    prove every earlier in 0..number { dies.coins[earlier] < coin }
+  }
+
+  prove every other: Coin {
+    if is_first_with_key(pairs, number)
+        and connected(judgments, :front, coin, other)
+        and connected(judgments, :back, coin, other) {
+      coin <= other
+    }
+  } by {
+    if dies.coins.find(other) is some(at) {
+      prove pairs.get(at) == pairs.get(number)
+    } else {
+      connection.alone(judgments, :front, coin, other)
+    }
+  }
+}
+
+// The chains' totals add up to the whole study's.
+proof fn totals(
+  judgments: [Judgment],
+  dies: Dies,
+  pairs: [(Size, Size)],
+  chain_of: [Size],
+  all: [Size],
+  by_chain: [List<Size>],
+  found: [Chain],
+) {
+  require dies.are_of(judgments), are_pairs_of(dies, pairs)
+  require are_labels(on_one_side(judgments), :front, dies.coins, chain_of)
+  require all.size == dies.coins.size, every at, number in all { number == at }
+  require are_groups(by_chain, all, chain_of), every group in by_chain { is_ascending(group) }
+  require found.size == by_chain.size
+  require every at, it in found { it.has_totals_of(dies, pairs, by_chain[at]) }
+  claim found.sum(it => it.pairings.sum(pairing => pairing.coins.size)) == dies.coins.size
+  claim found.sum(it => it.front_dies) == die_count(judgments, :front, dies.coins)
+  claim found.sum(it => it.back_dies) == die_count(judgments, :back, dies.coins)
+  claim found.sum(it => it.pairings.size)
+    == dies.coins.count(coin => is_first_of_pairing(judgments, coin))
+  claim found.size == die_count(on_one_side(judgments), :front, dies.coins)
+
+  grouping.sums_agree(
+    found,
+    it => it.pairings.sum(pairing => pairing.coins.size),
+    by_chain,
+    group => group.size,
+  )
+  grouping.sizes_add_up(by_chain, all, chain_of)
+
+  grouping.sums_agree(
+    found,
+    it => it.front_dies,
+    by_chain,
+    group => first_count(group, dies.fronts),
+  )
+  grouping.firsts_add_up(by_chain, all, chain_of, dies.fronts)
+  die_count_by_label(judgments, :front, dies, dies.fronts, all, dies.coins)
+
+  grouping.sums_agree(found, it => it.back_dies, by_chain, group => first_count(group, dies.backs))
+  grouping.firsts_add_up(by_chain, all, chain_of, dies.backs)
+  die_count_by_label(judgments, :back, dies, dies.backs, all, dies.coins)
+
+  grouping.sums_agree(found, it => it.pairings.size, by_chain, group => first_count(group, pairs))
+  grouping.firsts_add_up(by_chain, all, chain_of, pairs)
+  prove every number, coin in dies.coins {
+    is_first_of_pairing(judgments, coin) == is_first_with_key(pairs, number)
+  } by {
+    first_by_pair(judgments, dies, pairs, number)
+  }
+
+  grouping.counts_agree(
+    dies.coins,
+    coin => is_first_of_pairing(judgments, coin),
+    all,
+    number => is_first_with_key(pairs, number),
+  )
+
+  prove every number in 0..all.size { all[number] == number }
+  grouping.one_first_each(by_chain, all, chain_of)
+  die_count_by_label(on_one_side(judgments), :front, dies, chain_of, all, dies.coins)
+}
