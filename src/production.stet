@@ -51,7 +51,7 @@ pub spec fn Chain.is_of(self, judgments: [Judgment]) -> Bool {
 
 // Whether these are the chains of all the coins that the judgments name, each once and in order.
 pub spec fn are_chains_of(judgments: [Judgment], all: [Chain]) -> Bool {
-  (every chain in all { chain.is_of(judgments) })
+  (every chain in all { chain.is_of(judgments) and chain.counts_its_dies(judgments) })
     and (every j in 0..all.size, i in 0..j { all[i].first() < all[j].first() })
     and every coin: Coin {
       (any chain in all { chain.has(coin) }) == is_named(judgments, coin)
@@ -99,7 +99,6 @@ pub spec fn Counts.add_up(self, all: [Chain]) -> Bool {
 
 pub fn chains(judgments: [Judgment]) -> List<Chain> {
   claim are_chains_of(judgments, result)
-  claim every chain in result { chain.counts_its_dies(judgments) }
   claim every total: Counts {
     if total.add_up(result) { total.are_of(judgments) }
   }
@@ -210,10 +209,28 @@ pub data Changes {
 
 pub Changes is Json
 
+pub spec data Comparison { was: List<Chain>, now: List<Chain> }
+
+// Whether these have the counts for both lists of judgments, and just the chains that only one has.
+pub spec fn Changes.are_between(self, before: [Judgment], after: [Judgment]) -> Bool {
+  @before.are_of(before) and @after.are_of(after) and any it: Comparison {
+    are_chains_of(before, it.was)
+      and are_chains_of(after, it.now)
+      and @removed_chains == without(it.was, it.now)
+      and @added_chains == without(it.now, it.was)
+  }
+}
+
+pub spec fn without(these: [Chain], others: [Chain]) -> [Chain] {
+  these.filter(chain => not others.has(chain))
+}
+
 pub fn changes(judged_before: [Judgment], judged_after: [Judgment]) -> Changes {
-  claim result.before.are_of(judged_before) and result.after.are_of(judged_after)
+  claim result.are_between(judged_before, judged_after)
 
   (before, after) = (chains(judged_before), chains(judged_after))
+  spec compared = Comparison { was: before, now: after }
+  prove are_chains_of(judged_before, compared.was) and are_chains_of(judged_after, compared.now)
   Changes {
     before: counts(before),
     after: counts(after),
@@ -222,11 +239,31 @@ pub fn changes(judged_before: [Judgment], judged_after: [Judgment]) -> Changes {
   }
 }
 
+spec fn are_sorted(all: [Chain]) -> Bool {
+  (every chain in all { chain.pairings.size > 0 and chain.pairings[0].coins.size > 0 })
+    and every j in 0..all.size, i in 0..j { all[i].first() < all[j].first() }
+}
+
 fn only_in(these: [Chain], others: [Chain]) -> List<Chain> {
-  these.filter(it => {
-    at = others.partition_point(other => other.first_coin() < it.first_coin())
-    at == others.size or others[at] != it
-  })
+  proved require are_sorted(these), are_sorted(others)
+  claim result == without(these, others)
+
+  var found = List<Chain>()
+  for done, chain in these {
+    invariant found == without(these[..done], others)
+
+    if not is_among(chain, others) { found.push(chain) }
+  }
+
+  found
+}
+
+fn is_among(chain: Chain, all: [Chain]) -> Bool {
+  proved require chain.pairings.size > 0, chain.pairings[0].coins.size > 0, are_sorted(all)
+  claim result == all.has(chain)
+
+  at = all.partition_point(other => other.first_coin() < chain.first_coin())
+  at < all.size and all[at] == chain
 }
 
 fn Chain.first_coin(self) -> Str { @pairings[0].coins[0] }
