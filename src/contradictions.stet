@@ -23,6 +23,11 @@ pub spec fn contradicted(judgments: [Judgment]) -> [Int] {
   range_list(0, judgments.size).filter(at => is_contradicted(judgments, judgments[at]))
 }
 
+pub proof fn none_contradicted(judgments: [Judgment]) {
+  claim (contradicted(judgments).size == 0)
+    == every judgment in judgments { not is_contradicted(judgments, judgment) }
+}
+
 pub fn is_consistent(judgments: [Judgment]) -> Bool {
   claim result == every judgment in judgments { not is_contradicted(judgments, judgment) }
 

@@ -4,10 +4,12 @@ import error
 import json { Json }
 import server/http { Request, Response, SignedIn, Staff }
 import server/verbs { Verbs }
-import ./evidence { Report }
+import ./contradictions { contradicted, is_contradicted }
+import ./evidence { Evidence, Report, Source }
 import ./findings { Offset }
+import ./judgments { Judgment }
 import ./production { Changes }
-import ./state { Acceptance, Batch, BatchKey, database, State }
+import ./state { Acceptance, Batch, BatchKey, database, Signature, State }
 
 pub fn add_routes(edit router: http.Router<Text>) {
   router.write("POST /studies/:study/batches/:batch/accept", accept)
@@ -33,8 +35,66 @@ fn check_revision(saved: State, study: Str, expected: Int?) -> Int {
   revision
 }
 
+spec fn is_current(saved: State, study: Text, seen: Int?) -> Bool {
+  saved.studies.row(study) is some(found) and (seen is none or seen == found.revision)
+}
+
+spec fn may_accept(saved: State, key: BatchKey, wanted: Accepting) -> Bool {
+  is_current(saved, key.0, wanted.revision)
+    and saved.judgments.row(key) is not none
+    and saved.batches.row(key) is some(batch)
+    and batch.accepted is none
+    and batch.withdrawn is none
+    and every index in wanted.leave_out { index < batch.size }
+}
+
+// Whether a judgment would be accepted once this batch was, without those in `leave_out`.
+spec fn would_accept(
+  saved: State,
+  key: BatchKey,
+  leave_out: [Size],
+  source: Source,
+  judgment: Judgment,
+) -> Bool {
+  saved.accepts(key.0, source, judgment)
+    or (source.batch == key.1
+      and saved.stands(key.0, source, judgment)
+      and not leave_out.has(source.index))
+}
+
+spec data Gathered { before: Evidence, after: Evidence }
+
+// Whether the answer has a page of the contradictions that accepting would bring, or if there are
+// none, what would change.
+spec fn Answer.foresees_acceptance(
+  self,
+  saved: State,
+  key: BatchKey,
+  leave_out: [Size],
+  from: Int,
+) -> Bool {
+  any it: Gathered {
+    saved.are_accepted(key.0, it.before.judgments)
+      and it.after.has_no_repeats()
+      and (every source: Source, judgment: Judgment {
+        it.after.has(source, judgment) == would_accept(saved, key, leave_out, source, judgment)
+      })
+      and match (@changes, @contradictions) {
+        (some(changes), none) => contradicted(it.after.judgments).size == 0
+          and changes.are_between(it.before.judgments, it.after.judgments)
+        (none, some(report)) => report.total > 0 and it.after.is_reported_by(from, report)
+        else => false
+      }
+  }
+}
+
 // Works out what accepting a batch would do. `from` is the number of contradictions to skip.
 fn weigh_acceptance(saved: State, key: BatchKey, wanted: Accepting, from: Size) -> Answer {
+  claim succeeds == may_accept(saved, key, wanted)
+  claim if succeeds {
+    result.foresees_acceptance(saved, key, wanted.leave_out, from)
+  }
+
   (study, id) = key
   batch = saved.batch(key)
   if batch.status() is not :pending {
@@ -49,6 +109,12 @@ fn weigh_acceptance(saved: State, key: BatchKey, wanted: Accepting, from: Size) 
   before = saved.accepted(study)
   var after = copy before
   after.add(id, saved.judgments_of(key), wanted.leave_out)
+  spec compared = Gathered { before, after }
+  prove every source in before.sources { source.batch != id } by {
+    if before.sources.find(source) is some(at) { prove before.has(source, before.judgments[at]) }
+  }
+
+  prove compared.after.has_no_repeats() and saved.are_accepted(study, compared.before.judgments)
   report = after.report(from)
   if report.total > 0 { return Answer { revision, contradictions: report } }
   Answer { revision, changes: production.changes(before.judgments, after.judgments) }
@@ -99,13 +165,63 @@ fn accept(
 ) -> Response {
   key: BatchKey = (study, batch)
   database.write(request, curator, (saved, tx) => {
-    answer = weigh_acceptance(saved, key, wanted, 0)
+    answer = accept_batch(edit saved, key, wanted, state.signature(tx))
     if answer.contradictions is some(report) { return refusal(answer.revision, report) }
-    left_out = Set.of(wanted.leave_out).keys().sorted()
-    accepted = Acceptance { signature: state.signature(tx), left_out }
-    revision = record(edit saved, key, Batch { ..saved.batch(key), accepted })
-    http.json_of(200, Answer { ..answer, revision })
+    http.json_of(200, answer)
   })
+}
+
+// Accepts a batch, unless the answer has contradictions.
+fn accept_batch(
+  edit saved: State,
+  key: BatchKey,
+  wanted: Accepting,
+  signature: Signature,
+) -> Answer {
+  claim succeeds == may_accept(old saved, key, wanted)
+  claim if succeeds {
+    result.foresees_acceptance(old saved, key, wanted.leave_out, 0)
+  }
+
+  claim if fails or result.contradictions is not none { identical(saved, old saved) }
+  claim if succeeds and result.contradictions is none {
+    saved.keeps_apart(key.0) and every study: Text, source: Source, judgment: Judgment {
+      saved.accepts(study, source, judgment)
+        == if study == key.0 {
+          would_accept(old saved, key, wanted.leave_out, source, judgment)
+        } else {
+          (old saved).accepts(study, source, judgment)
+        }
+    }
+  }
+
+  answer = weigh_acceptance(saved, key, wanted, 0)
+  if answer.contradictions is not none { return answer }
+  left_out = Set.of(wanted.leave_out).keys().sorted()
+  prove every index: Size { left_out.has(index) == wanted.leave_out.has(index) }
+  revision = record(edit saved, key, Batch {
+    ..saved.batch(key),
+    accepted: Acceptance { signature, left_out },
+  })
+
+  prove every source: Source, judgment: Judgment {
+    saved.accepts(key.0, source, judgment)
+      == would_accept(old saved, key, wanted.leave_out, source, judgment)
+  }
+
+  prove every it: Gathered {
+    if every source: Source, judgment: Judgment {
+      it.after.has(source, judgment) == saved.accepts(key.0, source, judgment)
+    } {
+      if contradicted(it.after.judgments).size == 0 { saved.keeps_apart(key.0) }
+    }
+  } by {
+    evidence.has_each_from_a_source(it.after)
+    state.settled_by(saved, key.0, it.after.judgments)
+    contradictions.none_contradicted(it.after.judgments)
+  }
+
+  Answer { ..answer, revision }
 }
 
 data Refusal is Json { error: Text, message: Text, revision: Int, contradictions: Report }

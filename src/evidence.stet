@@ -19,6 +19,16 @@ pub spec fn Evidence.has(self, source: Source, judgment: Judgment) -> Bool {
   any at in 0..@sources.size { @sources[at] == source and @judgments.get(at) == judgment }
 }
 
+pub proof fn has_each_from_a_source(evidence: Evidence) {
+  claim every judgment: Judgment {
+    evidence.judgments.has(judgment) == any source: Source { evidence.has(source, judgment) }
+  } by {
+    if evidence.judgments.find(judgment) is some(at) {
+      prove evidence.has(evidence.sources[at], judgment)
+    }
+  }
+}
+
 // Whether no judgment was gathered twice, which would show its contradiction twice.
 pub spec fn Evidence.has_no_repeats(self) -> Bool { @sources.all_distinct(source => source) }
 

@@ -3,7 +3,8 @@ import error
 import json { Json }
 import server/saved_state { Tx }
 import server/store
-import ./contradictions
+import ./connection
+import ./contradictions { is_contradicted }
 import ./evidence { Evidence, Source }
 import ./judgments { Judgment }
 
@@ -87,14 +88,68 @@ pub spec fn State.accepts(self, study: Text, source: Source, judgment: Judgment)
   @stands(study, source, judgment) and @batches.row((study, source.batch))?.accepted is not none
 }
 
+pub spec fn State.is_accepted(self, study: Text, judgment: Judgment) -> Bool {
+  any source: Source { @accepts(study, source, judgment) }
+}
+
+// Whether the list has a study's accepted judgments, and no others.
+pub spec fn State.are_accepted(self, study: Text, listed: [Judgment]) -> Bool {
+  every judgment: Judgment { listed.has(judgment) == @is_accepted(study, judgment) }
+}
+
+pub spec data Selection { judgments: List<Judgment> }
+
+// Whether no chain of accepted judgments connects two coins that an accepted one calls different.
+pub spec fn State.keeps_apart(self, study: Text) -> Bool {
+  every some_of: Selection {
+    if every judgment in some_of.judgments { @is_accepted(study, judgment) } {
+      every judgment in some_of.judgments { not is_contradicted(some_of.judgments, judgment) }
+    }
+  }
+}
+
+pub proof fn new_state_keeps_apart(study: Text) { claim State {}.keeps_apart(study) }
+
+// One list of all the accepted judgments settles it for every selection from them.
+pub proof fn settled_by(state: State, study: Text, listed: [Judgment]) {
+  require state.are_accepted(study, listed)
+  claim state.keeps_apart(study)
+    == every judgment in listed { not is_contradicted(listed, judgment) }
+
+  all = Selection { judgments: listed }
+  prove if state.keeps_apart(study) {
+    every judgment in all.judgments { not is_contradicted(all.judgments, judgment) }
+  }
+
+  prove every some_of: Selection, denial: Judgment {
+    if (every judgment in some_of.judgments { listed.has(judgment) })
+        and is_contradicted(some_of.judgments, denial) {
+      is_contradicted(listed, denial)
+    }
+  } by {
+    connection.kept_among_more(some_of.judgments, listed, denial.side, denial.a, denial.b)
+  }
+}
+
+fn State.is_consistent(self, study: Str) -> Bool {
+  claim result == @keeps_apart(study)
+
+  accepted = @accepted(study)
+  proof settled_by(self, study, accepted.judgments)
+  contradictions.is_consistent(accepted.judgments)
+}
+
 // The judgments that a study's die groups rest on.
 pub fn State.accepted(self, study: Str) -> Evidence {
+  claim @are_accepted(study, result.judgments)
   claim result.has_no_repeats()
   claim every source: Source, judgment: Judgment {
     result.has(source, judgment) == @accepts(study, source, judgment)
   }
 
-  @gather(study, (_, status) => status is :accepted)
+  found = @gather(study, (_, status) => status is :accepted)
+  proof evidence.has_each_from_a_source(found)
+  found
 }
 
 // Those that would be left if one batch were withdrawn.
@@ -243,9 +298,18 @@ pub State is saved_state.Stored {
 
     // Only accepting can bring in a contradiction, since taking judgments away joins no groups.
     is_consistent = batches.all_changes(before.batches, ((study, _), _, now) => {
-      now?.status() != :accepted or contradictions.is_consistent(after.accepted(study).judgments)
+      now?.status() != :accepted or after.is_consistent(study)
     })
 
-    tx.guard_rule("coins judged different are never in one accepted die group", is_consistent)
+    kept_apart =
+      tx.keeps_rule("coins judged different are never in one accepted die group", is_consistent)
+    proved require kept_apart
+
+    // That only tests the studies in which a batch was accepted, so this covers every other.
+    if not tx.skips_proof {
+      proved require every study: Text {
+        if before.keeps_apart(study) { after.keeps_apart(study) }
+      }
+    }
   }
 }
