@@ -4,10 +4,11 @@ import error
 import json { Json }
 import server/http { Request, Response, SignedIn, Staff }
 import server/verbs { Verbs }
-import ./contradictions { contradicted, is_contradicted }
+import ./connection { connected }
+import ./contradictions { contradicted }
 import ./evidence { Evidence, Report, Source }
 import ./findings { Offset }
-import ./judgments { Judgment }
+import ./judgments { Coin, Judgment, Side }
 import ./production { Changes }
 import ./state { Acceptance, Batch, BatchKey, database, Signature, State }
 
@@ -120,19 +121,45 @@ fn weigh_acceptance(saved: State, key: BatchKey, wanted: Accepting, from: Size) 
   Answer { revision, changes: production.changes(before.judgments, after.judgments) }
 }
 
+spec fn may_withdraw(saved: State, key: BatchKey, wanted: Withdrawing) -> Bool {
+  is_current(saved, key.0, wanted.revision)
+    and saved.batches.row(key) is some(batch)
+    and batch.withdrawn is none
+}
+
+// Whether the list has just the judgments that are accepted from the study's other batches.
+spec fn would_remain(saved: State, key: BatchKey, listed: [Judgment]) -> Bool {
+  every judgment: Judgment {
+    listed.has(judgment) == any source: Source {
+      saved.accepts(key.0, source, judgment) and source.batch != key.1
+    }
+  }
+}
+
+spec fn Answer.foresees_withdrawal(self, saved: State, key: BatchKey) -> Bool {
+  @contradictions is none and @changes is some(changes) and any it: Gathered {
+    saved.are_accepted(key.0, it.before.judgments)
+      and would_remain(saved, key, it.after.judgments)
+      and changes.are_between(it.before.judgments, it.after.judgments)
+  }
+}
+
 // Works out what withdrawing a batch would do. Withdrawing a pending one is how it's turned down.
 fn weigh_withdrawal(saved: State, key: BatchKey, wanted: Withdrawing) -> Answer {
+  claim succeeds == may_withdraw(saved, key, wanted)
+  claim if succeeds { result.foresees_withdrawal(saved, key) }
+
   (study, id) = key
   if saved.batch(key).status() is :withdrawn {
     fail error.conflict("That batch is already withdrawn.", code: "already_withdrawn")
   }
 
   revision = check_revision(saved, study, wanted.revision)
-  remaining = saved.accepted_without(study, id)
-  Answer {
-    revision,
-    changes: production.changes(saved.accepted(study).judgments, remaining.judgments),
-  }
+  (before, after) = (saved.accepted(study), saved.accepted_without(study, id))
+  spec compared = Gathered { before, after }
+  proof evidence.has_each_from_a_source(after)
+  prove would_remain(saved, key, compared.after.judgments)
+  Answer { revision, changes: production.changes(before.judgments, after.judgments) }
 }
 
 fn preview_acceptance(
@@ -245,10 +272,52 @@ fn withdraw(
 ) -> Response {
   key: BatchKey = (study, batch)
   database.write(request, curator, (saved, tx) => {
-    answer = weigh_withdrawal(saved, key, wanted)
-    revision = record(edit saved, key, Batch { ..saved.batch(key), withdrawn: state.signature(tx) })
-    http.json_of(200, Answer { ..answer, revision })
+    http.json_of(200, withdraw_batch(edit saved, key, wanted, state.signature(tx)))
   })
+}
+
+fn withdraw_batch(
+  edit saved: State,
+  key: BatchKey,
+  wanted: Withdrawing,
+  signature: Signature,
+) -> Answer {
+  claim succeeds == may_withdraw(old saved, key, wanted)
+  claim if succeeds {
+    result.foresees_withdrawal(old saved, key)
+  } else {
+    identical(saved, old saved)
+  }
+
+  // It takes away that batch's judgments, and no others.
+  claim if succeeds {
+    every study: Text, source: Source, judgment: Judgment {
+      saved.accepts(study, source, judgment)
+        == ((old saved).accepts(study, source, judgment) and (study, source.batch) != key)
+    }
+  }
+
+  // So the dies are then worked out from just the other batches' judgments. Those were all accepted
+  // before, which is what `contradictions.withdrawing` requires, and they join no coins that were
+  // apart.
+  claim every was: Evidence, now: Evidence, side: Side, a: Coin, b: Coin {
+    if succeeds
+        and (old saved).are_accepted(key.0, was.judgments)
+        and saved.are_accepted(key.0, now.judgments) {
+      would_remain(old saved, key, now.judgments)
+        and (every judgment in now.judgments { was.judgments.has(judgment) })
+        and if connected(now.judgments, side, a, b) { connected(was.judgments, side, a, b) }
+    }
+  } by {
+    prove every judgment in now.judgments { was.judgments.has(judgment) }
+    if connected(now.judgments, side, a, b) {
+      connection.kept_among_more(now.judgments, was.judgments, side, a, b)
+    }
+  }
+
+  answer = weigh_withdrawal(saved, key, wanted)
+  revision = record(edit saved, key, Batch { ..saved.batch(key), withdrawn: signature })
+  Answer { ..answer, revision }
 }
 
 // Saves a decision, and returns the study's new revision.
