@@ -62,19 +62,22 @@ pub fn Dies.share(self, side: Side, a: Coin, b: Coin) -> Bool {
   @on(side)[first] == @on(side)[second]
 }
 
-// The coins of each die on one side.
-pub fn groups(judgments: [Judgment], side: Side) -> List<List<Coin>> {
-  // Each group is the whole of one die, and is listed once.
-  claim every coins in result {
+// Whether each group is the whole of one die, and each die is listed once, in order.
+pub spec fn are_dies_of(judgments: [Judgment], side: Side, all: [List<Coin>]) -> Bool {
+  (every coins in all {
     coins.size > 0 and is_in_order(coins) and every coin: Coin {
       coins.has(coin) == connected(judgments, side, coins[0], coin)
     }
-  }
+  })
+    and (every j in 0..all.size, i in 0..j { all[i][0] < all[j][0] })
+    and every coin: Coin {
+      (any coins in all { coins.has(coin) }) == connection.is_named(judgments, coin)
+    }
+}
 
-  claim every j in 0..result.size, i in 0..j { result[i][0] < result[j][0] }
-  claim every coin: Coin {
-    (any coins in result { coins.has(coin) }) == connection.is_named(judgments, coin)
-  }
+// The coins of each die on one side.
+pub fn groups(judgments: [Judgment], side: Side) -> List<List<Coin>> {
+  claim are_dies_of(judgments, side, result)
 
   dies = Dies.of(judgments)
   (all, labels) = (dies.all_numbers(), dies.on(side))

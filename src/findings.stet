@@ -3,11 +3,12 @@
 import json { Json }
 import server/http { Request, SignedIn }
 import server/verbs { Verbs }
+import ./connection { connected }
 import ./dies
-import ./evidence { Report }
-import ./judgments { Coin, Side }
+import ./evidence { Evidence, Report, Source }
+import ./judgments { Coin, Judgment, Side }
 import ./production { Chain, Counts }
-import ./state { database }
+import ./state { database, State }
 
 const page_size = 1_000
 
@@ -21,19 +22,45 @@ pub fn add_routes(edit router: http.Router<Text>) {
 data Summary is Json { title: Text, revision: Int, counts: Counts }
 
 fn summarize(_: SignedIn<Text>, request: Request, study: Str) -> Summary {
-  database.read(request, saved => {
-    found = saved.study(study)
-    counts = production.counts(production.chains(saved.accepted(study).judgments))
-    Summary { title: found.title, revision: found.revision, counts }
-  })
+  database.read(request, saved => summary(saved, study))
+}
+
+spec fn is_revision(saved: State, study: Text, revision: Int) -> Bool {
+  saved.studies.row(study)?.revision == revision
+}
+
+fn summary(saved: State, study: Str) -> Summary {
+  claim succeeds == (saved.studies.row(study) is not none)
+  claim if succeeds {
+    is_revision(saved, study, result.revision) and any accepted: Evidence {
+      saved.are_accepted(study, accepted.judgments) and result.counts.are_of(accepted.judgments)
+    }
+  }
+
+  found = saved.study(study)
+  accepted = saved.accepted(study)
+  counts = production.counts(production.chains(accepted.judgments))
+  Summary { title: found.title, revision: found.revision, counts }
 }
 
 // `from` is the number of items to skip.
 pub data Offset { from: Size = 0 }
 pub Offset is http.Query
 
+// Whether these are the items that come next after `from` of them, with at least one if any is
+// left. So following `next` reaches each item once.
+spec fn is_page<T: Exact>(all: [T], from: Int, items: [T], next: Int?) -> Bool {
+  end = from + items.size
+  items.is_empty() == (from >= all.size)
+    and (every at, item in items { all.get(from + at) == item })
+    and if end < all.size { next is some(given) and given == end } else { next is none }
+}
+
 // Returns one page's items, and the `from` of the next page if there is one.
-fn page<T: Copy>(all: [T], from: Size, size: Size = page_size) -> (List<T>, Int?) {
+fn page<T: Copy + Equal>(all: [T], from: Size, size: Size = page_size) -> (List<T>, Int?) {
+  require size > 0
+  claim is_page(all, from, result.0, result.1)
+
   if from >= all.size { return ([], none) }
   items = copy all[from..].first_items(size)
   end = from + items.size
@@ -50,38 +77,112 @@ fn list_dies(
   side: Side,
   offset: Offset,
 ) -> DieList {
-  database.read(request, saved => {
-    revision = saved.study(study).revision
-    (groups, next) = page(dies.groups(saved.accepted(study).judgments, side), offset.from)
-    DieList { revision, dies: groups.map(coins => Die { name: coins[0], coins }), next }
-  })
+  database.read(request, saved => die_list(saved, study, side, offset.from))
+}
+
+// A whole list, of which a reply has one page, and the judgments that it was made from.
+spec data Listing<T> { accepted: Evidence, all: List<T> }
+
+spec fn is_denied(saved: State, study: Text, side: Side, coins: [Coin]) -> Bool {
+  any denial: Judgment {
+    saved.is_accepted(study, denial)
+      and denial.verdict is :different
+      and denial.side == side
+      and coins.has(denial.a)
+      and coins.has(denial.b)
+  }
+}
+
+fn die_list(saved: State, study: Str, side: Side, from: Size) -> DieList {
+  claim succeeds == (saved.studies.row(study) is not none)
+  claim if succeeds {
+    is_revision(saved, study, result.revision)
+      and (every die in result.dies { die.coins.first() == die.name })
+      and any it: Listing<List<Coin>> {
+        saved.are_accepted(study, it.accepted.judgments)
+          and dies.are_dies_of(it.accepted.judgments, side, it.all)
+          and is_page(it.all, from, result.dies.map(die => die.coins), result.next)
+      }
+  }
+
+  // No die that's shown has two coins that an accepted judgment calls different.
+  claim if succeeds and saved.keeps_apart(study) {
+    every die in result.dies { not is_denied(saved, study, side, die.coins) }
+  }
+
+  revision = saved.study(study).revision
+  accepted = saved.accepted(study)
+  all = dies.groups(accepted.judgments, side)
+  (groups, next) = page(all, from)
+  listed = groups.map(coins => Die { name: coins[0], coins })
+  spec listing = Listing { accepted, all }
+  prove listed.map(die => die.coins) == groups
+  prove dies.are_dies_of(listing.accepted.judgments, side, listing.all)
+  proof state.settled_by(saved, study, accepted.judgments)
+  prove every coins in all, denial in accepted.judgments {
+    if coins.has(denial.a) and coins.has(denial.b) {
+      connected(accepted.judgments, side, denial.a, denial.b)
+    }
+  } by {
+    connection.interchangeable(accepted.judgments, side, coins[0], denial.a)
+  }
+
+  DieList { revision, dies: listed, next }
 }
 
 data ChainList is Json { revision: Int, chains: List<Chain>, next: Int? }
 
 fn list_chains(_: SignedIn<Text>, request: Request, study: Str, offset: Offset) -> ChainList {
-  database.read(request, saved => {
-    revision = saved.study(study).revision
-    (chains, next) = page(production.chains(saved.accepted(study).judgments), offset.from)
-    ChainList { revision, chains, next }
-  })
+  database.read(request, saved => chain_list(saved, study, offset.from))
+}
+
+fn chain_list(saved: State, study: Str, from: Size) -> ChainList {
+  claim succeeds == (saved.studies.row(study) is not none)
+  claim if succeeds {
+    is_revision(saved, study, result.revision) and any it: Listing<Chain> {
+      saved.are_accepted(study, it.accepted.judgments)
+        and production.are_chains_of(it.accepted.judgments, it.all)
+        and is_page(it.all, from, result.chains, result.next)
+    }
+  }
+
+  revision = saved.study(study).revision
+  accepted = saved.accepted(study)
+  all = production.chains(accepted.judgments)
+  (chains, next) = page(all, from)
+  spec listing = Listing { accepted, all }
+  prove production.are_chains_of(listing.accepted.judgments, listing.all)
+  ChainList { revision, chains, next }
 }
 
 // Pending batches count here, so an upload can shift the pages as a decision can. `uploads` is the
 // number of batches that the study has ever had, which shows that as `revision` shows a decision.
 data Disputes is Json { revision: Int, uploads: Int, contradictions: Report }
 
-// This takes all of the pending batches together with what's accepted, so it shows where two
-// researchers disagree before a curator has sided with either.
 fn list_contradictions(
   _: SignedIn<Text>,
   request: Request,
   study: Str,
   offset: Offset,
 ) -> Disputes {
-  database.read(request, saved => {
-    revision = saved.study(study).revision
-    uploads = saved.batches.count_under(study)
-    Disputes { revision, uploads, contradictions: saved.standing(study).report(offset.from) }
-  })
+  database.read(request, saved => disputes(saved, study, offset.from))
+}
+
+// This takes all of the pending batches together with what's accepted, so it shows where two
+// researchers disagree before a curator has sided with either.
+fn disputes(saved: State, study: Str, from: Size) -> Disputes {
+  claim succeeds == (saved.studies.row(study) is not none)
+  claim if succeeds {
+    is_revision(saved, study, result.revision) and any standing: Evidence {
+      standing.has_no_repeats()
+        and (every source: Source, judgment: Judgment {
+          standing.has(source, judgment) == saved.stands(study, source, judgment)
+        })
+        and standing.is_reported_by(from, result.contradictions)
+    }
+  }
+
+  revision = saved.study(study).revision
+  uploads = saved.batches.count_under(study)
+  Disputes { revision, uploads, contradictions: saved.standing(study).report(from) }
 }
