@@ -647,3 +647,69 @@ test "a member changes their password by giving the current one" with scenarios 
       == 200
   })
 }
+
+test "when curators decide at once on one preview, just one gets through" with scenarios {
+  with_server(() => {
+    clara = log_in("clara")
+    study = open_study(clara)
+    paths = ["A=B", "C=D", "E=F"].map(text => upload(clara, study, text))
+    statuses = simulate(only: [], () => tasks.map_index(3, at => {
+      decision = if at == 0 { "withdraw" } else { "accept" }
+      clara.post("{paths[at]}/{decision}", `{"revision":0}`).status()
+    }))
+
+    expect statuses.sorted() == [200, 409, 409]
+    expect clara.get(study).int_at("revision") == 1
+  })
+}
+
+test "a title has up to 200 characters" with scenarios {
+  with_server(() => {
+    (size, status) = each((200, 201), (201, 400))
+    body = json.object().put("title", "Ö".repeat(size)).finish()
+    expect log_in("clara").post("/studies", body).status() == status
+  })
+}
+
+test "an invitation lasts for seven days" with scenarios {
+  with_server(() => {
+    (waited, status) = each((7 * 24h - 1m, 204), (7 * 24h + 1m, 403))
+    invitation = invite(log_in("clara"), "rita", "researcher")
+    scenarios.wait(waited)
+    expect join(invitation, "rita").status() == status
+  })
+}
+
+test "a curator can't shut out an equal, or take over a head curator's invitation" with scenarios {
+  with_server(() => {
+    clara = log_in("clara")
+    (carl, cora) = (add_member(clara, "carl", "curator"), add_member(clara, "cora", "curator"))
+    expect carl.delete("/members/{clara.get("/members").text_at("members.2.id")}").status() == 403
+    expect cora.get("/studies").status() == 200
+
+    invitation = invite(clara, "hedy", "head_curator")
+    expect invite(carl, "hedy", each("researcher", "curator", "head_curator")).status() == 403
+    expect join(invitation, "hedy").status() == 204
+  })
+}
+
+test "a member who is shut out stays out, and their batches stay" with scenarios {
+  with_server(() => {
+    clara = log_in("clara")
+    study = open_study(clara)
+    batch = upload(add_member(clara, "rita"), study, "A=B")
+    expect clara.delete("/members/{clara.get("/members").text_at("members.1.id")}").status() == 204
+    expect invite(clara, "rita", "researcher").status() == 409
+    expect anonymous().post("/login", `{"name":"rita","password":"rita password"}`).status() == 403
+    expect clara.get(batch).text_at("batch.uploaded.by") == "rita"
+    expect clara.post("{batch}/accept", "\{}").status() == 200
+  })
+}
+
+test "logging out ends that session alone" with scenarios {
+  with_server(() => {
+    (first, second) = (log_in("clara"), log_in("clara"))
+    expect first.post("/logout", "\{}").status() == 204
+    expect first.get("/studies").status() == 401 and second.get("/studies").status() == 200
+  })
+}
