@@ -195,8 +195,5 @@ pub proof fn interchangeable(judgments: [Judgment], side: Side, a: Coin, b: Coin
   } by {
     symmetric(judgments, side, a, b)
     if connected(judgments, side, a, other) { transitive(judgments, side, b, a, other) }
-    if connected(judgments, side, b, other) { transitive(judgments, side, a, b, other) }
-    if connected(judgments, side, other, a) { transitive(judgments, side, other, a, b) }
-    if connected(judgments, side, other, b) { transitive(judgments, side, other, b, a) }
   }
 }

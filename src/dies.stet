@@ -38,7 +38,6 @@ pub fn Dies.of(judgments: [Judgment]) -> Dies {
   } by {
     // `group` covers the coins that have numbers, and no judgment names the others.
     if not result.numbers.has(a) { connection.alone(judgments, side, b, a) }
-    if not result.numbers.has(b) { connection.alone(judgments, side, a, b) }
   }
 
   coins = named_coins(judgments)
@@ -95,7 +94,7 @@ pub fn groups(judgments: [Judgment], side: Side) -> List<List<Coin>> {
 }
 
 // The names of the coins that have one label are those of all that are connected with the first.
-pub proof fn whole_group(
+proof fn whole_group(
   judgments: [Judgment],
   side: Side,
   coins: [Coin],
@@ -113,12 +112,7 @@ pub proof fn whole_group(
   claim every coin: Coin {
     names.has(coin) == connected(judgments, side, names[0], coin)
   } by {
-    if coins.find(coin) is some(number) {
-      prove all[number] == number
-      prove numbers.has(number) == (labels[number] == labels[numbers[0]])
-    } else {
-      connection.alone(judgments, side, names[0], coin)
-    }
+    if coins.find(coin) is some(number) { prove all[number] == number }
   }
 }
 
@@ -223,7 +217,6 @@ pub inline fn join(
     connected(judgments, side, coins[a], coins[b])
   claim are_sound(judgments, side, coins, sets)
 
-  spec before = sets
   _ = sets.union(a, b)
   prove every i in 0..coins.size, j in 0..coins.size {
     if sets.smallest_in_set(i) == sets.smallest_in_set(j) {
@@ -231,13 +224,6 @@ pub inline fn join(
     }
   } by {
     connection.interchangeable(judgments, side, coins[a], coins[b])
-    if before.smallest_in_set(i) == before.smallest_in_set(a) {
-      connection.interchangeable(judgments, side, coins[i], coins[a])
-    }
-
-    if before.smallest_in_set(i) == before.smallest_in_set(b) {
-      connection.interchangeable(judgments, side, coins[i], coins[b])
-    }
   }
 }
 

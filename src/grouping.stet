@@ -107,24 +107,7 @@ proof fn count_by_groups<K: Exact>(
   if groups.last() is some(last) {
     earlier = groups[..groups.size - 1]
     count_by_groups(earlier, numbers, keys, test)
-    prove last.count(test) == numbers.count(number => test(number) and belongs(number, last, keys))
-    count_in_two(
-      numbers,
-      number => test(number) and any group in groups { belongs(number, group, keys) },
-      number => test(number) and any group in earlier { belongs(number, group, keys) },
-      number => test(number) and belongs(number, last, keys),
-    )
   }
-}
-
-proof fn count_in_two(
-  numbers: [Size],
-  whole: fn(Size) -> Bool,
-  one: fn(Size) -> Bool,
-  other: fn(Size) -> Bool,
-) {
-  require every number in numbers { Int(whole(number)) == Int(one(number)) + Int(other(number)) }
-  claim numbers.count(whole) == numbers.count(one) + numbers.count(other)
 }
 
 pub proof fn sizes_add_up<K: Exact>(groups: [List<Size>], numbers: [Size], keys: [K]) {
@@ -165,14 +148,7 @@ pub proof fn one_first_each<K: Exact>(groups: [List<Size>], numbers: [Size], key
       numbers.has(number) and keys.get(number) == keys.get(group[0])
     }
 
-    prove every earlier in 0..group[0] { keys.get(earlier) != keys.get(group[0]) } by {
-      prove if keys.get(earlier) == keys.get(group[0]) {
-        any it in group { it == earlier }
-      }
-    }
-
-    prove every at, number in group { is_first_with_key(keys, number) == (at == 0) }
-    count_differs_at(group, 0, number => is_first_with_key(keys, number), _ => false)
+    prove every earlier in 0..group[0] { keys.get(earlier) != keys.get(group[0]) }
   }
 }
 

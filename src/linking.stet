@@ -12,6 +12,7 @@ pub fn chain_labels(dies: Dies, judgments: ProofOnly<List<Judgment>>) -> List<Si
   spec merged = on_one_side(judgments)
   var sets = UnionFind.new()
   for coin in 0..dies.coins.size {
+    // The sets never hold too much, and each coin that's done is with both of its dies.
     invariant are_sound(merged, :front, dies.coins, sets)
     invariant every done in 0..coin {
       sets.smallest_in_set(done) == sets.smallest_in_set(dies.fronts[done])
@@ -25,6 +26,8 @@ pub fn chain_labels(dies: Dies, judgments: ProofOnly<List<Judgment>>) -> List<Si
   }
 
   labels = sets.labels(dies.coins.size)
+
+  // Nor do they hold too little: no "same" judgment, and so no chain of them, leaves a set.
   prove every at, judgment in judgments {
     if judgment.verdict is :same {
       every i in 0..dies.coins.size, j in 0..dies.coins.size {
@@ -66,7 +69,6 @@ proof fn chain_holds_along(
   claim labels[from] == labels[to]
 
   if steps.last() is some(at) {
-    prove coins.has(across(judgments[at], coins[to]))
     if coins.find(across(judgments[at], coins[to])) is some(nearer) {
       chain_holds_along(judgments, coins, labels, steps[..steps.size - 1], from, nearer)
     }

@@ -124,8 +124,6 @@ pub fn chains(judgments: [Judgment]) -> List<Chain> {
   }
 
   proof totals(judgments, dies, pairs, chain_of, all, by_chain, found)
-  spec roll = Roll { coins: dies.coins }
-  prove are_coins_of(judgments, roll.coins)
   prove every coin: Coin {
     (any it in found { it.has(coin) }) == is_named(judgments, coin)
   } by {
@@ -158,12 +156,7 @@ fn chain(
 
   by_dies = grouping.by_key(coins, pairs)
   var pairings = List<Pairing>()
-  for done, struck in by_dies {
-    invariant pairings.size == done
-    invariant every at, it in pairings {
-      it.is_of(judgments) and dies.are_named(by_dies[at], it.coins)
-    }
-
+  for struck in by_dies {
     (front, back) = pairs[struck[0]]
     pairing = Pairing {
       front: dies.coins[front],
@@ -229,8 +222,6 @@ pub fn changes(judged_before: [Judgment], judged_after: [Judgment]) -> Changes {
   claim result.are_between(judged_before, judged_after)
 
   (before, after) = (chains(judged_before), chains(judged_after))
-  spec compared = Comparison { was: before, now: after }
-  prove are_chains_of(judged_before, compared.was) and are_chains_of(judged_after, compared.now)
   Changes {
     before: counts(before),
     after: counts(after),
@@ -249,9 +240,7 @@ fn only_in(these: [Chain], others: [Chain]) -> List<Chain> {
   claim result == without(these, others)
 
   var found = List<Chain>()
-  for done, chain in these {
-    invariant found == without(these[..done], others)
-
+  for chain in these {
     if not is_among(chain, others) { found.push(chain) }
   }
 

@@ -116,11 +116,6 @@ pub proof fn settled_by(state: State, study: Text, listed: [Judgment]) {
   claim state.keeps_apart(study)
     == every judgment in listed { not is_contradicted(listed, judgment) }
 
-  all = Selection { judgments: listed }
-  prove if state.keeps_apart(study) {
-    every judgment in all.judgments { not is_contradicted(all.judgments, judgment) }
-  }
-
   prove every some_of: Selection, denial: Judgment {
     if (every judgment in some_of.judgments { listed.has(judgment) })
         and is_contradicted(some_of.judgments, denial) {
@@ -193,7 +188,6 @@ fn State.gather(self, study: Str, is_wanted: fn(Str, Status) -> Bool) -> Evidenc
 
   var found = Evidence.new()
   for done, (key, batch) in rows {
-    invariant found.has_no_repeats()
     invariant every source in found.sources {
       any at in 0..done { rows[at].0.1 == source.batch }
     }

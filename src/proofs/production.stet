@@ -28,9 +28,6 @@ proof fn whole_chain(
   require all.size == dies.coins.size, every at, number in all { number == at }
   require numbers.size > 0, is_ascending(numbers), numbers == with_key_of(all, chain_of, numbers[0])
   claim is_whole_chain(judgments, dies.coins, numbers)
-  prove every number in 0..dies.coins.size {
-    all[number] == number and numbers.has(all[number]) == (chain_of[number] == chain_of[numbers[0]])
-  }
 }
 
 proof fn chain_of_pairings(
@@ -88,8 +85,6 @@ proof fn whole_pairing(
         and connected(judgments, :back, pairing.back, coin))
   } by {
     if dies.coins.find(coin) is some(number) {
-      prove connected(judgments, :front, pairing.front, coin) == (pairs[number].0 == front)
-      prove connected(judgments, :back, pairing.back, coin) == (pairs[number].1 == back)
       if pairs[number] == pairs[struck[0]] {
         // A coin that shares these dies is in this chain.
         connection.die_links(judgments, :front, dies.coins[struck[0]], coin)
@@ -120,19 +115,6 @@ proof fn first_by_label(
     every judgment in judgments { coins.has(judgment.a) and coins.has(judgment.b) }
   require are_labels(judgments, side, coins, labels), 0 <= number < coins.size
   claim is_first(judgments, side, coins[number]) == (labels[number] == number)
-
-  prove connected(judgments, side, coins[number], coins[labels[number]])
-  prove every other: Coin {
-    if labels[number] == number and connected(judgments, side, coins[number], other) {
-      coins[number] <= other
-    }
-  } by {
-    if coins.find(other) is some(at) {
-      prove labels[at] == number
-    } else {
-      connection.alone(judgments, side, coins[number], other)
-    }
-  }
 }
 
 spec fn Chain.has_totals_of(self, dies: Dies, pairs: [(Size, Size)], numbers: [Size]) -> Bool {
@@ -157,17 +139,7 @@ proof fn die_count_by_label(
 
   prove every at, number in numbers {
     is_first(judgments, side, names[at]) == is_first_with_key(labels, number)
-  } by {
-    first_by_label(judgments, side, dies.coins, labels, number)
-    prove labels.get(labels[number]) == labels.get(number)
   }
-
-  grouping.counts_agree(
-    names,
-    coin => is_first(judgments, side, coin),
-    numbers,
-    number => is_first_with_key(labels, number),
-  )
 }
 
 // One side's dies in a chain, counted from its coins' numbers and from its pairings.
@@ -188,24 +160,12 @@ proof fn dies_in_chain(
   claim coins.count(coin => labels.get(coin) == coin) == first_count(coins, labels)
   claim pairings.sum(it => die_count(judgments, side, it.coins)) == first_count(coins, labels)
 
-  prove every coin in coins {
-    (labels.get(coin) == coin) == is_first_with_key(labels, coin)
-  } by {
-    prove labels.get(labels[coin]) == labels.get(coin)
-  }
-
   prove every at, it in pairings {
     die_count(judgments, side, it.coins) == first_count(by_dies[at], labels)
   } by {
     die_count_by_label(judgments, side, dies, labels, by_dies[at], it.coins)
   }
 
-  grouping.sums_agree(
-    pairings,
-    it => die_count(judgments, side, it.coins),
-    by_dies,
-    group => first_count(group, labels),
-  )
   grouping.firsts_add_up(by_dies, coins, pairs, labels)
 }
 
@@ -254,30 +214,6 @@ proof fn chain_totals(
 proof fn first_by_pair(judgments: [Judgment], dies: Dies, pairs: [(Size, Size)], number: Int) {
   require dies.are_of(judgments), are_pairs_of(dies, pairs), 0 <= number < dies.coins.size
   claim is_first_of_pairing(judgments, dies.coins[number]) == is_first_with_key(pairs, number)
-
-  coin = dies.coins[number]
-  prove every at, other in dies.coins {
-    (pairs.get(at) == pairs.get(number))
-      == (connected(judgments, :front, coin, other) and connected(judgments, :back, coin, other))
-  }
-
-  prove if is_first_of_pairing(judgments, coin) { is_first_with_key(pairs, number) } by {
-    prove every earlier in 0..number { dies.coins[earlier] < coin }
-  }
-
-  prove every other: Coin {
-    if is_first_with_key(pairs, number)
-        and connected(judgments, :front, coin, other)
-        and connected(judgments, :back, coin, other) {
-      coin <= other
-    }
-  } by {
-    if dies.coins.find(other) is some(at) {
-      prove pairs.get(at) == pairs.get(number)
-    } else {
-      connection.alone(judgments, :front, coin, other)
-    }
-  }
 }
 
 // The chains' totals add up to the whole study's.
@@ -303,12 +239,6 @@ proof fn totals(
     == dies.coins.count(coin => is_first_of_pairing(judgments, coin))
   claim found.size == die_count(on_one_side(judgments), :front, dies.coins)
 
-  grouping.sums_agree(
-    found,
-    it => it.pairings.sum(pairing => pairing.coins.size),
-    by_chain,
-    group => group.size,
-  )
   grouping.sizes_add_up(by_chain, all, chain_of)
 
   grouping.sums_agree(
@@ -339,7 +269,6 @@ proof fn totals(
     number => is_first_with_key(pairs, number),
   )
 
-  prove every number in 0..all.size { all[number] == number }
   grouping.one_first_each(by_chain, all, chain_of)
   die_count_by_label(on_one_side(judgments), :front, dies, chain_of, all, dies.coins)
 }
