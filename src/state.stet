@@ -221,8 +221,9 @@ table is_next(was: Status?, now: Status?) -> Bool {
 }
 
 // Whether a step in a batch's life is either as it was, or signed by whoever is making this change.
+// The routes sign with `signature`, so this doesn't call it.
 fn is_signed(was: Signature?, now: Signature?, tx: Tx) -> Bool {
-  now == was or now == signature(tx)
+  now == was or (now is some(signed) and signed.member == tx.user_id and signed.at == tx.now)
 }
 
 pub State is saved_state.Stored {
