@@ -20,6 +20,9 @@
 5. What a preview shows is what the curator gets, unless the study has changed in between.
 6. Only a curator changes what is accepted.
 7. An uploaded judgment is never lost or altered, even once its batch is withdrawn.
+8. A batch is accepted once, and withdrawing is final. Who uploaded, accepted or withdrew it, and
+   what was left out, is recorded truly and never rewritten.
+9. Each decision raises its study's revision, and a revision never goes back.
 
 ## Other rules
 
@@ -32,8 +35,8 @@
 - A die is named after its first coin, in byte order, so its name can change when its group does.
 - A contradiction is one "different" judgment. If chains tie for shortest, one of them is shown.
 - A page has 50 contradictions, or fewer once their chains reach 10,000 judgments. A chain is never cut.
-- A batch is accepted once, and withdrawing is final. To bring back a judgment that was withdrawn or
-  left out, upload it again.
+- To bring back a judgment that was withdrawn or left out, upload it again.
+- An upload doesn't change the revision, so it never makes a curator's preview stale.
 - Every member can read every study. A curator may accept their own batch.
 - An invitation's code works once, for seven days. It's void once the name is invited again, or the
   invitee or their inviter is shut out.

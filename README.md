@@ -67,19 +67,46 @@ Bodies are JSON. Members send `Authorization: Bearer TOKEN`. A write that repeat
 
 ## What's proved, and what isn't
 
-Proved, for any list of judgments, of each call that returns:
+**Proved of every change that any route can save,** and also checked before each save:
 
-- Two coins share a die if, and only if, a chain of "same" judgments on that side connects them.
-- The search for contradictions finds each "different" judgment whose coins are connected, and no
-  other. Its pages skip none, and each chain is a real one, with no shorter one possible.
-- If that search finds nothing, no two coins that were judged different share a die.
-- With some judgments taken away, two coins share a die just where the remaining ones connect them.
-  That never joins two groups, or brings a contradiction.
+- No accepted judgments connect two coins that an accepted judgment calls different. A new server
+  starts out that way, and every change keeps it so.
+- Only a curator opens a study or decides on a batch.
+- A batch starts out pending and is accepted at most once, and withdrawing is final.
+- No uploaded judgment is altered or lost. A batch's title, uploader and acceptance, with what it
+  left out, are never rewritten, and each step is signed by the member who took it.
+- Each decision raises its study's revision, which never goes back.
 
-Checked at run time, before any change is saved: the accepted judgments have no contradiction, only
-a curator decides, each decision changes the revision, and no uploaded judgment is altered or lost.
+**Proved of the answers, for any stored batches:**
 
-Only tested: gathering the right judgments from the stored batches, citing them in replies, the
-lists of groups, the counts and chains of production, and that a preview matches its decision, mostly
-against a slow model. So are accounts, coins' spellings, crashes, retries, simultaneous decisions
-and a study of the largest size.
+- A study's dies, counts and chains come from just its accepted batches' judgments, less those left
+  out. Its contradictions come from those and the pending ones.
+- Two coins are listed under one die if, and only if, a chain of "same" judgments on that side
+  connects them. So no listed die has two coins that an accepted judgment calls different.
+- Each "different" judgment whose coins are connected is shown once, and no other. Its chain is a
+  real one, with no shorter one possible. Each judgment is quoted as it's stored, with its batch and
+  index.
+- Two coins are in one chain of production just where "same" judgments, on either side, link them.
+  Each pairing has just the coins that share both of its dies, and a die is named after its first
+  coin. The counts of coins, dies, pairings and chains are exact, and so are each chain's die counts.
+- While a study is unchanged, the pages of its dies, chains and contradictions skip and repeat
+  nothing, and give its revision.
+- A batch that's pending can be accepted, unless the request is stale, leaves out an index that isn't
+  in the batch, or brings a contradiction. That adds just its judgments, less those left out.
+- A batch that isn't withdrawn can be, unless the request is stale. That takes away just its
+  judgments, so a group splits only where the others no longer connect it, and none are joined.
+- A decision and its preview each give the counts before and after, and just the chains that
+  differ, or else the contradictions that the acceptance would bring.
+
+**Where the proofs stop.** They cover calls that return, and not a panic or a request that runs out
+of time or memory. They take the store's word for its tables, and sign-in's for who the caller is.
+Those about answers are about the function that each route calls, such as `die_list` or
+`accept_batch`.
+
+**Only tested,** mostly against a slow model or through the running server:
+
+- That each route passes its request, such as `from`, to that function, and sends the answer as JSON.
+- That an upload stores what was sent, the spelling of coins' names, and the limits on sizes.
+- That a preview's reply equals its decision's, the `revision` in those replies, and `uploads`.
+- The lists of studies and batches, with their pages, and reading a batch back.
+- Accounts, crashes, retries, simultaneous decisions and a study of the largest size.
