@@ -82,7 +82,8 @@ Bodies are JSON. Members send `Authorization: Bearer TOKEN`. A write that repeat
 - A study's dies, counts and chains come from just its accepted batches' judgments, less those left
   out. Its contradictions come from those and the pending ones.
 - Two coins are listed under one die if, and only if, a chain of "same" judgments on that side
-  connects them. So no listed die has two coins that an accepted judgment calls different.
+  connects them. Given the first rule above, no listed die has two coins that an accepted judgment
+  calls different.
 - Each "different" judgment whose coins are connected is shown once, and no other. Its chain is a
   real one, with no shorter one possible. Each judgment is quoted as it's stored, with its batch and
   index.
@@ -107,6 +108,7 @@ Those about answers are about the function that each route calls, such as `die_l
 
 - That each route passes its request, such as `from`, to that function, and sends the answer as JSON.
 - That an upload stores what was sent, the spelling of coins' names, and the limits on sizes.
-- That a preview's reply equals its decision's, the `revision` in those replies, and `uploads`.
+- That a preview's reply equals its decision's, and that its pages of contradictions keep one order.
+- The `revision` in those replies, and the count of `uploads`.
 - The lists of studies and batches, with their pages, and reading a batch back.
 - Accounts, crashes, retries, simultaneous decisions and a study of the largest size.

@@ -182,6 +182,11 @@ fn disputes(saved: State, study: Str, from: Size) -> Disputes {
     }
   }
 
+  // Every page is cut from one list, whose order doesn't depend on `from`.
+  claim if succeeds {
+    saved.standing(study).is_reported_by(from, result.contradictions)
+  }
+
   revision = saved.study(study).revision
   uploads = saved.batches.count_under(study)
   Disputes { revision, uploads, contradictions: saved.standing(study).report(from) }
