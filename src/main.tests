@@ -620,6 +620,15 @@ test "a new invitation replaces an earlier one" with scenarios {
   })
 }
 
+test "a head curator can replace the code that they gave to another" with scenarios {
+  with_server(() => {
+    clara = log_in("clara")
+    (leaked, fresh) = (invite(clara, "hedy", "head_curator"), invite(clara, "hedy", "head_curator"))
+    expect fresh.status() == 201
+    expect join(leaked, "thief").status() == 403 and join(fresh, "hedy").status() == 204
+  })
+}
+
 test "an invitation that has expired can be given again" with scenarios {
   with_server(() => {
     clara = log_in("clara")
