@@ -8,7 +8,7 @@ import ./cabinet {
 }
 import ./judgments { Coin, Judgment, Side, Verdict }
 import ./model { Cited, Drawn, judged, Shown }
-import ./state { Status }
+import ./state { Role, Status }
 
 fn with_server(scene: fn()) { scenarios.run(main, settings: server_settings, scene) }
 
@@ -626,6 +626,40 @@ test "a head curator can replace the code that they gave to another" with scenar
     (leaked, fresh) = (invite(clara, "hedy", "head_curator"), invite(clara, "hedy", "head_curator"))
     expect fresh.status() == 201
     expect join(leaked, "thief").status() == 403 and join(fresh, "hedy").status() == 204
+  })
+}
+
+test "only a higher role, or its giver while it's unused, can undo an invitation" with scenarios {
+  set_time_limit(2m)
+  with_server(() => {
+    (giver_role, role) = (each(Role.curator, Role.head_curator), each(Role.all))
+    if role.rank > giver_role.rank { return }
+    clara = log_in("clara")
+    giver = add_member(clara, "gina", giver_role.name)
+    (invitation, is_used) = (invite(giver, "ines", role.name), each(false, true))
+    if is_used { expect join(invitation, "ines").status() == 204 }
+
+    other_role: Role? = each(none, some(Role.curator), some(Role.head_curator))
+    caller = if other_role is some(other) { add_member(clara, "otto", other.name) } else { giver }
+    rank = (other_role else giver_role).rank
+    may_undo = rank > role.rank or (other_role is none and not is_used)
+
+    var is_undone = may_undo
+    if each(false, true) {
+      status = caller.delete("/members/{invitation.text_at("id")}").status()
+      expect status == if is_undone { 204 } else { 403 }
+    } else {
+      new_role = each(Role.all)
+      is_undone = may_undo and not is_used and new_role.rank <= rank
+      status = invite(caller, "Ines", new_role.name).status()
+      expect status == if is_undone { 201 } else if is_used { 409 } else { 403 }
+      expect clara.get("/members").int_at("members.2.role")
+        == if is_undone { new_role.rank } else { role.rank }
+    }
+
+    if not is_used {
+      expect join(invitation, "ines").status() == if is_undone { 403 } else { 204 }
+    }
   })
 }
 
