@@ -39,7 +39,8 @@
 - An upload doesn't change the revision, so it never makes a curator's preview stale.
 - Every member can read every study. A curator may accept their own batch.
 - An invitation's code works once, for seven days. It's void once the name is invited again, or the
-  invitee or their inviter is shut out.
+  invitee or their inviter is shut out. Until it's used, its giver can invite that name again or shut
+  it out, even if it's for an equal. Anyone else needs a higher role than the invitee's.
 - A head curator can invite another, and can shut out a curator. Shutting out is final, and the
   member's batches stay.
 - There's no reset for a forgotten password. Invite the person under a new name.

@@ -40,7 +40,7 @@ Bodies are JSON. Members send `Authorization: Bearer TOKEN`. A write that repeat
 | `POST /join` | anyone | `{code, password}` |
 | `POST /login` | anyone | `{name, password}` returns a `token` |
 | `POST /logout`, `POST /password` | member | The second takes `{password, new_password}` |
-| `GET /members`, `DELETE /members/:id` | curator | Lists members, whose `role` is 0 (researcher), 1 (curator) or 2 (head curator), or shuts out one of a lower role |
+| `GET /members`, `DELETE /members/:id` | curator | Lists members, whose `role` is 0 (researcher), 1 (curator) or 2 (head curator), or shuts out one who has a lower role or an unused code from the caller |
 | `POST /studies` | curator | `{title}` opens a study, usually of one mint |
 | `GET /studies`, `GET STUDY` | member | Lists studies, or gives one's `revision` and `counts` |
 | `POST STUDY/batches` | member | `{title, judgments}` uploads a pending batch |

@@ -6,8 +6,9 @@ import server/auth
 import server/http { Anyone, Created, NoLimit, Reply, Request, Response, SignedIn, Staff }
 import server/members
 import server/password_reset
+import server/saved_state { Tx }
 import server/verbs { Verbs }
-import ./state { database, Role }
+import ./state { database, Role, State }
 
 pub fn add_routes(edit router: http.Router<Text>) {
   router.write("POST /logout", log_out)
@@ -29,6 +30,7 @@ data Invited is Json { id: Text }
 fn invite(curator: Staff<Text>, request: Request, invitation: Invitation) -> Response {
   code = auth.new_token()
   response = database.write(request, curator, (state, tx) => {
+    if tx.members.by_name(invitation.name) is some(known) { take_back(state, edit tx, known.id) }
     permission = members.as_staff(curator)
     member = password_reset.invite_by_hand(edit tx, invitation.name, code, permission, database)
     members.set_role(edit tx, member.id, invitation.role.rank, permission, database)
@@ -37,6 +39,14 @@ fn invite(curator: Staff<Text>, request: Request, invitation: Invitation) -> Res
   })
 
   response.with_token("code", code)
+}
+
+// If the caller gave this member a code that's still unused, takes back the role that came with it.
+// Staff can only edit those below them, so otherwise they couldn't void an invitation to an equal.
+fn take_back(state: State, edit tx: Tx, id: Str) {
+  if state.inviters.get(id) == tx.user_id and tx.members.get(id)?.invited == true {
+    members.set_role(edit tx, id, Role.researcher.rank, members.allowed_by_app(), database)
+  }
 }
 
 // The library limits the rate of this and of `log_in` itself.
@@ -73,6 +83,7 @@ fn list(_: Staff<Text>) -> MemberList { MemberList { members: database.members()
 // The account stays, since the study's record names it.
 fn shut_out(curator: Staff<Text>, request: Request, id: Str) -> Response {
   database.write(request, curator, (state, tx) => {
+    take_back(state, edit tx, id)
     permission = members.as_staff(curator)
     members.disable(edit tx, id, permission, database)
 
