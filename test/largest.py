@@ -6,14 +6,15 @@ import subprocess
 import time
 import urllib.error
 import urllib.request
+from concurrent.futures import ThreadPoolExecutor
 
-BATCH, STUDY = 10_000, 100_000
+BATCH, STUDY, CROWD = 10_000, 100_000, 24
 LOGIN = {"name": "clara", "password": "a long password"}
 token = ""
 
 
-def start():
-    settings = {"CURATOR_NAME": LOGIN["name"], "CURATOR_PASSWORD": LOGIN["password"]}
+def start(**settings):
+    settings.update(CURATOR_NAME=LOGIN["name"], CURATOR_PASSWORD=LOGIN["password"])
     started = subprocess.Popen(
         [os.environ["PROGRAM"]], env={**os.environ, **settings}, stdout=subprocess.PIPE
     )
@@ -104,7 +105,15 @@ def most_coins():
     assert "next" not in call(f"{study}/dies/back?from={2 * STUDY - 1_000}")
     too_many = [judgment(0, 1)] * (BATCH + 1)
     call(f"{open_study()}/batches", {"title": "Tray", "judgments": too_many}, 400)
-    return study
+    return study, batches
+
+
+def crowd(batches):
+    """These previews would fill the server's memory if they all ran at once."""
+    with ThreadPoolExecutor(CROWD) as pool:
+        previews = [pool.submit(call, f"{batches[0]}/withdraw/preview", {}) for _ in range(CROWD)]
+        call(f"{batches[1]}/withdraw", {})
+        assert all(len(it.result()["changes"]["removed_chains"]) == 2 * BATCH for it in previews)
 
 
 server = start()
@@ -112,12 +121,13 @@ try:
     token = call("/login", LOGIN)["token"]
     longest_chains()
     widest_searches()
-    full = most_coins()
+    full, its_batches = most_coins()
 
     server.kill()
     server.wait()
-    server = start()
+    server = start(STET_MEMORY="1G")
     assert call(full)["counts"]["coins"] == 2 * STUDY
+    crowd(its_batches)
     server.terminate()
     assert server.wait(30) == 0
 finally:
