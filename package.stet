@@ -8,3 +8,5 @@ limits src/main.stet
   may edit ($DATA or data) including $MORE_DATA
   // So every change is covered by the proofs of `State.rules`.
   nobody may use saved_state.Tx.skip_proof
+  // So no route can read the tables without waiting for its turn.
+  only src/turns may use saved_state.Database.read, saved_state.Database.state
