@@ -37,6 +37,8 @@
 - A page has 50 contradictions, or fewer once their chains reach 10,000 judgments. A chain is never cut.
 - To bring back a judgment that was withdrawn or left out, upload it again.
 - An upload doesn't change the revision, so it never makes a curator's preview stale.
+- From one to four reads of studies run at once, as memory allows, and members take turns. A read
+  that has waited for 20 s gets 429 `busy`. Uploads and decisions don't wait in that queue.
 - Every member can read every study. A curator may accept their own batch.
 - An invitation's code works once, for seven days. It's void once the name is invited again, or the
   invitee or their inviter is shut out. Until it's used, its giver can invite that name again or shut

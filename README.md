@@ -11,7 +11,8 @@ production. A curator previews, accepts and withdraws batches.
     CURATOR_NAME=clara CURATOR_PASSWORD='a long password' tmp/main
 
 That adds the head curator, listens on `HOST` (127.0.0.1) and `PORT` (8080), and keeps its data in
-the folder `DATA` (data). In another shell:
+the folder `DATA` (data). For a study of the largest size, give it 1 GB of memory or more. In another
+shell:
 
     call() { curl -s "127.0.0.1:8080$1" -H "Authorization: Bearer $TOKEN" ${2:+--json "$2"}; echo; }
     field() { sed "s/.*\"$1\":\"\([^\"]*\)\".*/\1/"; }

@@ -6,6 +6,7 @@ import server/members { Members }
 import server/verbs { Verbs }
 import ./judgments { Coin, Judgment, Side, Verdict }
 import ./state { Batch, BatchKey, database, Signature, State, Status, Title }
+import ./turns
 
 const max_batch_size = 10_000
 
@@ -100,7 +101,7 @@ data Cursor is http.Query { from: Text = "" }
 data BatchList is Json { batches: List<BatchView>, next: Text? }
 
 fn list(_: SignedIn<Text>, request: Request, study: Str, cursor: Cursor) -> BatchList {
-  page = database.read(request, saved => {
+  page = turns.read(request, saved => {
     _ = saved.study(study)
     saved.batches.all().under(study).page(cursor.from, 100, ((_, id), batch) => (id, batch))
   })
@@ -115,7 +116,7 @@ data BatchDetails is Json { batch: BatchView, judgments: List<JudgmentView> }
 
 fn show(_: SignedIn<Text>, request: Request, study: Str, batch: Str) -> BatchDetails {
   key: BatchKey = (study, batch)
-  (found, judged) = database.read(request, saved => (saved.batch(key), saved.judgments_of(key)))
+  (found, judged) = turns.read(request, saved => (saved.batch(key), saved.judgments_of(key)))
   BatchDetails {
     batch: view(database.members(), batch, found),
     judgments: List.filled_by(judged.size, index => {

@@ -11,6 +11,7 @@ import ./findings { Offset }
 import ./judgments { Coin, Judgment, Side }
 import ./production { Changes }
 import ./state { Acceptance, Batch, BatchKey, database, Signature, State }
+import ./turns
 
 pub fn add_routes(edit router: http.Router<Text>) {
   router.write("POST /studies/:study/batches/:batch/accept", accept)
@@ -170,7 +171,7 @@ fn preview_acceptance(
   offset: Offset,
   wanted: Accepting,
 ) -> Answer {
-  database.read(request, saved => weigh_acceptance(saved, (study, batch), wanted, offset.from))
+  turns.read(request, saved => weigh_acceptance(saved, (study, batch), wanted, offset.from))
 }
 
 fn preview_withdrawal(
@@ -180,7 +181,7 @@ fn preview_withdrawal(
   batch: Str,
   wanted: Withdrawing,
 ) -> Answer {
-  database.read(request, saved => weigh_withdrawal(saved, (study, batch), wanted))
+  turns.read(request, saved => weigh_withdrawal(saved, (study, batch), wanted))
 }
 
 fn accept(

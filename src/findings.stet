@@ -8,7 +8,8 @@ import ./dies
 import ./evidence { Evidence, Report, Source }
 import ./judgments { Coin, Judgment, Side }
 import ./production { Chain, Counts }
-import ./state { database, State }
+import ./state { State }
+import ./turns
 
 const page_size = 1_000
 
@@ -22,7 +23,7 @@ pub fn add_routes(edit router: http.Router<Text>) {
 data Summary is Json { title: Text, revision: Int, counts: Counts }
 
 fn summarize(_: SignedIn<Text>, request: Request, study: Str) -> Summary {
-  database.read(request, saved => summary(saved, study))
+  turns.read(request, saved => summary(saved, study))
 }
 
 spec fn is_revision(saved: State, study: Text, revision: Int) -> Bool {
@@ -77,7 +78,7 @@ fn list_dies(
   side: Side,
   offset: Offset,
 ) -> DieList {
-  database.read(request, saved => die_list(saved, study, side, offset.from))
+  turns.read(request, saved => die_list(saved, study, side, offset.from))
 }
 
 // A whole list, of which a reply has one page, and the judgments that it was made from.
@@ -133,7 +134,7 @@ fn die_list(saved: State, study: Str, side: Side, from: Size) -> DieList {
 data ChainList is Json { revision: Int, chains: List<Chain>, next: Int? }
 
 fn list_chains(_: SignedIn<Text>, request: Request, study: Str, offset: Offset) -> ChainList {
-  database.read(request, saved => chain_list(saved, study, offset.from))
+  turns.read(request, saved => chain_list(saved, study, offset.from))
 }
 
 fn chain_list(saved: State, study: Str, from: Size) -> ChainList {
@@ -165,7 +166,7 @@ fn list_contradictions(
   study: Str,
   offset: Offset,
 ) -> Disputes {
-  database.read(request, saved => disputes(saved, study, offset.from))
+  turns.read(request, saved => disputes(saved, study, offset.from))
 }
 
 // This takes all of the pending batches together with what's accepted, so it shows where two

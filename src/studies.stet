@@ -3,6 +3,7 @@ import json { Json }
 import server/http { Created, Reply, Request, Response, SignedIn, Staff }
 import server/verbs { Verbs }
 import ./state { database, Study, Title }
+import ./turns
 
 pub fn add_routes(edit router: http.Router<Text>) {
   router.write("POST /studies", open)
@@ -24,7 +25,7 @@ data Cursor is http.Query { from: Text = "" }
 data StudyList is Json { studies: List<StudyView>, next: Text? }
 
 fn list(_: SignedIn<Text>, request: Request, cursor: Cursor) -> StudyList {
-  database.read(request, state => {
+  turns.read(request, state => {
     page = state.studies.all()
       .page(cursor.from, 100, (id, study) => StudyView { id, title: study.title })
     StudyList { studies: page.items, next: page.next }

@@ -8,7 +8,7 @@ import urllib.error
 import urllib.request
 from concurrent.futures import ThreadPoolExecutor
 
-BATCH, STUDY, CROWD = 10_000, 100_000, 24
+BATCH, STUDY, CROWD = 10_000, 100_000, 12
 LOGIN = {"name": "clara", "password": "a long password"}
 token = ""
 
