@@ -99,6 +99,9 @@ Bodies are JSON. Members send `Authorization: Bearer TOKEN`. A write that repeat
   judgments, so a group splits only where the others no longer connect it, and none are joined.
 - A decision and its preview each give the counts before and after, and just the chains that
   differ, or else the contradictions that the acceptance would bring.
+- A decision that goes through marks its batch as accepted or withdrawn, changes no other batch, and
+  adds one to the revision. Previews and decisions give the study's revision as they leave it, and
+  `uploads` is the number of its batches.
 
 **Where the proofs stop.** They cover calls that return, and not a panic or a request that runs out
 of time or memory. They take the store's word for its tables, and sign-in's for who the caller is.
@@ -110,6 +113,5 @@ Those about answers are about the function that each route calls, such as `die_l
 - That each route passes its request, such as `from`, to that function, and sends the answer as JSON.
 - That an upload stores what was sent, the spelling of coins' names, and the limits on sizes.
 - That a preview's reply equals its decision's, and that its pages of contradictions keep one order.
-- The `revision` in those replies, and the count of `uploads`.
 - The lists of studies and batches, with their pages, and reading a batch back.
-- Accounts, crashes, retries, simultaneous decisions and a study of the largest size.
+- Accounts, crashes, retries, simultaneous decisions, a crowd of reads and a study of the largest size.

@@ -7,7 +7,7 @@ import server/verbs { Verbs }
 import ./connection { connected }
 import ./contradictions { contradicted }
 import ./evidence { Evidence, Report, Source }
-import ./findings { Offset }
+import ./findings { is_revision, Offset }
 import ./judgments { Coin, Judgment, Side }
 import ./production { Changes }
 import ./state { Acceptance, Batch, BatchKey, database, Signature, State }
@@ -95,6 +95,7 @@ fn weigh_acceptance(saved: State, key: BatchKey, wanted: Accepting, from: Size) 
   claim succeeds == may_accept(saved, key, wanted)
   claim if succeeds {
     result.foresees_acceptance(saved, key, wanted.leave_out, from)
+      and is_revision(saved, key.0, result.revision)
   }
 
   (study, id) = key
@@ -148,7 +149,9 @@ spec fn Answer.foresees_withdrawal(self, saved: State, key: BatchKey) -> Bool {
 // Works out what withdrawing a batch would do. Withdrawing a pending one is how it's turned down.
 fn weigh_withdrawal(saved: State, key: BatchKey, wanted: Withdrawing) -> Answer {
   claim succeeds == may_withdraw(saved, key, wanted)
-  claim if succeeds { result.foresees_withdrawal(saved, key) }
+  claim if succeeds {
+    result.foresees_withdrawal(saved, key) and is_revision(saved, key.0, result.revision)
+  }
 
   (study, id) = key
   if saved.batch(key).status() is :withdrawn {
@@ -199,6 +202,15 @@ fn accept(
   })
 }
 
+// Whether just this batch and its study were changed, and the study went on to `revision`.
+spec fn is_one_decision(before: State, after: State, key: BatchKey, revision: Int) -> Bool {
+  after.batches.differs_only_at(before.batches, key)
+    and after.studies.differs_only_at(before.studies, key.0)
+    and identical(after.judgments, before.judgments)
+    and is_revision(before, key.0, revision - 1)
+    and is_revision(after, key.0, revision)
+}
+
 // Accepts a batch, unless the answer has contradictions.
 fn accept_batch(
   edit saved: State,
@@ -212,6 +224,14 @@ fn accept_batch(
   }
 
   claim if fails or result.contradictions is not none { identical(saved, old saved) }
+  claim if succeeds { is_revision(saved, key.0, result.revision) }
+  claim if succeeds and result.contradictions is none {
+    is_one_decision(old saved, saved, key, result.revision)
+      and saved.batches.row(key) is some(batch)
+      and batch.accepted is not none
+      and batch.withdrawn is none
+  }
+
   claim if succeeds and result.contradictions is none {
     saved.keeps_apart(key.0) and every study: Text, source: Source, judgment: Judgment {
       saved.accepts(study, source, judgment)
@@ -288,6 +308,12 @@ fn withdraw_batch(
     result.foresees_withdrawal(old saved, key)
   } else {
     identical(saved, old saved)
+  }
+
+  // The claims below are about what's accepted, so only this one covers a batch that was pending.
+  claim if succeeds {
+    is_one_decision(old saved, saved, key, result.revision)
+      and saved.batches.row(key)?.withdrawn is not none
   }
 
   // It takes away that batch's judgments, and no others.

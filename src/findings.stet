@@ -26,7 +26,7 @@ fn summarize(_: SignedIn<Text>, request: Request, study: Str) -> Summary {
   turns.read(request, saved => summary(saved, study))
 }
 
-spec fn is_revision(saved: State, study: Text, revision: Int) -> Bool {
+pub spec fn is_revision(saved: State, study: Text, revision: Int) -> Bool {
   saved.studies.row(study)?.revision == revision
 }
 
@@ -182,6 +182,8 @@ fn disputes(saved: State, study: Str, from: Size) -> Disputes {
         and standing.is_reported_by(from, result.contradictions)
     }
   }
+
+  claim if succeeds { result.uploads == saved.batches.count_in(:under(study)) }
 
   // Every page is cut from one list, whose order doesn't depend on `from`.
   claim if succeeds {

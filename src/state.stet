@@ -17,6 +17,11 @@ pub table Role | rank: Int {
 
 pub Role is Json
 
+// `State.rules` tells a curator by rank alone.
+claim every role: Role {
+  (role.rank >= Role.curator.rank) == (role is :curator | :head_curator)
+}
+
 pub type Title = Text where 1 <= it.char_count() <= 200
 
 // The coins of one mint, and all that has been said about their dies. `revision` counts the
