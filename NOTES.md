@@ -10,6 +10,16 @@
   count is the most that the accepted judgments allow.
 - **Can one die strike a front and also a back?** Here it can't. A judgment compares two fronts or
   two backs.
+- **Who can remove a head curator?** Here nobody can, once they've joined, even if they leave or
+  their password is stolen. Head curators could remove each other, or the settings could name one
+  who outranks the rest.
+- **Should shutting out a curator shut out those whom they invited?** Here the members who have
+  joined stay, and so does any second account that the curator made with a code of their own.
+- **Should a researcher have a quota?** Here one can fill a study with pending batches, which a
+  curator then has to turn down one at a time.
+- **Should coins come from a catalog?** Here any name makes a coin. So a typing slip or a look-alike
+  character, such as another dash or a Cyrillic letter, makes a second one and can hide a
+  contradiction.
 
 ## Rules that must always hold
 
@@ -28,8 +38,9 @@
 
 - A batch has 1 to 10,000 judgments. A study holds 100,000 in batches that aren't withdrawn, and
   then refuses uploads with 409 `study_full`. A title has 1 to 200 characters.
-- A coin's name has 1 to 64 bytes. Invisible characters are dropped, spaces are trimmed and
-  collapsed, and accents are composed. Case counts, so "RÖ 1" and "rö 1" are two coins.
+- A coin's name has 1 to 64 bytes. The invisible characters that Unicode calls ignorable are dropped,
+  spaces are trimmed and collapsed, and accents are composed. Case counts, so "RÖ 1" and "rö 1" are
+  two coins.
 - A judgment that compares a coin with itself refuses its whole batch. Repeated judgments are kept.
 - A coin is in a study for as long as an accepted judgment names it.
 - A die is named after its first coin, in byte order, so its name can change when its group does.

@@ -33,7 +33,8 @@ shell:
 ## API
 
 Bodies are JSON. Members send `Authorization: Bearer TOKEN`. A write that repeats an
-`Idempotency-Key` isn't done again. An error is `{"error": CODE, "message": …}`.
+`Idempotency-Key` isn't done again. It gets the first reply, or 409 `already_done` if that had a
+code or was over 1 MiB. An error is `{"error": CODE, "message": …}`.
 
 | Request | Who | Body, and what it does |
 |-|-|-|
