@@ -1,26 +1,5 @@
 # Notes
 
-## Open questions about the spec
-
-- **Does "accepts consistent judgments" mean whole batches?** Here the curator accepts a batch, and
-  may name judgments to leave out. The service never chooses which side of a contradiction to drop.
-- **Is there one collection of coins, or one for each mint?** Here a curator opens a *study* for each
-  mint, and studies share nothing.
-- **What is the die of a side that nobody has judged?** Here it counts as a die of its own, so a die
-  count is the most that the accepted judgments allow.
-- **Can one die strike a front and also a back?** Here it can't. A judgment compares two fronts or
-  two backs.
-- **Who can remove a head curator?** Here nobody can, once they've joined, even if they leave or
-  their password is stolen. Head curators could remove each other, or the settings could name one
-  who outranks the rest.
-- **Should shutting out a curator shut out those whom they invited?** Here the members who have
-  joined stay, and so does any second account that the curator made with a code of their own.
-- **Should a researcher have a quota?** Here one can fill a study with pending batches, which a
-  curator then has to turn down one at a time.
-- **Should coins come from a catalog?** Here any name makes a coin. So a typing slip or a look-alike
-  character, such as another dash or a Cyrillic letter, makes a second one and can hide a
-  contradiction.
-
 ## Rules that must always hold
 
 1. Two coins judged different never end up in the same accepted die group.
@@ -33,11 +12,27 @@
 8. A batch is accepted once, and withdrawing is final. Who uploaded, accepted or withdrew it, and
    what was left out, is recorded truly and never rewritten.
 9. Each decision raises its study's revision, and a revision never goes back.
+10. Whoever controls the settings can always get any member shut out, and nothing that a member sends
+    can prevent that, or give them that right.
+11. `added_coins` and `removed_coins` name exactly the coins that a decision brings in and takes out.
 
 ## Other rules
 
+- A curator opens a *study* for each mint, and studies share nothing.
+- A curator accepts a whole batch, and may name judgments to leave out. The service never chooses
+  which side of a contradiction to drop.
+- A judgment compares two fronts or two backs. No die strikes both a front and a back.
+- A side that nobody has judged counts as a die of its own, so a die count is the most that the
+  accepted judgments allow. A side is *unjudged* until an accepted judgment on it, "same" or
+  "different", names its coin.
+- There's no catalog, so any name makes a coin. A typing slip or a look-alike character makes a second
+  one, which the curator can see in `added_coins`.
+- Researchers are invited colleagues, and have no quota.
 - A batch has 1 to 10,000 judgments. A study holds 100,000 in batches that aren't withdrawn, and
-  then refuses uploads with 409 `study_full`. A title has 1 to 200 characters.
+  then refuses uploads with 409 `study_full`.
+- A new title has 1 to 200 characters. It's refused if it has a control character, or only spaces and
+  the invisible characters that coins' names drop. Any other is kept exactly as sent. Titles that are
+  already stored stay as they are.
 - A coin's name has 1 to 64 bytes. The invisible characters that Unicode calls ignorable are dropped,
   spaces are trimmed and collapsed, and accents are composed. Case counts, so "RÖ 1" and "rö 1" are
   two coins.
@@ -46,6 +41,7 @@
 - A die is named after its first coin, in byte order, so its name can change when its group does.
 - A contradiction is one "different" judgment. If chains tie for shortest, one of them is shown.
 - A page has 50 contradictions, or fewer once their chains reach 10,000 judgments. A chain is never cut.
+- A garbled `from` on the lists of studies and batches may give the first page.
 - To bring back a judgment that was withdrawn or left out, upload it again.
 - An upload doesn't change the revision, so it never makes a curator's preview stale.
 - From one to four reads of studies run at once, as memory allows, and members take turns. A read
@@ -55,5 +51,8 @@
   invitee or their inviter is shut out. Until it's used, its giver can invite that name again or shut
   it out, even if it's for an equal. Anyone else needs a higher role than the invitee's.
 - A head curator can invite another, and can shut out a curator. Shutting out is final, and the
-  member's batches stay.
+  member's batches stay. So do the members whom they invited, if those have joined.
+- The head curator whom the settings added most recently can shut out any other member, and nobody
+  can shut them out, not even they themselves. They have no other extra right, and are listed with
+  role 2. Starting with no name, or with one that's already a member's, moves nothing.
 - There's no reset for a forgotten password. Invite the person under a new name.
