@@ -756,3 +756,42 @@ test "logging out ends that session alone" with scenarios {
     expect first.get("/studies").status() == 401 and second.get("/studies").status() == 200
   })
 }
+
+// Sends a title for a new study, and then for a new batch in `study`.
+fn send_title(curator: TestClient, study: Str, title: Str) -> List<Reply> {
+  field = `"title":` + json.quote(title)
+  judgments = `"judgments":[{"a":"A","b":"B","side":"front","verdict":"same"}]`
+  [
+    curator.post("/studies", "\{{field}}"),
+    curator.post("{study}/batches", "\{{field},{judgments}}"),
+  ]
+}
+
+test "a title that's blank or has a control character is refused" with scenarios {
+  with_server(() => {
+    clara = log_in("clara")
+    study = open_study(clara)
+    blank = ["   ", "\u{200b}", "\u{a0}\u{feff} \u{3164}\u{3000}"]
+    for title in blank[..] + ["\u{0}", "a\nb", "a\tb", "a\u{7f}", "a\u{85}b", "\u{9f}a"] {
+      for refused in send_title(clara, study, title) {
+        expect refused.status() == 400 and refused.text_at("error") == "bad_request"
+        expect refused.text_at("field") == "title"
+      }
+    }
+
+    expect clara.get("/studies").int_at("studies.size") == 1
+    expect clara.get("{study}/batches").int_at("batches.size") == 0
+  })
+}
+
+test "any other title is kept exactly as it was sent" with scenarios {
+  with_server(() => {
+    clara = log_in("clara")
+    study = open_study(clara)
+    for at, title in [" Tray 1 ", "RO\u{308}\u{200b}", "\u{200f}מגש", "a\u{2028}b", "~\u{a0}"] {
+      expect send_title(clara, study, title).all(reply => reply.status() == 201)
+      expect clara.get("/studies").text_at("studies.{at + 1}.title") == title
+      expect clara.get("{study}/batches").text_at("batches.{at}.title") == title
+    }
+  })
+}
