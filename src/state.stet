@@ -1,6 +1,7 @@
 // The stored data, and the rules that every change to it has to pass.
 import error
 import json { Json }
+import unicode
 import server/saved_state { Tx }
 import server/store
 import ./connection
@@ -23,6 +24,19 @@ claim every role: Role {
 }
 
 pub type Title = Text where 1 <= it.char_count() <= 200
+
+// Whether a title has something to see, and no control character. `is_unsafe_to_print` would refuse
+// too much, such as the direction marks in a Hebrew title.
+fn is_legible(title: Str) -> Bool {
+  title.chars.any(c => not c.is_space() and not unicode.is_default_ignorable(c))
+    and not title.chars.any(c => c is '\u{0}'..='\u{1f}' | '\u{7f}'..='\u{9f}')
+}
+
+// A title that was stored before this rule may stay.
+fn is_well_titled(was: Title?, now: Title?) -> Bool {
+  title = now else return true
+  now == was or is_legible(title)
+}
 
 // The coins of one mint, and all that has been said about their dies. `revision` counts the
 // decisions on its batches.
@@ -295,6 +309,16 @@ pub State is saved_state.Stored {
     kept_count =
       tx.keeps_rule("each decision gives its study a revision that it never had", is_counted)
     proved require kept_count
+
+    are_legible = studies.all_changes(before.studies, (_, was, now) => {
+      is_well_titled(was?.title, now?.title)
+    })
+      and batches.all_changes(before.batches, (_, was, now) => {
+        is_well_titled(was?.title, now?.title)
+      })
+
+    kept_titles = tx.keeps_rule("a new title is legible", are_legible)
+    proved require kept_titles
 
     // Only accepting can bring in a contradiction, since taking judgments away joins no groups.
     is_consistent = batches.all_changes(before.batches, ((study, _), _, now) => {

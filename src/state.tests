@@ -160,3 +160,16 @@ test "a study can't go back to an earlier revision, or be removed" {
   expect breaks("revision", state => state.studies.put("study", Study { title: "Carnuntum" }))
   expect breaks("revision", state => state.studies.remove("study"))
 }
+
+test "no change can give a study or a batch a title that's not legible" {
+  title: Title = each(" ", "a\nb")
+  expect breaks("legible", state => state.studies.put("two", Study { title }))
+  expect breaks("legible", state => {
+    expect state.studies.update("study", study => { study.title = title })
+  })
+
+  expect breaks("legible", state => {
+    upload(edit state, "more", "E=F")
+    decide(edit state, "more", batch => { batch.title = title })
+  })
+}
