@@ -5,7 +5,7 @@ import server/http { Created, Reply, Request, Response, SignedIn }
 import server/members { Members }
 import server/verbs { Verbs }
 import ./judgments { Coin, Judgment, Side, Verdict }
-import ./state { Batch, BatchKey, database, Signature, State, Status, Title }
+import ./state { Batch, BatchKey, database, NewTitle, Signature, State, Status }
 import ./turns
 
 const max_batch_size = 10_000
@@ -24,7 +24,7 @@ pub fn add_routes(edit router: http.Router<Text>) {
 
 data NewJudgment { a: Text, b: Text, side: Side, verdict: Verdict }
 type NewJudgments = List<NewJudgment> where 1 <= it.size <= max_batch_size
-data NewBatch is Json { title: Title, judgments: NewJudgments }
+data NewBatch is Json { title: NewTitle, judgments: NewJudgments }
 data Uploaded is Json { id: Text }
 
 // A batch is kept even if it contradicts itself or others, since that's for a curator to settle.

@@ -25,6 +25,9 @@ claim every role: Role {
 
 pub type Title = Text where 1 <= it.char_count() <= 200
 
+// This is apart from `Title`, so that rows with older titles can still be read.
+pub type NewTitle = Title where is_legible(it), "must be visible text with no control characters"
+
 // Whether a title has something to see, and no control character. `is_unsafe_to_print` would refuse
 // too much, such as the direction marks in a Hebrew title.
 fn is_legible(title: Str) -> Bool {

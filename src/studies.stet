@@ -2,7 +2,7 @@
 import json { Json }
 import server/http { Created, Reply, Request, Response, SignedIn, Staff }
 import server/verbs { Verbs }
-import ./state { database, Study, Title }
+import ./state { database, NewTitle, Study }
 import ./turns
 
 pub fn add_routes(edit router: http.Router<Text>) {
@@ -10,7 +10,7 @@ pub fn add_routes(edit router: http.Router<Text>) {
   router.read("GET /studies", list)
 }
 
-data NewStudy is Json { title: Title }
+data NewStudy is Json { title: NewTitle }
 data StudyView is Json { id: Text, title: Text }
 
 fn open(curator: Staff<Text>, request: Request, new: NewStudy) -> Response {
