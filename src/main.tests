@@ -795,3 +795,46 @@ test "any other title is kept exactly as it was sent" with scenarios {
     }
   })
 }
+
+fn member_path(curator: TestClient, name: Str) -> Text {
+  listed = curator.get("/members")
+  for at in 0..listed.int_at("members.size") {
+    if listed.text_at("members.{at}.name") == name {
+      return "/members/{listed.text_at("members.{at}.id")}"
+    }
+  }
+
+  panic("no member has that name")
+}
+
+// Returns the number of rows that this edits or removes.
+fn rows_to_shut_out(curator: TestClient, name: Str) -> Int {
+  path = member_path(curator, name)
+  before = scenarios.stored_rows()
+  expect curator.delete(path).status() == 204
+  after = scenarios.stored_rows()
+  before.count(row => not after.has(row))
+}
+
+type Deed = invite | add_member | open_study | upload
+type Deeds = List<Deed> where it.size <= 6
+
+test "nothing that a member stores makes it more work to shut them out" (deeds: Deeds)
+    with scenarios {
+  set_time_limit(5m)
+  with_server(() => {
+    clara = log_in("clara")
+    (busy, _) = (add_member(clara, "busy", "curator"), add_member(clara, "idle", "curator"))
+    study = open_study(clara)
+    for at, deed in deeds {
+      match deed {
+        :invite => _ = invite(busy, "m{at}", "curator")
+        :add_member => _ = add_member(busy, "m{at}")
+        :open_study => _ = open_study(busy)
+        :upload => _ = upload(busy, study, "A=B")
+      }
+    }
+
+    expect rows_to_shut_out(clara, "busy") == rows_to_shut_out(clara, "idle")
+  })
+}
