@@ -1,12 +1,13 @@
 // Who may use the service. Nobody signs up alone: a curator invites each member, and hands them a
 // code with which they choose their password.
+import error
 import json { Json }
 import server/account
 import server/auth
 import server/http { Anyone, Created, NoLimit, Reply, Request, Response, SignedIn, Staff }
 import server/members
 import server/password_reset
-import server/saved_state { Tx }
+import server/saved_state { Draft, Tx }
 import server/verbs { Verbs }
 import ./state { database, Role, State }
 
@@ -52,7 +53,16 @@ fn take_back(state: State, edit tx: Tx, id: Str) {
 // The library limits the rate of this and of `log_in` itself.
 fn join(_: Anyone<NoLimit>, request: Request) -> Response {
   (code, password) = (account.text_in(request, "code"), account.password_in(request))
-  password_reset.finish(request, code, password, database, (_, _) => http.empty(204))
+  password_reset.finish(request, code, password, database, (Draft { state, tx }, member) => {
+    // A code ends with its giver's membership, or they could come back by one. That's tested here,
+    // since they may have given out more codes than `shut_out` could void in one change.
+    if state.inviters.get(member.id) is some(inviter)
+        and tx.members.get(inviter)?.disabled == true {
+      fail error.forbidden(code: "bad_code")
+    }
+
+    http.empty(204)
+  })
 }
 
 fn log_in(_: Anyone<NoLimit>, request: Request) -> Response {
@@ -80,20 +90,12 @@ data MemberList is Json { members: List<members.Member> }
 
 fn list(_: Staff<Text>) -> MemberList { MemberList { members: database.members().list().items } }
 
-// The account stays, since the study's record names it.
+// The account stays, since the study's record names it. `join` refuses the codes that they gave
+// out.
 fn shut_out(curator: Staff<Text>, request: Request, id: Str) -> Response {
   database.write(request, curator, (state, tx) => {
     take_back(state, edit tx, id)
-    permission = members.as_staff(curator)
-    members.disable(edit tx, id, permission, database)
-
-    // Void the unused codes that they gave out, or they could come back by one.
-    for (invitee, inviter) in state.inviters.all().to_list() {
-      if inviter == id and tx.members.get(invitee)?.invited == true {
-        members.end_sessions(edit tx, invitee, permission, database)
-      }
-    }
-
+    members.disable(edit tx, id, members.as_staff(curator), database)
     http.empty(204)
   })
 }
