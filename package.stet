@@ -10,3 +10,6 @@ limits src/main.stet
   nobody may use saved_state.Tx.skip_proof
   // So no route can read the tables without waiting for its turn.
   only src/turns may use saved_state.Database.read, saved_state.Database.state
+  // So no route can change who the chief is.
+  only src/chief may use src/state.State.appoint
+  only src/main may use src/chief.stet

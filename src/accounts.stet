@@ -95,7 +95,11 @@ fn list(_: Staff<Text>) -> MemberList { MemberList { members: database.members()
 fn shut_out(curator: Staff<Text>, request: Request, id: Str) -> Response {
   database.write(request, curator, (state, tx) => {
     take_back(state, edit tx, id)
-    members.disable(edit tx, id, members.as_staff(curator), database)
+
+    // No role is above a head curator's, so `as_staff` never covers the chief.
+    is_chiefs_right = state.chief == tx.user_id and state.chief != id
+    permission = if is_chiefs_right { members.allowed_by_app() } else { members.as_staff(curator) }
+    members.disable(edit tx, id, permission, database)
     http.empty(204)
   })
 }

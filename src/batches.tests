@@ -1,7 +1,7 @@
 import ./state { Study }
 
 test "a study takes judgments up to its limit, whatever other studies hold" {
-  var saved = State {}
+  var saved = State.new()
   uploaded = Signature { member: "rita", at: Moment.epoch() }
   for study in ["one", "two"] {
     saved.studies.insert(study, Study { title: "Carnuntum" })

@@ -6,10 +6,16 @@ import ./model { judged }
 
 pub const server_settings: List<Text> = ["CURATOR_NAME=clara", "CURATOR_PASSWORD=clara password"]
 
-pub fn log_in(name: Str) -> TestClient {
-  login = json.object().put("name", name).put("password", "{name} password").finish()
-  as_user(name).with_login(anonymous().post("/login", login))
+pub fn restart_with(name: Str) {
+  scenarios.start(["CURATOR_NAME={name}", "CURATOR_PASSWORD={name} password"])
 }
+
+pub fn try_log_in(name: Str) -> Reply {
+  login = json.object().put("name", name).put("password", "{name} password").finish()
+  anonymous().post("/login", login)
+}
+
+pub fn log_in(name: Str) -> TestClient { as_user(name).with_login(try_log_in(name)) }
 
 // Returns the new study's path.
 pub fn open_study(curator: TestClient) -> Text {

@@ -11,6 +11,7 @@ import server/saved_state
 import server/slots
 import ./accounts
 import ./batches
+import ./chief
 import ./decisions
 import ./findings
 import ./state { database, Role }
@@ -43,7 +44,7 @@ fn main() {
   // Check the settings first, since opening the data may upgrade it, and that can't be undone.
   http_config.validate(host)
   with saved_state.Store = database.open(), slots.Slots = slots.SlotTable.new() {
-    members.add_admin_from_env("CURATOR_NAME", "CURATOR_PASSWORD", database, Role.head_curator.rank)
+    chief.appoint_from_settings()
     cores.each(config.core_count(port), _ => {
       http.serve(
         host,

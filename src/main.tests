@@ -4,7 +4,8 @@ import server/access_test { Customer }
 import server/request_search
 import server/scenarios { Reply, TestClient, anonymous, as_user, kill, start }
 import ./cabinet {
-  add_member, invite, join, log_in, open_study, server_settings, try_upload, upload,
+  add_member, invite, join, log_in, open_study, restart_with, server_settings, try_log_in,
+  try_upload, upload,
 }
 import ./judgments { Coin, Judgment, Side, Verdict }
 import ./model { Cited, Drawn, judged, Shown }
@@ -796,15 +797,15 @@ test "any other title is kept exactly as it was sent" with scenarios {
   })
 }
 
-fn member_path(curator: TestClient, name: Str) -> Text {
-  listed = curator.get("/members")
-  for at in 0..listed.int_at("members.size") {
-    if listed.text_at("members.{at}.name") == name {
-      return "/members/{listed.text_at("members.{at}.id")}"
-    }
-  }
+data Listed is json.Json { id: Text, name: Text, role: Int }
 
-  panic("no member has that name")
+fn listed_member(curator: TestClient, name: Str) -> Listed {
+  listed = json.decode<List<Listed>>(curator.get("/members").json_at("members"))
+  listed.first_where(member => member.name == name) else panic("no member has that name")
+}
+
+fn member_path(curator: TestClient, name: Str) -> Text {
+  "/members/{listed_member(curator, name).id}"
 }
 
 // Returns the number of rows that this edits or removes.
@@ -836,5 +837,120 @@ test "nothing that a member stores makes it more work to shut them out" (deeds: 
     }
 
     expect rows_to_shut_out(clara, "busy") == rows_to_shut_out(clara, "idle")
+  })
+}
+
+test "the chief shuts out another head curator, and nobody shuts out the chief" with scenarios {
+  with_server(() => {
+    clara = log_in("clara")
+    hans = add_member(clara, "hans", "head_curator")
+    (_, ida) = (add_member(hans, "karl", "curator"), invite(hans, "ida", "head_curator"))
+    for caller in [hans, clara] {
+      expect caller.delete(member_path(clara, "clara")).status() == 403
+    }
+
+    expect clara.delete(member_path(clara, "hans")).status() == 204
+    expect hans.get("/studies").status() == 401
+    (login, joined) = (try_log_in("hans"), join(ida, "ida"))
+    expect login.status() == 403 and login.text_at("error") == "shut_out"
+    expect joined.status() == 403 and joined.text_at("error") == "bad_code"
+    expect try_log_in("ida").status() == 401 and try_log_in("karl").status() == 200
+    expect clara.delete("/members/none").status() == 404
+  })
+}
+
+test "only a new name in the settings moves the chief's right" with scenarios {
+  with_server(() => {
+    clara = log_in("clara")
+    hans = add_member(clara, "hans", "head_curator")
+    expect invite(hans, "ida", "head_curator").status() == 201
+    scenarios.move_clock(each(0s, -24h))
+    restart_with("nora")
+    nora = log_in("nora")
+    for name in ["nora", "hans"] { expect clara.delete(member_path(nora, name)).status() == 403 }
+    expect listed_member(nora, "nora").role == 2
+    expect nora.delete(member_path(nora, "clara")).status() == 204
+
+    for name in ["clara", "", "ida", "HANS", "hans"] {
+      restart_with(name)
+      expect try_log_in("clara").status() == 403 and try_log_in("ida").status() == 401
+      expect hans.delete(member_path(nora, "nora")).status() == 403
+    }
+
+    expect nora.delete(member_path(nora, "hans")).status() == 204
+  })
+}
+
+test "a thief who races the chief is shut out all the same" with scenarios {
+  set_time_limit(2m)
+  with_server(() => {
+    thief = log_in("clara")
+    restart_with("nora")
+    nora = log_in("nora")
+    (stolen, chief) = (member_path(nora, "clara"), member_path(nora, "nora"))
+    replies = simulate(only: [], () => tasks.map_index(4, at => match at {
+      0 => nora.delete(stolen)
+      1 => thief.delete(chief)
+      2 => invite(thief, "spare", "head_curator")
+      else => change_password(thief, "clara password", "a new password")
+    }))
+
+    expect replies[0].status() == 204 and nora.get("/studies").status() == 200
+    expect thief.get("/studies").status() == 401
+    if replies[2].status() == 201 { expect join(replies[2], "spare").status() == 403 }
+    if replies[3].status() == 200 {
+      expect as_user("clara").with_login(replies[3]).get("/studies").status() == 401
+    }
+  })
+}
+
+type Name = clara | hans | nora | ida
+type Move = restart(Name) | invite(Name, Name, Role, Bool) | shut_out(Name, Name)
+type Moves = List<Move> where it.size <= 10
+
+test "whatever members send, the settings' latest newcomer can shut them all out" (moves: Moves)
+    with scenarios {
+  set_time_limit(5m)
+  with_server(() => {
+    var chief = Name.clara, known = Set.of([Name.clara])
+    var clients = Map.of_pairs([(Name.clara, log_in("clara"))])
+    for move in moves {
+      match move {
+        :restart(name) => {
+          restart_with(name.name)
+          if not known.add(name) { continue }
+          chief = name
+          clients[name] = log_in(name.name)
+        }
+        :invite(by, name, role, joins) => {
+          invitation = invite(clients.get(by) else continue, name.name, role.name)
+          if invitation.status() != 201 { continue }
+          known.add(name)
+          if not joins { continue }
+          expect join(invitation, name.name).status() == 204
+          clients[name] = log_in(name.name)
+        }
+        :shut_out(by, name) => {
+          caller = clients.get(by) else continue
+          if known.has(name) { _ = caller.delete(member_path(clients[chief], name.name)) }
+        }
+      }
+    }
+
+    // Only the chief can shut out a head curator who has joined.
+    _ = add_member(clients[chief], "hedy", "head_curator")
+    for name, client in clients {
+      if name == chief { continue }
+      expect client.delete(member_path(clients[chief], "hedy")).status() is 401 | 403
+    }
+
+    for name in known {
+      status = clients[chief].delete(member_path(clients[chief], name.name)).status()
+      expect status == if name == chief { 403 } else { 204 }
+    }
+
+    for name, client in clients {
+      expect client.get("/studies").status() == if name == chief { 200 } else { 401 }
+    }
   })
 }

@@ -9,7 +9,7 @@ import ./contradictions { is_contradicted }
 import ./evidence { Evidence, Source }
 import ./judgments { Judgment }
 
-// The head curator comes from the settings, and is the one who can shut out another curator.
+// A head curator comes from the settings or is invited by another, and can shut out a curator.
 pub table Role | rank: Int {
   researcher   | 0
   curator      | 1
@@ -83,9 +83,16 @@ pub type State {
 
   // For each invited member's id, that of the curator who gave them their latest code.
   pub inviters: store.Table<Text, Text> = store.Table(),
+
+  // The id of the one head curator who can shut out any other member.
+  pub readonly chief: Text? = none,
 }
 
 pub State is store.Tables
+
+pub fn State.new() -> State { State {} }
+
+pub fn State.appoint(edit self, chief: Str) { @chief = chief }
 
 // These three fail with 404 if there's no such row.
 pub fn State.study(self, id: Str) -> Study { error.found(@studies.get(id)) }
@@ -253,7 +260,7 @@ pub State is saved_state.Stored {
 
   fn rules(before: State, after: State, edit tx: Tx) {
     // A new table won't compile until it's listed here.
-    State { studies, batches, judgments, inviters: _ } = after
+    State { studies, batches, judgments, inviters: _, chief: _ } = after
 
     by_curator = studies.all_changes(before.studies, (_, _, _) => tx.role >= Role.curator.rank)
       and batches.all_changes(before.batches, (_, was, now) => {
