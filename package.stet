@@ -8,7 +8,7 @@ limits src/main.stet
   may edit ($DATA or data) including $MORE_DATA
   // So every change is covered by the proofs of `State.rules`.
   nobody may use saved_state.Tx.skip_proof
-  // So no route can read the tables without waiting for its turn.
+  // So no route can read a study without waiting for its turn.
   only src/turns may use saved_state.Database.read, saved_state.Database.state
   // So no route can change who the chief is.
   only src/chief may use src/state.State.appoint

@@ -1,6 +1,7 @@
 // Who may use the service. Nobody signs up alone: a curator invites each member, and hands them a
 // code with which they choose their password.
 import error
+import format
 import json { Json }
 import server/account
 import server/auth
@@ -10,11 +11,12 @@ import server/password_reset
 import server/saved_state { Draft, Tx }
 import server/verbs { Verbs }
 import ./state { database, Role, State }
+import ./turns
 
 pub fn add_routes(edit router: http.Router<Text>) {
   router.write("POST /logout", log_out)
   router.write("POST /members", invite)
-  router.read("GET /members", list)
+  router.with(http.Options { cpu: 1s }, group => group.read("GET /members", list))
   router.write("DELETE /members/:id", shut_out)
 
   // These hash a password, so they get a longer time limit.
@@ -86,9 +88,23 @@ fn change_password(caller: SignedIn<Text>, request: Request) -> Response {
   )
 }
 
-data MemberList is Json { members: List<members.Member> }
+data MemberView { member: format.Flat<members.Member>, invited_by: Text? }
+data MemberList is Json { members: List<MemberView> }
 
-fn list(_: Staff<Text>) -> MemberList { MemberList { members: database.members().list().items } }
+fn list(_: Staff<Text>) -> MemberList {
+  var listed = List<MemberView>()
+  for member in take database.members().list().items {
+    listed.push(MemberView { invited_by: inviter_name(member.id), member: format.Flat(member) })
+  }
+
+  MemberList { members: listed }
+}
+
+// The members are read last, so they include the inviter.
+fn inviter_name(member: Str) -> Text? {
+  id = try turns.inviter_of(member)
+  database.members().get(id)?.name else panic("members are shut out, but never removed")
+}
 
 // The account stays, since the study's record names it. `join` refuses the codes that they gave
 // out.

@@ -797,7 +797,7 @@ test "any other title is kept exactly as it was sent" with scenarios {
   })
 }
 
-data Listed is json.Json { id: Text, name: Text, role: Int }
+data Listed is json.Json { id: Text, name: Text, role: Int, invited_by: Text? }
 
 fn listed_member(curator: TestClient, name: Str) -> Listed {
   listed = json.decode<List<Listed>>(curator.get("/members").json_at("members"))
@@ -856,6 +856,10 @@ test "the chief shuts out another head curator, and nobody shuts out the chief" 
     expect joined.status() == 403 and joined.text_at("error") == "bad_code"
     expect try_log_in("ida").status() == 401 and try_log_in("karl").status() == 200
     expect clara.delete("/members/none").status() == 404
+
+    expect listed_member(clara, "hans").invited_by == "clara"
+    for name in ["karl", "ida"] { expect listed_member(clara, name).invited_by == "hans" }
+    expect not clara.get("/members").json_at("members.0").contains("invited_by")
   })
 }
 
@@ -952,5 +956,20 @@ test "whatever members send, the settings' latest newcomer can shut them all out
     for name, client in clients {
       expect client.get("/studies").status() == if name == chief { 200 } else { 401 }
     }
+  })
+}
+
+test "a member is listed with whoever gave their latest code" with scenarios {
+  with_server(() => {
+    clara = log_in("clara")
+    carl = add_member(clara, "carl", "curator")
+    for giver in [clara, carl] { expect invite(giver, "rita", "researcher").status() == 201 }
+    expect invite(carl, "clara", "researcher").status() == 409
+    restart_with("nora")
+
+    for name in ["clara", "nora"] { expect listed_member(clara, name).invited_by is none }
+    expect clara.get("/members").json_at("members.2").cut(',').1
+      == `"name":"rita","role":0,"shut":false,"invited":true,"guest":false,"unconfirmed":false,`
+        + `"invited_by":"carl"}`
   })
 }

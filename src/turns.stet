@@ -25,3 +25,6 @@ pub fn read<T: Copy + Owned>(request: Request, f: pure fn(State) -> T fails erro
   slots.run_when_free("reads", () => count, max_wait, () => database.read(request, f))
     else fail error.new(429, "Too many reads are waiting. Try again.", code: "busy")
 }
+
+// This takes no turn, so that a crowd of reads can't keep a curator from finding whom to shut out.
+pub fn inviter_of(member: Str) -> Text? { database.state().inviters.get(member) }
