@@ -1,5 +1,5 @@
 #!/usr/bin/env python3
-"""Shuts out a member who has filled the server's memory with invitations.
+"""Recovers from a thief who has filled the server's memory with invitations.
 
 This takes about three minutes: stet build && slow/flood.py tmp/main
 """
@@ -60,20 +60,33 @@ def invite_until_refused(token, first):
             return status
 
 
+def joined_members(token):
+    ids, page = {}, {"next": ""}
+    while "next" in page:
+        page = call(token, "GET", f"/members?limit=1000&from={page['next']}")
+        ids.update({it["name"]: it["id"] for it in page["members"] if not it["invited"]})
+    return ids
+
+
 def main(data):
     server = start(data, "clara")
     try:
-        clara = log_in("clara")
-        invitation = invite(clara, "carl", "curator")
-        join(invitation, "carl", 204)
-        carl = log_in("carl")
-        spare = invite(carl, "spare", "curator")
+        thief = log_in("clara")
+        join(invite(thief, "second", "head_curator"), "second", 204)
+        spare = invite(thief, "spare", "head_curator")
         with Pool(SENDERS) as pool:
-            refusals = pool.starmap(invite_until_refused, [(carl, at) for at in range(SENDERS)])
+            refusals = pool.starmap(invite_until_refused, [(thief, at) for at in range(SENDERS)])
         assert set(refusals) == {507}, refusals
 
-        call(clara, "DELETE", f"/members/{invitation['id']}", status=204)
-        call(carl, "GET", "/studies", status=401)
+        server.kill()
+        server.wait()
+        server = start(data, "nora")
+        nora = log_in("nora")
+        ids = joined_members(nora)
+        assert list(ids) == ["clara", "second", "nora"]
+        for name in ["clara", "second"]:
+            call(nora, "DELETE", f"/members/{ids[name]}", status=204)
+        call(thief, "GET", "/studies", status=401)
         join(spare, "spare", 403)
     finally:
         server.kill()
