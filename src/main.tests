@@ -233,7 +233,7 @@ fn pages(client: TestClient, path: Str, field: Str) -> List<List<json.RawJson>> 
     reply = client.get("{path}{query}")
     found.push(json.decode<List<json.RawJson>>(reply.json_at(field)))
     if not reply.contains(`"next"`) { return found }
-    query = "?from={reply.text_at("next").percent_encode()}"
+    query = "{if path.has('?') { "&" } else { "?" }}from={reply.text_at("next").percent_encode()}"
   }
 }
 
@@ -971,5 +971,21 @@ test "a member is listed with whoever gave their latest code" with scenarios {
     expect clara.get("/members").json_at("members.2").cut(',').1
       == `"name":"rita","role":0,"shut":false,"invited":true,"guest":false,"unconfirmed":false,`
         + `"invited_by":"carl"}`
+  })
+}
+
+test "the members come all at once, or in pages of any size" with scenarios {
+  with_server(() => {
+    clara = log_in("clara")
+    for name in ["rita", "carl", "hedy"] { expect invite(clara, name, "curator").status() == 201 }
+    whole = pages(clara, "/members", "members")
+    expect whole.map(page => page.size) == [4]
+    for limit in 1..=5 {
+      found = pages(clara, "/members?limit={limit}", "members")
+      expect found.all(page => page.size <= limit)
+        and listed_in(found, "id") == listed_in(whole, "id")
+    }
+
+    expect clara.get("/members?limit=0").status() == 400
   })
 }
