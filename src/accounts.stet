@@ -3,6 +3,7 @@
 import error
 import format
 import json { Json }
+import system
 import server/account
 import server/auth
 import server/http { Anyone, Created, NoLimit, Reply, Request, Response, SignedIn, Staff }
@@ -88,16 +89,20 @@ fn change_password(caller: SignedIn<Text>, request: Request) -> Response {
   )
 }
 
+type PageSize = Int where it >= 1
+data Cursor is http.Query { from: Text = "", limit: PageSize? }
 data MemberView { member: format.Flat<members.Member>, invited_by: Text? }
-data MemberList is Json { members: List<MemberView> }
+data MemberList is Json { members: List<MemberView>, next: Text? }
 
-fn list(_: Staff<Text>) -> MemberList {
+// A member can invite more people than one reply can hold, so the list can also be read in pages.
+fn list(_: Staff<Text>, cursor: Cursor) -> MemberList {
+  page = database.members().list(cursor.from, cursor.limit else system.no_limit)
   var listed = List<MemberView>()
-  for member in take database.members().list().items {
+  for member in take page.items {
     listed.push(MemberView { invited_by: inviter_name(member.id), member: format.Flat(member) })
   }
 
-  MemberList { members: listed }
+  MemberList { members: listed, next: page.next }
 }
 
 // The members are read last, so they include the inviter.
