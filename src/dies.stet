@@ -1,5 +1,6 @@
 // Sorts coins into die groups.
 import graph { UnionFind }
+import ./census
 import ./connection { across, are_coins_of, connected, is_in_order, leads, Walk }
 import ./grouping
 import ./judgments { Coin, Judgment, Side }
@@ -144,13 +145,7 @@ fn numbered(coins: [Coin]) -> Map<Coin, Size> {
 fn named_coins(judgments: [Judgment]) -> List<Coin> {
   claim are_coins_of(judgments, result)
 
-  var named = Set<Coin>()
-  for judgment in judgments {
-    named.add(judgment.a)
-    named.add(judgment.b)
-  }
-
-  named.keys().sorted()
+  census.named_by(judgments).keys().sorted()
 }
 
 // Returns each coin's die on one side.

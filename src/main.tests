@@ -989,3 +989,29 @@ test "the members come all at once, or in pages of any size" with scenarios {
     expect clara.get("/members?limit=0").status() == 400
   })
 }
+
+// Previews and makes a decision, and expects both replies to have these lists of coins.
+fn expect_coins(curator: TestClient, decision: Str, added: Str, removed: Str) {
+  for path in ["{decision}/preview", "{decision}"] {
+    reply = curator.post(path, "\{}")
+    expect reply.json_at("changes.added_coins") == added
+    expect reply.json_at("changes.removed_coins") == removed
+  }
+}
+
+test "a decision names the coins that it brings in and takes out, so a slip shows" with scenarios {
+  with_server(() => {
+    clara = log_in("clara")
+    study = open_study(clara)
+    (first, slip) = (upload(clara, study, "RÖ-1=RÖ-2 RÖ-2=RÖ-3"), upload(clara, study, "RÖ-1!RÖ–3"))
+    expect_coins(clara, "{first}/accept", added: `["RÖ-1","RÖ-2","RÖ-3"]`, removed: "[]")
+    expect_coins(clara, "{slip}/accept", added: `["RÖ–3"]`, removed: "[]")
+    expect_coins(clara, "{first}/withdraw", added: "[]", removed: `["RÖ-2","RÖ-3"]`)
+    summary = clara.get(study)
+    expect summary.int_at("counts.coins") == 2
+
+    (unwanted, mixed) = (upload(clara, study, "RÖ-1=X"), upload(clara, study, "Ö=a Z!9/back 10=Z"))
+    expect_coins(clara, "{unwanted}/withdraw", added: "[]", removed: "[]")
+    expect_coins(clara, "{mixed}/accept", added: `["10","9","Z","a","Ö"]`, removed: "[]")
+  })
+}

@@ -125,6 +125,8 @@ pub fn changes(before: [Judgment], after: [Judgment]) -> Changes {
     after: counts(after),
     removed_chains: was.filter(chain => not now.has(chain)),
     added_chains: now.filter(chain => not was.has(chain)),
+    removed_coins: coins_in(before).filter(coin => not coins_in(after).has(coin)),
+    added_coins: coins_in(after).filter(coin => not coins_in(before).has(coin)),
   }
 }
 

@@ -5,6 +5,7 @@
 part proofs/production
 
 import json { Json }
+import ./census { are_only_in }
 import ./connection {
   are_coins_of, connected, is_first, is_in_order, is_named, linked, on_one_side,
 }
@@ -198,20 +199,27 @@ pub data Changes {
   after: Counts,
   removed_chains: List<Chain>,
   added_chains: List<Chain>,
+  removed_coins: List<Coin>,
+  added_coins: List<Coin>,
 }
 
 pub Changes is Json
 
 pub spec data Comparison { was: List<Chain>, now: List<Chain> }
 
-// Whether these have the counts for both lists of judgments, and just the chains that only one has.
+// Whether these have the counts for both lists of judgments, and just the coins and chains that
+// only one has.
 pub spec fn Changes.are_between(self, before: [Judgment], after: [Judgment]) -> Bool {
-  @before.are_of(before) and @after.are_of(after) and any it: Comparison {
-    are_chains_of(before, it.was)
-      and are_chains_of(after, it.now)
-      and @removed_chains == without(it.was, it.now)
-      and @added_chains == without(it.now, it.was)
-  }
+  @before.are_of(before)
+    and @after.are_of(after)
+    and are_only_in(before, after, @removed_coins)
+    and are_only_in(after, before, @added_coins)
+    and any it: Comparison {
+      are_chains_of(before, it.was)
+        and are_chains_of(after, it.now)
+        and @removed_chains == without(it.was, it.now)
+        and @added_chains == without(it.now, it.was)
+    }
 }
 
 pub spec fn without(these: [Chain], others: [Chain]) -> [Chain] {
@@ -221,12 +229,16 @@ pub spec fn without(these: [Chain], others: [Chain]) -> [Chain] {
 pub fn changes(judged_before: [Judgment], judged_after: [Judgment]) -> Changes {
   claim result.are_between(judged_before, judged_after)
 
+  // This comes first, so that its memory is free again for the chains.
+  (removed_coins, added_coins) = census.removed_and_added(judged_before, judged_after)
   (before, after) = (chains(judged_before), chains(judged_after))
   Changes {
     before: counts(before),
     after: counts(after),
     removed_chains: only_in(before, after),
     added_chains: only_in(after, before),
+    removed_coins,
+    added_coins,
   }
 }
 
