@@ -40,7 +40,7 @@ fn summary(saved: State, study: Str) -> Summary {
 
   found = saved.study(study)
   accepted = saved.accepted(study)
-  counts = production.counts(production.chains(accepted.judgments))
+  counts = production.counts(accepted.judgments, production.chains(accepted.judgments))
   Summary { title: found.title, revision: found.revision, counts }
 }
 

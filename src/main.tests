@@ -105,7 +105,8 @@ test "a curator accepts a batch once, and gets the new counts and chains" with s
 
     accepted = clara.post("{batch}/accept", "\{}")
     expect accepted.json_at("changes.after")
-      == `{"coins":3,"front_dies":2,"back_dies":2,"pairings":3,"chains":1}`
+      == `{"coins":3,"front_dies":2,"back_dies":2,"pairings":3,"chains":1,`
+        + `"unjudged_fronts":1,"unjudged_backs":1}`
     expect accepted.json_at("changes.added_chains.0.pairings.2")
       == `{"front":"C","back":"B","coins":["C"]}`
     expect rita.get(batch).text_at("batch.accepted.by") == "clara"
@@ -1008,10 +1009,36 @@ test "a decision names the coins that it brings in and takes out, so a slip show
     expect_coins(clara, "{slip}/accept", added: `["RÖ–3"]`, removed: "[]")
     expect_coins(clara, "{first}/withdraw", added: "[]", removed: `["RÖ-2","RÖ-3"]`)
     summary = clara.get(study)
-    expect summary.int_at("counts.coins") == 2
+    expect summary.int_at("counts.coins") == 2 and unjudged(summary, "counts") == (0, 2)
 
     (unwanted, mixed) = (upload(clara, study, "RÖ-1=X"), upload(clara, study, "Ö=a Z!9/back 10=Z"))
     expect_coins(clara, "{unwanted}/withdraw", added: "[]", removed: "[]")
     expect_coins(clara, "{mixed}/accept", added: `["10","9","Z","a","Ö"]`, removed: "[]")
+  })
+}
+
+fn unjudged(reply: Reply, counts: Str) -> (Int, Int) {
+  (reply.int_at("{counts}.unjudged_fronts"), reply.int_at("{counts}.unjudged_backs"))
+}
+
+test "a side is unjudged until an accepted judgment of either verdict names it" with scenarios {
+  with_server(() => {
+    clara = log_in("clara")
+    path = "{upload(clara, open_study(clara), "A=B B!C C=D/back")}/accept/preview"
+    whole = clara.post(path, "\{}")
+    expect ["coins", "front_dies", "back_dies"].map(it => whole.int_at("changes.after.{it}"))
+      == [4, 3, 3]
+
+    (body, added, sides) = each(
+      ("\{}", `["A","B","C","D"]`, (1, 2)),
+      (`{"leave_out":[1]}`, `["A","B","C","D"]`, (2, 2)),
+      (`{"leave_out":[2]}`, `["A","B","C"]`, (0, 3)),
+    )
+
+    preview = clara.post(path, body)
+    expect preview.json_at("changes.added_coins") == added
+    expect preview.json_at("changes.removed_coins") == "[]"
+    expect unjudged(preview, "changes.before") == (0, 0)
+    expect unjudged(preview, "changes.after") == sides
   })
 }

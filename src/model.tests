@@ -105,6 +105,12 @@ pub fn chains(judgments: [Judgment]) -> List<Chain> {
   found
 }
 
+fn unjudged(judgments: [Judgment], side: Side) -> Int {
+  coins_in(judgments).count(coin => {
+    not judgments.any(it => it.side == side and (it.a == coin or it.b == coin))
+  })
+}
+
 pub fn counts(judgments: [Judgment]) -> Counts {
   coins = coins_in(judgments)
   dies =
@@ -115,6 +121,8 @@ pub fn counts(judgments: [Judgment]) -> Counts {
     back_dies: Set.of(dies.map(it => it.1)).size,
     pairings: Set.of(dies).size,
     chains: chains(judgments).size,
+    unjudged_fronts: unjudged(judgments, :front),
+    unjudged_backs: unjudged(judgments, :back),
   }
 }
 

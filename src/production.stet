@@ -5,7 +5,7 @@
 part proofs/production
 
 import json { Json }
-import ./census { are_only_in }
+import ./census { are_only_in, are_unjudged, Roll }
 import ./connection {
   are_coins_of, connected, is_first, is_in_order, is_named, linked, on_one_side,
 }
@@ -21,7 +21,16 @@ pub data Pairing { front: Coin, back: Coin, coins: List<Coin> }
 pub data Chain { front_dies: Size, back_dies: Size, pairings: List<Pairing> }
 pub Chain is Json
 
-pub data Counts { coins: Int, front_dies: Int, back_dies: Int, pairings: Int, chains: Int }
+pub data Counts {
+  coins: Int,
+  front_dies: Int,
+  back_dies: Int,
+  pairings: Int,
+  chains: Int,
+  unjudged_fronts: Int,
+  unjudged_backs: Int,
+}
+
 pub Counts is Json
 
 // Whether this names two dies, and has just the coins that have both.
@@ -77,9 +86,13 @@ pub spec fn Chain.counts_its_dies(self, judgments: [Judgment]) -> Bool {
     and @back_dies == @pairings.sum(it => die_count(judgments, :back, it.coins))
 }
 
-pub spec data Roll { coins: List<Coin> }
-
 pub spec fn Counts.are_of(self, judgments: [Judgment]) -> Bool {
+  @are_totals_of(judgments)
+    and are_unjudged(judgments, :front, @unjudged_fronts)
+    and are_unjudged(judgments, :back, @unjudged_backs)
+}
+
+pub spec fn Counts.are_totals_of(self, judgments: [Judgment]) -> Bool {
   any roll: Roll {
     are_coins_of(judgments, roll.coins)
       and @coins == roll.coins.size
@@ -101,7 +114,7 @@ pub spec fn Counts.add_up(self, all: [Chain]) -> Bool {
 pub fn chains(judgments: [Judgment]) -> List<Chain> {
   claim are_chains_of(judgments, result)
   claim every total: Counts {
-    if total.add_up(result) { total.are_of(judgments) }
+    if total.add_up(result) { total.are_totals_of(judgments) }
   }
 
   dies = Dies.of(judgments)
@@ -181,15 +194,20 @@ fn chain(
   found
 }
 
-pub fn counts(all: [Chain]) -> Counts {
+// `all` has the chains of these judgments.
+pub fn counts(judgments: [Judgment], all: [Chain]) -> Counts {
   claim result.add_up(all)
+  claim if result.are_totals_of(judgments) { result.are_of(judgments) }
 
+  coins = all.sum(it => it.pairings.sum(pairing => pairing.coins.size))
   Counts {
-    coins: all.sum(it => it.pairings.sum(pairing => pairing.coins.size)),
+    coins,
     front_dies: all.sum(it => it.front_dies),
     back_dies: all.sum(it => it.back_dies),
     pairings: all.sum(it => it.pairings.size),
     chains: all.size,
+    unjudged_fronts: census.unjudged_count(judgments, :front, coins),
+    unjudged_backs: census.unjudged_count(judgments, :back, coins),
   }
 }
 
@@ -233,8 +251,8 @@ pub fn changes(judged_before: [Judgment], judged_after: [Judgment]) -> Changes {
   (removed_coins, added_coins) = census.removed_and_added(judged_before, judged_after)
   (before, after) = (chains(judged_before), chains(judged_after))
   Changes {
-    before: counts(before),
-    after: counts(after),
+    before: counts(judged_before, before),
+    after: counts(judged_after, after),
     removed_chains: only_in(before, after),
     added_chains: only_in(after, before),
     removed_coins,

@@ -1,8 +1,18 @@
 import ./model { Drawn, judged }
 
 test "a shared back die links two front dies into one chain" {
-  found = chains(judged("A=B A=B/back B=C/back C=D D!E"))
-  expect counts(found) == Counts { coins: 5, front_dies: 3, back_dies: 3, pairings: 4, chains: 2 }
+  judgments = judged("A=B A=B/back B=C/back C=D D!E")
+  found = chains(judgments)
+  expect counts(judgments, found) == Counts {
+    coins: 5,
+    front_dies: 3,
+    back_dies: 3,
+    pairings: 4,
+    chains: 2,
+    unjudged_fronts: 0,
+    unjudged_backs: 2,
+  }
+
   expect found[0] == Chain {
     front_dies: 2,
     back_dies: 2,
