@@ -116,6 +116,21 @@ def crowd(batches):
         assert all(len(it.result()["changes"]["removed_chains"]) == 2 * BATCH for it in previews)
 
 
+def most_memory():
+    """The last batch has one judgment, so the most chains are held both before and after it."""
+    study = open_study()
+    judgments = [judgment(2 * n, 2 * n + 1, "different") for n in range(STUDY)]
+    *batches, large = upload(study, judgments[:-1])
+    [small] = upload(study, judgments[-1:])
+    for batch in batches:
+        call(f"{batch}/accept", {})
+    coins = [coin(n) for n in range(2 * (STUDY - BATCH), 2 * STUDY - 2)]
+    assert decide(f"{large}/accept")["added_coins"] == coins
+    after = decide(f"{small}/accept")["after"]
+    assert (after["unjudged_fronts"], after["unjudged_backs"]) == (0, 2 * STUDY)
+    assert decide(f"{large}/withdraw")["removed_coins"] == coins
+
+
 server = start()
 try:
     token = call("/login", LOGIN)["token"]
@@ -128,6 +143,7 @@ try:
     server = start(STET_MEMORY="1G")
     assert call(full)["counts"]["coins"] == 2 * STUDY
     crowd(its_batches)
+    most_memory()
     server.terminate()
     assert server.wait(30) == 0
 finally:
