@@ -50,10 +50,11 @@
 - An invitation's code works once, for seven days. It's void once the name is invited again, or the
   invitee or their inviter is shut out. Until it's used, its giver can invite that name again or shut
   it out, even if it's for an equal. Anyone else needs a higher role than the invitee's.
-- A code whose giver is shut out gets 403 `bad_code`, after its password has been checked.
+- A code whose giver is shut out gets 403 `bad_code`, or 400 if its password would be refused anyway.
 - A head curator can invite another, and can shut out a curator. Shutting out is final, and the
   member's batches stay. So do the members whom they invited, if those have joined.
 - The head curator whom the settings added most recently can shut out any other member, and nobody
   can shut them out, not even they themselves. They have no other extra right, and are listed with
   role 2. Starting with no name, or with one that's already a member's, moves nothing.
+- In data from before that right was recorded, "most recently" goes by the machine's clock at the time.
 - There's no reset for a forgotten password. Invite the person under a new name.

@@ -10,7 +10,7 @@ production. A curator previews, accepts and withdraws batches.
     stet build
     CURATOR_NAME=clara CURATOR_PASSWORD='a long password' tmp/main
 
-That adds the head curator, listens on `HOST` (127.0.0.1) and `PORT` (8080), and keeps its data in
+That adds a head curator, listens on `HOST` (127.0.0.1) and `PORT` (8080), and keeps its data in
 the folder `DATA` (data). For a study of the largest size, give it 1 GB of memory or more. In another
 shell:
 
@@ -30,6 +30,25 @@ shell:
     call $STUDY/chains
     call $BATCH/withdraw '{}'
 
+## If a head curator's password is stolen
+
+The head curator whom the settings added most recently is the *chief*. The chief can shut out any
+other member, and nobody can shut out the chief. So whoever runs the server can always recover:
+
+1. Start the server again with a new `CURATOR_NAME` and `CURATOR_PASSWORD`. That newcomer alone is
+   now the chief. A name that's already a member's moves nothing, even if they're only invited or
+   were shut out, so choose another if you can't log in.
+2. Log in as the newcomer, and find the stolen account's `id` in `GET /members`. If the thief has
+   made that list too long to send, add `?limit=1000` to read it in pages.
+3. Send `DELETE /members/ID`. That ends the account's sessions, and voids the unused codes it gave out.
+4. Members who have joined stay, so follow `invited_by` to any account that the thief made, and to
+   those that it made in turn. Shut them out too.
+
+To keep the thief from loading the server meanwhile, use a `HOST` and `PORT` that they can't reach.
+If they've filled its memory, and you get 507, raise `STET_MEMORY`.
+
+Data from an earlier release gets its chief at the first start, and that release then refuses it.
+
 ## API
 
 Bodies are JSON. Members send `Authorization: Bearer TOKEN`. A write that repeats an
@@ -42,7 +61,8 @@ code or was over 1 MiB. An error is `{"error": CODE, "message": …}`.
 | `POST /join` | anyone | `{code, password}` |
 | `POST /login` | anyone | `{name, password}` returns a `token` |
 | `POST /logout`, `POST /password` | member | The second takes `{password, new_password}` |
-| `GET /members`, `DELETE /members/:id` | curator | Lists members, whose `role` is 0 (researcher), 1 (curator) or 2 (head curator), or shuts out one who has a lower role or an unused code from the caller |
+| `GET /members` | curator | Lists all members, or with `?limit=N` a page of them. A `role` is 0 (researcher), 1 (curator) or 2 (head curator). `invited_by` names whoever gave their latest code, and is absent if the settings added them |
+| `DELETE /members/:id` | curator | Shuts out a member who has a lower role or an unused code from the caller. The chief can shut out anyone else |
 | `POST /studies` | curator | `{title}` opens a study, usually of one mint |
 | `GET /studies`, `GET STUDY` | member | Lists studies, or gives one's `revision` and `counts` |
 | `POST STUDY/batches` | member | `{title, judgments}` uploads a pending batch |
@@ -57,6 +77,11 @@ code or was over 1 MiB. An error is `{"error": CODE, "message": …}`.
 - **A decision or a preview returns `changes`:** the counts `before` and `after`, and the
   `removed_chains` and `added_chains`. A chain that's altered is in both. A chain is a list of
   `pairings`, each a `front` die, a `back` die and the `coins` that they struck.
+  `removed_coins` and `added_coins` have all the coins that are in the study only before, and only
+  after, in byte order. A misspelt name shows up there as a new coin.
+- **Counts** have `coins`, `front_dies`, `back_dies`, `pairings` and `chains`. Their `unjudged_fronts`
+  and `unjudged_backs` say how many of the coins no accepted judgment on that side names. Each such
+  side is counted as a die of its own.
 - **Or it returns `contradictions`,** with status 409 for an acceptance and 200 for its preview.
   Each of their `items` has the `judgment` that calls two coins different, and the `chain` of "same"
   judgments that leads from one to the other. Each judgment gives its `batch` and `index`.
@@ -78,6 +103,9 @@ code or was over 1 MiB. An error is `{"error": CODE, "message": …}`.
 - No uploaded judgment is altered or lost. A batch's title, uploader and acceptance, with what it
   left out, are never rewritten, and each step is signed by the member who took it.
 - Each decision raises its study's revision, which never goes back.
+- A new title has something besides spaces and invisible characters, and no control character.
+
+**Checked by the compiler:** no route can appoint a chief. Only the code that runs at the start can.
 
 **Proved of the answers, for any stored batches:**
 
@@ -91,15 +119,17 @@ code or was over 1 MiB. An error is `{"error": CODE, "message": …}`.
   index.
 - Two coins are in one chain of production just where "same" judgments, on either side, link them.
   Each pairing has just the coins that share both of its dies, and a die is named after its first
-  coin. The counts of coins, dies, pairings and chains are exact, and so are each chain's die counts.
+  coin. The counts of coins, dies, pairings and chains are exact, and so are each chain's die counts
+  and the counts of unjudged fronts and backs.
 - While a study is unchanged, the pages of its dies, chains and contradictions skip and repeat
   nothing, and give its revision.
 - A batch that's pending can be accepted, unless the request is stale, leaves out an index that isn't
   in the batch, or brings a contradiction. That adds just its judgments, less those left out.
 - A batch that isn't withdrawn can be, unless the request is stale. That takes away just its
   judgments, so a group splits only where the others no longer connect it, and none are joined.
-- A decision and its preview each give the counts before and after, and just the chains that
-  differ, or else the contradictions that the acceptance would bring.
+- A decision and its preview each give the counts before and after, just the chains that differ,
+  and just the coins that come in and go out, each once and in order. Or else they give the
+  contradictions that the acceptance would bring.
 - A decision that goes through marks its batch as accepted or withdrawn, changes no other batch, and
   adds one to the revision. Previews and decisions give the study's revision as they leave it, and
   `uploads` is the number of its batches.
@@ -115,4 +145,7 @@ Those about answers are about the function that each route calls, such as `die_l
 - That an upload stores what was sent, the spelling of coins' names, and the limits on sizes.
 - That a preview's reply equals its decision's, and that its pages of contradictions keep one order.
 - The lists of studies and batches, with their pages, and reading a batch back.
-- Accounts, crashes, retries, simultaneous decisions, a crowd of reads and a study of the largest size.
+- Accounts, including who becomes the chief, who can shut out whom, and `invited_by`. Recovering from
+  a flood of invitations takes minutes to test, so run slow/flood.py by hand.
+- Opening data from the release before there was a chief, with titles that would now be refused.
+- Crashes, retries, simultaneous decisions, a crowd of reads and a study of the largest size.
