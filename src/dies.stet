@@ -43,6 +43,7 @@ pub fn Dies.of(judgments: [Judgment]) -> Dies {
 
   coins = named_coins(judgments)
   numbers = numbered(coins)
+  prove every number, coin in coins { numbers.get(coin) == number }
 
   fronts = group(judgments, :front, coins, numbers)
   backs = group(judgments, :back, coins, numbers)
