@@ -129,6 +129,7 @@ pub fn chains(judgments: [Judgment]) -> List<Chain> {
       it.is_of(judgments) and it.first() == dies.coins[by_chain[at][0]]
     }
 
+    // `totals` adds these up to the study's counts.
     invariant every at, it in found {
       it.counts_its_dies(judgments) and it.has_totals_of(dies, pairs, by_chain[at])
     }

@@ -208,7 +208,6 @@ fn State.gather(self, study: Str, is_wanted: fn(Str, Status) -> Bool) -> Evidenc
 
   rows = @batches.all().under(study).to_list()
   prove every (key, _) in rows { key.0 == study }
-  prove rows.all_distinct(row => row.0)
   prove every id: Text {
     if @batches.row((study, id)) is not none {
       any row in rows { row.0.1 == id }

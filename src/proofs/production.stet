@@ -98,8 +98,6 @@ proof fn whole_pairing(
         prove any n in coins { n == number }
         prove any n in struck { n == number }
       }
-    } else {
-      connection.alone(judgments, :front, pairing.front, coin)
     }
   }
 }
