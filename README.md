@@ -45,7 +45,7 @@ other member, and nobody can shut out the chief. So whoever runs the server can 
    those that it made in turn. Shut them out too.
 
 To keep the thief from loading the server meanwhile, use a `HOST` and `PORT` that they can't reach.
-If they've filled its memory, and you get 507, raise `STET_MEMORY`.
+If you get 507, they've filled its memory or its disk, so raise `STET_MEMORY` or make room.
 
 Data from an earlier release gets its chief at the first start, and that release then refuses it.
 

@@ -981,13 +981,14 @@ test "the members come all at once, or in pages of any size" with scenarios {
     for name in ["rita", "carl", "hedy"] { expect invite(clara, name, "curator").status() == 201 }
     whole = pages(clara, "/members", "members")
     expect whole.map(page => page.size) == [4]
-    for limit in 1..=5 {
+    for limit in [1, 2, 3, 4, 5, Int.max_value()] {
       found = pages(clara, "/members?limit={limit}", "members")
       expect found.all(page => page.size <= limit)
         and listed_in(found, "id") == listed_in(whole, "id")
     }
 
     expect clara.get("/members?limit=0").status() == 400
+    expect clara.get("/members?from=garbled").status() == 200
   })
 }
 
@@ -1040,5 +1041,22 @@ test "a side is unjudged until an accepted judgment of either verdict names it" 
     expect preview.json_at("changes.removed_coins") == "[]"
     expect unjudged(preview, "changes.before") == (0, 0)
     expect unjudged(preview, "changes.after") == sides
+  })
+}
+
+test "a server whose disk is full still starts, and keeps its chief" with scenarios {
+  with_server(() => {
+    clara = log_in("clara")
+    hans = add_member(clara, "hans", "head_curator")
+    kill()
+    scenarios.set_disk_fault(:full)
+    start([])
+    path = member_path(clara, "hans")
+    expect clara.delete(path).status() == 507
+
+    scenarios.set_disk_fault(:ok)
+    scenarios.wait(1m)
+    expect clara.delete(path).status() == 204
+    expect hans.get("/studies").status() == 401
   })
 }
