@@ -4,17 +4,22 @@
 
 1. Two coins judged different never end up in the same accepted die group.
 2. Every contradiction is shown, with a shortest chain of judgments that causes it.
-3. Withdrawing a batch splits a group only where no remaining judgments connect it.
+3. Withdrawing a batch, or retracting judgments, splits a group only where no remaining judgments
+   connect it.
 4. Coins share a die group only if accepted judgments connect them.
 5. What a preview shows is what the curator gets, unless the study has changed in between.
 6. Only a curator changes what is accepted.
-7. An uploaded judgment is never lost or altered, even once its batch is withdrawn.
+7. An uploaded judgment is never lost or altered, even once it's retracted or its batch is withdrawn.
 8. A batch is accepted once, and withdrawing is final. Who uploaded, accepted or withdrew it, and
    what was left out, is recorded truly and never rewritten.
 9. Each decision raises its study's revision, and a revision never goes back.
 10. Whoever controls the settings can always get any member shut out, and nothing that a member sends
     can prevent that, or give them that right.
 11. `added_coins` and `removed_coins` name exactly the coins that a decision brings in and takes out.
+12. A decision retracts exactly the judgments that it names, or, if it's refused, changes nothing.
+13. Taking away one suspect, and nothing else, lowers `total` by exactly its `clears`. No "same"
+    judgment that's left off the list would clear more than one that's on it.
+14. Who retracted a judgment, when and why is recorded truly, and is never lost or rewritten.
 
 ## Other rules
 
@@ -28,8 +33,8 @@
 - There's no catalog, so any name makes a coin. A typing slip or a look-alike character makes a second
   one, which the curator can see in `added_coins`.
 - Researchers are invited colleagues, and have no quota.
-- A batch has 1 to 10,000 judgments. A study holds 100,000 in batches that aren't withdrawn, and
-  then refuses uploads with 409 `study_full`.
+- A batch has 1 to 10,000 judgments. A study holds 100,000 in batches that aren't withdrawn,
+  retracted or not, and then refuses uploads with 409 `study_full`.
 - A new title has 1 to 200 characters. It's refused if it has a control character, or only spaces and
   the invisible characters that coins' names drop. Any other is kept exactly as sent. Titles that are
   already stored stay as they are.
@@ -42,7 +47,18 @@
 - A contradiction is one "different" judgment. If chains tie for shortest, one of them is shown.
 - A page has 50 contradictions, or fewer once their chains reach 10,000 judgments. A chain is never cut.
 - A garbled `from` on the lists of studies and batches may give the first page.
-- To bring back a judgment that was withdrawn or left out, upload it again.
+- To bring back a judgment that was withdrawn, left out or retracted, upload it again.
+- Only an accepted judgment can be retracted, of either verdict. It then counts in no die, chain,
+  count or contradiction. Other copies of it stay, and its batch stays accepted.
+- `retract` has at most 1,000 entries. A judgment that's listed twice counts twice toward that, and is
+  retracted once.
+- A `reason` follows the rules for a new title. With an acceptance that retracts nothing, it's checked
+  and then not kept.
+- A decision that's wrong in several ways gets the first of: 404, `not_pending`, 400 for `leave_out`,
+  for `retract` and for `reason`, `study_changed`, `not_accepted` and `contradictions`. A body of the
+  wrong shape gets 400 before any of those. `not_accepted` names the first such judgment in the list.
+- The suspects are the 20 "same" judgments that clear the most, and none that clears nothing. Ties go
+  to the batch that was uploaded first, and then to the lower index.
 - An upload doesn't change the revision, so it never makes a curator's preview stale.
 - From one to four reads of studies run at once, as memory allows, and members take turns. A read
   that has waited for 20 s gets 429 `busy`. Uploads and decisions don't wait in that queue.
