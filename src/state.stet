@@ -74,12 +74,21 @@ pub fn Batch.left_out(self) -> List<Size> { @accepted?.left_out else [] }
 // A study's id, and then the batch's.
 pub type BatchKey = (Text, Text)
 
+// A study's id, a batch's, and then an index in that batch.
+pub type JudgmentKey = (Text, Text, Int)
+
+// That an accepted judgment was taken back. `revision` is the one that the decision made.
+pub data Retraction { signature: Signature, revision: Int, reason: Title? }
+
 pub type State {
   pub studies: store.Table<Text, Study> = store.Table(),
   pub batches: store.Table<BatchKey, Batch> = store.Table(),
 
   // These are apart from their batch, so that a decision on it doesn't write them again.
   pub judgments: store.Table<BatchKey, List<Judgment>> = store.Table(),
+
+  // These are apart too, so that working through a study doesn't read all of their reasons.
+  pub retractions: store.Table<JudgmentKey, Retraction> = store.Table(),
 
   // For each invited member's id, that of the curator who gave them their latest code.
   pub inviters: store.Table<Text, Text> = store.Table(),
@@ -102,12 +111,22 @@ pub fn State.judgments_of(self, key: BatchKey) -> List<Judgment> {
   error.found(@judgments.get(key))
 }
 
-// Whether this judgment was uploaded at `source`, and wasn't left out or withdrawn. These two read
-// the rows' own fields, and share no helper with the code that they describe.
+// The indexes of a batch's retracted judgments, in order.
+pub fn State.retracted_in(self, key: BatchKey) -> List<Size> {
+  claim every index: Size {
+    result.has(index) == (@retractions.row((key.0, key.1, index)) is not none)
+  }
+
+  @retractions.all().under(key).keys().map(it => it.2)
+}
+
+// Whether this judgment was uploaded at `source`, and wasn't left out, retracted or withdrawn.
+// These two read the rows' own fields, and share no helper with the code that they describe.
 pub spec fn State.stands(self, study: Text, source: Source, judgment: Judgment) -> Bool {
   @batches.row((study, source.batch)) is some(batch)
     and batch.withdrawn is none
     and not (batch.accepted is some(acceptance) and acceptance.left_out.has(source.index))
+    and @retractions.row((study, source.batch, source.index)) is none
     and @judgments.row((study, source.batch)) is some(judged)
     and judged.get(source.index) == judgment
 }
@@ -195,8 +214,8 @@ pub fn State.standing(self, study: Str) -> Evidence {
   @gather(study, (_, _) => true)
 }
 
-// The judgments of the batches that are wanted, oldest first, without any that were left out or
-// withdrawn.
+// The judgments of the batches that are wanted, oldest first, without any that were left out,
+// retracted or withdrawn.
 fn State.gather(self, study: Str, is_wanted: fn(Str, Status) -> Bool) -> Evidence {
   claim result.has_no_repeats()
   claim every source: Source, judgment: Judgment {
@@ -229,7 +248,7 @@ fn State.gather(self, study: Str, is_wanted: fn(Str, Status) -> Bool) -> Evidenc
 
     if batch.status() is :withdrawn or not is_wanted(key.1, batch.status()) { continue }
     judged = @judgments.get(key) else panic("a batch is saved with its judgments")
-    found.add(key.1, judged, batch.left_out())
+    found.add(key.1, judged, batch.left_out() + @retracted_in(key))
   }
 
   found
@@ -259,12 +278,13 @@ pub State is saved_state.Stored {
 
   fn rules(before: State, after: State, edit tx: Tx) {
     // A new table won't compile until it's listed here.
-    State { studies, batches, judgments, inviters: _, chief: _ } = after
+    State { studies, batches, judgments, retractions, inviters: _, chief: _ } = after
 
     by_curator = studies.all_changes(before.studies, (_, _, _) => tx.role >= Role.curator.rank)
       and batches.all_changes(before.batches, (_, was, now) => {
         is_upload(was, now) or tx.role >= Role.curator.rank
       })
+      and retractions.all_changes(before.retractions, (_, _, _) => tx.role >= Role.curator.rank)
 
     kept_roles = tx.keeps_rule("only a curator changes a study or decides on a batch", by_curator)
     proved require kept_roles
@@ -328,6 +348,32 @@ pub State is saved_state.Stored {
 
     kept_titles = tx.keeps_rule("a new title is legible", are_legible)
     proved require kept_titles
+
+    are_final = retractions.all_old_rows(before.retractions, _ => false)
+    kept_retractions = tx.keeps_rule("a retraction is never undone or rewritten", are_final)
+    proved require kept_retractions
+
+    were_accepted = retractions.all_changes(before.retractions, ((study, id, index), _, _) => {
+      before.batches.get((study, id)) is some(batch)
+        and batch.status() is :accepted
+        and 0 <= index < batch.size
+        and not batch.left_out().has(index)
+    })
+
+    kept_to_accepted = tx.keeps_rule("only an accepted judgment is retracted", were_accepted)
+    proved require kept_to_accepted
+
+    are_true = retractions.all_changes(before.retractions, ((study, _, _), _, now) => {
+      now is some(made)
+        and is_signed(none, made.signature, tx)
+        and studies.get(study)?.revision == made.revision
+        and before.studies.get(study)?.revision != made.revision
+        and is_well_titled(none, made.reason)
+    })
+
+    kept_record =
+      tx.keeps_rule("a retraction has its maker, a new revision and no illegible reason", are_true)
+    proved require kept_record
 
     // Only accepting can bring in a contradiction, since taking judgments away joins no groups.
     is_consistent = batches.all_changes(before.batches, ((study, _), _, now) => {

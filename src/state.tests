@@ -33,8 +33,22 @@ fn withdraw(edit state: State, id: Str) {
   decide(edit state, id, batch => { batch.withdrawn = signed() })
 }
 
+// Retracts a judgment as a decision does, except for what `change` does to the record.
+fn retract_as(edit state: State, id: Str, index: Int, change: fn(edit Retraction)) {
+  revise(edit state)
+  revision = state.study("study").revision
+  var retraction = Retraction { signature: signed(), revision, reason: "Die break differs" }
+  change(edit retraction)
+  state.retractions.put(("study", id, index), retraction)
+}
+
+fn retract(edit state: State, id: Str, index: Int) {
+  retract_as(edit state, id, index, _ => {})
+}
+
 // Starts from a study with an accepted batch, a pending one that contradicts it, one that was
-// withdrawn and one that was turned down. Returns the first rule that Clara's edit breaks.
+// withdrawn, one that was turned down, and one with a judgment left out and another retracted.
+// Returns the first rule that Clara's edit breaks.
 fn broken_rule(role: Role, make_edit: fn(edit State)) -> Text? {
   var before = State {}
   before.studies.put("study", Study { title: "Carnuntum" })
@@ -46,6 +60,9 @@ fn broken_rule(role: Role, make_edit: fn(edit State)) -> Text? {
   withdraw(edit before, "withdrawn")
   upload(edit before, "turned down", "Y=Z")
   withdraw(edit before, "turned down")
+  upload(edit before, "mended", "P=Q Q=R R=S")
+  accept(edit before, "mended", [0])
+  retract(edit before, "mended", 1)
 
   var after = copy before, tx = saved_state.fake_tx("clara", Moment.epoch(), role.rank)
   make_edit(edit after)
@@ -68,6 +85,7 @@ test "a researcher can upload, but only a curator decides" {
   expect is_allowed(role, state => upload(edit state, "more", "A=C"))
   expect is_allowed(role, state => accept(edit state, "new", [1])) == is_curator
   expect is_allowed(role, state => withdraw(edit state, each("old", "new"))) == is_curator
+  expect is_allowed(role, state => retract(edit state, "old", 0)) == is_curator
   expect is_allowed(role, state => state.studies.put("two", Study { title: "Two" })) == is_curator
 }
 
@@ -171,5 +189,42 @@ test "no change can give a study or a batch a title that's not legible" {
   expect breaks("legible", state => {
     upload(edit state, "more", "E=F")
     decide(edit state, "more", batch => { batch.title = title })
+  })
+}
+
+test "a retracted judgment of either verdict contradicts nothing" {
+  expect is_allowed(:curator, state => {
+    accept(edit state, "new")
+    retract(edit state, "old", each(0, 1))
+  })
+}
+
+test "a retraction can't be undone, or made again" {
+  expect breaks("never undone", state => retract(edit state, "mended", 1))
+  expect breaks("never undone", state => {
+    withdraw(edit state, "mended")
+    state.retractions.remove(("study", "mended", 1))
+  })
+}
+
+test "no change can retract a judgment that isn't accepted" {
+  (id, index) =
+    each(("new", 0), ("withdrawn", 0), ("mended", 0), ("none", 0), ("old", 2), ("old", -1))
+  expect breaks("only an accepted", state => retract(edit state, id, index))
+}
+
+test "a retraction's record can't be false" {
+  forgery = each(0..4)
+  expect breaks("its maker", state => retract_as(edit state, "old", 0, made => match forgery {
+    0 => made.signature.member = "carl"
+    1 => made.signature.at += 1s
+    2 => made.revision += 1
+    else => made.reason = " "
+  }))
+
+  expect breaks("a new revision", state => {
+    study = state.study("study")
+    retract_as(edit state, "old", 0, made => { made.revision = study.revision })
+    state.studies.put("study", study)
   })
 }
