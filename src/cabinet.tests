@@ -54,3 +54,19 @@ pub fn try_upload(client: TestClient, study: Str, judgments: [Judgment]) -> Repl
 pub fn upload(client: TestClient, study: Str, text: Str) -> Text {
   "{study}/batches/{try_upload(client, study, judged(text)).text_at("id")}"
 }
+
+pub fn id_of(path: Str) -> Text { path.cut_last('/').1 else panic("a path has a slash") }
+
+// Uploads a batch and accepts all of it.
+pub fn add_accepted(curator: TestClient, study: Str, text: Str) -> Text {
+  batch = upload(curator, study, text)
+  expect curator.post("{batch}/accept", "\{}").status() == 200
+  batch
+}
+
+data SentName is json.Json { batch: Text, index: Int }
+
+// Begins a body that retracts some judgments, each given by its batch's path and its index.
+pub fn retracting(named: [(Text, Int)]) -> json.Writer {
+  json.object().put("retract", named.map(((path, index)) => SentName { batch: id_of(path), index }))
+}

@@ -1,5 +1,5 @@
-// A curator's decisions on batches, and previews of them. A preview takes the same body as its
-// decision, and both get their answer from one function.
+// A curator's decisions, and previews of them. A preview takes the same body as its decision, and
+// both get their answer from one function.
 import error
 import json { Json }
 import server/http { Request, Response, SignedIn, Staff }
@@ -10,7 +10,8 @@ import ./evidence { Evidence, Report, Source }
 import ./findings { is_revision, Offset }
 import ./judgments { Coin, Judgment, Side }
 import ./production { Changes }
-import ./state { Acceptance, Batch, BatchKey, database, Signature, State }
+import ./retractions { Named, names }
+import ./state { Acceptance, Batch, BatchKey, database, Retraction, Signature, State }
 import ./turns
 
 pub fn add_routes(edit router: http.Router<Text>) {
@@ -18,12 +19,15 @@ pub fn add_routes(edit router: http.Router<Text>) {
   router.read("POST /studies/:study/batches/:batch/accept/preview", preview_acceptance)
   router.write("POST /studies/:study/batches/:batch/withdraw", withdraw)
   router.read("POST /studies/:study/batches/:batch/withdraw/preview", preview_withdrawal)
+  router.write("POST /studies/:study/retract", retract)
+  router.read("POST /studies/:study/retract/preview", preview_retraction)
 }
 
 // `leave_out` has the indexes of judgments that aren't to be accepted. With a `revision`, the
 // request is refused unless the study is still at that one.
 data Accepting is Json { leave_out: List<Size> = [], revision: Int? }
 data Withdrawing is Json { revision: Int? }
+data Retracting is Json { retract: List<Named> = [], reason: Text?, revision: Int? }
 
 // A preview has either `changes` or `contradictions`.
 data Answer is Json { revision: Int, changes: Changes? = none, contradictions: Report? = none }
@@ -347,11 +351,101 @@ fn withdraw_batch(
   Answer { ..answer, revision }
 }
 
-// Saves a decision, and returns the study's new revision.
+spec fn may_retract(saved: State, study: Text, wanted: Retracting) -> Bool {
+  is_current(saved, study, wanted.revision)
+    and wanted.retract.size > 0
+    and retractions.are_allowed(saved, study, wanted.retract, wanted.reason)
+}
+
+// Whether the list has just the study's accepted judgments, less those that are named.
+spec fn would_be_left(saved: State, study: Text, named: [Named], listed: [Judgment]) -> Bool {
+  every judgment: Judgment {
+    listed.has(judgment) == any source: Source {
+      saved.accepts(study, source, judgment) and not names(named, source)
+    }
+  }
+}
+
+spec fn Answer.foresees_retraction(self, saved: State, study: Text, named: [Named]) -> Bool {
+  @contradictions is none and @changes is some(changes) and any it: Gathered {
+    saved.are_accepted(study, it.before.judgments)
+      and would_be_left(saved, study, named, it.after.judgments)
+      and changes.are_between(it.before.judgments, it.after.judgments)
+  }
+}
+
+// Works out what retracting some judgments would do.
+fn weigh_retraction(saved: State, study: Str, wanted: Retracting) -> Answer {
+  claim succeeds == may_retract(saved, study, wanted)
+  claim if succeeds {
+    result.foresees_retraction(saved, study, wanted.retract)
+      and is_revision(saved, study, result.revision)
+  }
+
+  _ = saved.study(study)
+  if wanted.retract.is_empty() {
+    fail error.with_field(error.bad_request("must have a judgment"), "retract")
+  }
+
+  revision = check_retracting(saved, study, wanted)
+  before = saved.accepted(study)
+  after = retractions.remaining(before, wanted.retract)
+  Answer { revision, changes: production.changes(before.judgments, after.judgments) }
+}
+
+// Makes the refusals in the order that callers are promised, and returns the study's revision.
+fn check_retracting(saved: State, study: Str, wanted: Retracting) -> Int {
+  retractions.check_uploaded(saved, study, wanted.retract)
+  _ = retractions.read_reason(wanted.reason)
+  revision = check_revision(saved, study, wanted.revision)
+  retractions.check_accepted(saved, study, wanted.retract)
+  revision
+}
+
+fn preview_retraction(
+  _: SignedIn<Text>,
+  request: Request,
+  study: Str,
+  wanted: Retracting,
+) -> Answer {
+  turns.read(request, saved => weigh_retraction(saved, study, wanted))
+}
+
+fn retract(curator: Staff<Text>, request: Request, study: Str, wanted: Retracting) -> Response {
+  database.write(request, curator, (saved, tx) => {
+    http.json_of(200, retract_judgments(edit saved, study, wanted, state.signature(tx)))
+  })
+}
+
+fn retract_judgments(
+  edit saved: State,
+  study: Str,
+  wanted: Retracting,
+  signature: Signature,
+) -> Answer {
+  claim succeeds == may_retract(old saved, study, wanted)
+  claim if succeeds {
+    result.foresees_retraction(old saved, study, wanted.retract)
+  } else {
+    identical(saved, old saved)
+  }
+
+  answer = weigh_retraction(saved, study, wanted)
+  reason = retractions.read_reason(wanted.reason)
+  revision = revise(edit saved, study)
+  retractions.record(edit saved, study, wanted.retract, Retraction { signature, revision, reason })
+  Answer { ..answer, revision }
+}
+
+// Saves a decision on a batch, and returns the study's new revision.
 fn record(edit saved: State, key: BatchKey, take decided: Batch) -> Int {
-  var study = saved.study(key.0)
-  study.revision += 1
-  saved.studies.put(key.0, study)
   saved.batches.put(key, decided)
+  revise(edit saved, key.0)
+}
+
+fn revise(edit saved: State, id: Str) -> Int {
+  var study = saved.study(id)
+  study.revision += 1
+  saved.studies.put(id, study)
   study.revision
 }

@@ -69,6 +69,24 @@ pub fn Evidence.add(edit self, batch: Str, judged: [Judgment], left_out: [Size])
   }
 }
 
+// The same judgments in the same order, apart from those that came from `gone`.
+pub fn Evidence.without(self, gone: [Source]) -> Evidence {
+  claim if @has_no_repeats() { result.has_no_repeats() }
+  claim every source: Source, judgment: Judgment {
+    result.has(source, judgment) == (@has(source, judgment) and not gone.has(source))
+  }
+
+  skipped = Set.of(gone)
+  var kept = Evidence.new()
+  for at, source in @sources {
+    if skipped.has(source) { continue }
+    kept.judgments.push(@judgments[at])
+    kept.sources.push(source)
+  }
+
+  kept
+}
+
 data Citation { batch: Text, index: Size, a: Text, b: Text, side: Side, verdict: Verdict }
 data Contradiction { judgment: Citation, chain: List<Citation> }
 

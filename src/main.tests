@@ -4,8 +4,8 @@ import server/access_test { Customer }
 import server/request_search
 import server/scenarios { Reply, TestClient, anonymous, as_user, kill, start }
 import ./cabinet {
-  add_member, invite, join, log_in, open_study, restart_with, server_settings, try_log_in,
-  try_upload, upload,
+  add_member, id_of, invite, join, log_in, open_study, restart_with, retracting, server_settings,
+  try_log_in, try_upload, upload,
 }
 import ./judgments { Coin, Judgment, Side, Verdict }
 import ./model { Cited, Drawn, judged, Shown }
@@ -375,8 +375,6 @@ test "a contradiction cites each judgment as it was uploaded" with scenarios {
   })
 }
 
-fn id_of(path: Str) -> Text { path.cut_last('/').1 else panic("a path has a slash") }
-
 // A decision is on the batch from this many uploads ago, or else on the oldest.
 type Age = Int where 0 <= it <= 2
 type Index = Int where 0 <= it <= 5
@@ -576,12 +574,15 @@ fn set_up_team(name: Str) -> Customer {
   researcher =
     as_user("{name}r").with_login(change_password(joined, "{name}r password", "a new password"))
   study = open_study(curator)
-  paths = ["A=B", "B=C", "A!C", "{name}=A/back"].map(text => upload(researcher, study, text))
+  paths =
+    ["A=B X=Y Y=Z", "B=C", "A!C", "{name}=A/back"].map(text => upload(researcher, study, text))
   for path in paths[..2] { expect curator.post("{path}/accept", "\{}").status() == 200 }
+  expect curator.post("{study}/retract", retracting([(paths[0], 1)]).finish()).status() == 200
   Customer {
     people: [clara, curator, researcher],
     refused: [
       (researcher, "/members/*"),
+      (researcher, "POST /studies/:study/retract"),
       (
         researcher,
         "POST /studies /studies/:study/batches/:batch/accept /studies/:study/batches/:batch/withdraw",
