@@ -5,7 +5,7 @@ import server/http { Created, Reply, Request, Response, SignedIn }
 import server/members { Members }
 import server/verbs { Verbs }
 import ./judgments { Coin, Judgment, Side, Verdict }
-import ./state { Batch, BatchKey, database, NewTitle, Signature, State, Status }
+import ./state { Batch, BatchKey, database, NewTitle, Retraction, Signature, State, Status }
 import ./turns
 
 const max_batch_size = 10_000
@@ -77,9 +77,10 @@ data BatchView is Json {
   accepted: SignatureView?,
   withdrawn: SignatureView?,
   left_out: List<Size>,
+  retracted: List<Size>,
 }
 
-fn view(people: Members, id: Str, batch: Batch) -> BatchView {
+fn view(people: Members, id: Str, batch: Batch, retracted: [Size]) -> BatchView {
   BatchView {
     id,
     title: batch.title,
@@ -89,6 +90,7 @@ fn view(people: Members, id: Str, batch: Batch) -> BatchView {
     accepted: batch.accepted.map(it => signed(people, it.signature)),
     withdrawn: batch.withdrawn.map(it => signed(people, it)),
     left_out: batch.left_out(),
+    retracted,
   }
 }
 
@@ -103,25 +105,49 @@ data BatchList is Json { batches: List<BatchView>, next: Text? }
 fn list(_: SignedIn<Text>, request: Request, study: Str, cursor: Cursor) -> BatchList {
   page = turns.read(request, saved => {
     _ = saved.study(study)
-    saved.batches.all().under(study).page(cursor.from, 100, ((_, id), batch) => (id, batch))
+    saved.batches.all()
+      .under(study)
+      .page(cursor.from, 100, (key, batch) => { (key.1, batch, saved.retracted_in(key)) })
   })
 
   // The members are read last, so they include everyone whom the batches name.
   people = database.members()
-  BatchList { batches: page.items.map(((id, batch)) => view(people, id, batch)), next: page.next }
+  batches = page.items.map(((id, batch, retracted)) => view(people, id, batch, retracted))
+  BatchList { batches, next: page.next }
 }
 
-data JudgmentView { index: Size, a: Text, b: Text, side: Side, verdict: Verdict }
+data RetractionView { by: Text, at: Moment, revision: Int, reason: Text? }
+
+fn retraction_view(people: Members, retraction: Retraction) -> RetractionView {
+  SignatureView { by, at } = signed(people, retraction.signature)
+  RetractionView { by, at, revision: retraction.revision, reason: retraction.reason }
+}
+
+data JudgmentView {
+  index: Size,
+  a: Text,
+  b: Text,
+  side: Side,
+  verdict: Verdict,
+  retracted: RetractionView?,
+}
+
 data BatchDetails is Json { batch: BatchView, judgments: List<JudgmentView> }
 
 fn show(_: SignedIn<Text>, request: Request, study: Str, batch: Str) -> BatchDetails {
   key: BatchKey = (study, batch)
-  (found, judged) = turns.read(request, saved => (saved.batch(key), saved.judgments_of(key)))
+  (found, judged, retractions) = turns.read(request, saved => {
+    rows = saved.retractions.all().under(key).to_list()
+    (saved.batch(key), saved.judgments_of(key), Map.of(rows, ((at, made)) => (Size(at.2), made)))
+  })
+
+  people = database.members()
   BatchDetails {
-    batch: view(database.members(), batch, found),
+    batch: view(people, batch, found, retractions.keys()),
     judgments: List.filled_by(judged.size, index => {
       Judgment { a, b, side, verdict } = judged[index]
-      JudgmentView { index, a, b, side, verdict }
+      retracted = retractions.get(index).map(it => retraction_view(people, it))
+      JudgmentView { index, a, b, side, verdict, retracted }
     }),
   }
 }

@@ -1,5 +1,6 @@
+import json
 import tasks
-import server/scenarios { Reply, TestClient }
+import server/scenarios { Reply, TestClient, kill, start }
 import ./cabinet {
   add_accepted, add_member, id_of, log_in, open_study, retracting, server_settings, upload,
 }
@@ -28,6 +29,8 @@ test "retracting a judgment leaves its other copies, and its batch accepted" wit
     for list in ["removed_chains", "added_chains"] {
       expect first.json_at("changes.{list}") == "[]"
     }
+
+    expect clara.get(p).json_at("batch.retracted") == "[0]"
 
     second = clara.post("{study}/retract", retracting([(q, 0), (p, 1)]).finish())
     expect second.int_at("revision") == 4 and second.int_at("changes.after.coins") == 0
@@ -78,6 +81,7 @@ test "a retraction that's refused changes nothing, and its refusals come in orde
     expect rita.post("{study}/retract", body).status() == 403
     preview = rita.post("{study}/retract/preview", retracting(List.filled(1_000, (p, 0))).finish())
     expect preview.int_at("revision") == 1 and clara.get(study).int_at("revision") == 1
+    for batch in [p, q] { expect clara.get(batch).json_at("batch.retracted") == "[]" }
 
     done = clara.post("{study}/retract", body)
     expect done.json_at("changes") == preview.json_at("changes")
@@ -106,5 +110,47 @@ test "of two retractions at once that share a judgment, one is refused whole" wi
     expect statuses.sorted() == [200, 409] and clara.get(study).int_at("counts.coins") == 2
     expect clara.get("{study}/dies/front").text_at("dies.0.name")
       == if statuses[0] == 200 { "C" } else { "A" }
+  })
+}
+
+test "a batch shows who retracted each judgment, when and why, even once it's withdrawn"
+    with scenarios {
+  with_study((clara, study) => {
+    (carl, p) = (add_member(clara, "carl", "curator"), upload(clara, study, "A=B ".repeat(12)))
+    expect clara.post("{p}/accept", `{"leave_out":[1]}`).status() == 200
+    was = clara.get(p)
+    reason = " RO\u{308}" + "ö".repeat(196)
+    scenarios.wait(1h)
+    body = retracting([(p, 11), (p, 2)]).put("reason", reason).finish()
+    expect carl.post("{study}/retract", body).status() == 200
+    scenarios.wait(1h)
+    expect clara.post("{study}/retract", retracting([(p, 0)]).finish()).status() == 200
+
+    now = clara.get(p)
+    expect now.json_at("batch")
+      == was.json_at("batch").replace(`"retracted":[]`, `"retracted":[0,2,11]`)
+    expect clara.get("{study}/batches").json_at("batches.0") == now.json_at("batch")
+    expect now.json_at("judgments.1")
+      == `{"index":1,"a":"A","b":"B","side":"front","verdict":"same"}`
+
+    (first, second) =
+      (now.text_at("judgments.2.retracted.at"), now.text_at("judgments.0.retracted.at"))
+    expect first.starts_with("2027-03-01T10:00") and second.starts_with("2027-03-01T11:00")
+    by_carl = json.object()
+      .put("by", "carl")
+      .put("at", first)
+      .put("revision", 2)
+      .put("reason", reason)
+      .finish()
+    for index in [2, 11] { expect now.json_at("judgments.{index}.retracted") == by_carl }
+    expect now.json_at("judgments.0.retracted")
+      == json.object().put("by", "clara").put("at", second).put("revision", 3).finish()
+
+    expect clara.post("{p}/withdraw", "\{}").status() == 200
+    kill()
+    start([])
+    for part in ["judgments", "batch.retracted"] {
+      expect clara.get(p).json_at(part) == now.json_at(part)
+    }
   })
 }
