@@ -25,7 +25,13 @@ pub fn add_routes(edit router: http.Router<Text>) {
 
 // `leave_out` has the indexes of judgments that aren't to be accepted. With a `revision`, the
 // request is refused unless the study is still at that one.
-data Accepting is Json { leave_out: List<Size> = [], revision: Int? }
+data Accepting is Json {
+  leave_out: List<Size> = [],
+  retract: List<Named> = [],
+  reason: Text?,
+  revision: Int?,
+}
+
 data Withdrawing is Json { revision: Int? }
 data Retracting is Json { retract: List<Named> = [], reason: Text?, revision: Int? }
 
@@ -41,6 +47,22 @@ fn check_revision(saved: State, study: Str, expected: Int?) -> Int {
   revision
 }
 
+// Like `check_revision`, for a decision that can retract. Callers rely on the order of its
+// refusals.
+fn check_retracting(
+  saved: State,
+  study: Str,
+  named: [Named],
+  reason: Text?,
+  expected: Int?,
+) -> Int {
+  retractions.check_uploaded(saved, study, named)
+  _ = retractions.read_reason(reason)
+  revision = check_revision(saved, study, expected)
+  retractions.check_accepted(saved, study, named)
+  revision
+}
+
 spec fn is_current(saved: State, study: Text, seen: Int?) -> Bool {
   saved.studies.row(study) is some(found) and (seen is none or seen == found.revision)
 }
@@ -51,21 +73,22 @@ spec fn may_accept(saved: State, key: BatchKey, wanted: Accepting) -> Bool {
     and saved.batches.row(key) is some(batch)
     and batch.accepted is none
     and batch.withdrawn is none
+    and retractions.are_allowed(saved, key.0, wanted.retract, wanted.reason)
     and every index in wanted.leave_out { index < batch.size }
 }
 
-// Whether a judgment would be accepted once this batch was, without those in `leave_out`.
+// Whether a judgment would be accepted once this batch was, less those left out or retracted.
 spec fn would_accept(
   saved: State,
   key: BatchKey,
-  leave_out: [Size],
+  wanted: Accepting,
   source: Source,
   judgment: Judgment,
 ) -> Bool {
-  saved.accepts(key.0, source, judgment)
+  (saved.accepts(key.0, source, judgment) and not names(wanted.retract, source))
     or (source.batch == key.1
       and saved.stands(key.0, source, judgment)
-      and not leave_out.has(source.index))
+      and not wanted.leave_out.has(source.index))
 }
 
 spec data Gathered { before: Evidence, after: Evidence }
@@ -76,14 +99,14 @@ spec fn Answer.foresees_acceptance(
   self,
   saved: State,
   key: BatchKey,
-  leave_out: [Size],
+  wanted: Accepting,
   from: Int,
 ) -> Bool {
   any it: Gathered {
     saved.are_accepted(key.0, it.before.judgments)
       and it.after.has_no_repeats()
       and (every source: Source, judgment: Judgment {
-        it.after.has(source, judgment) == would_accept(saved, key, leave_out, source, judgment)
+        it.after.has(source, judgment) == would_accept(saved, key, wanted, source, judgment)
       })
       and match (@changes, @contradictions) {
         (some(changes), none) => contradicted(it.after.judgments).size == 0
@@ -98,7 +121,7 @@ spec fn Answer.foresees_acceptance(
 fn weigh_acceptance(saved: State, key: BatchKey, wanted: Accepting, from: Size) -> Answer {
   claim succeeds == may_accept(saved, key, wanted)
   claim if succeeds {
-    result.foresees_acceptance(saved, key, wanted.leave_out, from)
+    result.foresees_acceptance(saved, key, wanted, from)
       and is_revision(saved, key.0, result.revision)
   }
 
@@ -112,15 +135,15 @@ fn weigh_acceptance(saved: State, key: BatchKey, wanted: Accepting, from: Size) 
     fail error.with_field(error.bad_request("has an index that isn't in the batch"), "leave_out")
   }
 
-  revision = check_revision(saved, study, wanted.revision)
+  revision = check_retracting(saved, study, wanted.retract, wanted.reason, wanted.revision)
   before = saved.accepted(study)
-  var after = copy before
-  after.add(id, saved.judgments_of(key), wanted.leave_out)
-  spec compared = Gathered { before, after }
-  prove every source in before.sources { source.batch != id } by {
-    if before.sources.find(source) is some(at) { prove before.has(source, before.judgments[at]) }
+  var after = retractions.remaining(before, wanted.retract)
+  prove every source in after.sources { source.batch != id } by {
+    if after.sources.find(source) is some(at) { prove after.has(source, after.judgments[at]) }
   }
 
+  after.add(id, saved.judgments_of(key), wanted.leave_out)
+  spec compared = Gathered { before, after }
   prove compared.after.has_no_repeats() and saved.are_accepted(study, compared.before.judgments)
   report = after.report(from)
   if report.total > 0 { return Answer { revision, contradictions: report } }
@@ -206,13 +229,17 @@ fn accept(
   })
 }
 
-// Whether just this batch and its study were changed, and the study went on to `revision`.
+// Whether no other batch or study was changed, and the study went on to `revision`.
 spec fn is_one_decision(before: State, after: State, key: BatchKey, revision: Int) -> Bool {
   after.batches.differs_only_at(before.batches, key)
-    and after.studies.differs_only_at(before.studies, key.0)
+    and is_next_revision(before, after, key.0, revision)
+}
+
+spec fn is_next_revision(before: State, after: State, study: Text, revision: Int) -> Bool {
+  after.studies.differs_only_at(before.studies, study)
     and identical(after.judgments, before.judgments)
-    and is_revision(before, key.0, revision - 1)
-    and is_revision(after, key.0, revision)
+    and is_revision(before, study, revision - 1)
+    and is_revision(after, study, revision)
 }
 
 // Accepts a batch, unless the answer has contradictions.
@@ -223,9 +250,7 @@ fn accept_batch(
   signature: Signature,
 ) -> Answer {
   claim succeeds == may_accept(old saved, key, wanted)
-  claim if succeeds {
-    result.foresees_acceptance(old saved, key, wanted.leave_out, 0)
-  }
+  claim if succeeds { result.foresees_acceptance(old saved, key, wanted, 0) }
 
   claim if fails or result.contradictions is not none { identical(saved, old saved) }
   claim if succeeds { is_revision(saved, key.0, result.revision) }
@@ -237,10 +262,22 @@ fn accept_batch(
   }
 
   claim if succeeds and result.contradictions is none {
+    retractions.are_recorded(
+      old saved,
+      saved,
+      key.0,
+      wanted.retract,
+      signature,
+      result.revision,
+      wanted.reason,
+    )
+  }
+
+  claim if succeeds and result.contradictions is none {
     saved.keeps_apart(key.0) and every study: Text, source: Source, judgment: Judgment {
       saved.accepts(study, source, judgment)
         == if study == key.0 {
-          would_accept(old saved, key, wanted.leave_out, source, judgment)
+          would_accept(old saved, key, wanted, source, judgment)
         } else {
           (old saved).accepts(study, source, judgment)
         }
@@ -251,14 +288,15 @@ fn accept_batch(
   if answer.contradictions is not none { return answer }
   left_out = Set.of(wanted.leave_out).keys().sorted()
   prove every index: Size { left_out.has(index) == wanted.leave_out.has(index) }
+  reason = retractions.read_reason(wanted.reason)
   revision = record(edit saved, key, Batch {
     ..saved.batch(key),
     accepted: Acceptance { signature, left_out },
   })
 
+  retractions.record(edit saved, key.0, wanted.retract, Retraction { signature, revision, reason })
   prove every source: Source, judgment: Judgment {
-    saved.accepts(key.0, source, judgment)
-      == would_accept(old saved, key, wanted.leave_out, source, judgment)
+    saved.accepts(key.0, source, judgment) == would_accept(old saved, key, wanted, source, judgment)
   }
 
   prove every it: Gathered {
@@ -387,19 +425,10 @@ fn weigh_retraction(saved: State, study: Str, wanted: Retracting) -> Answer {
     fail error.with_field(error.bad_request("must have a judgment"), "retract")
   }
 
-  revision = check_retracting(saved, study, wanted)
+  revision = check_retracting(saved, study, wanted.retract, wanted.reason, wanted.revision)
   before = saved.accepted(study)
   after = retractions.remaining(before, wanted.retract)
   Answer { revision, changes: production.changes(before.judgments, after.judgments) }
-}
-
-// Makes the refusals in the order that callers are promised, and returns the study's revision.
-fn check_retracting(saved: State, study: Str, wanted: Retracting) -> Int {
-  retractions.check_uploaded(saved, study, wanted.retract)
-  _ = retractions.read_reason(wanted.reason)
-  revision = check_revision(saved, study, wanted.revision)
-  retractions.check_accepted(saved, study, wanted.retract)
-  revision
 }
 
 fn preview_retraction(
@@ -428,6 +457,44 @@ fn retract_judgments(
     result.foresees_retraction(old saved, study, wanted.retract)
   } else {
     identical(saved, old saved)
+  }
+
+  claim if succeeds {
+    retractions.are_recorded(
+      old saved,
+      saved,
+      study,
+      wanted.retract,
+      signature,
+      result.revision,
+      wanted.reason,
+    )
+      and identical(saved.batches, old saved.batches)
+      and is_next_revision(old saved, saved, study, result.revision)
+  }
+
+  // It takes away the judgments that it names, and no others.
+  claim if succeeds {
+    every of_study: Text, source: Source, judgment: Judgment {
+      saved.accepts(of_study, source, judgment)
+        == ((old saved).accepts(of_study, source, judgment)
+          and not (of_study == study and names(wanted.retract, source)))
+    }
+  }
+
+  // So the dies are then worked out from just the others, which join no coins that were apart.
+  claim every was: Evidence, now: Evidence, side: Side, a: Coin, b: Coin {
+    if succeeds
+        and (old saved).are_accepted(study, was.judgments)
+        and saved.are_accepted(study, now.judgments) {
+      would_be_left(old saved, study, wanted.retract, now.judgments)
+        and if connected(now.judgments, side, a, b) { connected(was.judgments, side, a, b) }
+    }
+  } by {
+    prove every judgment in now.judgments { was.judgments.has(judgment) }
+    if connected(now.judgments, side, a, b) {
+      connection.kept_among_more(now.judgments, was.judgments, side, a, b)
+    }
   }
 
   answer = weigh_retraction(saved, study, wanted)

@@ -2,7 +2,7 @@
 import error
 import ./evidence { Evidence, Source }
 import ./judgments { Judgment }
-import ./state { NewTitle, Retraction, State, Title }
+import ./state { NewTitle, Retraction, Signature, State, Title }
 
 const max_named = 1_000
 
@@ -92,20 +92,25 @@ pub spec fn are_recorded(
   after: State,
   study: Text,
   named: [Named],
-  made: Retraction,
+  signature: Signature,
+  revision: Int,
+  reason: Text?,
 ) -> Bool {
   every of_study: Text, batch: Text, index: Int {
-    after.retractions.row((of_study, batch, index))
-      == if of_study == study and named.has(Named { batch, index }) {
-        some(made)
-      } else {
-        before.retractions.row((of_study, batch, index))
-      }
+    now = after.retractions.row((of_study, batch, index))
+    if of_study == study and named.has(Named { batch, index }) {
+      now is some(made)
+        and made.signature == signature
+        and made.revision == revision
+        and made.reason == reason
+    } else {
+      now == before.retractions.row((of_study, batch, index))
+    }
   }
 }
 
 pub fn record(edit saved: State, study: Str, named: [Named], made: Retraction) {
-  claim are_recorded(old saved, saved, study, named, made)
+  claim are_recorded(old saved, saved, study, named, made.signature, made.revision, made.reason)
 
   for it in named { saved.retractions.put((study, it.batch, it.index), made) }
 }

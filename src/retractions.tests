@@ -69,8 +69,15 @@ test "a retraction that's refused changes nothing, and its refusals come in orde
       ),
     ]
 
-    for path in ["{study}/retract", "{study}/retract/preview"] {
+    for path in ["{study}/retract", "{study}/retract/preview", "{q}/accept", "{q}/accept/preview"] {
       for (body, expected) in refused { expect refusal(clara.post(path, body)) == expected }
+    }
+
+    for (body, _) in refused {
+      expect refusal(clara.post("{p}/accept", body)) == "409 not_pending"
+    }
+
+    for path in ["{study}/retract", "{study}/retract/preview"] {
       for body in [`{"retract":[]}`, "\{}"] {
         expect refusal(clara.post(path, body)) == "400 bad_request retract"
         expect clara.post(path.replace(study, "/studies/none"), body).status() == 404
@@ -152,5 +159,75 @@ test "a batch shows who retracted each judgment, when and why, even once it's wi
     for part in ["judgments", "batch.retracted"] {
       expect clara.get(p).json_at(part) == now.json_at(part)
     }
+  })
+}
+
+test "accepting while retracting is one decision, and is refused if contradictions remain"
+    with scenarios {
+  with_study((clara, study) => {
+    (p, q) = (add_accepted(clara, study, "A=B B=C C=D"), upload(clara, study, "A!C B!D A!D"))
+    refused = clara.post("{q}/accept", retracting([(p, 0)]).finish())
+    expect refusal(refused) == "409 contradictions" and refused.int_at("contradictions.total") == 1
+    expect clara.get(study).int_at("revision") == 1
+    expect clara.get(p).json_at("batch.retracted") == "[]"
+
+    body = retracting([(p, 1)]).put("reason", "Die break differs").finish()
+    (preview, done) = (clara.post("{q}/accept/preview", body), clara.post("{q}/accept", body))
+    expect done.status() == 200 and done.int_at("revision") == 2
+    expect done.json_at("changes") == preview.json_at("changes")
+    for count in ["front_dies", "chains"] {
+      expect done.int_at("changes.before.{count}") == 1
+        and done.int_at("changes.after.{count}") == 2
+    }
+
+    for list in ["added_coins", "removed_coins"] { expect done.json_at("changes.{list}") == "[]" }
+    expect clara.get("{study}/dies/front").json_at("dies")
+      == `[{"name":"A","coins":["A","B"]},{"name":"C","coins":["C","D"]}]`
+    expect clara.get("{study}/contradictions").int_at("contradictions.total") == 0
+
+    kill()
+    start([])
+    shown = clara.get(p)
+    expect shown.text_at("batch.status") == "accepted"
+    expect shown.json_at("batch.retracted") == "[1]" and shown.json_at("batch.left_out") == "[]"
+    for index in [0, 2] {
+      expect not shown.json_at("judgments.{index}").contains("retracted")
+    }
+
+    signed = json.object().put("by", "clara").put("at", clara.get(q).text_at("batch.accepted.at"))
+    expect shown.json_at("judgments.1.retracted")
+      == signed.put("revision", 2).put("reason", "Die break differs").finish()
+
+    expect clara.post("{p}/withdraw", "\{}").status() == 200
+    expect clara.get(p).json_at("judgments") == shown.json_at("judgments")
+  })
+}
+
+test "a coin stays if the batch that replaces its judgment names it" with scenarios {
+  with_study((clara, study) => {
+    (p, q) = (add_accepted(clara, study, "A=B"), upload(clara, study, "A!B B=C"))
+    done = clara.post("{q}/accept", retracting([(p, 0)]).finish())
+    expect done.json_at("changes.removed_coins") == "[]"
+    expect done.json_at("changes.added_coins") == `["C"]`
+    expect done.int_at("changes.after.coins") == 3 and done.int_at("changes.after.front_dies") == 2
+
+    r = upload(clara, study, "A=B")
+    refused = clara.post("{r}/accept", "\{}")
+    expect refusal(refused) == "409 contradictions"
+    expect refused.int_at("contradictions.items.0.chain.size") == 1
+    expect refused.text_at("contradictions.items.0.chain.0.batch") == id_of(r)
+
+    // A "different" judgment can be the slip too.
+    expect clara.post("{r}/accept", retracting([(q, 0)]).finish())
+        .int_at("changes.after.front_dies")
+      == 1
+  })
+}
+
+test "an acceptance may retract nothing" with scenarios {
+  with_study((clara, study) => {
+    path = "{upload(clara, study, "A=B")}/accept"
+    expect refusal(clara.post(path, `{"reason":" "}`)) == "400 bad_request reason"
+    expect clara.post(path, `{"retract":[],"reason":"None"}`).status() == 200
   })
 }
