@@ -4,8 +4,8 @@ import server/access_test { Customer }
 import server/request_search
 import server/scenarios { Reply, TestClient, anonymous, as_user, kill, start }
 import ./cabinet {
-  add_member, id_of, invite, join, log_in, open_study, restart_with, retracting, server_settings,
-  try_log_in, try_upload, upload,
+  add_accepted, add_member, id_of, invite, join, log_in, open_study, restart_with, retracting,
+  server_settings, try_log_in, try_upload, upload,
 }
 import ./judgments { Coin, Judgment, Side, Verdict }
 import ./model { Cited, Drawn, judged, Shown }
@@ -379,7 +379,20 @@ test "a contradiction cites each judgment as it was uploaded" with scenarios {
 type Age = Int where 0 <= it <= 2
 type Index = Int where 0 <= it <= 5
 type SmallBatch = List<Drawn> where 1 <= it.size <= 6
-type Step = upload(SmallBatch) | accept(Age) | accept_without(Age, Index) | withdraw(Age) | crash
+
+// Positions among the judgments of the batches that are accepted, whether left out, retracted or
+// not.
+type Picks = List<Index> where 1 <= it.size <= 2
+
+type Step =
+  | upload(SmallBatch)
+  | accept(Age)
+  | accept_without(Age, Index)
+  | accept_retracting(Age, Picks)
+  | retract(Picks)
+  | withdraw(Age)
+  | crash
+
 type Steps = List<Step> where it.size <= 14
 
 data ModelBatch {
@@ -387,6 +400,7 @@ data ModelBatch {
   judgments: List<Judgment>,
   status: Status = :pending,
   left_out: List<Int> = [],
+  retracted: List<Int> = [],
 }
 
 fn cited_in(batches: [ModelBatch], statuses: [Status]) -> List<Cited> {
@@ -394,6 +408,7 @@ fn cited_in(batches: [ModelBatch], statuses: [Status]) -> List<Cited> {
   for batch in batches {
     for index, it in batch.judgments {
       if not statuses.has(batch.status) or batch.left_out.has(index) { continue }
+      if batch.retracted.has(index) { continue }
       Judgment { a, b, side, verdict } = it
       cited.push(Cited { batch: id_of(batch.path), index, a, b, side, verdict })
     }
@@ -420,25 +435,41 @@ fn check_contradictions(first: Reply, cited: [Cited], read_from: fn(Int) -> Repl
   model.check_shown(shown, cited)
 }
 
-// Previews and makes a decision that should leave the batch as `decided`, and checks both replies.
-// Returns false if it was refused.
+fn picked(batches: [ModelBatch], picks: Picks) -> List<(Text, Int)> {
+  all = batches.filter(it => it.status is :accepted).flat_map(batch => {
+    List.filled_by(batch.judgments.size, index => (batch.path, Int(index)))
+  })
+
+  if all.is_empty() { [] } else { picks.map(pick => all[all.size - 1 - pick % all.size]) }
+}
+
+// Returns none if one of the judgments was left out, or is already retracted.
+fn with_retracted(batches: [ModelBatch], named: [(Text, Int)]) -> List<ModelBatch>? {
+  var then = copy batches
+  for edit batch in then {
+    indexes = Set.of(named.filter(it => it.0 == batch.path).map(it => it.1)).keys()
+    if indexes.any(it => batch.left_out.has(it) or batch.retracted.has(it)) { return none }
+    batch.retracted = (batch.retracted + indexes).sorted()
+  }
+
+  then
+}
+
+// Previews and makes a decision that should leave the batches as `decided`, or isn't allowed if
+// that's none, and checks both replies. Returns false if it was refused.
 fn decide(
   clara: TestClient,
   edit batches: List<ModelBatch>,
-  at: Int,
+  path: Str,
   body: Str,
-  decided: ModelBatch,
+  decided: List<ModelBatch>?,
 ) -> Bool {
-  is_accepting = decided.status is :accepted
-  path = "{decided.path}/{if is_accepting { "accept" } else { "withdraw" }}"
   replies = [clara.post("{path}/preview", body), clara.post(path, body)]
-  if batches[at].status is :withdrawn or batches[at].status == decided.status {
+  then = decided else {
     expect replies.all(reply => reply.status() == 409)
     return false
   }
 
-  var then = copy batches
-  then[at] = decided
   (before, after) = (in_model(batches, [:accepted]), in_model(then, [:accepted]))
   count = model.contradiction_count(after)
   expect replies.map(reply => reply.status()) == [200, if count > 0 { 409 } else { 200 }]
@@ -469,7 +500,7 @@ fn agrees_with_model(steps: [Step]) {
         path = "{study}/batches/{try_upload(clara, study, judgments).text_at("id")}"
         batches.push(ModelBatch { path, judgments })
       }
-      :accept(age) | :accept_without(age, _) | :withdraw(age) => {
+      :accept(age) | :accept_without(age, _) | :accept_retracting(age, _) | :withdraw(age) => {
         if batches.is_empty() { continue }
         at = max(batches.size - 1 - age, 0)
         var decided = copy batches[at], body = "\{}"
@@ -479,7 +510,23 @@ fn agrees_with_model(steps: [Step]) {
           body = json.object().put("leave_out", decided.left_out).finish()
         }
 
-        if decide(clara, edit batches, at, body, decided) { decisions += 1 }
+        var named = List<(Text, Int)>(), then = copy batches
+        if step is :accept_retracting(_, picks) {
+          named = picked(batches, picks)
+          body = retracting(named).finish()
+        }
+
+        then[at] = decided
+        path = "{decided.path}/{if step is :withdraw(_) { "withdraw" } else { "accept" }}"
+        is_late = batches[at].status is :withdrawn or batches[at].status == decided.status
+        expected = if is_late { none } else { with_retracted(then, named) }
+        if decide(clara, edit batches, path, body, expected) { decisions += 1 }
+      }
+      :retract(picks) => {
+        named = picked(batches, picks)
+        if named.is_empty() { continue }
+        (body, expected) = (retracting(named).finish(), with_retracted(batches, named))
+        if decide(clara, edit batches, "{study}/retract", body, expected) { decisions += 1 }
       }
       :crash => {
         kill()
@@ -526,6 +573,7 @@ fn check_study(clara: TestClient, study: Str, batches: [ModelBatch], decisions: 
     expect listed.text_at("batches.{at}.id") == id_of(batch.path)
     expect listed.text_at("batches.{at}.status") == batch.status.name
     expect listed.json_at("batches.{at}.left_out") == json.encode(batch.left_out)
+    expect listed.json_at("batches.{at}.retracted") == json.encode(batch.retracted)
   }
 }
 
@@ -564,6 +612,33 @@ fn keyed_step(curator: TestClient, at: Int, study: Str, earlier: Str, later: Str
     1 => keyed.post("{later}/accept", "\{}")
     else => try_upload(keyed, study, judged("E=F"))
   }
+}
+
+test "whatever fails, an acceptance and its retraction are saved together or not at all"
+    with scenarios {
+  set_time_limit(5m)
+  with_server(() => {
+    clara = log_in("clara")
+    study = open_study(clara)
+    (earlier, later) = (add_accepted(clara, study, "A=B C=D"), upload(clara, study, "A!B"))
+    (paths, bodies) = (
+      ["{later}/accept", "{study}/retract"],
+      [0, 1].map(at => retracting([(earlier, at)]).finish()),
+    )
+    keyed = [0, 1].map(at => clara.with_header("idempotency-key", "step-{at}"))
+
+    replies = simulate(() => tasks.map_index(2, at => keyed[at].post(paths[at], bodies[at])))
+    listed = clara.get("{study}/batches")
+    retracted = json.decode<List<Int>>(listed.json_at("batches.0.retracted"))
+    expect retracted.has(0) == (listed.text_at("batches.1.status") == "accepted")
+    for at, reply in replies {
+      if reply.end is :status(200) { expect retracted.has(at) }
+    }
+
+    for at in 0..2 { expect keyed[at].post(paths[at], bodies[at]).status() == 200 }
+    expect clara.get(study).int_at("revision") == 3
+    expect clara.get(earlier).json_at("batch.retracted") == "[0,1]"
+  })
 }
 
 // The next two tests find each route by themselves, starting from these requests.
