@@ -144,6 +144,12 @@ pub fn contradiction_count(judgments: [Judgment]) -> Int {
   )
 }
 
+// How many fewer contradictions there are without this judgment, if it's a "same" one.
+pub fn clears(judgments: [Judgment], at: Int) -> Int {
+  if judgments[at].verdict is :different { return 0 }
+  contradiction_count(judgments) - contradiction_count(judgments[..at] + judgments[at + 1..])
+}
+
 // A judgment with the place where it was uploaded, and a contradiction, as a client reads them.
 pub data Cited { batch: Text, index: Int, a: Coin, b: Coin, side: Side, verdict: Verdict }
 pub data Shown { judgment: Cited, chain: List<Cited> }

@@ -40,6 +40,12 @@ fn Links.add(edit self, side: Side, coin: Coin, at: Size) {
   @positions.get_or_insert((side, coin), []).push(at)
 }
 
+// The coins that a "same" judgment on this side compares with `coin`.
+pub fn Links.neighbors(self, judgments: [Judgment], side: Side, coin: Coin) -> List<Coin> {
+  positions = @positions.get((side, coin)) else return []
+  positions.map(at => judgments[at].other(coin))
+}
+
 // How far a coin is from where the search began, and the judgment that leads one step back there.
 data Visit { distance: Size, via: Size }
 type Visits = Map<Coin, Visit>
