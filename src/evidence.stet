@@ -1,8 +1,11 @@
 // Judgments that are gathered from several batches, along with where each came from.
 import json { Json }
+import ./clearing
 import ./connection { is_shortest, Walk }
 import ./contradictions { contradicted }
 import ./judgments { Judgment, Side, Verdict }
+
+const max_suspects = 20
 
 pub data Source { batch: Text, index: Size }
 
@@ -90,8 +93,11 @@ pub fn Evidence.without(self, gone: [Source]) -> Evidence {
 data Citation { batch: Text, index: Size, a: Text, b: Text, side: Side, verdict: Verdict }
 data Contradiction { judgment: Citation, chain: List<Citation> }
 
+// A "same" judgment, and how many contradictions would go if it alone did.
+data Suspect { judgment: Citation, clears: Int }
+
 // `next` is the `from` of the following page, if there is one.
-pub data Report { total: Size, items: List<Contradiction>, next: Int? }
+pub data Report { total: Size, items: List<Contradiction>, suspects: List<Suspect>, next: Int? }
 pub Report is Json
 
 // Whether `cited` quotes the judgment at this position, and says where it came from.
@@ -141,8 +147,19 @@ pub fn Evidence.report(self, from: Size) -> Report {
   Report {
     total: page.total,
     items: page.items.map(it => @show(it)),
+    suspects: if page.total > 0 { @suspects() } else { [] },
     next: if end < page.total { end } else { none },
   }
+}
+
+// A batch's id sorts after those of the batches that were uploaded before it.
+fn Evidence.suspects(self) -> List<Suspect> {
+  clears = clearing.counts(@judgments)
+  ranked = List
+    .filled_by(clears.size, at => at)
+    .filter(at => clears[at] > 0)
+    .sorted_by(at => (-clears[at], @sources[at].batch[..], @sources[at].index))
+  ranked.first_items(max_suspects).map(at => Suspect { judgment: @cite(at), clears: clears[at] })
 }
 
 fn Evidence.show(self, found: contradictions.Contradiction) -> Contradiction {

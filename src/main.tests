@@ -425,9 +425,13 @@ fn in_model(batches: [ModelBatch], statuses: [Status]) -> List<Judgment> {
 fn check_contradictions(first: Reply, cited: [Cited], read_from: fn(Int) -> Reply) {
   total = first.int_at("contradictions.total")
   expect total == model.contradiction_count(cited.map(it => it.judgment()))
+  suspects = json.encode(model.suspects(cited))
+  expect first.json_at("contradictions.suspects") == suspects
   var shown = json.decode<List<Shown>>(first.json_at("contradictions.items"))
   while shown.size < total {
-    more = json.decode<List<Shown>>(read_from(shown.size).json_at("contradictions.items"))
+    page = read_from(shown.size)
+    expect page.json_at("contradictions.suspects") == suspects
+    more = json.decode<List<Shown>>(page.json_at("contradictions.items"))
     expect not more.is_empty()
     shown.append(more)
   }

@@ -172,3 +172,17 @@ pub fn check_shown(shown: [Shown], cited: [Cited]) {
     expect is_chain_against(denial.judgment(), chains[0].map(link => link.judgment()))
   }
 }
+
+pub data Suspect { judgment: Cited, clears: Int }
+pub Suspect is Json
+
+// `cited` is in the order of its uploads, which the sort keeps where there's a tie.
+pub fn suspects(cited: [Cited]) -> List<Suspect> {
+  judgments = cited.map(it => it.judgment())
+  all = List.filled_by(cited.size, at => Suspect {
+    judgment: cited[at],
+    clears: clears(judgments, at),
+  })
+
+  all.filter(it => it.clears > 0).sorted_by(it => -it.clears).first_items(20)
+}

@@ -5,6 +5,7 @@ import ./cabinet {
   add_accepted, add_member, id_of, log_in, open_study, retracting, server_settings, upload,
 }
 import ./main
+import ./model { Suspect }
 
 // Runs a scene with the curator Clara and a new study.
 fn with_study(scene: fn(TestClient, Text)) {
@@ -20,9 +21,31 @@ fn refusal(reply: Reply) -> Text {
   "{reply.status()} {reply.text_at("error")}{field}"
 }
 
+// A reply's suspects, as in "P1 (3), Q0 (2)", where P, Q and R are the given batches.
+fn suspects(reply: Reply, batches: [Text]) -> Text {
+  json.decode<List<Suspect>>(reply.json_at("contradictions.suspects"))
+    .map(it => "{label(it.judgment, batches)} ({it.clears})")
+    .join(", ")
+}
+
+fn first_chain(reply: Reply, batches: [Text]) -> Text {
+  json.decode<model.Shown>(reply.json_at("contradictions.items.0")).chain
+    .map(it => label(it, batches))
+    .join(", ")
+}
+
+fn label(cited: model.Cited, batches: [Text]) -> Text {
+  at = batches.find_where(path => id_of(path) == cited.batch) else panic("it's in another batch")
+  "{["P", "Q", "R"][at]}{cited.index}"
+}
+
 test "retracting a judgment leaves its other copies, and its batch accepted" with scenarios {
   with_study((clara, study) => {
     (p, q) = (add_accepted(clara, study, "A=B B=C"), add_accepted(clara, study, "B=A"))
+    preview = "{upload(clara, study, "A!C")}/accept/preview"
+    before = clara.post(preview, "\{}")
+    expect before.int_at("contradictions.total") == 1 and suspects(before, [p, q]) == "P1 (1)"
+
     first = clara.post("{study}/retract", retracting([(p, 0), (p, 0)]).finish())
     expect first.int_at("revision") == 3
     expect first.json_at("changes.before") == first.json_at("changes.after")
@@ -31,6 +54,8 @@ test "retracting a judgment leaves its other copies, and its batch accepted" wit
     }
 
     expect clara.get(p).json_at("batch.retracted") == "[0]"
+    after = clara.post(preview, "\{}")
+    expect suspects(after, [p, q]) == "P1 (1), Q0 (1)" and first_chain(after, [p, q]) == "Q0, P1"
 
     second = clara.post("{study}/retract", retracting([(q, 0), (p, 1)]).finish())
     expect second.int_at("revision") == 4 and second.int_at("changes.after.coins") == 0
@@ -166,8 +191,19 @@ test "accepting while retracting is one decision, and is refused if contradictio
     with scenarios {
   with_study((clara, study) => {
     (p, q) = (add_accepted(clara, study, "A=B B=C C=D"), upload(clara, study, "A!C B!D A!D"))
+    replies = [
+      clara.post("{q}/accept/preview", "\{}"),
+      clara.post("{q}/accept", "\{}"),
+      clara.get("{study}/contradictions"),
+    ]
+    for reply in replies {
+      expect reply.int_at("contradictions.total") == 3
+      expect suspects(reply, [p]) == "P1 (3), P0 (2), P2 (2)"
+    }
+
     refused = clara.post("{q}/accept", retracting([(p, 0)]).finish())
     expect refusal(refused) == "409 contradictions" and refused.int_at("contradictions.total") == 1
+    expect suspects(refused, [p]) == "P1 (1), P2 (1)"
     expect clara.get(study).int_at("revision") == 1
     expect clara.get(p).json_at("batch.retracted") == "[]"
 
@@ -183,7 +219,8 @@ test "accepting while retracting is one decision, and is refused if contradictio
     for list in ["added_coins", "removed_coins"] { expect done.json_at("changes.{list}") == "[]" }
     expect clara.get("{study}/dies/front").json_at("dies")
       == `[{"name":"A","coins":["A","B"]},{"name":"C","coins":["C","D"]}]`
-    expect clara.get("{study}/contradictions").int_at("contradictions.total") == 0
+    expect clara.get("{study}/contradictions").json_at("contradictions")
+      == `{"total":0,"items":[],"suspects":[]}`
 
     kill()
     start([])
@@ -214,8 +251,7 @@ test "a coin stays if the batch that replaces its judgment names it" with scenar
     r = upload(clara, study, "A=B")
     refused = clara.post("{r}/accept", "\{}")
     expect refusal(refused) == "409 contradictions"
-    expect refused.int_at("contradictions.items.0.chain.size") == 1
-    expect refused.text_at("contradictions.items.0.chain.0.batch") == id_of(r)
+    expect first_chain(refused, [p, q, r]) == "R0" and suspects(refused, [p, q, r]) == "R0 (1)"
 
     // A "different" judgment can be the slip too.
     expect clara.post("{r}/accept", retracting([(q, 0)]).finish())
@@ -229,5 +265,27 @@ test "an acceptance may retract nothing" with scenarios {
     path = "{upload(clara, study, "A=B")}/accept"
     expect refusal(clara.post(path, `{"reason":" "}`)) == "400 bad_request reason"
     expect clara.post(path, `{"retract":[],"reason":"None"}`).status() == 200
+  })
+}
+
+test "suspects that tie go by upload, and a chain with another beside it has none" with scenarios {
+  with_study((clara, study) => {
+    p = upload(clara, study, "B=C A!C")
+    scenarios.move_clock(each(0s, -24h))
+    q = add_accepted(clara, study, "A=B")
+    expect suspects(clara.post("{p}/accept/preview", "\{}"), [p, q]) == "P0 (1), Q0 (1)"
+
+    _ = add_accepted(clara, study, "A=C")
+    preview = clara.post("{p}/accept/preview", "\{}")
+    expect preview.int_at("contradictions.total") == 1
+    expect preview.json_at("contradictions.suspects") == "[]"
+  })
+}
+
+test "only the 20 suspects that clear the most are listed" with scenarios {
+  with_study((clara, study) => {
+    p = upload(clara, study, List.filled_by(22, at => "{at}={at + 1}").join(" ") + " 0!22 21!22")
+    expect suspects(clara.get("{study}/contradictions"), [p])
+      == "P21 (2), " + List.filled_by(19, at => "P{at} (1)").join(", ")
   })
 }
