@@ -61,6 +61,7 @@ def old_titles_work(token):
     batches = f"/studies/{study['id']}/batches"
     [old] = call(token, "GET", batches)["batches"]
     assert (study["title"], old["title"]) == ("   ", "a\nb")
+    assert old["retracted"] == []
 
     judgment = {"a": "B", "b": "C", "side": "front", "verdict": "same"}
     new = call(token, "POST", batches, {"title": "Tray 1", "judgments": [judgment]}, 201)
