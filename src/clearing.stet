@@ -17,6 +17,8 @@ pub fn counts(judgments: [Judgment]) -> List<Int> {
 }
 
 fn counts_on(judgments: [Judgment], dies: Dies, links: Links, side: Side) -> List<Int> {
+  proved require links.are_of(judgments)
+
   trees = Spanning.of(judgments, links, side)
   sames = trees.crossings(judgments, it => it.links(side))
   denials = trees.crossings(judgments, it => {

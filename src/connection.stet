@@ -10,6 +10,11 @@ pub spec fn across(judgment: Judgment, coin: Coin) -> Coin {
   if judgment.a == coin { judgment.b } else { judgment.a }
 }
 
+// Whether one "same" judgment compares these two coins.
+pub spec fn are_tied(judgments: [Judgment], side: Side, a: Coin, b: Coin) -> Bool {
+  any judgment in judgments { ties(judgment, side, a) and across(judgment, a) == b }
+}
+
 // Whether the judgments at these positions lead, one after another, from one coin to the other.
 pub spec fn leads(judgments: [Judgment], side: Side, steps: [Int], from: Coin, to: Coin) -> Bool {
   at = steps.last() else return from == to
@@ -195,5 +200,45 @@ pub proof fn interchangeable(judgments: [Judgment], side: Side, a: Coin, b: Coin
   } by {
     symmetric(judgments, side, a, b)
     if connected(judgments, side, a, other) { transitive(judgments, side, b, a, other) }
+  }
+}
+
+// If no "same" judgment leaves a set of coins, then no chain does.
+pub proof fn stays_inside(
+  judgments: [Judgment],
+  side: Side,
+  a: Coin,
+  b: Coin,
+  is_inside: fn(Coin) -> Bool,
+) {
+  require every it in judgments {
+    if it.links(side) { is_inside(it.a) == is_inside(it.b) }
+  }
+
+  claim if connected(judgments, side, a, b) { is_inside(a) == is_inside(b) }
+  prove every walk: Walk {
+    if leads(judgments, side, walk.steps, a, b) { is_inside(a) == is_inside(b) }
+  } by {
+    walks_inside(judgments, side, walk.steps, a, b, is_inside)
+  }
+}
+
+proof fn walks_inside(
+  judgments: [Judgment],
+  side: Side,
+  steps: [Int],
+  a: Coin,
+  b: Coin,
+  is_inside: fn(Coin) -> Bool,
+) {
+  require every it in judgments {
+    if it.links(side) { is_inside(it.a) == is_inside(it.b) }
+  }
+
+  require leads(judgments, side, steps, a, b)
+  claim is_inside(a) == is_inside(b)
+
+  if steps.last() is some(at) {
+    walks_inside(judgments, side, steps[..steps.size - 1], a, across(judgments[at], b), is_inside)
   }
 }

@@ -142,9 +142,14 @@ fn weigh_acceptance(saved: State, key: BatchKey, wanted: Accepting, from: Size) 
     if after.sources.find(source) is some(at) { prove after.has(source, after.judgments[at]) }
   }
 
+  if not saved.retracted_in(key).is_empty() { panic("only an accepted judgment is retracted") }
   after.add(id, saved.judgments_of(key), wanted.leave_out)
   spec compared = Gathered { before, after }
   prove compared.after.has_no_repeats() and saved.are_accepted(study, compared.before.judgments)
+  prove every source: Source, judgment: Judgment {
+    compared.after.has(source, judgment) == would_accept(saved, key, wanted, source, judgment)
+  }
+
   report = after.report(from)
   if report.total > 0 { return Answer { revision, contradictions: report } }
   Answer { revision, changes: production.changes(before.judgments, after.judgments) }
@@ -428,6 +433,9 @@ fn weigh_retraction(saved: State, study: Str, wanted: Retracting) -> Answer {
   revision = check_retracting(saved, study, wanted.retract, wanted.reason, wanted.revision)
   before = saved.accepted(study)
   after = retractions.remaining(before, wanted.retract)
+  spec compared = Gathered { before, after }
+  proof evidence.has_each_from_a_source(after)
+  prove would_be_left(saved, study, wanted.retract, compared.after.judgments)
   Answer { revision, changes: production.changes(before.judgments, after.judgments) }
 }
 

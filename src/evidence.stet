@@ -82,6 +82,15 @@ pub fn Evidence.without(self, gone: [Source]) -> Evidence {
   skipped = Set.of(gone)
   var kept = Evidence.new()
   for at, source in @sources {
+    invariant every from: Source, judgment: Judgment {
+      kept.has(from, judgment)
+        == (not gone.has(from)
+          and any done in 0..at { @sources[done] == from and @judgments[done] == judgment })
+    }
+
+    invariant every from in kept.sources { @sources[..at].has(from) }
+    invariant if @has_no_repeats() { kept.has_no_repeats() }
+
     if skipped.has(source) { continue }
     kept.judgments.push(@judgments[at])
     kept.sources.push(source)

@@ -7,6 +7,7 @@ pub spec fn is_forest(parents: [Size]) -> Bool {
 
 // Goes up from `node` to the first node that's at most `limit`, or else to its root.
 pub spec fn climb(parents: [Size], node: Int, limit: Int) -> Int {
+  decreases max(node, 0)
   claim result <= node
 
   parent = parents.get(node) else return node
@@ -35,7 +36,14 @@ pub fn crossings(parents: [Size], paths: [(Size, Size)]) -> List<Int> {
   jumps = jumps_in(parents)
   starts = counts_under(parents, paths.map(it => it.0))
   ends = counts_under(parents, paths.map(it => it.1))
-  both = counts_under(parents, paths.map(it => meeting(parents, jumps, it.0, it.1)))
+  meetings = paths.map(it => meeting(parents, jumps, it.0, it.1))
+  both = counts_under(parents, meetings)
+  prove every top in 0..parents.size {
+    paths.count(it => crosses(parents, it.0, it.1, top)) == starts[top] + ends[top] - 2 * both[top]
+  } by {
+    crossings_by_ends(parents, paths, meetings, top)
+  }
+
   List.filled_by(parents.size, top => starts[top] + ends[top] - 2 * both[top])
 }
 
@@ -46,8 +54,19 @@ fn counts_under(parents: [Size], marked: [Size]) -> List<Int> {
   claim every top, count in result { count == marked.count(it => is_under(parents, it, top)) }
 
   var counts = List.filled(parents.size, 0)
-  for node in marked { counts[node] += 1 }
+  for done, node in marked {
+    invariant every top, count in counts { count == marked[..done].count(it => it == top) }
+
+    counts[node] += 1
+  }
+
   for node in reverse 0..parents.size {
+    // Each mark has been carried up through the nodes that are done.
+    invariant every top, count in counts {
+      count == marked.count(it => climb(parents, it, max(top, node - 1)) == top)
+    }
+
+    proof carried_up(parents, marked, node)
     if parents[node] < node { counts[parents[node]] += counts[node] }
   }
 
@@ -66,7 +85,10 @@ fn jumps_in(parents: [Size]) -> List<Size> {
 
   var jumps = copy parents, lengths = List.filled(parents.size, 1)
   for node, parent in parents {
+    invariant jumps.size == parents.size and are_ancestors(parents, jumps)
+
     landing = jumps[parent]
+    proof climbs_through(parents, parent, landing)
     if landing < parent and lengths[parent] == lengths[landing] {
       jumps[node] = jumps[landing]
       lengths[node] = 2 * lengths[parent] + 1
@@ -85,11 +107,63 @@ fn meeting(parents: [Size], jumps: [Size], a: Size, b: Size) -> Size {
 
   var earlier = min(a, b), later = max(a, b)
   while earlier < later {
+    invariant earlier <= later
+    invariant every top: Int {
+      (is_under(parents, earlier, top) and is_under(parents, later, top))
+        == (is_under(parents, a, top) and is_under(parents, b, top))
+    }
+
     if parents[later] == later { panic("a path's ends are in one tree") }
     above = if jumps[later] >= earlier { jumps[later] } else { parents[later] }
+    proof climbs_through(parents, later, above)
     later = max(earlier, above)
     earlier = min(earlier, above)
   }
 
   earlier
+}
+
+proof fn climbs_through(parents: [Size], node: Int, stop: Int) {
+  claim every limit: Int {
+    if limit <= stop {
+      climb(parents, node, limit) == climb(parents, climb(parents, node, stop), limit)
+    }
+  }
+
+  decreases max(node, 0)
+
+  if parents.get(node) is some(parent) and parent < node { climbs_through(parents, parent, stop) }
+}
+
+proof fn carried_up(parents: [Size], marked: [Size], node: Size) {
+  require is_forest(parents), node < parents.size
+  claim every top in 0..node {
+    marked.count(it => climb(parents, it, node - 1) == top)
+      == marked.count(it => climb(parents, it, node) == top)
+        + if parents[node] == top { marked.count(it => is_under(parents, it, node)) } else { 0 }
+  }
+
+  prove every it in marked {
+    climb(parents, it, node - 1)
+      == if is_under(parents, it, node) { parents[node] } else { climb(parents, it, node) }
+  } by {
+    climbs_through(parents, it, node)
+  }
+}
+
+proof fn crossings_by_ends(parents: [Size], paths: [(Size, Size)], meetings: [Size], top: Int) {
+  require meetings.size == paths.size,
+    every at, it in paths {
+      is_under(parents, meetings[at], top)
+        == (is_under(parents, it.0, top) and is_under(parents, it.1, top))
+    }
+
+  claim paths.count(it => crosses(parents, it.0, it.1, top))
+    == paths.count(it => is_under(parents, it.0, top))
+      + paths.count(it => is_under(parents, it.1, top))
+      - 2 * meetings.count(it => is_under(parents, it, top))
+
+  if paths.size > 0 {
+    crossings_by_ends(parents, paths[..paths.size - 1], meetings[..paths.size - 1], top)
+  }
 }

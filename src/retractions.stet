@@ -67,7 +67,7 @@ pub fn check_accepted(saved: State, study: Str, named: [Named]) {
   for it in named {
     batch = saved.batch((study, it.batch))
     if batch.status() is not :accepted
-        or batch.left_out().has(it.index)
+        or batch.left_out().has(Size(it.index))
         or saved.retractions.has((study, it.batch, it.index)) {
       // The batch exists, so its id is one that this server made, and is safe to log.
       message = error.any_text("Judgment {it.index} of batch {it.batch} isn't accepted.")

@@ -42,6 +42,11 @@ fn Links.add(edit self, side: Side, coin: Coin, at: Size) {
 
 // The coins that a "same" judgment on this side compares with `coin`.
 pub fn Links.neighbors(self, judgments: [Judgment], side: Side, coin: Coin) -> List<Coin> {
+  proved require @are_of(judgments)
+  claim every other: Coin {
+    result.has(other) == connection.are_tied(judgments, side, coin, other)
+  }
+
   positions = @positions.get((side, coin)) else return []
   positions.map(at => judgments[at].other(coin))
 }
