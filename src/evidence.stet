@@ -1,6 +1,6 @@
 // Judgments that are gathered from several batches, along with where each came from.
 import json { Json }
-import ./clearing
+import ./clearing { cleared_by }
 import ./connection { is_shortest, Walk }
 import ./contradictions { contradicted }
 import ./judgments { Judgment, Side, Verdict }
@@ -131,11 +131,57 @@ spec fn Evidence.explains(self, denial: Int, shown: Contradiction) -> Bool {
   }
 }
 
+spec fn Evidence.is_suspect(self, at: Int) -> Bool {
+  @judgments.get(at)?.verdict == :same and cleared_by(@judgments, at) > 0
+}
+
+spec fn Evidence.outranks(self, at: Int, other: Int) -> Bool {
+  lead = cleared_by(@judgments, at) - cleared_by(@judgments, other)
+  @sources.get(at) is some(first)
+    and @sources.get(other) is some(second)
+    and if lead != 0 {
+      lead > 0
+    } else if first.batch != second.batch {
+      first.batch < second.batch
+    } else {
+      first.index < second.index
+    }
+}
+
+// Whether these are the positions of the 20 foremost suspects in order, or of all if there are
+// fewer.
+spec fn Evidence.are_foremost(self, positions: [Size]) -> Bool {
+  positions.size <= 20
+    and (every at in positions { @is_suspect(at) })
+    and (every j in 0..positions.size, i in 0..j {
+      positions[i] != positions[j] and not @outranks(positions[j], positions[i])
+    })
+    and every other: Size {
+      if @is_suspect(other) and not positions.has(other) {
+        positions.size == 20 and every at in positions { not @outranks(other, at) }
+      }
+    }
+}
+
+spec data Ranking { positions: List<Size> }
+
+// Whether `listed` quotes each of those, with what it would clear.
+spec fn Evidence.has_suspects(self, listed: [Suspect]) -> Bool {
+  any it: Ranking {
+    @are_foremost(it.positions)
+      and listed.size == it.positions.size
+      and every place, at in it.positions {
+        @quotes(at, listed[place].judgment) and listed[place].clears == cleared_by(@judgments, at)
+      }
+  }
+}
+
 // Whether this is the page of contradictions that follows the first `from` of them.
 pub spec fn Evidence.is_reported_by(self, from: Int, report: Report) -> Bool {
   denials = contradicted(@judgments)
   end = from + report.items.size
   report.total == denials.size
+    and @has_suspects(report.suspects)
     and report.items.is_empty() == (from >= denials.size)
     and (if end < denials.size {
       report.next is some(next) and next == end
@@ -153,6 +199,8 @@ pub fn Evidence.report(self, from: Size) -> Report {
 
   page = contradictions.page(@judgments, from)
   end = from + page.items.size
+  spec nobody = Ranking { positions: [] }
+  prove if page.total == 0 { @are_foremost(nobody.positions) and @has_suspects([]) }
   Report {
     total: page.total,
     items: page.items.map(it => @show(it)),
@@ -163,12 +211,20 @@ pub fn Evidence.report(self, from: Size) -> Report {
 
 // A batch's id sorts after those of the batches that were uploaded before it.
 fn Evidence.suspects(self) -> List<Suspect> {
+  claim @has_suspects(result)
+
   clears = clearing.counts(@judgments)
   ranked = List
     .filled_by(clears.size, at => at)
     .filter(at => clears[at] > 0)
     .sorted_by(at => (-clears[at], @sources[at].batch[..], @sources[at].index))
-  ranked.first_items(max_suspects).map(at => Suspect { judgment: @cite(at), clears: clears[at] })
+  prove every at: Size { ranked.has(at) == @is_suspect(at) }
+  prove every j in 0..ranked.size, i in 0..j { ranked[i] != ranked[j] }
+  prove every j in 0..ranked.size, i in 0..j { not @outranks(ranked[j], ranked[i]) }
+  foremost = ranked.first_items(max_suspects)
+  spec ranking = Ranking { positions: foremost }
+  prove @are_foremost(ranking.positions)
+  foremost.map(at => Suspect { judgment: @cite(at), clears: clears[at] })
 }
 
 fn Evidence.show(self, found: contradictions.Contradiction) -> Contradiction {
