@@ -361,6 +361,7 @@ fn withdraw_batch(
   claim if succeeds {
     is_one_decision(old saved, saved, key, result.revision)
       and saved.batches.row(key)?.withdrawn is not none
+      and identical(saved.retractions, old saved.retractions)
   }
 
   // It takes away that batch's judgments, and no others.
