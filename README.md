@@ -3,7 +3,7 @@
 An HTTP service that merges researchers' judgments about which ancient coins share a die.
 Researchers upload batches of judgments. The service sorts the coins into die groups, shows each
 contradiction with a shortest chain of judgments, and links front and back dies into chains of
-production. A curator previews, accepts and withdraws batches.
+production. A curator previews, accepts and withdraws batches, and retracts single judgments.
 
 ## Run it
 
@@ -29,6 +29,34 @@ shell:
     call $BATCH/accept '{"leave_out": [1], "revision": 0}'   # 2 front dies, 2 back dies, 1 chain
     call $STUDY/chains
     call $BATCH/withdraw '{}'
+
+## If a tray is refused
+
+The slip may be in a batch that's already accepted. Going on in the same shell:
+
+    EARLIER=$(call $STUDY/batches '{"title": "Tray 2", "judgments": [
+      {"a": "A", "b": "B", "side": "front", "verdict": "same"},
+      {"a": "B", "b": "C", "side": "front", "verdict": "same"},
+      {"a": "C", "b": "D", "side": "front", "verdict": "same"}]}' | field id)
+    call $STUDY/batches/$EARLIER/accept '{}'
+    TRAY=$STUDY/batches/$(call $STUDY/batches '{"title": "Tray 3", "judgments": [
+      {"a": "A", "b": "C", "side": "front", "verdict": "different"},
+      {"a": "B", "b": "D", "side": "front", "verdict": "different"},
+      {"a": "A", "b": "D", "side": "front", "verdict": "different"}]}' | field id)
+
+    call $TRAY/accept '{}'   # 409, with 3 contradictions
+
+The first of its `suspects` is index 1 of the earlier batch, B=C, which `clears` all three. That only
+says where to look, so compare the two coins again. If it was a slip, retract it as you accept the tray:
+
+    MEND='"retract": [{"batch": "'$EARLIER'", "index": 1}], "reason": "Die break differs"'
+    call $TRAY/accept/preview "{$MEND}"            # revision 3, and 1 front die would become 2
+    call $TRAY/accept "{$MEND, \"revision\": 3}"
+    call $STUDY/batches/$EARLIER                   # who retracted it, when and why
+
+If the preview still has contradictions, go on with its new suspects. One that's in the tray itself
+goes in `leave_out`. If there are no suspects, no single "same" judgment would clear anything, so read
+the chains.
 
 ## If a head curator's password is stolen
 
@@ -67,9 +95,10 @@ code or was over 1 MiB. An error is `{"error": CODE, "message": …}`.
 | `GET /studies`, `GET STUDY` | member | Lists studies, or gives one's `revision` and `counts` |
 | `POST STUDY/batches` | member | `{title, judgments}` uploads a pending batch |
 | `GET STUDY/batches`, `GET BATCH` | member | Lists batches, or gives one's judgments, each with its `index` from 0 |
-| `POST BATCH/accept` | curator | `{leave_out?, revision?}` accepts all but the listed indexes |
+| `POST BATCH/accept` | curator | `{leave_out?, retract?, reason?, revision?}` accepts all but the indexes in `leave_out`, and retracts in the same decision |
 | `POST BATCH/withdraw` | curator | `{revision?}` withdraws an accepted batch, or turns down a pending one |
-| `POST BATCH/accept/preview`, `POST BATCH/withdraw/preview` | member | The same bodies, and nothing is saved |
+| `POST STUDY/retract` | curator | `{retract, reason?, revision?}` takes back 1 to 1,000 accepted judgments, each given as `{batch, index}` |
+| `POST BATCH/accept/preview`, `POST BATCH/withdraw/preview`, `POST STUDY/retract/preview` | member | The same bodies, and nothing is saved |
 | `GET STUDY/dies/front`, `GET STUDY/dies/back` | member | The accepted die groups |
 | `GET STUDY/chains` | member | The accepted chains of production |
 | `GET STUDY/contradictions` | member | Those among the accepted and all the pending judgments together |
@@ -85,6 +114,11 @@ code or was over 1 MiB. An error is `{"error": CODE, "message": …}`.
 - **Or it returns `contradictions`,** with status 409 for an acceptance and 200 for its preview.
   Each of their `items` has the `judgment` that calls two coins different, and the `chain` of "same"
   judgments that leads from one to the other. Each judgment gives its `batch` and `index`.
+- **Contradictions come with up to 20 `suspects`,** the same on every page. Each has a "same"
+  `judgment`, and `clears`, which is how far `total` would fall if it alone were gone. The highest
+  come first.
+- **A batch has `retracted`,** the indexes of its retracted judgments. In `GET BATCH`, each of those
+  has `retracted` too, as `{by, at, revision, reason?}`. Both stay when the batch is withdrawn.
 - **Send a preview's `revision` with the decision,** and it gets 409 `study_changed` if any other
   decision has come between.
 - **If a list has a `next`,** ask again with `?from=NEXT` for more. For the rest of a refused
@@ -98,25 +132,31 @@ code or was over 1 MiB. An error is `{"error": CODE, "message": …}`.
 
 - No accepted judgments connect two coins that an accepted judgment calls different. A new server
   starts out that way, and every change keeps it so.
-- Only a curator opens a study or decides on a batch.
+- Only a curator opens a study, decides on a batch or retracts a judgment.
 - A batch starts out pending and is accepted at most once, and withdrawing is final.
 - No uploaded judgment is altered or lost. A batch's title, uploader and acceptance, with what it
   left out, are never rewritten, and each step is signed by the member who took it.
+- Only an accepted judgment is retracted. Its record has the member who did it, the time and the
+  revision that the decision made, and is never removed or rewritten.
 - Each decision raises its study's revision, which never goes back.
-- A new title has something besides spaces and invisible characters, and no control character.
+- A new title or reason has something besides spaces and invisible characters, and no control
+  character.
 
 **Checked by the compiler:** no route can appoint a chief. Only the code that runs at the start can.
 
 **Proved of the answers, for any stored batches:**
 
 - A study's dies, counts and chains come from just its accepted batches' judgments, less those left
-  out. Its contradictions come from those and the pending ones.
+  out or retracted. Its contradictions come from those and the pending ones.
 - Two coins are listed under one die if, and only if, a chain of "same" judgments on that side
   connects them. Given the first rule above, no listed die has two coins that an accepted judgment
   calls different.
 - Each "different" judgment whose coins are connected is shown once, and no other. Its chain is a
   real one, with no shorter one possible. Each judgment is quoted as it's stored, with its batch and
   index.
+- Each suspect is a "same" judgment among those weighed, and without it alone there would be exactly
+  `clears` fewer contradictions. The list has the 20 that clear the most, or all that clear any if
+  there are fewer. It's in order of `clears`, then of batches' ids, then of indexes.
 - Two coins are in one chain of production just where "same" judgments, on either side, link them.
   Each pairing has just the coins that share both of its dies, and a die is named after its first
   coin. The counts of coins, dies, pairings and chains are exact, and so are each chain's die counts
@@ -124,15 +164,21 @@ code or was over 1 MiB. An error is `{"error": CODE, "message": …}`.
 - While a study is unchanged, the pages of its dies, chains and contradictions skip and repeat
   nothing, and give its revision.
 - A batch that's pending can be accepted, unless the request is stale, leaves out an index that isn't
-  in the batch, or brings a contradiction. That adds just its judgments, less those left out.
+  in the batch, has a bad `retract` or `reason`, or leaves a contradiction. That adds just its
+  judgments, less those left out, and takes away just those that it retracts.
+- From 1 to 1,000 of a study's accepted judgments can be retracted, unless the request is stale or
+  has a bad reason. That takes away just those, so a group splits only where the others no longer
+  connect it, and none are joined.
+- Either way, each judgment that's named is recorded with the request's reason, and no other is. A
+  decision that's refused changes nothing.
 - A batch that isn't withdrawn can be, unless the request is stale. That takes away just its
   judgments, so a group splits only where the others no longer connect it, and none are joined.
 - A decision and its preview each give the counts before and after, just the chains that differ,
   and just the coins that come in and go out, each once and in order. Or else they give the
   contradictions that the acceptance would bring.
-- A decision that goes through marks its batch as accepted or withdrawn, changes no other batch, and
-  adds one to the revision. Previews and decisions give the study's revision as they leave it, and
-  `uploads` is the number of its batches.
+- An acceptance or a withdrawal that goes through marks its batch so. No decision changes any other
+  batch's status, signatures or `left_out`, and each adds one to the revision. Previews and decisions
+  give the study's revision as they leave it, and `uploads` is the number of its batches.
 
 **Where the proofs stop.** They cover calls that return, and not a panic or a request that runs out
 of time or memory. They take the store's word for its tables, and sign-in's for who the caller is.
@@ -144,8 +190,10 @@ Those about answers are about the function that each route calls, such as `die_l
 - That each route passes its request, such as `from`, to that function, and sends the answer as JSON.
 - That an upload stores what was sent, the spelling of coins' names, and the limits on sizes.
 - That a preview's reply equals its decision's, and that its pages of contradictions keep one order.
-- The lists of studies and batches, with their pages, and reading a batch back.
+- The lists of studies and batches, with their pages, and reading a batch back with its retractions.
+- Which refusal a bad request gets, and that batches' ids, which settle suspects' ties, go by upload.
 - Accounts, including who becomes the chief, who can shut out whom, and `invited_by`. Recovering from
   a flood of invitations takes minutes to test, so run slow/flood.py by hand.
-- Opening data from the release before there was a chief, with titles that would now be refused.
+- Opening data from the release before there was a chief or retractions, with titles that would now
+  be refused.
 - Crashes, retries, simultaneous decisions, a crowd of reads and a study of the largest size.
