@@ -500,7 +500,6 @@ fn retract_judgments(
         and if connected(now.judgments, side, a, b) { connected(was.judgments, side, a, b) }
     }
   } by {
-    prove every judgment in now.judgments { was.judgments.has(judgment) }
     if connected(now.judgments, side, a, b) {
       connection.kept_among_more(now.judgments, was.judgments, side, a, b)
     }

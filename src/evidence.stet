@@ -89,7 +89,6 @@ pub fn Evidence.without(self, gone: [Source]) -> Evidence {
     }
 
     invariant every from in kept.sources { @sources[..at].has(from) }
-    invariant if @has_no_repeats() { kept.has_no_repeats() }
 
     if skipped.has(source) { continue }
     kept.judgments.push(@judgments[at])

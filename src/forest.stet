@@ -85,8 +85,6 @@ fn jumps_in(parents: [Size]) -> List<Size> {
 
   var jumps = copy parents, lengths = List.filled(parents.size, 1)
   for node, parent in parents {
-    invariant jumps.size == parents.size and are_ancestors(parents, jumps)
-
     landing = jumps[parent]
     proof climbs_through(parents, parent, landing)
     if landing < parent and lengths[parent] == lengths[landing] {
@@ -107,7 +105,6 @@ fn meeting(parents: [Size], jumps: [Size], a: Size, b: Size) -> Size {
 
   var earlier = min(a, b), later = max(a, b)
   while earlier < later {
-    invariant earlier <= later
     invariant every top: Int {
       (is_under(parents, earlier, top) and is_under(parents, later, top))
         == (is_under(parents, a, top) and is_under(parents, b, top))

@@ -45,9 +45,9 @@ pub fn Spanning.of(judgments: [Judgment], links: Links, side: Side) -> Spanning 
   claim result.is_of(judgments, side) and result.covers(judgments, side)
 
   var trees = Spanning {}
-  for done, judgment in judgments {
+  for judgment in judgments {
+    // A die is added whole, so a coin that's still missing is in a die that has no tree.
     invariant trees.is_of(judgments, side) and trees.has_whole_dies(judgments, side)
-    invariant trees.covers(judgments[..done], side)
 
     if judgment.side != side { continue }
     trees.add_die(judgments, links, side, judgment.a)
@@ -70,7 +70,6 @@ fn Spanning.add_die(edit self, judgments: [Judgment], links: Links, side: Side, 
 
   var waiting = @add_coin(judgments, links, side, root, @coins.size)
   while waiting.pop() is some((coin, parent)) {
-    invariant @is_of(judgments, side)
     invariant @nodes.has(root) and every known, _ in old @nodes { @nodes.has(known) }
     invariant every (next, node) in waiting {
       node < @coins.size and are_tied(judgments, side, @coins[node], next)

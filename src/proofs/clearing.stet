@@ -1,17 +1,6 @@
 // Lemmas about what stays connected when one "same" judgment is gone.
 part of clearing
 
-proof fn has_the_others(judgments: [Judgment], at: Int) {
-  require 0 <= at < judgments.size
-  claim every it in without(judgments, at) {
-    any other in 0..judgments.size { other != at and judgments[other] == it }
-  }
-
-  claim every other, it in judgments { other == at or without(judgments, at).has(it) } by {
-    prove other == at or without(judgments, at)[if other < at { other } else { other - 1 }] == it
-  }
-}
-
 proof fn connected_if_tied(judgments: [Judgment], side: Side, a: Coin, b: Coin) {
   require are_tied(judgments, side, a, b)
   claim connected(judgments, side, a, b) and connected(judgments, side, b, a)
@@ -33,9 +22,7 @@ proof fn connected_upward(
   claim connected(judgments, side, trees.coins[top], trees.coins[node])
   decreases node
 
-  if node == top {
-    connection.by_steps(judgments, side, Walk { steps: [] }, trees.coins[top], trees.coins[top])
-  } else {
+  if node != top {
     parent = trees.parents[node]
     connected_upward(judgments, side, trees, parent, top)
     connected_if_tied(judgments, side, trees.coins[parent], trees.coins[node])
@@ -69,22 +56,14 @@ proof fn kept_by_path(
   decreases (a + b, a)
 
   (rest, coins) = (without(judgments, at), trees.coins)
-  if a == b {
-    connection.by_steps(rest, side, Walk { steps: [] }, coins[a], coins[a])
-  } else if a > b {
+  if a > b {
     connection.symmetric(judgments, side, coins[a], coins[b])
     kept_by_path(judgments, side, trees, at, b, a)
-    connection.symmetric(rest, side, coins[b], coins[a])
-  } else {
+  } else if a < b {
+    // No root is connected with an earlier node, so `b` has a parent, and the path goes through it.
     parent = trees.parents[b]
-    prove parent < b
-    connected_if_tied(judgments, side, coins[parent], coins[b])
     connection.transitive(judgments, side, coins[a], coins[b], coins[parent])
-    prove not is_on_path(trees, judgments[at], a, parent)
     kept_by_path(judgments, side, trees, at, a, parent)
-    has_the_others(judgments, at)
-    prove not (ties(judgments[at], side, coins[parent])
-      and across(judgments[at], coins[parent]) == coins[b])
     connected_if_tied(rest, side, coins[parent], coins[b])
     connection.transitive(rest, side, coins[a], coins[parent], coins[b])
   }
@@ -100,7 +79,6 @@ proof fn not_missed(judgments: [Judgment], side: Side, at: Int, a: Coin, b: Coin
   claim connected(without(judgments, at), side, a, b)
 
   rest = without(judgments, at)
-  has_the_others(judgments, at)
   prove every other, it in judgments {
     if it.links(side) {
       connected(rest, side, a, it.a) == connected(rest, side, a, it.b)
@@ -141,25 +119,23 @@ proof fn way_round(
   claim connected(without(judgments, at), side, judgments[at].a, judgments[at].b)
 
   (rest, coins, gone) = (without(judgments, at), trees.coins, judgments[at])
-  has_the_others(judgments, at)
-  prove judgments.has(other)
   above = min(trees.nodes[gone.a], trees.nodes[gone.b])
   inside = if trees.is_under(other.a, top) { other.a } else { other.b }
   outside = across(other, inside)
 
+  // All four coins are in one die.
   connected_upward(judgments, side, trees, trees.nodes[inside], top)
   connected_if_tied(judgments, side, coins[above], coins[top])
   connected_if_tied(judgments, side, inside, outside)
   connection.transitive(judgments, side, coins[above], coins[top], inside)
-  connection.transitive(judgments, side, coins[above], inside, outside)
 
+  // The way goes down the tree from `top`, across `other`, and back through the rest of the tree.
   kept_by_path(judgments, side, trees, at, top, trees.nodes[inside])
   kept_by_path(judgments, side, trees, at, above, trees.nodes[outside])
   connected_if_tied(rest, side, inside, outside)
   connection.transitive(rest, side, coins[top], inside, outside)
   connection.symmetric(rest, side, coins[above], outside)
   connection.transitive(rest, side, coins[top], outside, coins[above])
-  connection.symmetric(rest, side, coins[top], coins[above])
 }
 
 spec fn is_bridge(
@@ -188,7 +164,6 @@ proof fn parted_by_bridge(
 
   (rest, gone) = (without(judgments, at), judgments[at])
   prove leaves(trees, side, top, gone) == (gone.a != gone.b)
-  count_without(judgments, at, it => leaves(trees, side, top, it))
   if gone.a == gone.b or not trees.parts(a, b, top) {
     kept_by_path(judgments, side, trees, at, trees.nodes[a], trees.nodes[b])
   } else if rest.first_where(it => leaves(trees, side, top, it)) is some(other) {
@@ -230,7 +205,6 @@ proof fn cleared_by_bridge(judgments: [Judgment], side: Side, trees: Spanning, a
     }
 
   (rest, splits) = (without(judgments, at), is_bridge(judgments, side, trees, judgments[at], top))
-  has_the_others(judgments, at)
   prove every it in judgments {
     is_contradicted(rest, it)
       == (is_contradicted(judgments, it)
