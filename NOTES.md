@@ -1,5 +1,15 @@
 # Notes
 
+## Open questions
+
+- Should a judgment be restorable if it contradicts what has been accepted since? Say that A=B is
+  retracted, and A≠B is then accepted. The ticket on restoring lists no refusal for that, but putting
+  A=B back would break rule 1. So it's refused as an acceptance is: 409 `contradictions`, and its
+  preview shows them with 200. The curator has to retract or withdraw the other side first.
+- Should restoring take a `reason`? That ticket gives its body as `{restore, revision?}`, and also says
+  that an unused reason is still checked and not kept. We read that as being about acceptances, so a
+  `reason` sent with `restore` gets 400, like any unknown field.
+
 ## Rules that must always hold
 
 1. Two coins judged different never end up in the same accepted die group.
@@ -19,7 +29,10 @@
 12. A decision retracts exactly the judgments that it names, or, if it's refused, changes nothing.
 13. Taking away one suspect, and nothing else, lowers `total` by exactly its `clears`. No "same"
     judgment that's left off the list would clear more than one that's on it.
-14. Who retracted a judgment, when and why is recorded truly, and is never lost or rewritten.
+14. Who retracted a judgment, when and why is recorded truly, and is never lost or rewritten, even
+    once the judgment is restored.
+15. A decision restores exactly the judgments that it names, or, if it's refused, changes nothing.
+16. Who restored a judgment, and when, is recorded truly, and is never lost or rewritten.
 
 ## Other rules
 
@@ -47,16 +60,19 @@
 - A contradiction is one "different" judgment. If chains tie for shortest, one of them is shown.
 - A page has 50 contradictions, or fewer once their chains reach 10,000 judgments. A chain is never cut.
 - A garbled `from` on the lists of studies and batches may give the first page.
-- To bring back a judgment that was withdrawn, left out or retracted, upload it again.
+- To bring back a judgment that was withdrawn or left out, upload it again.
+- A retracted judgment can be restored, unless its batch is withdrawn. It's then accepted again under
+  its own batch and index, and can be retracted and restored any number of times.
 - Only an accepted judgment can be retracted, of either verdict. It then counts in no die, chain,
   count or contradiction. Other copies of it stay, and its batch stays accepted.
-- `retract` has at most 1,000 entries. A judgment that's listed twice counts twice toward that, and is
-  retracted once.
+- `retract` and `restore` have at most 1,000 entries. A judgment that's listed twice counts twice
+  toward that, and is retracted or restored once.
 - A `reason` follows the rules for a new title. With an acceptance that retracts nothing, it's checked
   and then not kept.
 - A decision that's wrong in several ways gets the first of: 404, `not_pending`, 400 for `leave_out`,
-  for `retract` and for `reason`, `study_changed`, `not_accepted` and `contradictions`. A body of the
-  wrong shape gets 400 before any of those. `not_accepted` names the first such judgment in the list.
+  for `retract` or `restore` and for `reason`, `study_changed`, `not_accepted` or `not_restorable`, and
+  `contradictions`. A body of the wrong shape gets 400 before any of those. `not_accepted` and
+  `not_restorable` name the first such judgment in the list.
 - The suspects are the 20 "same" judgments that clear the most, and none that clears nothing. Ties go
   to the batch that was uploaded first, and then to the lower index.
 - An upload doesn't change the revision, so it never makes a curator's preview stale.
