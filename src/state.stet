@@ -80,6 +80,12 @@ pub type JudgmentKey = (Text, Text, Int)
 // That an accepted judgment was taken back. `revision` is the one that the decision made.
 pub data Retraction { signature: Signature, revision: Int, reason: Title? }
 
+// A judgment's key, and then the revision that its restoration made.
+pub type RestorationKey = (Text, Text, Int, Int)
+
+// That a retracted judgment was put back, with the record of the retraction that this undid.
+pub data Restoration { signature: Signature, undone: Retraction }
+
 pub type State {
   pub studies: store.Table<Text, Study> = store.Table(),
   pub batches: store.Table<BatchKey, Batch> = store.Table(),
@@ -89,6 +95,9 @@ pub type State {
 
   // These are apart too, so that working through a study doesn't read all of their reasons.
   pub retractions: store.Table<JudgmentKey, Retraction> = store.Table(),
+
+  // A retraction moves here when it's undone, so the table above has just those in force.
+  pub restorations: store.Table<RestorationKey, Restoration> = store.Table(),
 
   // For each invited member's id, that of the curator who gave them their latest code.
   pub inviters: store.Table<Text, Text> = store.Table(),
@@ -278,13 +287,14 @@ pub State is saved_state.Stored {
 
   fn rules(before: State, after: State, edit tx: Tx) {
     // A new table won't compile until it's listed here.
-    State { studies, batches, judgments, retractions, inviters: _, chief: _ } = after
+    State { studies, batches, judgments, retractions, restorations, inviters: _, chief: _ } = after
 
     by_curator = studies.all_changes(before.studies, (_, _, _) => tx.role >= Role.curator.rank)
       and batches.all_changes(before.batches, (_, was, now) => {
         is_upload(was, now) or tx.role >= Role.curator.rank
       })
       and retractions.all_changes(before.retractions, (_, _, _) => tx.role >= Role.curator.rank)
+      and restorations.all_changes(before.restorations, (_, _, _) => tx.role >= Role.curator.rank)
 
     kept_roles = tx.keeps_rule("only a curator changes a study or decides on a batch", by_curator)
     proved require kept_roles
@@ -349,11 +359,20 @@ pub State is saved_state.Stored {
     kept_titles = tx.keeps_rule("a new title is legible", are_legible)
     proved require kept_titles
 
-    are_final = retractions.all_old_rows(before.retractions, _ => false)
-    kept_retractions = tx.keeps_rule("a retraction is never undone or rewritten", are_final)
+    // A retraction's record may only move, whole, into that of its restoration.
+    are_only_moved = retractions.all_changes(before.retractions, ((study, id, index), was, now) => {
+      earlier = was else return true
+      now is none
+        and studies.get(study) is some(revised)
+        and restorations.get((study, id, index, revised.revision))?.undone == earlier
+        and not before.restorations.has((study, id, index, revised.revision))
+    })
+
+    kept_retractions = tx.keeps_rule("a retraction is never lost or rewritten", are_only_moved)
     proved require kept_retractions
 
-    were_accepted = retractions.all_changes(before.retractions, ((study, id, index), _, _) => {
+    were_accepted = retractions.all_changes(before.retractions, ((study, id, index), _, now) => {
+      if now is none { return true }
       before.batches.get((study, id)) is some(batch)
         and batch.status() is :accepted
         and 0 <= index < batch.size
@@ -364,8 +383,8 @@ pub State is saved_state.Stored {
     proved require kept_to_accepted
 
     are_true = retractions.all_changes(before.retractions, ((study, _, _), _, now) => {
-      now is some(made)
-        and is_signed(none, made.signature, tx)
+      made = now else return true
+      is_signed(none, made.signature, tx)
         and studies.get(study)?.revision == made.revision
         and before.studies.get(study)?.revision != made.revision
         and is_well_titled(none, made.reason)
@@ -375,16 +394,47 @@ pub State is saved_state.Stored {
       tx.keeps_rule("a retraction has its maker, a new revision and no illegible reason", are_true)
     proved require kept_record
 
-    // Only accepting can bring in a contradiction, since taking judgments away joins no groups.
+    are_final = restorations.all_old_rows(before.restorations, _ => false)
+    kept_restorations = tx.keeps_rule("a restoration is never lost or rewritten", are_final)
+    proved require kept_restorations
+
+    were_retracted = restorations.all_changes(before.restorations, (key, _, now) => {
+      (study, id, index, _) = key
+      now is some(made)
+        and before.retractions.get((study, id, index)) == made.undone
+        and not retractions.has((study, id, index))
+        and batches.read((study, id), batch => batch.status()) == :accepted
+    })
+
+    kept_to_retracted =
+      tx.keeps_rule("a restoration undoes a retraction in an accepted batch", were_retracted)
+    proved require kept_to_retracted
+
+    are_signed = restorations.all_changes(before.restorations, (key, _, now) => {
+      (study, _, _, revision) = key
+      is_signed(none, now?.signature, tx)
+        and studies.get(study)?.revision == revision
+        and before.studies.get(study)?.revision != revision
+    })
+
+    kept_restorers = tx.keeps_rule("a restoration has its maker and a new revision", are_signed)
+    proved require kept_restorers
+
+    // Only accepting or restoring can bring in a contradiction, since taking judgments away joins
+    // no groups. A study is tested once, however many of its judgments are restored.
     is_consistent = batches.all_changes(before.batches, ((study, _), _, now) => {
       now?.status() != :accepted or after.is_consistent(study)
     })
+      and studies.all_changes(before.studies, (study, _, _) => {
+        restorations.all_changes(before.restorations, (key, _, _) => key.0 != study)
+          or after.is_consistent(study)
+      })
 
     kept_apart =
       tx.keeps_rule("coins judged different are never in one accepted die group", is_consistent)
     proved require kept_apart
 
-    // That only tests the studies in which a batch was accepted, so this covers every other.
+    // That only tests the studies that gained accepted judgments, so this covers every other.
     if not tx.skips_proof {
       proved require every study: Text {
         if before.keeps_apart(study) { after.keeps_apart(study) }

@@ -46,8 +46,27 @@ fn retract(edit state: State, id: Str, index: Int) {
   retract_as(edit state, id, index, _ => {})
 }
 
+// Restores a judgment as a decision does, except for what `change` does to the record.
+fn restore_as(edit state: State, id: Str, index: Int, change: fn(edit Restoration)) {
+  revise(edit state)
+  undone = state.retractions.get(("study", id, index)) else panic("it isn't retracted")
+  var restoration = Restoration { signature: signed(), undone }
+  change(edit restoration)
+  state.retractions.remove(("study", id, index))
+  state.restorations.put(latest_key(state, id, index), restoration)
+}
+
+fn restore(edit state: State, id: Str, index: Int) {
+  restore_as(edit state, id, index, _ => {})
+}
+
+fn latest_key(state: State, id: Str, index: Int) -> RestorationKey {
+  ("study", id, index, state.study("study").revision)
+}
+
 // Starts from a study with an accepted batch, a pending one that contradicts it, one that was
-// withdrawn, one that was turned down, and one with a judgment left out and another retracted.
+// withdrawn, one that was turned down, one with a judgment left out and another retracted for the
+// second time, and one whose retracted judgments contradict the first.
 // Returns the first rule that Clara's edit breaks.
 fn broken_rule(role: Role, make_edit: fn(edit State)) -> Text? {
   var before = State {}
@@ -63,6 +82,11 @@ fn broken_rule(role: Role, make_edit: fn(edit State)) -> Text? {
   upload(edit before, "mended", "P=Q Q=R R=S")
   accept(edit before, "mended", [0])
   retract(edit before, "mended", 1)
+  restore(edit before, "mended", 1)
+  retract(edit before, "mended", 1)
+  upload(edit before, "replaced", "A!B A=C")
+  accept(edit before, "replaced")
+  for index in [0, 1] { retract(edit before, "replaced", index) }
 
   var after = copy before, tx = saved_state.fake_tx("clara", Moment.epoch(), role.rank)
   make_edit(edit after)
@@ -86,6 +110,7 @@ test "a researcher can upload, but only a curator decides" {
   expect is_allowed(role, state => accept(edit state, "new", [1])) == is_curator
   expect is_allowed(role, state => withdraw(edit state, each("old", "new"))) == is_curator
   expect is_allowed(role, state => retract(edit state, "old", 0)) == is_curator
+  expect is_allowed(role, state => restore(edit state, "mended", 1)) == is_curator
   expect is_allowed(role, state => state.studies.put("two", Study { title: "Two" })) == is_curator
 }
 
@@ -199,9 +224,9 @@ test "a retracted judgment of either verdict contradicts nothing" {
   })
 }
 
-test "a retraction can't be undone, or made again" {
-  expect breaks("never undone", state => retract(edit state, "mended", 1))
-  expect breaks("never undone", state => {
+test "a retraction can't be dropped, or made again" {
+  expect breaks("a retraction is never lost", state => retract(edit state, "mended", 1))
+  expect breaks("a retraction is never lost", state => {
     withdraw(edit state, "mended")
     state.retractions.remove(("study", "mended", 1))
   })
@@ -227,4 +252,58 @@ test "a retraction's record can't be false" {
     retract_as(edit state, "old", 0, made => { made.revision = study.revision })
     state.studies.put("study", study)
   })
+}
+
+test "restoring can't rewrite the retraction that it undoes" {
+  forgery = each(0..4)
+  expect breaks("a retraction is never lost", state => {
+    restore_as(edit state, "mended", 1, made => match forgery {
+      0 => made.undone.signature.member = "carl"
+      1 => made.undone.signature.at += 1s
+      2 => made.undone.revision += 1
+      else => made.undone.reason = none
+    })
+  })
+}
+
+test "a restoration can't be removed or rewritten" {
+  expect breaks("a restoration is never lost", state => {
+    state.restorations.remove(state.restorations.all().keys()[0])
+  })
+
+  expect breaks("a restoration is never lost", state => {
+    key = state.restorations.all().keys()[0]
+    expect state.restorations.update(key, made => { made.undone.reason = none })
+  })
+}
+
+test "no change can record a restoration that doesn't bring its judgment back" {
+  expect breaks("undoes a retraction", state => {
+    withdraw(edit state, "mended")
+    restore(edit state, "mended", 1)
+  })
+
+  // These are left out, still retracted, and accepted all along.
+  index = each(0, 1, 2)
+  expect breaks("undoes a retraction", state => {
+    revise(edit state)
+    made = Restoration { signature: signed(), undone: state.retractions.all().values()[0] }
+    state.restorations.put(latest_key(state, "mended", index), made)
+  })
+}
+
+test "a restoration's record can't be false" {
+  forged = each(signed("carl"), Signature { ..signed(), at: Moment.epoch() + 1s })
+  expect breaks("a restoration has its maker", state => {
+    restore_as(edit state, "mended", 1, made => { made.signature = forged })
+  })
+
+  expect breaks("a restoration has its maker and a new revision", state => {
+    expect state.studies.update("study", study => { study.revision -= 1 })
+    restore(edit state, "mended", 1)
+  })
+}
+
+test "no change can restore a judgment that has since been contradicted" {
+  expect breaks("judged different", state => restore(edit state, "replaced", each(0, 1)))
 }
