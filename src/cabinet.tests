@@ -2,7 +2,8 @@
 import json
 import server/scenarios { Reply, TestClient, anonymous, as_user }
 import ./judgments { Judgment }
-import ./model { judged }
+import ./main
+import ./model { judged, Suspect }
 
 pub const server_settings: List<Text> = ["CURATOR_NAME=clara", "CURATOR_PASSWORD=clara password"]
 
@@ -66,7 +67,42 @@ pub fn add_accepted(curator: TestClient, study: Str, text: Str) -> Text {
 
 data SentName is json.Json { batch: Text, index: Int }
 
-// Begins a body that retracts some judgments, each given by its batch's path and its index.
-pub fn retracting(named: [(Text, Int)]) -> json.Writer {
-  json.object().put("retract", named.map(((path, index)) => SentName { batch: id_of(path), index }))
+// These begin a body that lists some judgments, each given by its batch's path and its index.
+pub fn retracting(named: [(Text, Int)]) -> json.Writer { listing("retract", named) }
+pub fn restoring(named: [(Text, Int)]) -> json.Writer { listing("restore", named) }
+
+fn listing(field: Str, named: [(Text, Int)]) -> json.Writer {
+  json.object().put(field, named.map(((path, index)) => SentName { batch: id_of(path), index }))
+}
+
+// Runs a scene with the curator Clara and a new study.
+pub fn with_study(scene: fn(TestClient, Text)) {
+  scenarios.run(main.main, settings: server_settings, () => {
+    clara = log_in("clara")
+    scene(clara, open_study(clara))
+  })
+}
+
+// A refusal's status and code, and its field if it's a 400.
+pub fn refusal(reply: Reply) -> Text {
+  field = if reply.status() == 400 { " {reply.text_at("field")}" } else { "" }
+  "{reply.status()} {reply.text_at("error")}{field}"
+}
+
+// A reply's suspects, as in "P1 (3), Q0 (2)", where P, Q and R are the given batches.
+pub fn suspects(reply: Reply, batches: [Text]) -> Text {
+  json.decode<List<Suspect>>(reply.json_at("contradictions.suspects"))
+    .map(it => "{label(it.judgment, batches)} ({it.clears})")
+    .join(", ")
+}
+
+pub fn first_chain(reply: Reply, batches: [Text]) -> Text {
+  json.decode<model.Shown>(reply.json_at("contradictions.items.0")).chain
+    .map(it => label(it, batches))
+    .join(", ")
+}
+
+fn label(cited: model.Cited, batches: [Text]) -> Text {
+  at = batches.find_where(path => id_of(path) == cited.batch) else panic("it's in another batch")
+  "{["P", "Q", "R"][at]}{cited.index}"
 }

@@ -10,6 +10,7 @@ import ./evidence { Evidence, Report, Source }
 import ./findings { is_revision, Offset }
 import ./judgments { Coin, Judgment, Side }
 import ./production { Changes }
+import ./restorations
 import ./retractions { Named, names }
 import ./state { Acceptance, Batch, BatchKey, database, Retraction, Signature, State }
 import ./turns
@@ -21,6 +22,8 @@ pub fn add_routes(edit router: http.Router<Text>) {
   router.read("POST /studies/:study/batches/:batch/withdraw/preview", preview_withdrawal)
   router.write("POST /studies/:study/retract", retract)
   router.read("POST /studies/:study/retract/preview", preview_retraction)
+  router.write("POST /studies/:study/restore", restore)
+  router.read("POST /studies/:study/restore/preview", preview_restoration)
 }
 
 // `leave_out` has the indexes of judgments that aren't to be accepted. With a `revision`, the
@@ -34,6 +37,7 @@ data Accepting is Json {
 
 data Withdrawing is Json { revision: Int? }
 data Retracting is Json { retract: List<Named> = [], reason: Text?, revision: Int? }
+data Restoring is Json { restore: List<Named> = [], revision: Int? }
 
 // A preview has either `changes` or `contradictions`.
 data Answer is Json { revision: Int, changes: Changes? = none, contradictions: Report? = none }
@@ -56,7 +60,7 @@ fn check_retracting(
   reason: Text?,
   expected: Int?,
 ) -> Int {
-  retractions.check_uploaded(saved, study, named)
+  retractions.check_uploaded(saved, study, named, "retract")
   _ = retractions.read_reason(reason)
   revision = check_revision(saved, study, expected)
   retractions.check_accepted(saved, study, named)
@@ -93,8 +97,17 @@ spec fn would_accept(
 
 spec data Gathered { before: Evidence, after: Evidence }
 
-// Whether the answer has a page of the contradictions that accepting would bring, or if there are
-// none, what would change.
+// Whether the answer has a page of the contradictions that there would be afterward, or if there
+// are none, what would change.
+spec fn Answer.compares(self, it: Gathered, from: Int) -> Bool {
+  match (@changes, @contradictions) {
+    (some(changes), none) => contradicted(it.after.judgments).size == 0
+      and changes.are_between(it.before.judgments, it.after.judgments)
+    (none, some(report)) => report.total > 0 and it.after.is_reported_by(from, report)
+    else => false
+  }
+}
+
 spec fn Answer.foresees_acceptance(
   self,
   saved: State,
@@ -108,12 +121,7 @@ spec fn Answer.foresees_acceptance(
       and (every source: Source, judgment: Judgment {
         it.after.has(source, judgment) == would_accept(saved, key, wanted, source, judgment)
       })
-      and match (@changes, @contradictions) {
-        (some(changes), none) => contradicted(it.after.judgments).size == 0
-          and changes.are_between(it.before.judgments, it.after.judgments)
-        (none, some(report)) => report.total > 0 and it.after.is_reported_by(from, report)
-        else => false
-      }
+      and @compares(it, from)
   }
 }
 
@@ -228,9 +236,7 @@ fn accept(
 ) -> Response {
   key: BatchKey = (study, batch)
   database.write(request, curator, (saved, tx) => {
-    answer = accept_batch(edit saved, key, wanted, state.signature(tx))
-    if answer.contradictions is some(report) { return refusal(answer.revision, report) }
-    http.json_of(200, answer)
+    respond(accept_batch(edit saved, key, wanted, state.signature(tx)), "Accepting")
   })
 }
 
@@ -321,12 +327,14 @@ fn accept_batch(
 
 data Refusal is Json { error: Text, message: Text, revision: Int, contradictions: Report }
 
-fn refusal(revision: Int, contradictions: Report) -> Response {
-  message = "Accepting these would put coins that are judged different in one die group."
+// The reply to a decision that contradictions can refuse. `deed` begins the refusal's message.
+fn respond(answer: Answer, deed: Str) -> Response {
+  contradictions = answer.contradictions else return http.json_of(200, answer)
+  message = "{deed} these would put coins that are judged different in one die group."
   http.json(409, json.encode(Refusal {
     error: "contradictions",
     message,
-    revision,
+    revision: answer.revision,
     contradictions,
   }))
 }
@@ -509,6 +517,134 @@ fn retract_judgments(
   reason = retractions.read_reason(wanted.reason)
   revision = revise(edit saved, study)
   retractions.record(edit saved, study, wanted.retract, Retraction { signature, revision, reason })
+  Answer { ..answer, revision }
+}
+
+spec fn may_restore(saved: State, study: Text, wanted: Restoring) -> Bool {
+  is_current(saved, study, wanted.revision)
+    and 1 <= wanted.restore.size <= 1_000
+    and retractions.are_uploaded(saved, study, wanted.restore)
+    and every it in wanted.restore { restorations.is_restorable(saved, study, it) }
+}
+
+// Whether a judgment is accepted already, or was uploaded at one of the places that are named.
+spec fn is_accepted_or_named(
+  saved: State,
+  study: Text,
+  named: [Named],
+  source: Source,
+  judgment: Judgment,
+) -> Bool {
+  saved.accepts(study, source, judgment)
+    or (names(named, source)
+      and saved.judgments.row((study, source.batch)) is some(judged)
+      and judged.get(source.index) == judgment)
+}
+
+spec fn Answer.foresees_restoration(
+  self,
+  saved: State,
+  study: Text,
+  named: [Named],
+  from: Int,
+) -> Bool {
+  any it: Gathered {
+    saved.are_accepted(study, it.before.judgments)
+      and it.after.has_no_repeats()
+      and (every source: Source, judgment: Judgment {
+        it.after.has(source, judgment)
+          == is_accepted_or_named(saved, study, named, source, judgment)
+      })
+      and @compares(it, from)
+  }
+}
+
+// Works out what restoring some judgments would do. They may contradict each other, or what has
+// been accepted since they were retracted. `from` is the number of contradictions to skip.
+fn weigh_restoration(saved: State, study: Str, wanted: Restoring, from: Size) -> Answer {
+  claim succeeds == may_restore(saved, study, wanted)
+  claim if succeeds {
+    result.foresees_restoration(saved, study, wanted.restore, from)
+      and is_revision(saved, study, result.revision)
+      and every it in wanted.restore { restorations.was_accepted(saved, study, it) }
+  }
+
+  _ = saved.study(study)
+  if wanted.restore.is_empty() {
+    fail error.with_field(error.bad_request("must have a judgment"), "restore")
+  }
+
+  retractions.check_uploaded(saved, study, wanted.restore, "restore")
+  revision = check_revision(saved, study, wanted.revision)
+  restorations.check_restorable(saved, study, wanted.restore)
+  before = saved.accepted(study)
+  after = saved.accepted_with(study, retractions.sources(wanted.restore))
+  spec compared = Gathered { before, after }
+  prove every source: Source, judgment: Judgment {
+    compared.after.has(source, judgment)
+      == is_accepted_or_named(saved, study, wanted.restore, source, judgment)
+  }
+
+  report = after.report(from)
+  if report.total > 0 { return Answer { revision, contradictions: report } }
+  Answer { revision, changes: production.changes(before.judgments, after.judgments) }
+}
+
+fn preview_restoration(
+  _: SignedIn<Text>,
+  request: Request,
+  study: Str,
+  offset: Offset,
+  wanted: Restoring,
+) -> Answer {
+  turns.read(request, saved => weigh_restoration(saved, study, wanted, offset.from))
+}
+
+fn restore(curator: Staff<Text>, request: Request, study: Str, wanted: Restoring) -> Response {
+  database.write(request, curator, (saved, tx) => {
+    respond(restore_judgments(edit saved, study, wanted, state.signature(tx)), "Restoring")
+  })
+}
+
+// Restores some judgments, unless the answer has contradictions.
+fn restore_judgments(
+  edit saved: State,
+  study: Str,
+  wanted: Restoring,
+  signature: Signature,
+) -> Answer {
+  claim succeeds == may_restore(old saved, study, wanted)
+  claim if succeeds {
+    result.foresees_restoration(old saved, study, wanted.restore, 0)
+      and is_revision(saved, study, result.revision)
+  }
+
+  claim if fails or result.contradictions is not none { identical(saved, old saved) }
+  claim if succeeds and result.contradictions is none {
+    restorations.are_recorded(old saved, saved, study, wanted.restore, signature, result.revision)
+      and identical(saved.batches, old saved.batches)
+      and is_next_revision(old saved, saved, study, result.revision)
+  }
+
+  // It brings back the judgments that it names, and no others.
+  claim if succeeds and result.contradictions is none {
+    every of_study: Text, source: Source, judgment: Judgment {
+      saved.accepts(of_study, source, judgment)
+        == if of_study == study {
+          is_accepted_or_named(old saved, study, wanted.restore, source, judgment)
+        } else {
+          (old saved).accepts(of_study, source, judgment)
+        }
+    }
+  }
+
+  // Whatever was accepted meanwhile, no coins that are judged different end up in one die group.
+  claim if succeeds and result.contradictions is none { saved.keeps_apart(study) }
+
+  answer = weigh_restoration(saved, study, wanted, 0)
+  if answer.contradictions is not none { return answer }
+  revision = revise(edit saved, study)
+  restorations.record(edit saved, study, wanted.restore, signature, revision)
   Answer { ..answer, revision }
 }
 

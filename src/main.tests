@@ -4,8 +4,8 @@ import server/access_test { Customer }
 import server/request_search
 import server/scenarios { Reply, TestClient, anonymous, as_user, kill, start }
 import ./cabinet {
-  add_accepted, add_member, id_of, invite, join, log_in, open_study, restart_with, retracting,
-  server_settings, try_log_in, try_upload, upload,
+  add_accepted, add_member, id_of, invite, join, log_in, open_study, restart_with, restoring,
+  retracting, server_settings, try_log_in, try_upload, upload,
 }
 import ./judgments { Coin, Judgment, Side, Verdict }
 import ./model { Cited, Drawn, judged, Shown }
@@ -656,12 +656,14 @@ fn set_up_team(name: Str) -> Customer {
   paths =
     ["A=B X=Y Y=Z", "B=C", "A!C", "{name}=A/back"].map(text => upload(researcher, study, text))
   for path in paths[..2] { expect curator.post("{path}/accept", "\{}").status() == 200 }
-  expect curator.post("{study}/retract", retracting([(paths[0], 1)]).finish()).status() == 200
+  named = [(paths[0], 1), (paths[0], 2)]
+  expect curator.post("{study}/retract", retracting(named).finish()).status() == 200
+  expect curator.post("{study}/restore", restoring(named[1..]).finish()).status() == 200
   Customer {
     people: [clara, curator, researcher],
     refused: [
       (researcher, "/members/*"),
-      (researcher, "POST /studies/:study/retract"),
+      (researcher, "POST /studies/:study/retract /studies/:study/restore"),
       (
         researcher,
         "POST /studies /studies/:study/batches/:batch/accept /studies/:study/batches/:batch/withdraw",

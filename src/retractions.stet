@@ -13,6 +13,12 @@ pub spec fn names(named: [Named], source: Source) -> Bool {
   named.has(Named { batch: source.batch, index: source.index })
 }
 
+pub fn sources(named: [Named]) -> List<Source> {
+  claim every source: Source { result.has(source) == names(named, source) }
+
+  named.map(it => Source { batch: it.batch, index: it.index })
+}
+
 pub spec fn are_uploaded(saved: State, study: Text, named: [Named]) -> Bool {
   every it in named {
     saved.batches.row((study, it.batch)) is some(batch) and 0 <= it.index < batch.size
@@ -36,17 +42,17 @@ pub spec fn are_allowed(saved: State, study: Text, named: [Named], reason: Text?
 }
 
 // Fails with 400 if the list is too long, or names a judgment that the study doesn't have.
-pub fn check_uploaded(saved: State, study: Str, named: [Named]) {
+pub fn check_uploaded(saved: State, study: Str, named: [Named], field: Str) {
   claim succeeds == (named.size <= max_named and are_uploaded(saved, study, named))
 
   if named.size > max_named {
-    fail error.with_field(error.bad_request("must have at most {max_named} judgments"), "retract")
+    fail error.with_field(error.bad_request("must have at most {max_named} judgments"), field)
   }
 
   for it in named {
     if not (saved.batches.read((study, it.batch), batch => batch.size) is some(size)
         and 0 <= it.index < size) {
-      fail error.with_field(error.bad_request("has a judgment that isn't in the study"), "retract")
+      fail error.with_field(error.bad_request("has a judgment that isn't in the study"), field)
     }
   }
 }
@@ -83,7 +89,7 @@ pub fn remaining(accepted: Evidence, named: [Named]) -> Evidence {
     result.has(source, judgment) == (accepted.has(source, judgment) and not names(named, source))
   }
 
-  accepted.without(named.map(it => Source { batch: it.batch, index: it.index }))
+  accepted.without(sources(named))
 }
 
 // Whether each of these judgments now has this record, and every other has what it had.

@@ -1,42 +1,9 @@
 import json
 import tasks
-import server/scenarios { Reply, TestClient, kill, start }
+import server/scenarios { kill, start }
 import ./cabinet {
-  add_accepted, add_member, id_of, log_in, open_study, retracting, server_settings, upload,
-}
-import ./main
-import ./model { Suspect }
-
-// Runs a scene with the curator Clara and a new study.
-fn with_study(scene: fn(TestClient, Text)) {
-  scenarios.run(main.main, settings: server_settings, () => {
-    clara = log_in("clara")
-    scene(clara, open_study(clara))
-  })
-}
-
-// A refusal's status and code, and its field if it's a 400.
-fn refusal(reply: Reply) -> Text {
-  field = if reply.status() == 400 { " {reply.text_at("field")}" } else { "" }
-  "{reply.status()} {reply.text_at("error")}{field}"
-}
-
-// A reply's suspects, as in "P1 (3), Q0 (2)", where P, Q and R are the given batches.
-fn suspects(reply: Reply, batches: [Text]) -> Text {
-  json.decode<List<Suspect>>(reply.json_at("contradictions.suspects"))
-    .map(it => "{label(it.judgment, batches)} ({it.clears})")
-    .join(", ")
-}
-
-fn first_chain(reply: Reply, batches: [Text]) -> Text {
-  json.decode<model.Shown>(reply.json_at("contradictions.items.0")).chain
-    .map(it => label(it, batches))
-    .join(", ")
-}
-
-fn label(cited: model.Cited, batches: [Text]) -> Text {
-  at = batches.find_where(path => id_of(path) == cited.batch) else panic("it's in another batch")
-  "{["P", "Q", "R"][at]}{cited.index}"
+  add_accepted, add_member, first_chain, id_of, open_study, refusal, retracting, suspects, upload,
+  with_study,
 }
 
 test "retracting a judgment leaves its other copies, and its batch accepted" with scenarios {

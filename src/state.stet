@@ -129,15 +129,19 @@ pub fn State.retracted_in(self, key: BatchKey) -> List<Size> {
   @retractions.all().under(key).keys().map(it => it.2)
 }
 
-// Whether this judgment was uploaded at `source`, and wasn't left out, retracted or withdrawn.
-// These two read the rows' own fields, and share no helper with the code that they describe.
-pub spec fn State.stands(self, study: Text, source: Source, judgment: Judgment) -> Bool {
+// Whether this judgment was uploaded at `source`, and wasn't left out or withdrawn.
+// These three read the rows' own fields, and share no helper with the code that they describe.
+pub spec fn State.holds(self, study: Text, source: Source, judgment: Judgment) -> Bool {
   @batches.row((study, source.batch)) is some(batch)
     and batch.withdrawn is none
     and not (batch.accepted is some(acceptance) and acceptance.left_out.has(source.index))
-    and @retractions.row((study, source.batch, source.index)) is none
     and @judgments.row((study, source.batch)) is some(judged)
     and judged.get(source.index) == judgment
+}
+
+// Whether it also isn't retracted.
+pub spec fn State.stands(self, study: Text, source: Source, judgment: Judgment) -> Bool {
+  @holds(study, source, judgment) and @retractions.row((study, source.batch, source.index)) is none
 }
 
 // Whether it also has been accepted.
@@ -213,6 +217,20 @@ pub fn State.accepted_without(self, study: Str, batch: Str) -> Evidence {
   @gather(study, (id, status) => status is :accepted and id != batch)
 }
 
+// Those that would be accepted if these weren't retracted.
+pub fn State.accepted_with(self, study: Str, restored: [Source]) -> Evidence {
+  claim result.has_no_repeats()
+  claim every source: Source, judgment: Judgment {
+    result.has(source, judgment)
+      == (@accepts(study, source, judgment)
+        or (restored.has(source)
+          and @holds(study, source, judgment)
+          and @batches.row((study, source.batch))?.accepted is not none))
+  }
+
+  @gather(study, (_, status) => status is :accepted, Set.of(restored))
+}
+
 // The accepted judgments together with all that are pending.
 pub fn State.standing(self, study: Str) -> Evidence {
   claim result.has_no_repeats()
@@ -223,13 +241,28 @@ pub fn State.standing(self, study: Str) -> Evidence {
   @gather(study, (_, _) => true)
 }
 
+spec fn State.would_stand(
+  self,
+  study: Text,
+  restored: Set<Source>,
+  source: Source,
+  judgment: Judgment,
+) -> Bool {
+  @stands(study, source, judgment) or (restored.has(source) and @holds(study, source, judgment))
+}
+
 // The judgments of the batches that are wanted, oldest first, without any that were left out,
-// retracted or withdrawn.
-fn State.gather(self, study: Str, is_wanted: fn(Str, Status) -> Bool) -> Evidence {
+// retracted or withdrawn. Those in `restored` don't count as retracted.
+fn State.gather(
+  self,
+  study: Str,
+  is_wanted: fn(Str, Status) -> Bool,
+  restored: Set<Source> = Set(),
+) -> Evidence {
   claim result.has_no_repeats()
   claim every source: Source, judgment: Judgment {
     result.has(source, judgment)
-      == (@stands(study, source, judgment)
+      == (@would_stand(study, restored, source, judgment)
         and @batches.row((study, source.batch)) is some(batch)
         and is_wanted(source.batch, batch.status()))
   }
@@ -250,14 +283,15 @@ fn State.gather(self, study: Str, is_wanted: fn(Str, Status) -> Bool) -> Evidenc
 
     invariant every source: Source, judgment: Judgment {
       found.has(source, judgment)
-        == (@stands(study, source, judgment) and any at in 0..done {
+        == (@would_stand(study, restored, source, judgment) and any at in 0..done {
           rows[at].0.1 == source.batch and is_wanted(source.batch, rows[at].1.status())
         })
     }
 
     if batch.status() is :withdrawn or not is_wanted(key.1, batch.status()) { continue }
     judged = @judgments.get(key) else panic("a batch is saved with its judgments")
-    found.add(key.1, judged, batch.left_out() + @retracted_in(key))
+    retracted = @retracted_in(key).filter(index => not restored.has(Source { batch: key.1, index }))
+    found.add(key.1, judged, batch.left_out() + retracted)
   }
 
   found
