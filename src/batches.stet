@@ -5,7 +5,9 @@ import server/http { Created, Reply, Request, Response, SignedIn }
 import server/members { Members }
 import server/verbs { Verbs }
 import ./judgments { Coin, Judgment, Side, Verdict }
-import ./state { Batch, BatchKey, database, NewTitle, Retraction, Signature, State, Status }
+import ./state {
+  Batch, BatchKey, database, NewTitle, Restoration, Retraction, Signature, State, Status,
+}
 import ./turns
 
 const max_batch_size = 10_000
@@ -116,11 +118,27 @@ fn list(_: SignedIn<Text>, request: Request, study: Str, cursor: Cursor) -> Batc
   BatchList { batches, next: page.next }
 }
 
-data RetractionView { by: Text, at: Moment, revision: Int, reason: Text? }
+data RestorationView { by: Text, at: Moment, revision: Int }
+
+data RetractionView {
+  by: Text,
+  at: Moment,
+  revision: Int,
+  reason: Text?,
+  restored: RestorationView? = none,
+}
 
 fn retraction_view(people: Members, retraction: Retraction) -> RetractionView {
   SignatureView { by, at } = signed(people, retraction.signature)
   RetractionView { by, at, revision: retraction.revision, reason: retraction.reason }
+}
+
+fn earlier_view(people: Members, restoration: Restoration, revision: Int) -> RetractionView {
+  SignatureView { by, at } = signed(people, restoration.signature)
+  RetractionView {
+    ..retraction_view(people, restoration.undone),
+    restored: RestorationView { by, at, revision },
+  }
 }
 
 data JudgmentView {
@@ -130,24 +148,38 @@ data JudgmentView {
   side: Side,
   verdict: Verdict,
   retracted: RetractionView?,
+  earlier_retractions: List<RetractionView>?,
 }
 
 data BatchDetails is Json { batch: BatchView, judgments: List<JudgmentView> }
 
 fn show(_: SignedIn<Text>, request: Request, study: Str, batch: Str) -> BatchDetails {
   key: BatchKey = (study, batch)
-  (found, judged, retractions) = turns.read(request, saved => {
+  (found, judged, retractions, restorations) = turns.read(request, saved => {
     rows = saved.retractions.all().under(key).to_list()
-    (saved.batch(key), saved.judgments_of(key), Map.of(rows, ((at, made)) => (Size(at.2), made)))
+    (
+      saved.batch(key),
+      saved.judgments_of(key),
+      Map.of(rows, ((at, made)) => (Size(at.2), made)),
+      saved.restorations.all().under(key).to_list(),
+    )
   })
 
   people = database.members()
+
+  // A judgment's restorations come in the order of their revisions.
+  var earlier = Map<Int, List<RetractionView>>()
+  for ((_, _, index, revision), made) in take restorations {
+    earlier.get_or_insert(index, []).push(earlier_view(people, made, revision))
+  }
+
   BatchDetails {
     batch: view(people, batch, found, retractions.keys()),
     judgments: List.filled_by(judged.size, index => {
       Judgment { a, b, side, verdict } = judged[index]
       retracted = retractions.get(index).map(it => retraction_view(people, it))
-      JudgmentView { index, a, b, side, verdict, retracted }
+      earlier_retractions = earlier.swap_remove(index)
+      JudgmentView { index, a, b, side, verdict, retracted, earlier_retractions }
     }),
   }
 }

@@ -14,13 +14,20 @@ fn restore(curator: TestClient, study: Str, named: [(Text, Int)]) -> Reply {
   curator.post("{study}/restore", restoring(named).finish())
 }
 
+// What a judgment's `retracted` record should become, once it's restored.
+fn moved(record: Str, by: Str, at: Str, revision: Int) -> Text {
+  restored = json.object().put("by", by).put("at", at).put("revision", revision).finish()
+  record.trim_suffix("}") + `,"restored":` + restored + "}"
+}
+
 test "a curator restores a judgment, which is still its researcher's" with scenarios {
   with_study((clara, study) => {
     rita = add_member(clara, "rita")
     p = upload(rita, study, "A=B B=C C=D")
     expect clara.post("{p}/accept", "\{}").status() == 200
     accepted = clara.get(p)
-    retract(clara, study, [(p, 1)])
+    mistake = retracting([(p, 1)]).put("reason", "Wrong tray").finish()
+    expect clara.post("{study}/retract", mistake).status() == 200
 
     expect restore(rita, study, [(p, 1)]).status() == 403
     body = restoring([(p, 1)]).put("revision", 2).finish()
@@ -48,6 +55,47 @@ test "a curator restores a judgment, which is still its researcher's" with scena
   })
 }
 
+test "a judgment keeps each earlier retraction, with who restored it and when" with scenarios {
+  with_study((clara, study) => {
+    (carl, p) = (add_member(clara, "carl", "curator"), add_accepted(clara, study, "A=B B=C C=D"))
+    mistake = retracting([(p, 1)]).put("reason", "Wrong tray").finish()
+    expect clara.post("{study}/retract", mistake).status() == 200
+    was = clara.get(p)
+    scenarios.wait(1h)
+    expect restore(clara, study, [(p, 1)]).status() == 200
+
+    once = clara.get(p)
+    first_at = once.text_at("judgments.1.earlier_retractions.0.restored.at")
+    first = moved(was.json_at("judgments.1.retracted"), "clara", first_at, 3)
+    expect first_at.starts_with("2027-03-01T10:00")
+    expect first.contains(`"revision":2,"reason":"Wrong tray"`)
+    expect once.json_at("judgments.1.earlier_retractions") == "[{first}]"
+    expect not once.json_at("judgments.1").contains(`"retracted"`)
+    for index in [0, 2] {
+      expect not once.json_at("judgments.{index}").contains("earlier")
+    }
+
+    retract(clara, study, [(p, 1)])
+    again = clara.get(p)
+    expect again.json_at("batch.retracted") == "[1]"
+    expect again.json_at("judgments.1.retracted").ends_with(`"revision":4}`)
+    expect again.json_at("judgments.1.earlier_retractions") == "[{first}]"
+
+    scenarios.wait(1h)
+    expect restore(carl, study, [(p, 1)]).status() == 200
+    twice = clara.get(p)
+    second_at = twice.text_at("judgments.1.earlier_retractions.1.restored.at")
+    second = moved(again.json_at("judgments.1.retracted"), "carl", second_at, 5)
+    expect second_at.starts_with("2027-03-01T11:00") and second.starts_with(`{"by":"clara"`)
+    expect twice.json_at("judgments.1.earlier_retractions") == "[{first},{second}]"
+
+    expect clara.post("{p}/withdraw", "\{}").status() == 200
+    scenarios.kill()
+    scenarios.start([])
+    expect clara.get(p).json_at("judgments") == twice.json_at("judgments")
+  })
+}
+
 test "one list restores from several batches, and a repeat is restored once" with scenarios {
   with_study((clara, study) => {
     (p, q) = (add_accepted(clara, study, "A=B"), add_accepted(clara, study, "C!D"))
@@ -56,6 +104,10 @@ test "one list restores from several batches, and a repeat is restored once" wit
     expect done.int_at("revision") == 4
     expect done.json_at("changes.added_coins") == `["A","B","C","D"]`
     expect done.int_at("changes.after.coins") == 4 and done.int_at("changes.after.front_dies") == 3
+    for batch in [p, q] {
+      expect clara.get(batch).int_at("judgments.0.earlier_retractions.size") == 1
+    }
+
     expect refusal(restore(clara, study, [(p, 0)])) == "409 not_restorable"
   })
 }
