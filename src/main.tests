@@ -381,7 +381,7 @@ type Index = Int where 0 <= it <= 5
 type SmallBatch = List<Drawn> where 1 <= it.size <= 6
 
 // Positions among the judgments of the batches that are accepted, whether left out, retracted or
-// not.
+// not. For `restore`, they're among those that are retracted, even in a withdrawn batch.
 type Picks = List<Index> where 1 <= it.size <= 2
 
 type Step =
@@ -390,6 +390,8 @@ type Step =
   | accept_without(Age, Index)
   | accept_retracting(Age, Picks)
   | retract(Picks)
+  | restore(Picks)
+  | restore_any(Picks)
   | withdraw(Age)
   | crash
 
@@ -401,6 +403,7 @@ data ModelBatch {
   status: Status = :pending,
   left_out: List<Int> = [],
   retracted: List<Int> = [],
+  restored: List<Int> = [],  // An index is here once for each time that it was restored.
 }
 
 fn cited_in(batches: [ModelBatch], statuses: [Status]) -> List<Cited> {
@@ -459,6 +462,24 @@ fn with_retracted(batches: [ModelBatch], named: [(Text, Int)]) -> List<ModelBatc
   then
 }
 
+fn picked_retracted(batches: [ModelBatch], picks: Picks) -> List<(Text, Int)> {
+  all = batches.flat_map(batch => batch.retracted.map(index => (batch.path, index)))
+  if all.is_empty() { [] } else { picks.map(pick => all[pick % all.size]) }
+}
+
+// Returns none if one of the judgments isn't retracted, or its batch is withdrawn.
+fn with_restored(batches: [ModelBatch], named: [(Text, Int)]) -> List<ModelBatch>? {
+  var then = copy batches
+  for edit batch in then {
+    indexes = Set.of(named.filter(it => it.0 == batch.path).map(it => it.1)).keys()
+    if indexes.any(it => batch.status is :withdrawn or not batch.retracted.has(it)) { return none }
+    batch.retracted.retain(it => not indexes.has(it))
+    batch.restored.append(indexes)
+  }
+
+  then
+}
+
 // Previews and makes a decision that should leave the batches as `decided`, or isn't allowed if
 // that's none, and checks both replies. Returns false if it was refused.
 fn decide(
@@ -490,7 +511,13 @@ fn decide(
   count == 0
 }
 
-data Uploaded is json.Json { a: Coin, b: Coin, side: Side, verdict: Verdict }
+data Uploaded is json.Json {
+  a: Coin,
+  b: Coin,
+  side: Side,
+  verdict: Verdict,
+  earlier_retractions: List<json.RawJson> = [],
+}
 
 fn agrees_with_model(steps: [Step]) {
   clara = log_in("clara")
@@ -532,6 +559,17 @@ fn agrees_with_model(steps: [Step]) {
         (body, expected) = (retracting(named).finish(), with_retracted(batches, named))
         if decide(clara, edit batches, "{study}/retract", body, expected) { decisions += 1 }
       }
+      :restore(picks) | :restore_any(picks) => {
+        named = if step is :restore(_) {
+          picked_retracted(batches, picks)
+        } else {
+          picked(batches, picks)
+        }
+
+        if named.is_empty() { continue }
+        (body, expected) = (restoring(named).finish(), with_restored(batches, named))
+        if decide(clara, edit batches, "{study}/restore", body, expected) { decisions += 1 }
+      }
       :crash => {
         kill()
         start([])
@@ -546,6 +584,9 @@ fn agrees_with_model(steps: [Step]) {
     shown = json.decode<List<Uploaded>>(clara.get(batch.path).json_at("judgments"))
     expect shown.map(it => Judgment { a: it.a, b: it.b, side: it.side, verdict: it.verdict })
       == batch.judgments
+    for index, it in shown {
+      expect it.earlier_retractions.size == batch.restored.count(restored => restored == index)
+    }
   }
 }
 
@@ -584,6 +625,24 @@ fn check_study(clara: TestClient, study: Str, batches: [ModelBatch], decisions: 
 test "the server agrees with the model" (steps: Steps) with scenarios {
   set_time_limit(5m)
   with_server(() => agrees_with_model(steps))
+}
+
+// Generated steps would seldom get as far as a restoration that a later batch contradicts.
+test "restoring after another batch agrees with the model" (
+  first: SmallBatch,
+  second: SmallBatch,
+  retracted: Picks,
+  restored: Picks,
+) with scenarios {
+  set_time_limit(5m)
+  with_server(() => agrees_with_model([
+    :upload(first),
+    :accept(0),
+    :retract(retracted),
+    :upload(second),
+    :accept(0),
+    :restore(restored),
+  ]))
 }
 
 test "whatever fails, an acknowledged step is kept, and a retry doesn't take it twice"
@@ -642,6 +701,28 @@ test "whatever fails, an acceptance and its retraction are saved together or not
     for at in 0..2 { expect keyed[at].post(paths[at], bodies[at]).status() == 200 }
     expect clara.get(study).int_at("revision") == 3
     expect clara.get(earlier).json_at("batch.retracted") == "[0,1]"
+  })
+}
+
+test "whatever fails, a retraction's record is kept just once while it's restored" with scenarios {
+  set_time_limit(5m)
+  with_server(() => {
+    clara = log_in("clara")
+    study = open_study(clara)
+    batch = add_accepted(clara, study, "A=B C=D")
+    named = [(batch, 0), (batch, 1)]
+    mistake = retracting(named).put("reason", "Worn").finish()
+    expect clara.post("{study}/retract", mistake).status() == 200
+    (keyed, body) = (clara.with_header("idempotency-key", "restore"), restoring(named).finish())
+
+    reply = simulate(() => keyed.post("{study}/restore", body))
+    shown = clara.get(batch).json_at("judgments")
+    is_done = clara.get(study).int_at("revision") == 3
+    expect is_done or reply.end is not :status(200)
+    expect shown.count("Worn") == 2 and shown.count("restored") == if is_done { 2 } else { 0 }
+
+    expect keyed.post("{study}/restore", body).int_at("revision") == 3
+    expect clara.get(batch).json_at("judgments").count("restored") == 2
   })
 }
 
