@@ -1,8 +1,12 @@
 #!/usr/bin/env python3
-"""Starts the built server on data that was written before it had a chief, or refused blank titles.
+"""Starts the built server on data that earlier releases wrote.
 
-In that data, the settings added otto and then clara. She invited hans as a head curator, who
-joined, and she opened a study titled "   " with a batch titled "a\\nb".
+before-chief is from before it had a chief, or refused blank titles. In that data, the settings added
+otto and then clara. She invited hans as a head curator, who joined, and she opened a study titled
+"   " with a batch titled "a\\nb".
+
+In before-restoring, clara accepted A=B and B=C, and retracted the second with the reason "Worn". Its
+batch.json is how that release showed the batch.
 """
 import http.client
 import json
@@ -14,9 +18,9 @@ from pathlib import Path
 
 
 @contextmanager
-def server(folder, name):
+def server(folder, name, fixture="before-chief"):
     if not os.path.exists(folder):
-        with tarfile.open(Path(__file__).parent / "fixtures/before-chief.tar.gz") as archive:
+        with tarfile.open(Path(__file__).parent / f"fixtures/{fixture}.tar.gz") as archive:
             archive.extractall(folder)
     settings = {"DATA": f"{folder}/data", "CURATOR_NAME": name, "CURATOR_PASSWORD": f"{name} password"}
     started = subprocess.Popen(
@@ -69,6 +73,19 @@ def old_titles_work(token):
         call(token, "POST", f"{batches}/{batch['id']}/{decision}", {})
 
 
+def old_retraction_is_restored(token, shown_before):
+    study = "/studies/" + call(token, "GET", "/studies")["studies"][0]["id"]
+    batch = shown_before["batch"]["id"]
+    assert call(token, "GET", f"{study}/batches/{batch}") == shown_before
+
+    done = call(token, "POST", f"{study}/restore", {"restore": [{"batch": batch, "index": 1}]})
+    assert (done["revision"], done["changes"]["added_coins"]) == (3, ["C"])
+    [entry] = call(token, "GET", f"{study}/batches/{batch}")["judgments"][1]["earlier_retractions"]
+    assert entry.pop("restored")["revision"] == 3
+    assert entry == shown_before["judgments"][1]["retracted"]
+    assert (entry["revision"], entry["reason"]) == (2, "Worn")
+
+
 for known in ["", "otto", "clara", "hans"]:
     with server(f"with-{known}", known):
         for caller in ["otto", "clara", "hans"]:
@@ -91,3 +108,6 @@ with server("recovered", "clara"):
 with server("recovered", "hans"):
     shut_out("hans", "nora", 403)
     shut_out("nora", "hans", 204)
+
+with server("retracted", "clara", "before-restoring"):
+    old_retraction_is_restored(log_in("clara"), json.loads(Path("retracted/batch.json").read_text()))
