@@ -21,7 +21,11 @@ pub fn add_routes(edit router: http.Router<Text>) {
   })
 
   router.read("GET /studies/:study/batches", list)
-  router.read("GET /studies/:study/batches/:batch", show)
+
+  // This reply grows with each restoration.
+  router.with(http.Options { cpu: 2s }, group => {
+    group.read("GET /studies/:study/batches/:batch", show)
+  })
 }
 
 data NewJudgment { a: Text, b: Text, side: Side, verdict: Verdict }

@@ -73,6 +73,7 @@ def most_memory():
     after = decide(f"{small}/accept")["after"]
     assert (after["unjudged_fronts"], after["unjudged_backs"]) == (0, 2 * STUDY)
     assert len(decide(f"{study}/retract", retract=named(small, [0]))["removed_coins"]) == 2
+    assert len(decide(f"{study}/restore", restore=named(small, [0]))["added_coins"]) == 2
     assert decide(f"{large}/withdraw")["removed_coins"] == coins
 
 

@@ -1,5 +1,5 @@
 #!/usr/bin/env python3
-"""Retracts from full studies, and finds their suspects, on the built server with 1 GB."""
+"""Retracts and restores in full studies, and finds their suspects, on the built server with 1 GB."""
 import sys
 import time
 
@@ -22,6 +22,34 @@ def most_retracted(judgments):
     listed = call(f"{study}/batches")["batches"]
     assert sum(len(it["retracted"]) for it in listed) == 2 * RETRACT
     assert call(batches[0])["judgments"][1]["retracted"]["reason"] == REASON
+    assert decide(f"{study}/restore", restore=retract)
+    assert sum(len(it["retracted"]) for it in call(f"{study}/batches")["batches"]) == RETRACT
+
+
+def longest_refusal():
+    study, last = open_study(), STUDY - 1
+    line = upload(study, [judgment(n, n + 1) for n in range(last)])
+    for batch in line:
+        call(f"{batch}/accept", {})
+    [denial] = upload(study, [judgment(0, last, "different")])
+    links = named(line[0], range(RETRACT))
+    call(f"{denial}/accept", {"retract": links})
+    found = call(f"{study}/restore", {"restore": links}, 409)["contradictions"]
+    assert (found["total"], len(found["items"][0]["chain"])) == (1, last)
+    assert call(f"{study}/restore/preview", {"restore": links})["contradictions"] == found
+
+
+def long_history(rounds):
+    study = open_study()
+    [batch] = upload(study, [judgment(0, 1)] * BATCH)
+    call(f"{batch}/accept", {})
+    listed = named(batch, range(RETRACT))
+    for _ in range(rounds):
+        call(f"{study}/retract", {"retract": listed, "reason": REASON})
+        call(f"{study}/restore", {"restore": listed})
+    earlier = call(batch)["judgments"][RETRACT - 1]["earlier_retractions"]
+    revisions = [(it["revision"], it["restored"]["revision"]) for it in earlier]
+    assert revisions == [(2 * n + 2, 2 * n + 3) for n in range(rounds)]
 
 
 def suspects_in_time(study, query=""):
@@ -61,5 +89,7 @@ try:
     most_retracted([judgment(n, n + 1, side=["front", "back"][n % 2]) for n in range(STUDY)])
     most_suspects()
     farthest_meetings()
+    longest_refusal()
+    long_history(50)
 finally:
     server.kill()
