@@ -253,6 +253,20 @@ spec fn is_next_revision(before: State, after: State, study: Text, revision: Int
     and is_revision(after, study, revision)
 }
 
+proof fn apart_unless_contradicted(saved: State, study: Text) {
+  claim every it: Gathered {
+    if every source: Source, judgment: Judgment {
+      it.after.has(source, judgment) == saved.accepts(study, source, judgment)
+    } {
+      if contradicted(it.after.judgments).size == 0 { saved.keeps_apart(study) }
+    }
+  } by {
+    evidence.has_each_from_a_source(it.after)
+    state.settled_by(saved, study, it.after.judgments)
+    contradictions.none_contradicted(it.after.judgments)
+  }
+}
+
 // Accepts a batch, unless the answer has contradictions.
 fn accept_batch(
   edit saved: State,
@@ -270,6 +284,7 @@ fn accept_batch(
       and saved.batches.row(key) is some(batch)
       and batch.accepted is not none
       and batch.withdrawn is none
+      and identical(saved.restorations, old saved.restorations)
   }
 
   claim if succeeds and result.contradictions is none {
@@ -310,18 +325,7 @@ fn accept_batch(
     saved.accepts(key.0, source, judgment) == would_accept(old saved, key, wanted, source, judgment)
   }
 
-  prove every it: Gathered {
-    if every source: Source, judgment: Judgment {
-      it.after.has(source, judgment) == saved.accepts(key.0, source, judgment)
-    } {
-      if contradicted(it.after.judgments).size == 0 { saved.keeps_apart(key.0) }
-    }
-  } by {
-    evidence.has_each_from_a_source(it.after)
-    state.settled_by(saved, key.0, it.after.judgments)
-    contradictions.none_contradicted(it.after.judgments)
-  }
-
+  proof apart_unless_contradicted(saved, key.0)
   Answer { ..answer, revision }
 }
 
@@ -370,6 +374,7 @@ fn withdraw_batch(
     is_one_decision(old saved, saved, key, result.revision)
       and saved.batches.row(key)?.withdrawn is not none
       and identical(saved.retractions, old saved.retractions)
+      and identical(saved.restorations, old saved.restorations)
   }
 
   // It takes away that batch's judgments, and no others.
@@ -487,6 +492,7 @@ fn retract_judgments(
       wanted.reason,
     )
       and identical(saved.batches, old saved.batches)
+      and identical(saved.restorations, old saved.restorations)
       and is_next_revision(old saved, saved, study, result.revision)
   }
 
@@ -645,6 +651,12 @@ fn restore_judgments(
   if answer.contradictions is not none { return answer }
   revision = revise(edit saved, study)
   restorations.record(edit saved, study, wanted.restore, signature, revision)
+  prove every source: Source, judgment: Judgment {
+    saved.accepts(study, source, judgment)
+      == is_accepted_or_named(old saved, study, wanted.restore, source, judgment)
+  }
+
+  proof apart_unless_contradicted(saved, study)
   Answer { ..answer, revision }
 }
 
