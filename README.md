@@ -3,7 +3,8 @@
 An HTTP service that merges researchers' judgments about which ancient coins share a die.
 Researchers upload batches of judgments. The service sorts the coins into die groups, shows each
 contradiction with a shortest chain of judgments, and links front and back dies into chains of
-production. A curator previews, accepts and withdraws batches, and retracts single judgments.
+production. A curator previews, accepts and withdraws batches, and retracts and restores single
+judgments.
 
 ## Run it
 
@@ -58,6 +59,17 @@ If the preview still has contradictions, go on with its new suspects. One that's
 goes in `leave_out`. If there are no suspects, no single "same" judgment would clear anything, so read
 the chains.
 
+## If the wrong judgment was retracted
+
+Restore it, and it's accepted again under its own batch and index. That's refused while accepted
+judgments contradict it, as Tray 3 does here:
+
+    UNDO='{"restore": [{"batch": "'$EARLIER'", "index": 1}]}'
+    call $STUDY/restore "$UNDO"    # 409, with 3 contradictions
+    call $TRAY/withdraw '{}'
+    call $STUDY/restore "$UNDO"    # revision 6, and 2 front dies become 1
+    call $STUDY/batches/$EARLIER   # its earlier retraction, and who restored it
+
 ## If a head curator's password is stolen
 
 The head curator whom the settings added most recently is the *chief*. The chief can shut out any
@@ -98,7 +110,8 @@ code or was over 1 MiB. An error is `{"error": CODE, "message": …}`.
 | `POST BATCH/accept` | curator | `{leave_out?, retract?, reason?, revision?}` accepts all but the indexes in `leave_out`, and retracts in the same decision |
 | `POST BATCH/withdraw` | curator | `{revision?}` withdraws an accepted batch, or turns down a pending one |
 | `POST STUDY/retract` | curator | `{retract, reason?, revision?}` takes back 1 to 1,000 accepted judgments, each given as `{batch, index}` |
-| `POST BATCH/accept/preview`, `POST BATCH/withdraw/preview`, `POST STUDY/retract/preview` | member | The same bodies, and nothing is saved |
+| `POST STUDY/restore` | curator | `{restore, revision?}` puts back 1 to 1,000 retracted judgments, given the same way. One that isn't retracted, or whose batch is withdrawn, gets 409 `not_restorable` |
+| `POST BATCH/accept/preview`, `POST BATCH/withdraw/preview`, `POST STUDY/retract/preview`, `POST STUDY/restore/preview` | member | The same bodies, and nothing is saved |
 | `GET STUDY/dies/front`, `GET STUDY/dies/back` | member | The accepted die groups |
 | `GET STUDY/chains` | member | The accepted chains of production |
 | `GET STUDY/contradictions` | member | Those among the accepted and all the pending judgments together |
@@ -111,14 +124,17 @@ code or was over 1 MiB. An error is `{"error": CODE, "message": …}`.
 - **Counts** have `coins`, `front_dies`, `back_dies`, `pairings` and `chains`. Their `unjudged_fronts`
   and `unjudged_backs` say how many of the coins no accepted judgment on that side names. Each such
   side is counted as a die of its own.
-- **Or it returns `contradictions`,** with status 409 for an acceptance and 200 for its preview.
-  Each of their `items` has the `judgment` that calls two coins different, and the `chain` of "same"
-  judgments that leads from one to the other. Each judgment gives its `batch` and `index`.
+- **Or it returns `contradictions`,** with status 409 for an acceptance or a restoration, and 200 for
+  its preview. Each of their `items` has the `judgment` that calls two coins different, and the `chain`
+  of "same" judgments that leads from one to the other. Each judgment gives its `batch` and `index`.
 - **Contradictions come with up to 20 `suspects`,** the same on every page. Each has a "same"
   `judgment`, and `clears`, which is how far `total` would fall if it alone were gone. The highest
   come first.
 - **A batch has `retracted`,** the indexes of its retracted judgments. In `GET BATCH`, each of those
   has `retracted` too, as `{by, at, revision, reason?}`. Both stay when the batch is withdrawn.
+- **Restoring a judgment moves that record** to the end of its `earlier_retractions`, where it gains
+  `restored`, as `{by, at, revision}`. The list is absent when it's empty. It isn't paged, and
+  `GET BATCH` gets 507 once a batch has over about 100,000 such entries with the longest reason.
 - **Send a preview's `revision` with the decision,** and it gets 409 `study_changed` if any other
   decision has come between.
 - **If a list has a `next`,** ask again with `?from=NEXT` for more. For the rest of a refused
@@ -132,12 +148,15 @@ code or was over 1 MiB. An error is `{"error": CODE, "message": …}`.
 
 - No accepted judgments connect two coins that an accepted judgment calls different. A new server
   starts out that way, and every change keeps it so.
-- Only a curator opens a study, decides on a batch or retracts a judgment.
+- Only a curator opens a study, decides on a batch, or retracts or restores a judgment.
 - A batch starts out pending and is accepted at most once, and withdrawing is final.
 - No uploaded judgment is altered or lost. A batch's title, uploader and acceptance, with what it
   left out, are never rewritten, and each step is signed by the member who took it.
 - Only an accepted judgment is retracted. Its record has the member who did it, the time and the
-  revision that the decision made, and is never removed or rewritten.
+  revision that the decision made, and is never lost or rewritten. Restoring the judgment moves that
+  record, whole, into the restoration's.
+- Only a retracted judgment is restored, and not once its batch is withdrawn. That record too has the
+  member, the time and the revision, and is never removed or rewritten.
 - Each decision raises its study's revision, which never goes back.
 - A new title or reason has something besides spaces and invisible characters, and no control
   character.
@@ -171,11 +190,14 @@ code or was over 1 MiB. An error is `{"error": CODE, "message": …}`.
   connect it, and none are joined.
 - Either way, each judgment that's named is recorded with the request's reason, and no other is. A
   decision that's refused changes nothing.
+- From 1 to 1,000 of a study's retracted judgments can be restored, unless the request is stale, one's
+  batch is withdrawn, or they'd bring a contradiction. Just those are accepted again, each under its
+  own batch and index and with one new record. A restoration that's refused changes nothing.
 - A batch that isn't withdrawn can be, unless the request is stale. That takes away just its
   judgments, so a group splits only where the others no longer connect it, and none are joined.
 - A decision and its preview each give the counts before and after, just the chains that differ,
   and just the coins that come in and go out, each once and in order. Or else they give the
-  contradictions that the acceptance would bring.
+  contradictions that the acceptance or the restoration would bring.
 - An acceptance or a withdrawal that goes through marks its batch so. No decision changes any other
   batch's status, signatures or `left_out`, and each adds one to the revision. Previews and decisions
   give the study's revision as they leave it, and `uploads` is the number of its batches.
@@ -190,10 +212,11 @@ Those about answers are about the function that each route calls, such as `die_l
 - That each route passes its request, such as `from`, to that function, and sends the answer as JSON.
 - That an upload stores what was sent, the spelling of coins' names, and the limits on sizes.
 - That a preview's reply equals its decision's, and that its pages of contradictions keep one order.
-- The lists of studies and batches, with their pages, and reading a batch back with its retractions.
+- The lists of studies and batches, with their pages, and reading a batch back with its retractions
+  and restorations.
 - Which refusal a bad request gets, and that batches' ids, which settle suspects' ties, go by upload.
 - Accounts, including who becomes the chief, who can shut out whom, and `invited_by`. Recovering from
   a flood of invitations takes minutes to test, so run slow/flood.py by hand.
 - Opening data from the release before there was a chief or retractions, with titles that would now
-  be refused.
+  be refused, and restoring a retraction that the release before restorations stored.
 - Crashes, retries, simultaneous decisions, a crowd of reads and a study of the largest size.
