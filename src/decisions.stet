@@ -263,7 +263,6 @@ proof fn apart_unless_contradicted(saved: State, study: Text) {
   } by {
     evidence.has_each_from_a_source(it.after)
     state.settled_by(saved, study, it.after.judgments)
-    contradictions.none_contradicted(it.after.judgments)
   }
 }
 
