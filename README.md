@@ -159,7 +159,7 @@ code or was over 1 MiB. An error is `{"error": CODE, "message": …}`.
   member, the time and the revision, and is never removed or rewritten.
 - Each decision raises its study's revision, which never goes back.
 - A new title or reason has something besides spaces and invisible characters, and no control
-  character.
+  character. What's proved is that none skips that check. The check itself is only tested.
 
 **Checked by the compiler:** no route can appoint a chief. Only the code that runs at the start can.
 
@@ -168,44 +168,47 @@ code or was over 1 MiB. An error is `{"error": CODE, "message": …}`.
 - A study's dies, counts and chains come from just its accepted batches' judgments, less those left
   out or retracted. Its contradictions come from those and the pending ones.
 - Two coins are listed under one die if, and only if, a chain of "same" judgments on that side
-  connects them. Given the first rule above, no listed die has two coins that an accepted judgment
-  calls different.
+  connects them. Since no change can save a contradiction, no listed die has two coins that an accepted
+  judgment calls different.
 - Each "different" judgment whose coins are connected is shown once, and no other. Its chain is a
   real one, with no shorter one possible. Each judgment is quoted as it's stored, with its batch and
   index.
-- Each suspect is a "same" judgment among those weighed, and without it alone there would be exactly
-  `clears` fewer contradictions. The list has the 20 that clear the most, or all that clear any if
-  there are fewer. It's in order of `clears`, then of batches' ids, then of indexes.
-- Two coins are in one chain of production just where "same" judgments, on either side, link them.
-  Each pairing has just the coins that share both of its dies, and a die is named after its first
-  coin. The counts of coins, dies, pairings and chains are exact, and so are each chain's die counts
-  and the counts of unjudged fronts and backs.
-- While a study is unchanged, the pages of its dies, chains and contradictions skip and repeat
-  nothing, and give its revision.
+- Each suspect is a "same" judgment, and without it alone there would be exactly `clears` fewer
+  contradictions. The list has the 20 that clear the most, or all that clear any if there are fewer.
+  The highest come first, and ties go by batch id and then by index.
+- Two coins are in one chain of production if, and only if, "same" judgments on either side link them.
+  Each pairing has just the coins that share both of its dies, and a die is named after its first coin.
+- The counts of coins, dies, pairings, chains and unjudged sides are exact, and so are each chain's
+  die counts.
+- If no decision or upload comes between them, the pages of a study's dies, chains and contradictions
+  skip and repeat nothing.
 - A batch that's pending can be accepted, unless the request is stale, leaves out an index that isn't
   in the batch, has a bad `retract` or `reason`, or leaves a contradiction. That adds just its
   judgments, less those left out, and takes away just those that it retracts.
 - From 1 to 1,000 of a study's accepted judgments can be retracted, unless the request is stale or
   has a bad reason. That takes away just those, so a group splits only where the others no longer
   connect it, and none are joined.
-- Either way, each judgment that's named is recorded with the request's reason, and no other is. A
-  decision that's refused changes nothing.
+- A retraction, alone or with an acceptance, is recorded with the request's reason on each judgment
+  that it names, and on no other.
 - From 1 to 1,000 of a study's retracted judgments can be restored, unless the request is stale, one's
   batch is withdrawn, or they'd bring a contradiction. Just those are accepted again, each under its
-  own batch and index and with one new record. A restoration that's refused changes nothing.
+  own batch and index and with one new record.
 - A batch that isn't withdrawn can be, unless the request is stale. That takes away just its
   judgments, so a group splits only where the others no longer connect it, and none are joined.
 - A decision and its preview each give the counts before and after, just the chains that differ,
   and just the coins that come in and go out, each once and in order. Or else they give the
   contradictions that the acceptance or the restoration would bring.
-- An acceptance or a withdrawal that goes through marks its batch so. No decision changes any other
-  batch's status, signatures or `left_out`, and each adds one to the revision. Previews and decisions
-  give the study's revision as they leave it, and `uploads` is the number of its batches.
+- A decision that's refused changes nothing. One that goes through adds one to the revision.
+- Accepting or withdrawing a batch sets its status. No decision changes any other batch's status,
+  signatures or `left_out`.
+- A decision that goes through gives the study's new revision. Previews, counts and the pages above
+  give its current one. `uploads` is the number of batches that it has ever had.
 
 **Where the proofs stop.** They cover calls that return, and not a panic or a request that runs out
-of time or memory. They take the store's word for its tables, and sign-in's for who the caller is.
-Those about answers are about the function that each route calls, such as `die_list` or
-`accept_batch`.
+of time or memory. They trust the store to keep what's saved, sign-in for who the caller is and their
+role, and the machine's clock for the time. They know a coin only by its name, so a misspelt name can
+hide a contradiction. The proofs about answers cover the function that each route calls, such as
+`die_list` or `accept_batch`, and not the route itself.
 
 **Only tested,** mostly against a slow model or through the running server:
 
