@@ -2,13 +2,7 @@
 
 ## Open questions
 
-- Should a judgment be restorable if it contradicts what has been accepted since? Say that A=B is
-  retracted, and A≠B is then accepted. The ticket on restoring lists no refusal for that, but putting
-  A=B back would break rule 1. So it's refused as an acceptance is: 409 `contradictions`, and its
-  preview shows them with 200. The curator has to retract or withdraw the other side first.
-- Should restoring take a `reason`? That ticket gives its body as `{restore, revision?}`, and also says
-  that an unused reason is still checked and not kept. We read that as being about acceptances, so a
-  `reason` sent with `restore` gets 400, like any unknown field.
+None.
 
 ## Rules that must always hold
 
@@ -68,7 +62,7 @@
 - `retract` and `restore` have at most 1,000 entries. A judgment that's listed twice counts twice
   toward that, and is retracted or restored once.
 - A `reason` follows the rules for a new title. With an acceptance that retracts nothing, it's checked
-  and then not kept.
+  and then not kept. `restore` takes none, so there it gets 400, like any unknown field.
 - A decision that's wrong in several ways gets the first of: 404, `not_pending`, 400 for `leave_out`,
   for `retract` or `restore` and for `reason`, `study_changed`, `not_accepted` or `not_restorable`, and
   `contradictions`. A body of the wrong shape gets 400 before any of those. `not_accepted` and
@@ -83,6 +77,7 @@
   invitee or their inviter is shut out. Until it's used, its giver can invite that name again or shut
   it out, even if it's for an equal. Anyone else needs a higher role than the invitee's.
 - A code whose giver is shut out gets 403 `bad_code`, or 400 if its password would be refused anyway.
+- A void invitation may use up its name, and members' names may look alike.
 - A head curator can invite another, and can shut out a curator. Shutting out is final, and the
   member's batches stay. So do the members whom they invited, if those have joined.
 - The head curator whom the settings added most recently can shut out any other member, and nobody
