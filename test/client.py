@@ -20,21 +20,34 @@ def start(**settings):
     return started
 
 
-def call(path, body=None, status=200):
+def restart(server, **settings):
+    server.kill()
+    server.wait()
+    return start(**settings)
+
+
+def send(path, body=None, key=None):
+    """Returns the reply's status and bytes."""
     headers = {"content-type": "application/json"}
     if token:
         headers["authorization"] = f"Bearer {token}"
+    if key:
+        headers["idempotency-key"] = key
     data = None if body is None else json.dumps(body).encode()
-    began = time.monotonic()
     try:
         reply = urllib.request.urlopen(urllib.request.Request(os.environ["URL"] + path, data, headers))
     except urllib.error.HTTPError as refusal:
         reply = refusal
     with reply:
-        text = reply.read()
+        return reply.status, reply.read()
+
+
+def call(path, body=None, status=200, key=None):
+    began = time.monotonic()
+    got, text = send(path, body, key)
     route = "/".join(part for part in path.split("/") if len(part) != 32)
     print(f"{time.monotonic() - began:5.2f} s {len(text):>10} bytes  {route}")
-    assert reply.status == status, (path, reply.status, text[:300])
+    assert got == status, (path, got, text[:300])
     return json.loads(text)
 
 
@@ -60,6 +73,24 @@ def upload(study, judgments):
     parts = [judgments[at : at + BATCH] for at in range(0, len(judgments), BATCH)]
     replies = [call(f"{study}/batches", {"title": "Tray", "judgments": it}, 201) for it in parts]
     return [f"{study}/batches/{reply['id']}" for reply in replies]
+
+
+def accepted_study(judgments):
+    """Returns the path of a new study, and of each of its batches."""
+    study = open_study()
+    batches = upload(study, judgments)
+    for batch in batches:
+        call(f"{batch}/accept", {})
+    return study, batches
+
+
+def pairs(count):
+    """No other judgments name as many coins, so these take the most memory to decide on."""
+    return [judgment(2 * n, 2 * n + 1, "different") for n in range(count)]
+
+
+def short_line(count):
+    return [{"a": f"c{n}", "b": f"c{n + 1}", "side": "front", "verdict": "same"} for n in range(count)]
 
 
 def named(batch, indexes):
