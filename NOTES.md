@@ -27,6 +27,8 @@ None.
     once the judgment is restored.
 15. A decision restores exactly the judgments that it names, or, if it's refused, changes nothing.
 16. Who restored a judgment, and when, is recorded truly, and is never lost or rewritten.
+17. With 1 GB or more, no use of keys stops a curator from reading, previewing and deciding on a study
+    that the service already holds.
 
 ## Other rules
 
@@ -72,6 +74,8 @@ None.
 - An upload doesn't change the revision, so it never makes a curator's preview stale.
 - From one to four reads of studies run at once, as memory allows, and members take turns. A read
   that has waited for 20 s gets 429 `busy`. Uploads and decisions don't wait in that queue.
+- A member may use any number of `Idempotency-Key`s. Another request under one that's in use gets 409
+  `key_reused`.
 - Every member can read every study. A curator may accept their own batch.
 - An invitation's code works once, for seven days. It's void once the name is invited again, or the
   invitee or their inviter is shut out. Until it's used, its giver can invite that name again or shut

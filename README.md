@@ -12,8 +12,8 @@ judgments.
     CURATOR_NAME=clara CURATOR_PASSWORD='a long password' tmp/main
 
 That adds a head curator, listens on `HOST` (127.0.0.1) and `PORT` (8080), and keeps its data in
-the folder `DATA` (data). For a study of the largest size, give it 1 GB of memory or more. In another
-shell:
+the folder `DATA` (data). For a study of the largest size, give it 1 GB of memory or more. It opens an
+earlier release's data, but that release then refuses it, so take a backup first. In another shell:
 
     call() { curl -s "127.0.0.1:8080$1" -H "Authorization: Bearer $TOKEN" ${2:+--json "$2"}; echo; }
     field() { sed "s/.*\"$1\":\"\([^\"]*\)\".*/\1/"; }
@@ -87,13 +87,17 @@ other member, and nobody can shut out the chief. So whoever runs the server can 
 To keep the thief from loading the server meanwhile, use a `HOST` and `PORT` that they can't reach.
 If you get 507, they've filled its memory or its disk, so raise `STET_MEMORY` or make room.
 
-Data from an earlier release gets its chief at the first start, and that release then refuses it.
+Data from an earlier release gets its chief at the first start.
 
 ## API
 
-Bodies are JSON. Members send `Authorization: Bearer TOKEN`. A write that repeats an
-`Idempotency-Key` isn't done again. It gets the first reply, or 409 `already_done` if that had a
-code or was over 1 MiB. An error is `{"error": CODE, "message": …}`.
+Bodies are JSON. Members send `Authorization: Bearer TOKEN`. An error is
+`{"error": CODE, "message": …}`.
+
+A write that repeats an `Idempotency-Key` isn't done again. It gets the first reply, or 409
+`already_done` if that had a code or was over 1 MiB. A write that was refused saved nothing, so it
+does run again, and so does a login. A key lasts for 24 hours, even through a restart, and after that
+a repeat is a new request. The replies are kept on disk, so leave room there for a day's worth.
 
 | Request | Who | Body, and what it does |
 |-|-|-|
@@ -221,5 +225,8 @@ hide a contradiction. The proofs about answers cover the function that each rout
 - Accounts, including who becomes the chief, who can shut out whom, and `invited_by`. Recovering from
   a flood of invitations takes minutes to test, so run slow/flood.py by hand.
 - Opening data from the release before there was a chief or retractions, with titles that would now
-  be refused, and restoring a retraction that the release before restorations stored.
+  be refused, restoring a retraction that the release before restorations stored, and moving an
+  earlier release's restorations to the disk.
+- That keys take no memory, and that a repeat gets its first reply. slow/growing.py and
+  slow/many_keys.py take minutes, so run those by hand.
 - Crashes, retries, simultaneous decisions, a crowd of reads and a study of the largest size.

@@ -8,6 +8,7 @@ import server/config
 import server/http
 import server/members
 import server/saved_state
+import server/saved_state_disk
 import server/slots
 import ./accounts
 import ./batches
@@ -16,6 +17,9 @@ import ./decisions
 import ./findings
 import ./state { database, Role }
 import ./studies
+
+// Keys are kept on disk, so a curator needn't be refused for having used many.
+const store_options = saved_state.Options { max_idempotency_keys_per_caller: system.no_limit }
 
 fn add_routes(edit router: http.Router<Text>) {
   accounts.add_routes(edit router)
@@ -43,7 +47,8 @@ fn main() {
 
   // Check the settings first, since opening the data may upgrade it, and that can't be undone.
   http_config.validate(host)
-  with saved_state.Store = database.open(), slots.Slots = slots.SlotTable.new() {
+  with slots.Slots = slots.SlotTable.new(),
+      saved_state.Store = saved_state_disk.open(database, store_options) {
     chief.appoint_from_settings()
     cores.each(config.core_count(port), _ => {
       http.serve(

@@ -3,6 +3,7 @@ import tasks
 import server/access_test { Customer }
 import server/request_search
 import server/scenarios { Reply, TestClient, anonymous, as_user, kill, start }
+import server/scenarios_disk
 import ./cabinet {
   add_accepted, add_member, id_of, invite, join, log_in, open_study, restart_with, restoring,
   retracting, server_settings, try_log_in, try_upload, upload,
@@ -975,9 +976,9 @@ fn member_path(curator: TestClient, name: Str) -> Text {
 // Returns the number of rows that this edits or removes.
 fn rows_to_shut_out(curator: TestClient, name: Str) -> Int {
   path = member_path(curator, name)
-  before = scenarios.stored_rows()
+  before = scenarios_disk.disk_store_rows()
   expect curator.delete(path).status() == 204
-  after = scenarios.stored_rows()
+  after = scenarios_disk.disk_store_rows()
   before.count(row => not after.has(row))
 }
 

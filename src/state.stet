@@ -97,7 +97,9 @@ pub type State {
   pub retractions: store.Table<JudgmentKey, Retraction> = store.Table(),
 
   // A retraction moves here when it's undone, so the table above has just those in force.
-  pub restorations: store.Table<RestorationKey, Restoration> = store.Table(),
+  // This one grows without end, so it's on disk. Having a table there also keeps the replies to
+  // idempotency keys there, which would otherwise fill the memory.
+  pub restorations: store.Table<RestorationKey, Restoration, store.OnDisk> = store.Table(),
 
   // For each invited member's id, that of the curator who gave them their latest code.
   pub inviters: store.Table<Text, Text> = store.Table(),

@@ -20,7 +20,7 @@ fn max_reads(memory_limit: Int?) -> Int {
 
 // Runs `f` on the tables once it's the caller's turn. Members take turns, so one who sends many
 // requests doesn't keep the others waiting behind them all.
-pub fn read<T: Copy + Owned>(request: Request, f: pure fn(State) -> T fails error.Error) -> T {
+pub fn read<T: Copy + Owned>(request: Request, f: fn(State) -> T fails error.Error) -> T {
   count = max_reads(runtime.read(:memory_limit))
   slots.run_when_free("reads", () => count, max_wait, () => database.read(request, f))
     else fail error.new(429, "Too many reads are waiting. Try again.", code: "busy")

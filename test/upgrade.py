@@ -7,6 +7,9 @@ otto and then clara. She invited hans as a head curator, who joined, and she ope
 
 In before-restoring, clara accepted A=B and B=C, and retracted the second with the reason "Worn". Its
 batch.json is how that release showed the batch.
+
+before-disk is from when all of the tables were in memory. It has a batch.json too, for A=B and B=C
+after both were twice retracted and restored.
 """
 import http.client
 import json
@@ -111,3 +114,10 @@ with server("recovered", "hans"):
 
 with server("retracted", "clara", "before-restoring"):
     old_retraction_is_restored(log_in("clara"), json.loads(Path("retracted/batch.json").read_text()))
+
+# The first start moves the history to the disk, and the second finds it there.
+for _ in range(2):
+    with server("moved", "clara", "before-disk"):
+        token, shown_before = log_in("clara"), json.loads(Path("moved/batch.json").read_text())
+        [study] = call(token, "GET", "/studies")["studies"]
+        assert call(token, "GET", f"/studies/{study['id']}/batches/{shown_before['batch']['id']}") == shown_before
