@@ -1,5 +1,5 @@
-import server/scenarios
-import ./cabinet { refusal, restoring, retracting, upload, with_study }
+import server/scenarios { anonymous }
+import ./cabinet { add_member, id_of, refusal, restoring, retracting, upload, with_study }
 
 test "an option in a decision's URL is refused, and nothing is saved" with scenarios {
   with_study((clara, study) => {
@@ -25,5 +25,59 @@ test "an option in a decision's URL is refused, and nothing is saved" with scena
     expect clara.post("{study}/retract", retraction).status() == 200
     expect refusal(clara.post("{study}/restore?revision=2", restoration)) == refused
     expect clara.get(study).int_at("revision") == 2
+  })
+}
+
+type ShortText = Text where it.size <= 20
+type Parameter = from | revision | other(ShortText)
+type Parameters = List<Parameter> where 1 <= it.size <= 3
+
+fn name_of(parameter: Parameter) -> Text {
+  match parameter {
+    :from => "from"
+    :revision => "revision"
+    :other(name) => name
+  }
+}
+
+// This asks the server for its routes, so it also covers a kind of decision that's added later.
+fn decision_paths(study: Str, batch: Str) -> List<Text> {
+  scenarios.served_routes()
+    .filter(((method, path)) => method != "GET" and path.starts_with("/studies/:study/"))
+    .filter(((_, path)) => path != "/studies/:study/batches")
+    .map(((_, path)) => path.replace(":study", id_of(study)).replace(":batch", id_of(batch)))
+}
+
+test "no decision takes a parameter, and a preview takes only `from`" (parameters: Parameters)
+    with scenarios {
+  set_time_limit(5m)
+  with_study((clara, study) => {
+    paths = decision_paths(study, upload(clara, study, "A=B"))
+    expect paths.size >= 8
+    names = parameters.map(it => name_of(it))
+    query = names.map(name => "{name.percent_encode()}=0").join("&")
+    for path in paths {
+      unknown =
+        names.first_where(name => name != "from" or not path.ends_with("/preview")) else continue
+      expect refusal(clara.post("{path}?{query}", "\{}")) == "400 bad_request {unknown}"
+    }
+
+    expect clara.get(study).int_at("revision") == 0
+  })
+}
+
+test "a parameter is refused after the caller is checked, and before anything is looked up"
+    with scenarios {
+  with_study((clara, study) => {
+    rita = add_member(clara, "rita")
+    for path in decision_paths(study, "/missing") + decision_paths("/missing", "/missing") {
+      expect anonymous().post("{path}?x", "\{}").status() == 401
+      expect rita.post("{path}?x", "\{}").status()
+        == if path.ends_with("/preview") { 400 } else { 403 }
+      expect refusal(clara.post("{path}?x", "\{}")) == "400 bad_request x"
+      for nothing in ["?", "?&"] {
+        expect clara.post("{path}{nothing}", "\{}").body == clara.post(path, "\{}").body
+      }
+    }
   })
 }
