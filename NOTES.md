@@ -29,6 +29,7 @@ None.
 16. Who restored a judgment, and when, is recorded truly, and is never lost or rewritten.
 17. With 1 GB or more, no use of keys stops a curator from reading, previewing and deciding on a study
     that the service already holds.
+18. A decision never goes through while ignoring a parameter in its URL.
 
 ## Other rules
 
@@ -67,8 +68,9 @@ None.
   and then not kept. `restore` takes none, so there it gets 400, like any unknown field.
 - A decision that's wrong in several ways gets the first of: 404, `not_pending`, 400 for `leave_out`,
   for `retract` or `restore` and for `reason`, `study_changed`, `not_accepted` or `not_restorable`, and
-  `contradictions`. A body of the wrong shape gets 400 before any of those. `not_accepted` and
-  `not_restorable` name the first such judgment in the list.
+  `contradictions`. A parameter in the URL, and then a body of the wrong shape, get 400 before any of
+  those. `not_accepted` and `not_restorable` name the first such judgment in the list, and `field` the
+  first such parameter.
 - The suspects are the 20 "same" judgments that clear the most, and none that clears nothing. Ties go
   to the batch that was uploaded first, and then to the lower index.
 - An upload doesn't change the revision, so it never makes a curator's preview stale.

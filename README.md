@@ -139,6 +139,8 @@ a repeat is a new request. The replies are kept on disk, so leave room there for
 - **Restoring a judgment moves that record** to the end of its `earlier_retractions`, where it gains
   `restored`, as `{by, at, revision}`. The list is absent when it's empty. It isn't paged, and
   `GET BATCH` gets 507 once a batch has over about 100,000 such entries with the longest reason.
+- **A decision's options go in its body.** It takes no query parameter, and a preview takes only
+  `from`. Any other gets 400, with its name in `field`, and nothing is saved.
 - **Send a preview's `revision` with the decision,** and it gets 409 `study_changed` if any other
   decision has come between.
 - **If a list has a `next`,** ask again with `?from=NEXT` for more. For the rest of a refused
@@ -217,6 +219,7 @@ hide a contradiction. The proofs about answers cover the function that each rout
 **Only tested,** mostly against a slow model or through the running server:
 
 - That each route passes its request, such as `from`, to that function, and sends the answer as JSON.
+- That a decision or a preview refuses any other parameter in its URL.
 - That an upload stores what was sent, the spelling of coins' names, and the limits on sizes.
 - That a preview's reply equals its decision's, and that its pages of contradictions keep one order.
 - The lists of studies and batches, with their pages, and reading a batch back with its retractions

@@ -10,6 +10,7 @@ import ./evidence { Evidence, Report, Source }
 import ./findings { is_revision, Offset }
 import ./judgments { Coin, Judgment, Side }
 import ./production { Changes }
+import ./queries { NoQuery, OnlyFrom }
 import ./restorations
 import ./retractions { Named, names }
 import ./state { Acceptance, Batch, BatchKey, database, Retraction, Signature, State }
@@ -211,6 +212,7 @@ fn preview_acceptance(
   request: Request,
   study: Str,
   batch: Str,
+  _query: OnlyFrom,
   offset: Offset,
   wanted: Accepting,
 ) -> Answer {
@@ -222,6 +224,7 @@ fn preview_withdrawal(
   request: Request,
   study: Str,
   batch: Str,
+  _query: OnlyFrom,
   wanted: Withdrawing,
 ) -> Answer {
   turns.read(request, saved => weigh_withdrawal(saved, (study, batch), wanted))
@@ -232,6 +235,7 @@ fn accept(
   request: Request,
   study: Str,
   batch: Str,
+  _query: NoQuery,
   wanted: Accepting,
 ) -> Response {
   key: BatchKey = (study, batch)
@@ -347,6 +351,7 @@ fn withdraw(
   request: Request,
   study: Str,
   batch: Str,
+  _query: NoQuery,
   wanted: Withdrawing,
 ) -> Response {
   key: BatchKey = (study, batch)
@@ -456,12 +461,19 @@ fn preview_retraction(
   _: SignedIn<Text>,
   request: Request,
   study: Str,
+  _query: OnlyFrom,
   wanted: Retracting,
 ) -> Answer {
   turns.read(request, saved => weigh_retraction(saved, study, wanted))
 }
 
-fn retract(curator: Staff<Text>, request: Request, study: Str, wanted: Retracting) -> Response {
+fn retract(
+  curator: Staff<Text>,
+  request: Request,
+  study: Str,
+  _query: NoQuery,
+  wanted: Retracting,
+) -> Response {
   database.write(request, curator, (saved, tx) => {
     http.json_of(200, retract_judgments(edit saved, study, wanted, state.signature(tx)))
   })
@@ -599,13 +611,20 @@ fn preview_restoration(
   _: SignedIn<Text>,
   request: Request,
   study: Str,
+  _query: OnlyFrom,
   offset: Offset,
   wanted: Restoring,
 ) -> Answer {
   turns.read(request, saved => weigh_restoration(saved, study, wanted, offset.from))
 }
 
-fn restore(curator: Staff<Text>, request: Request, study: Str, wanted: Restoring) -> Response {
+fn restore(
+  curator: Staff<Text>,
+  request: Request,
+  study: Str,
+  _query: NoQuery,
+  wanted: Restoring,
+) -> Response {
   database.write(request, curator, (saved, tx) => {
     respond(restore_judgments(edit saved, study, wanted, state.signature(tx)), "Restoring")
   })
