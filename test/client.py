@@ -97,6 +97,14 @@ def named(batch, indexes):
     return [{"batch": batch.split("/")[-1], "index": index} for index in indexes]
 
 
+def pages(batch):
+    page = call(batch)
+    yield page
+    while "next" in page:
+        page = call(f"{batch}?from={page['next']}")
+        yield page
+
+
 def decide(path, **body):
     preview, done = call(f"{path}/preview", body), call(path, body)
     assert preview["changes"] == done["changes"]
