@@ -30,6 +30,7 @@ None.
 17. With 1 GB or more, no use of keys stops a curator from reading, previewing and deciding on a study
     that the service already holds.
 18. A decision never goes through while ignoring a parameter in its URL.
+19. If no decision comes between them, a batch's pages give every earlier retraction exactly once.
 
 ## Other rules
 
@@ -56,7 +57,7 @@ None.
 - A die is named after its first coin, in byte order, so its name can change when its group does.
 - A contradiction is one "different" judgment. If chains tie for shortest, one of them is shown.
 - A page has 50 contradictions, or fewer once their chains reach 10,000 judgments. A chain is never cut.
-- A garbled `from` on the lists of studies and batches may give the first page.
+- A garbled `from` on the lists of studies and batches, or on `GET BATCH`, may give the first page.
 - To bring back a judgment that was withdrawn or left out, upload it again.
 - A retracted judgment can be restored, unless its batch is withdrawn. It's then accepted again under
   its own batch and index, and can be retracted and restored any number of times.

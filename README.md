@@ -137,8 +137,9 @@ a repeat is a new request. The replies are kept on disk, so leave room there for
 - **A batch has `retracted`,** the indexes of its retracted judgments. In `GET BATCH`, each of those
   has `retracted` too, as `{by, at, revision, reason?}`. Both stay when the batch is withdrawn.
 - **Restoring a judgment moves that record** to the end of its `earlier_retractions`, where it gains
-  `restored`, as `{by, at, revision}`. The list is absent when it's empty. It isn't paged, and
-  `GET BATCH` gets 507 once a batch has over about 100,000 such entries with the longest reason.
+  `restored`, as `{by, at, revision}`. One reply has at most 10,000 such entries, taken by index and
+  then by revision. If it has a `next`, `?from=NEXT` gives the same batch and judgments with the
+  following entries. A judgment's list may go on across pages, and is absent from one with none of it.
 - **A decision's options go in its body.** It takes no query parameter, and a preview takes only
   `from`. Any other gets 400, with its name in `field`, and nothing is saved.
 - **Send a preview's `revision` with the decision,** and it gets 409 `study_changed` if any other
@@ -223,7 +224,7 @@ hide a contradiction. The proofs about answers cover the function that each rout
 - That an upload stores what was sent, the spelling of coins' names, and the limits on sizes.
 - That a preview's reply equals its decision's, and that its pages of contradictions keep one order.
 - The lists of studies and batches, with their pages, and reading a batch back with its retractions
-  and restorations.
+  and the pages of its restorations.
 - Which refusal a bad request gets, and that batches' ids, which settle suspects' ties, go by upload.
 - Accounts, including who becomes the chief, who can shut out whom, and `invited_by`. Recovering from
   a flood of invitations takes minutes to test, so run slow/flood.py by hand.

@@ -1,6 +1,7 @@
 // Uploading batches of judgments, and reading them back.
 import error
 import json { Json }
+import system
 import server/http { Created, Reply, Request, Response, SignedIn }
 import server/members { Members }
 import server/verbs { Verbs }
@@ -15,6 +16,9 @@ const max_batch_size = 10_000
 // Each answer about a study is worked out from all of its judgments, so this bounds that work.
 const max_study_size = 100_000
 
+// The most earlier retractions in one reply.
+const history_page_size = 10_000
+
 pub fn add_routes(edit router: http.Router<Text>) {
   router.with(http.Options { max_body: 8 << 20, cpu: 2s }, group => {
     group.write("POST /studies/:study/batches", upload)
@@ -22,7 +26,7 @@ pub fn add_routes(edit router: http.Router<Text>) {
 
   router.read("GET /studies/:study/batches", list)
 
-  // This reply grows with each restoration.
+  // This reply may have a reason for each judgment, and a page of earlier ones.
   router.with(http.Options { cpu: 2s }, group => {
     group.read("GET /studies/:study/batches/:batch", show)
   })
@@ -155,9 +159,15 @@ data JudgmentView {
   earlier_retractions: List<RetractionView>?,
 }
 
-data BatchDetails is Json { batch: BatchView, judgments: List<JudgmentView> }
+data BatchDetails is Json { batch: BatchView, judgments: List<JudgmentView>, next: Text? }
 
-fn show(_: SignedIn<Text>, request: Request, study: Str, batch: Str) -> BatchDetails {
+fn show(
+  _: SignedIn<Text>,
+  request: Request,
+  study: Str,
+  batch: Str,
+  cursor: Cursor,
+) -> BatchDetails {
   key: BatchKey = (study, batch)
   (found, judged, retractions, restorations) = turns.read(request, saved => {
     rows = saved.retractions.all().under(key).to_list()
@@ -165,7 +175,11 @@ fn show(_: SignedIn<Text>, request: Request, study: Str, batch: Str) -> BatchDet
       saved.batch(key),
       saved.judgments_of(key),
       Map.of(rows, ((at, made)) => (Size(at.2), made)),
-      saved.restorations.all().under(key).to_list(),
+      saved.restorations.all()
+        .under(key)
+        .page(cursor.from, history_page_size, (at, made) => {
+          (at, made)
+        }, max_bytes: system.no_limit),
     )
   })
 
@@ -173,7 +187,7 @@ fn show(_: SignedIn<Text>, request: Request, study: Str, batch: Str) -> BatchDet
 
   // A judgment's restorations come in the order of their revisions.
   var earlier = Map<Int, List<RetractionView>>()
-  for ((_, _, index, revision), made) in take restorations {
+  for ((_, _, index, revision), made) in take restorations.items {
     earlier.get_or_insert(index, []).push(earlier_view(people, made, revision))
   }
 
@@ -185,5 +199,6 @@ fn show(_: SignedIn<Text>, request: Request, study: Str, batch: Str) -> BatchDet
       earlier_retractions = earlier.swap_remove(index)
       JudgmentView { index, a, b, side, verdict, retracted, earlier_retractions }
     }),
+    next: restorations.next,
   }
 }

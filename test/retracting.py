@@ -4,7 +4,7 @@ import sys
 import time
 
 sys.dont_write_bytecode = True
-from client import BATCH, STUDY, call, coin, decide, judgment, log_in, named, open_study, start, upload
+from client import BATCH, STUDY, call, coin, decide, judgment, log_in, named, open_study, pages, start, upload
 
 RETRACT, REASON = 1_000, "🪙" * 200
 
@@ -47,7 +47,10 @@ def long_history(rounds):
     for _ in range(rounds):
         call(f"{study}/retract", {"retract": listed, "reason": REASON})
         call(f"{study}/restore", {"restore": listed})
-    earlier = call(batch)["judgments"][RETRACT - 1]["earlier_retractions"]
+    for first in range(0, BATCH, RETRACT):
+        call(f"{study}/retract", {"retract": named(batch, range(first, first + RETRACT)), "reason": REASON})
+    lists = [page["judgments"][RETRACT - 1].get("earlier_retractions", []) for page in pages(batch)]
+    earlier = sum(lists, [])
     revisions = [(it["revision"], it["restored"]["revision"]) for it in earlier]
     assert revisions == [(2 * n + 2, 2 * n + 3) for n in range(rounds)]
 
