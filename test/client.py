@@ -26,11 +26,11 @@ def restart(server, **settings):
     return start(**settings)
 
 
-def send(path, body=None, key=None):
-    """Returns the reply's status and bytes."""
+def send(path, body=None, key=None, by=None):
+    """Returns the reply's status and bytes. `by` is the token of a member other than the curator."""
     headers = {"content-type": "application/json"}
     if token:
-        headers["authorization"] = f"Bearer {token}"
+        headers["authorization"] = f"Bearer {by or token}"
     if key:
         headers["idempotency-key"] = key
     data = None if body is None else json.dumps(body).encode()
@@ -54,6 +54,13 @@ def call(path, body=None, status=200, key=None):
 def log_in():
     global token
     token = call("/login", LOGIN)["token"]
+
+
+def add_researcher(name):
+    """Returns their token."""
+    code = call("/members", {"name": name, "role": "researcher"}, 201)["code"]
+    assert send("/join", {"code": code, "password": LOGIN["password"]})[0] == 204
+    return call("/login", {**LOGIN, "name": name})["token"]
 
 
 def coin(number):

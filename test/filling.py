@@ -1,0 +1,71 @@
+#!/usr/bin/env python3
+"""Has a researcher upload full batches to the built server with 1 GB, until it refuses one."""
+import json
+import sys
+
+sys.dont_write_bytecode = True
+from client import (
+    BATCH, STUDY, accepted_study, add_researcher, call, decide, log_in, named, open_study, pairs,
+    restart, send, start,
+)
+
+FULL = pairs(STUDY)
+TRAYS = [{"title": "Tray", "judgments": FULL[at : at + BATCH]} for at in range(0, STUDY, BATCH)]
+
+
+def fill(rita, is_withdrawn):
+    """Returns the study and the body of the upload that was refused."""
+    taken, listed = 0, []
+    while True:
+        if taken == 0 or (taken % len(TRAYS) == 0 and not is_withdrawn):
+            study, listed = open_study(), []
+        tray = TRAYS[taken % len(TRAYS)]
+        status, text = send(f"{study}/batches", tray, by=rita)
+        if status != 201:
+            break
+        taken += 1
+        listed.append(json.loads(text)["id"])
+        if is_withdrawn:
+            call(f"{study}/batches/{listed[-1]}/withdraw", {})
+
+    print(f"{taken} batches were taken")
+    assert status == 507 and taken >= 140, (status, taken, text)
+    assert batch_ids(study) == listed
+    return study, tray
+
+
+def batch_ids(study):
+    ids, page = [], {"next": ""}
+    while "next" in page:
+        page = call(f"{study}/batches?from={page['next']}")
+        ids += [it["id"] for it in page["batches"]]
+    return ids
+
+
+def still_works(study, batch, index):
+    assert call(study)["counts"]["coins"] == 2 * (STUDY - index)
+    assert len(decide(f"{study}/retract", retract=named(batch, [index]))["removed_coins"]) == 2
+
+
+for is_withdrawn in [False, True]:
+    data = f"data-{is_withdrawn}"
+    server = start(STET_MEMORY="1G", DATA=data)
+    try:
+        log_in()
+        first, batches = accepted_study(FULL)
+        rita = add_researcher("rita")
+        keyed = (f"{open_study()}/batches", TRAYS[0], "upload")
+        taken = send(*keyed)
+        last, refused = fill(rita, is_withdrawn)
+        assert taken[0] == 201 and send(*keyed) == taken
+        still_works(first, batches[0], 0)
+
+        server = restart(server, STET_MEMORY="1G", DATA=data)
+        still_works(first, batches[0], 1)
+        assert send(f"{last}/batches", refused, by=rita)[0] == 507
+
+        server = restart(server, STET_MEMORY="2G", DATA=data)
+        assert send(f"{last}/batches", refused, by=rita)[0] == 201
+    finally:
+        server.kill()
+        server.wait()
