@@ -1,0 +1,77 @@
+#!/usr/bin/env python3
+"""Fills the built server with uploads of drawn shapes, and then asks the most of it, with 1 GB.
+
+However the memory was filled, and whatever researchers send meanwhile, a curator can read, preview
+and decide on the largest study, and a repeat gets its first reply.
+"""
+import random
+import sys
+import threading
+from concurrent.futures import ThreadPoolExecutor
+
+sys.dont_write_bytecode = True
+from client import (
+    BATCH, STUDY, accepted_study, add_researcher, call, judgment, log_in, named, open_study, pairs,
+    restart, send, start,
+)
+
+SENDERS, READERS, LONGEST = 8, 4, "🪙" * 200
+
+
+def drawn_tray(draw):
+    size, length = draw.choice([1, 9, 130, 2_049, BATCH]), draw.choice([1, 17, 33, 49, 64])
+    judged = {"a": "a" * length, "b": "b" * length, "side": "back", "verdict": "same"}
+    return {"title": draw.choice(["T", LONGEST]), "judgments": [judged] * size}
+
+
+def upload_until_refused(rita, seed):
+    draw, study = random.Random(seed), open_study()
+    while True:
+        status, text = send(f"{study}/batches", drawn_tray(draw), by=rita)
+        if status == 409:
+            study = open_study()
+        elif status != 201:
+            assert status == 507, (status, text)
+            return
+
+
+def keep_sending(rita, path, body, status, done):
+    while not done.is_set():
+        got, text = send(path, body, by=rita)
+        assert got == status, (path, got, text[:300])
+
+
+def decide_in_a_crowd(rita, study, batch, turn):
+    done, listed = threading.Event(), named(batch, range(1_000))
+    upload = (f"{open_study()}/batches", {"title": "Tray", "judgments": pairs(BATCH)}, 507)
+    preview = (f"{study}/retract/preview", {"retract": named(batch, [BATCH - 1])}, 200)
+    with ThreadPoolExecutor(SENDERS + READERS) as pool:
+        crowd = [pool.submit(keep_sending, rita, *it, done) for it in [upload] * SENDERS + [preview] * READERS]
+        try:
+            for verb, rest in [("retract", {"reason": LONGEST}), ("restore", {})]:
+                path, body, key = f"{study}/{verb}", {verb: listed, **rest}, f"{verb}-{turn}"
+                assert call(study)["counts"] == call(f"{path}/preview", body)["changes"]["before"]
+                assert call(path, body, key=key) == call(path, body, key=key)
+        finally:
+            done.set()
+        for it in crowd:
+            it.result()
+
+
+server = start(STET_MEMORY="1G")
+try:
+    log_in()
+    full, batches = accepted_study(pairs(STUDY))
+    line, links = accepted_study([judgment(n, n + 1, side=["front", "back"][n % 2]) for n in range(STUDY)])
+    rita = add_researcher("rita")
+    with ThreadPoolExecutor(SENDERS) as pool:
+        list(pool.map(upload_until_refused, [rita] * SENDERS, range(SENDERS)))
+
+    decide_in_a_crowd(rita, full, batches[0], 1)
+    server = restart(server, STET_MEMORY="1G")
+    decide_in_a_crowd(rita, full, batches[0], 2)
+
+    # No decision has a larger reply.
+    assert call(f"{line}/retract", {"retract": named(links[0], [1])})["changes"]["after"]["chains"] == 2
+finally:
+    server.kill()
