@@ -27,8 +27,8 @@ None.
     once the judgment is restored.
 15. A decision restores exactly the judgments that it names, or, if it's refused, changes nothing.
 16. Who restored a judgment, and when, is recorded truly, and is never lost or rewritten.
-17. With 1 GB or more, no use of keys stops a curator from reading, previewing and deciding on a study
-    that the service already holds.
+17. With 1 GB or more, no run of uploads and no use of keys stops a curator from reading, previewing
+    and deciding on a study that the service already holds.
 18. A decision never goes through while ignoring a parameter in its URL.
 19. If no decision comes between them, a batch's pages give every earlier retraction exactly once.
 
@@ -46,6 +46,9 @@ None.
 - Researchers are invited colleagues, and have no quota.
 - A batch has 1 to 10,000 judgments. A study holds 100,000 in batches that aren't withdrawn,
   retracted or not, and then refuses uploads with 409 `study_full`.
+- All the batches together may take 5/16 of the memory limit. One counts as 2 kB, and about 100 to 200
+  bytes for each judgment, by its coins' names. Each retraction in force counts as 1 kB. An upload that
+  wouldn't fit gets 507 `memory_full`, unless it has any other fault. No decision is refused for that.
 - A new title has 1 to 200 characters. It's refused if it has a control character, or only spaces and
   the invisible characters that coins' names drop. Any other is kept exactly as sent. Titles that are
   already stored stay as they are.

@@ -70,6 +70,15 @@ judgments contradict it, as Tray 3 does here:
     call $STUDY/restore "$UNDO"    # revision 6, and 2 front dies become 1
     call $STUDY/batches/$EARLIER   # its earlier retraction, and who restored it
 
+## If an upload gets 507
+
+With `memory_full`, uploads have taken their share of the memory, and the rest is kept for reads and
+decisions, which go on working. Nothing of that batch was stored. About 16 full studies fit in 1 GB,
+each with 100,000 judgments and the longest names, and as many again in each further GB. Withdrawing
+makes no room, since a withdrawn batch is kept. So start the server again with more memory, as with
+`STET_MEMORY=2G`, and send the batch again. Without that setting, the limit is the container's or the
+machine's. With any other code, check the disk too.
+
 ## If a head curator's password is stolen
 
 The head curator whom the settings added most recently is the *chief*. The chief can shut out any
@@ -231,6 +240,7 @@ hide a contradiction. The proofs about answers cover the function that each rout
 - Opening data from the release before there was a chief or retractions, with titles that would now
   be refused, restoring a retraction that the release before restorations stored, and moving an
   earlier release's restorations to the disk.
+- That uploads are refused while reads and decisions still have room.
 - That keys take no memory, and that a repeat gets its first reply. slow/growing.py and
   slow/many_keys.py take minutes, so run those by hand.
 - Crashes, retries, simultaneous decisions, a crowd of reads and a study of the largest size.

@@ -1,11 +1,13 @@
 // Uploading batches of judgments, and reading them back.
 import error
 import json { Json }
+import runtime
 import system
 import server/http { Created, Reply, Request, Response, SignedIn }
 import server/members { Members }
 import server/verbs { Verbs }
 import ./judgments { Coin, Judgment, Side, Verdict }
+import ./room
 import ./state {
   Batch, BatchKey, database, NewTitle, Restoration, Retraction, Signature, State, Status,
 }
@@ -41,8 +43,10 @@ data Uploaded is Json { id: Text }
 fn upload(caller: SignedIn<Text>, request: Request, study: Str, new: NewBatch) -> Response {
   tidied =
     request.compute(() => List.filled_by(new.judgments.size, at => tidy(new.judgments[at], at)))
+  memory_limit = runtime.read(:memory_limit)
   database.write(request, caller, (saved, tx) => {
     check_room(saved, study, tidied.size, max_study_size)
+    room.check_memory(saved, tidied, memory_limit)
     id = tx.new_id()
     batch = Batch { title: new.title, size: tidied.size, uploaded: state.signature(tx) }
     saved.batches.insert((study, id), batch)

@@ -8,6 +8,7 @@ import ./connection
 import ./contradictions { is_contradicted }
 import ./evidence { Evidence, Source }
 import ./judgments { Judgment }
+import ./room
 
 // A head curator comes from the settings or is invited by another, and can shut out a curator.
 pub table Role | rank: Int {
@@ -91,7 +92,7 @@ pub type State {
   pub batches: store.Table<BatchKey, Batch> = store.Table(),
 
   // These are apart from their batch, so that a decision on it doesn't write them again.
-  pub judgments: store.Table<BatchKey, List<Judgment>> = store.Table(),
+  pub judgments: store.Table<BatchKey, List<Judgment>, store.InMemory, room.Sizes> = store.Table(),
 
   // These are apart too, so that working through a study doesn't read all of their reasons.
   pub retractions: store.Table<JudgmentKey, Retraction> = store.Table(),
