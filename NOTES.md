@@ -80,6 +80,9 @@ None.
 - An upload doesn't change the revision, so it never makes a curator's preview stale.
 - From one to four reads of studies run at once, as memory allows, and members take turns. A read
   that has waited for 20 s gets 429 `busy`. Uploads and decisions don't wait in that queue.
+- Once what's stored leaves too little memory for those reads and a decision together, which with 1 GB
+  is from about nine full studies, a decision also waits for a running read, and a read for a decision.
+  Either gets 429 `busy` after 20 s.
 - A member may use any number of `Idempotency-Key`s. Another request under one that's in use gets 409
   `key_reused`.
 - Every member can read every study. A curator may accept their own batch.

@@ -239,9 +239,9 @@ fn accept(
   wanted: Accepting,
 ) -> Response {
   key: BatchKey = (study, batch)
-  database.write(request, curator, (saved, tx) => {
+  turns.decide(() => database.write(request, curator, (saved, tx) => {
     respond(accept_batch(edit saved, key, wanted, state.signature(tx)), "Accepting")
-  })
+  }))
 }
 
 // Whether no other batch or study was changed, and the study went on to `revision`.
@@ -355,9 +355,9 @@ fn withdraw(
   wanted: Withdrawing,
 ) -> Response {
   key: BatchKey = (study, batch)
-  database.write(request, curator, (saved, tx) => {
+  turns.decide(() => database.write(request, curator, (saved, tx) => {
     http.json_of(200, withdraw_batch(edit saved, key, wanted, state.signature(tx)))
-  })
+  }))
 }
 
 fn withdraw_batch(
@@ -474,9 +474,9 @@ fn retract(
   _query: NoQuery,
   wanted: Retracting,
 ) -> Response {
-  database.write(request, curator, (saved, tx) => {
+  turns.decide(() => database.write(request, curator, (saved, tx) => {
     http.json_of(200, retract_judgments(edit saved, study, wanted, state.signature(tx)))
-  })
+  }))
 }
 
 fn retract_judgments(
@@ -625,9 +625,9 @@ fn restore(
   _query: NoQuery,
   wanted: Restoring,
 ) -> Response {
-  database.write(request, curator, (saved, tx) => {
+  turns.decide(() => database.write(request, curator, (saved, tx) => {
     respond(restore_judgments(edit saved, study, wanted, state.signature(tx)), "Restoring")
-  })
+  }))
 }
 
 // Restores some judgments, unless the answer has contradictions.

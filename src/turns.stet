@@ -1,7 +1,8 @@
-// Limits how many reads run at once, so that they always leave the memory for a decision.
+// Limits how many reads and decisions run at once, so that each has the memory that it needs.
 import error
 import runtime
-import server/http { Request }
+import system
+import server/http { Request, Response }
 import server/slots
 import ./state { database, State }
 
@@ -18,12 +19,38 @@ fn max_reads(memory_limit: Int?) -> Int {
   (bytes / 2 / bytes_per_request - 1).clamp(1, 4)
 }
 
+// The server stops large requests at 75% of its memory. While what it holds leaves room below that
+// for all the reads and a decision, this needn't limit them, since the store runs one change at a
+// time.
+fn max_running(memory_limit: Int?, held: Int?) -> Int {
+  (some(limit), some(bytes)) = (memory_limit, held) else return system.no_limit
+  fitting = (limit / 10 * 7 - bytes) / bytes_per_request
+  if fitting > max_reads(limit) { system.no_limit } else { max(fitting, 1) }
+}
+
+fn when_there_is_room<T>(f: fn() -> T fails error.Error) -> T {
+  slots.run_when_free(
+    "memory",
+    () => max_running(runtime.read(:memory_limit), runtime.read(:memory_long_lived)),
+    max_wait,
+    f,
+  ) else fail error.new(429, "Too many requests are waiting. Try again.", code: "busy")
+}
+
+// Runs a decision's write. If memory is short, it waits for a read that's running, but not for
+// those that are in the queue.
+pub fn decide(write: fn() -> Response fails error.Error) -> Response { when_there_is_room(write) }
+
 // Runs `f` on the tables once it's the caller's turn. Members take turns, so one who sends many
 // requests doesn't keep the others waiting behind them all.
 pub fn read<T: Copy + Owned>(request: Request, f: fn(State) -> T fails error.Error) -> T {
   count = max_reads(runtime.read(:memory_limit))
-  slots.run_when_free("reads", () => count, max_wait, () => database.read(request, f))
-    else fail error.new(429, "Too many reads are waiting. Try again.", code: "busy")
+  slots.run_when_free(
+    "reads",
+    () => count,
+    max_wait,
+    () => when_there_is_room(() => database.read(request, f)),
+  ) else fail error.new(429, "Too many reads are waiting. Try again.", code: "busy")
 }
 
 // This takes no turn, so that a crowd of reads can't keep a curator from finding whom to shut out.
