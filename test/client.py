@@ -33,7 +33,7 @@ def send(path, body=None, key=None, by=None):
         headers["authorization"] = f"Bearer {by or token}"
     if key:
         headers["idempotency-key"] = key
-    data = None if body is None else json.dumps(body).encode()
+    data = body if body is None or isinstance(body, bytes) else json.dumps(body).encode()
     try:
         reply = urllib.request.urlopen(urllib.request.Request(os.environ["URL"] + path, data, headers))
     except urllib.error.HTTPError as refusal:

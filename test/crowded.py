@@ -4,6 +4,7 @@
 However the memory was filled, and whatever researchers send meanwhile, a curator can read, preview
 and decide on the largest study, and a repeat gets its first reply.
 """
+import json
 import random
 import sys
 import threading
@@ -15,7 +16,7 @@ from client import (
     restart, send, start,
 )
 
-SENDERS, READERS, LONGEST = 8, 4, "🪙" * 200
+SENDERS, UPLOADERS, READERS, LONGEST = 8, 48, 4, "🪙" * 200
 
 
 def drawn_tray(draw):
@@ -43,10 +44,11 @@ def keep_sending(rita, path, body, status, done):
 
 def decide_in_a_crowd(rita, study, batch, turn):
     done, listed = threading.Event(), named(batch, range(1_000))
-    upload = (f"{open_study()}/batches", {"title": "Tray", "judgments": pairs(BATCH)}, 507)
+    largest = json.dumps({"title": "Tray", "judgments": pairs(BATCH)}).encode().ljust(8 << 20)
+    upload = (f"{open_study()}/batches", largest, 507)
     preview = (f"{study}/retract/preview", {"retract": named(batch, [BATCH - 1])}, 200)
-    with ThreadPoolExecutor(SENDERS + READERS) as pool:
-        crowd = [pool.submit(keep_sending, rita, *it, done) for it in [upload] * SENDERS + [preview] * READERS]
+    with ThreadPoolExecutor(UPLOADERS + READERS) as pool:
+        crowd = [pool.submit(keep_sending, rita, *it, done) for it in [upload] * UPLOADERS + [preview] * READERS]
         try:
             for verb, rest in [("retract", {"reason": LONGEST}), ("restore", {})]:
                 path, body, key = f"{study}/{verb}", {verb: listed, **rest}, f"{verb}-{turn}"
