@@ -80,6 +80,8 @@ None.
 - An upload doesn't change the revision, so it never makes a curator's preview stale.
 - From one to four reads of studies run at once, as memory allows, and members take turns. A read
   that has waited for 20 s gets 429 `busy`. Uploads and decisions don't wait in that queue.
+- Uploads of 16 MiB in all run at once, of which 8 MiB may be one member's. One with no
+  `Content-Length` counts as 8 MiB. The others wait, and get 429 `busy` after 20 s.
 - Once what's stored leaves too little memory for those reads and a decision together, which with 1 GB
   is from about nine full studies, a decision also waits for a running read, and a read for a decision.
   Either gets 429 `busy` after 20 s.

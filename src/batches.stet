@@ -21,8 +21,10 @@ const max_study_size = 100_000
 // The most earlier retractions in one reply.
 const history_page_size = 10_000
 
+const max_upload_bytes = 8 << 20
+
 pub fn add_routes(edit router: http.Router<Text>) {
-  router.with(http.Options { max_body: 8 << 20, cpu: 2s }, group => {
+  router.with(http.Options { max_body: max_upload_bytes, cpu: 2s }, group => {
     group.write("POST /studies/:study/batches", upload)
   })
 
@@ -32,6 +34,23 @@ pub fn add_routes(edit router: http.Router<Text>) {
   router.with(http.Options { cpu: 2s }, group => {
     group.read("GET /studies/:study/batches/:batch", show)
   })
+}
+
+// The usual order of a request's steps, except that an upload waits for its turn before its body is
+// read. A handler can't do that, since by then the body is in memory.
+pub data UploadsInTurn {}
+
+pub UploadsInTurn is http.Order<Text> {
+  fn answer(self, edit arrived: http.Arrived<Text>, steps: http.OrderSteps<Text>) -> Response {
+    arrived.require_path()
+    route = arrived.require_route()
+    is_upload = route.method == "POST" and arrived.pattern(route) == "/studies/:study/batches"
+    if not is_upload { return arrived.run(steps, route) }
+
+    declared = arrived.request().header("content-length")?.to_int() else max_upload_bytes
+    member = arrived.caller() else ""  // Strangers share a turn, and `run` refuses them.
+    turns.upload(member, declared.clamp(0, max_upload_bytes), () => arrived.run(steps, route))
+  }
 }
 
 data NewJudgment { a: Text, b: Text, side: Side, verdict: Verdict }

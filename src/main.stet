@@ -59,6 +59,7 @@ fn main() {
         http.coded_errors,
         add_routes,
         store: database.upkeep(),
+        order: batches.UploadsInTurn {},
       )
     })
   }

@@ -97,6 +97,32 @@ test "a bad upload is refused whole, and says where it's wrong" with scenarios {
   })
 }
 
+test "a member whose uploads stall keeps only their own others waiting" with scenarios {
+  with_server(() => {
+    clara = log_in("clara")
+    study = open_study(clara)
+    rita = add_member(clara, "rita")
+    token = try_log_in("rita").text_at("token")
+    head = [
+      "POST {study}/batches HTTP/1.1",
+      "host: localhost",
+      "authorization: Bearer {token}",
+      "content-type: application/json",
+      "content-length: {8 << 20}",
+      "",
+      "",
+    ].join("\r\n")
+
+    for connection in ["one", "two"] { _ = scenarios.write(connection, head, 1s) }
+    expect try_upload(clara.with_timeout(1s), study, judged("A=B")).status() == 201
+    expect cabinet.refusal(try_upload(rita.with_timeout(1m), study, judged("A=B"))) == "429 busy"
+
+    scenarios.close("one")
+    expect try_upload(rita, study, judged("A=B")).status() == 201
+    expect clara.get("{study}/batches").int_at("batches.size") == 2
+  })
+}
+
 test "a curator accepts a batch once, and gets the new counts and chains" with scenarios {
   with_server(() => {
     clara = log_in("clara")

@@ -1,4 +1,4 @@
-// Limits how many reads and decisions run at once, so that each has the memory that it needs.
+// Limits how many reads, decisions and uploads run at once, so that each has the memory it needs.
 import error
 import runtime
 import system
@@ -8,6 +8,9 @@ import ./state { database, State }
 
 // A decision on the largest study takes nearly this much, and so does its preview.
 const bytes_per_request = 256 << 20
+
+// The bodies of all the uploads that run at once. Each takes a few times its size until it's saved.
+const upload_bytes = 16 << 20
 
 // This leaves time for the read itself, within a request's 30 s.
 const max_wait = 20s
@@ -51,6 +54,24 @@ pub fn read<T: Copy + Owned>(request: Request, f: fn(State) -> T fails error.Err
     max_wait,
     () => when_there_is_room(() => database.read(request, f)),
   ) else fail error.new(429, "Too many reads are waiting. Try again.", code: "busy")
+}
+
+// Runs an upload whose body has `bytes`. A member has half of the room, so that their slow uploads
+// hold up nobody else's.
+pub fn upload(member: Str, bytes: Size, run: fn() -> Response fails error.Error) -> Response {
+  when_it_fits("uploads by {member}", bytes, upload_bytes / 2, () => {
+    when_it_fits("uploads", bytes, upload_bytes, run)
+  })
+}
+
+fn when_it_fits(
+  queue: Str,
+  bytes: Size,
+  room: Size,
+  run: fn() -> Response fails error.Error,
+) -> Response {
+  slots.run_when_free_by_size(queue, bytes, room, max_wait, run)
+    else fail error.new(429, "Too many uploads are waiting. Try again.", code: "busy")
 }
 
 // This takes no turn, so that a crowd of reads can't keep a curator from finding whom to shut out.
