@@ -89,8 +89,7 @@ fn read_coin(typed: Str, field: Str) -> Coin {
 
 fn check_room(saved: State, study: Str, added: Size, limit: Size) {
   _ = saved.study(study)
-  batches = saved.batches.all().under(study).values()
-  held = batches.filter(it => it.status() is not :withdrawn).sum(it => it.size)
+  held = saved.live_batches(study).sum(((_, batch)) => batch.size)
   if held + added > limit {
     fail error.conflict(
       "A study holds at most {limit} judgments that aren't withdrawn.",

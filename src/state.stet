@@ -132,6 +132,42 @@ pub fn State.retracted_in(self, key: BatchKey) -> List<Size> {
   @retractions.all().under(key).keys().map(it => it.2)
 }
 
+// A study's batches that aren't withdrawn, oldest first. It may have any number that are, so this
+// doesn't copy those.
+pub fn State.live_batches(self, study: Str) -> List<(BatchKey, Batch)> {
+  claim result.all_distinct(row => row.0)
+  claim every (key, batch) in result {
+    key.0 == study and batch.withdrawn is none and identical(@batches.row(key), some(batch))
+  }
+
+  claim every id: Text {
+    if @batches.row((study, id)) is some(batch) and batch.withdrawn is none {
+      any row in result { row.0.1 == id }
+    }
+  }
+
+  var live = List<(BatchKey, Batch)>()
+  for row in @batches.all().under(study) {
+    invariant live.all_distinct(it => it.0)
+    invariant every (key, batch) in live {
+      key.0 == study
+        and batch.withdrawn is none
+        and identical(@batches.row(key), some(batch))
+        and not _rest.rows_left().has(key)
+    }
+
+    invariant every id: Text {
+      if @batches.row((study, id)) is some(batch) and batch.withdrawn is none {
+        _rest.rows_left().has((study, id)) or any it in live { it.0.1 == id }
+      }
+    }
+
+    if row.read(batch => batch.withdrawn is none) { live.push((row.key(), row.value())) }
+  }
+
+  live
+}
+
 // Whether this judgment was uploaded at `source`, and wasn't left out or withdrawn.
 // These three read the rows' own fields, and share no helper with the code that they describe.
 pub spec fn State.holds(self, study: Text, source: Source, judgment: Judgment) -> Bool {
@@ -270,14 +306,7 @@ fn State.gather(
         and is_wanted(source.batch, batch.status()))
   }
 
-  rows = @batches.all().under(study).to_list()
-  prove every (key, _) in rows { key.0 == study }
-  prove every id: Text {
-    if @batches.row((study, id)) is not none {
-      any row in rows { row.0.1 == id }
-    }
-  }
-
+  rows = @live_batches(study)
   var found = Evidence.new()
   for done, (key, batch) in rows {
     invariant every source in found.sources {
@@ -291,7 +320,7 @@ fn State.gather(
         })
     }
 
-    if batch.status() is :withdrawn or not is_wanted(key.1, batch.status()) { continue }
+    if not is_wanted(key.1, batch.status()) { continue }
     judged = @judgments.get(key) else panic("a batch is saved with its judgments")
     retracted = @retracted_in(key).filter(index => not restored.has(Source { batch: key.1, index }))
     found.add(key.1, judged, batch.left_out() + retracted)
