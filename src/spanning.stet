@@ -70,7 +70,6 @@ fn Spanning.add_die(edit self, judgments: [Judgment], links: Links, side: Side, 
 
   var waiting = @add_coin(judgments, links, side, root, @coins.size)
   while waiting.pop() is some((coin, parent)) {
-    invariant @nodes.has(root) and every known, _ in old @nodes { @nodes.has(known) }
     invariant every (next, node) in waiting {
       node < @coins.size and are_tied(judgments, side, @coins[node], next)
     }

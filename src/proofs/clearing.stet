@@ -65,7 +65,6 @@ proof fn kept_by_path(
     connection.transitive(judgments, side, coins[a], coins[b], coins[parent])
     kept_by_path(judgments, side, trees, at, a, parent)
     connected_if_tied(rest, side, coins[parent], coins[b])
-    connection.transitive(rest, side, coins[a], coins[parent], coins[b])
   }
 }
 
@@ -88,7 +87,6 @@ proof fn not_missed(judgments: [Judgment], side: Side, at: Int, a: Coin, b: Coin
     connection.interchangeable(rest, side, it.a, it.b)
   }
 
-  connection.by_steps(rest, side, Walk { steps: [] }, a, a)
   connection.stays_inside(judgments, side, a, b, coin => connected(rest, side, a, coin))
 }
 
@@ -135,7 +133,6 @@ proof fn way_round(
   connected_if_tied(rest, side, inside, outside)
   connection.transitive(rest, side, coins[top], inside, outside)
   connection.symmetric(rest, side, coins[above], outside)
-  connection.transitive(rest, side, coins[top], outside, coins[above])
 }
 
 spec fn is_bridge(
@@ -224,6 +221,5 @@ proof fn cleared_by_bridge(judgments: [Judgment], side: Side, trees: Spanning, a
   }
 
   total_is_count(judgments)
-  total_is_count(rest)
   count_without(judgments, at, it => is_contradicted(rest, it))
 }
