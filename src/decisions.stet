@@ -207,6 +207,7 @@ fn weigh_withdrawal(saved: State, key: BatchKey, wanted: Withdrawing) -> Answer 
   Answer { revision, changes: production.changes(before.judgments, after.judgments) }
 }
 
+// A preview's reply can take as much memory as working it out, so it's written within the turn.
 fn preview_acceptance(
   _: SignedIn<Text>,
   request: Request,
@@ -215,8 +216,11 @@ fn preview_acceptance(
   _query: OnlyFrom,
   offset: Offset,
   wanted: Accepting,
-) -> Answer {
-  turns.read(request, saved => weigh_acceptance(saved, (study, batch), wanted, offset.from))
+) -> Response {
+  turns.read(
+    request,
+    saved => http.json_of(200, weigh_acceptance(saved, (study, batch), wanted, offset.from)),
+  )
 }
 
 fn preview_withdrawal(
@@ -226,8 +230,8 @@ fn preview_withdrawal(
   batch: Str,
   _query: OnlyFrom,
   wanted: Withdrawing,
-) -> Answer {
-  turns.read(request, saved => weigh_withdrawal(saved, (study, batch), wanted))
+) -> Response {
+  turns.read(request, saved => http.json_of(200, weigh_withdrawal(saved, (study, batch), wanted)))
 }
 
 fn accept(
@@ -463,8 +467,8 @@ fn preview_retraction(
   study: Str,
   _query: OnlyFrom,
   wanted: Retracting,
-) -> Answer {
-  turns.read(request, saved => weigh_retraction(saved, study, wanted))
+) -> Response {
+  turns.read(request, saved => http.json_of(200, weigh_retraction(saved, study, wanted)))
 }
 
 fn retract(
@@ -614,8 +618,11 @@ fn preview_restoration(
   _query: OnlyFrom,
   offset: Offset,
   wanted: Restoring,
-) -> Answer {
-  turns.read(request, saved => weigh_restoration(saved, study, wanted, offset.from))
+) -> Response {
+  turns.read(
+    request,
+    saved => http.json_of(200, weigh_restoration(saved, study, wanted, offset.from)),
+  )
 }
 
 fn restore(

@@ -12,7 +12,7 @@ from concurrent.futures import ThreadPoolExecutor
 
 sys.dont_write_bytecode = True
 from client import (
-    BATCH, STUDY, accepted_study, add_researcher, call, judgment, log_in, named, open_study, pairs,
+    BATCH, STUDY, accepted_study, add_researcher, call, log_in, named, open_study, pairs,
     restart, send, start,
 )
 
@@ -60,11 +60,25 @@ def decide_in_a_crowd(rita, study, batch, turn):
             it.result()
 
 
+def link(number):
+    """The line changes sides at each link, and its names double in JSON."""
+    a, b = ['"' * 58 + f"{it:06}" for it in [number, number + 1]]
+    return {"a": a, "b": b, "side": ["front", "back"][number % 2], "verdict": "same"}
+
+
+def largest_replies(line, batch):
+    body = {"retract": named(batch, [1])}
+    with ThreadPoolExecutor(READERS) as pool:
+        statuses = list(pool.map(lambda _: send(f"{line}/retract/preview", body)[0], range(3 * READERS)))
+    assert set(statuses) == {200}, statuses
+    assert call(f"{line}/retract", body)["changes"]["after"]["chains"] == 2
+
+
 server = start(STET_MEMORY="1G")
 try:
     log_in()
     full, batches = accepted_study(pairs(STUDY))
-    line, links = accepted_study([judgment(n, n + 1, side=["front", "back"][n % 2]) for n in range(STUDY)])
+    line, links = accepted_study([link(n) for n in range(STUDY)])
     rita = add_researcher("rita")
     with ThreadPoolExecutor(SENDERS) as pool:
         list(pool.map(upload_until_refused, [rita] * SENDERS, range(SENDERS)))
@@ -73,7 +87,6 @@ try:
     server = restart(server, STET_MEMORY="1G")
     decide_in_a_crowd(rita, full, batches[0], 2)
 
-    # No decision has a larger reply.
-    assert call(f"{line}/retract", {"retract": named(links[0], [1])})["changes"]["after"]["chains"] == 2
+    largest_replies(line, links[0])
 finally:
     server.kill()
