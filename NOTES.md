@@ -83,7 +83,7 @@ None.
 - Uploads of 16 MiB in all run at once, of which 8 MiB may be one member's. One with no
   `Content-Length` counts as 8 MiB. The others wait, and get 429 `busy` after 20 s.
 - Once what's stored leaves too little memory for those reads and a decision together, which with 1 GB
-  is from about nine full studies, a decision also waits for a running read, and a read for a decision.
+  is from about five full studies, a decision also waits for a running read, and a read for a decision.
   Either gets 429 `busy` after 20 s.
 - A member may use any number of `Idempotency-Key`s. Another request under one that's in use gets 409
   `key_reused`.

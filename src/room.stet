@@ -35,13 +35,16 @@ pub Sizes is store.Indexes<BatchKey, List<Judgment>> {
   }
 }
 
-// Fails with 507 if a batch of these judgments wouldn't fit. Withdrawn batches are kept, so they
-// count.
+// About how much memory the studies take. Withdrawn batches are kept, so they count.
+pub fn bytes_held(saved: State) -> Int {
+  saved.judgments.sum_by(it => it.bytes, everything)
+    + saved.retractions.size() * bytes_per_retraction
+}
+
+// Fails with 507 if a batch of these judgments wouldn't fit.
 pub fn check_memory(saved: State, added: [Judgment], memory_limit: Int?) {
   limit = memory_limit else return
-  held = saved.judgments.sum_by(it => it.bytes, everything)
-    + saved.retractions.size() * bytes_per_retraction
-  if held + bytes_of_batch(added) > share_of(limit) {
+  if bytes_held(saved) + bytes_of_batch(added) > share_of(limit) {
     fail error.with_client_message(
       error.new(507, "Uploads have filled their share of STET_MEMORY.", code: "memory_full"),
       "The server has no room for this batch. Ask whoever runs it to give it more memory.",

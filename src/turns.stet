@@ -4,10 +4,14 @@ import runtime
 import system
 import server/http { Request, Response }
 import server/slots
+import ./room
 import ./state { database, State }
 
 // A decision on the largest study takes nearly this much, and so does its preview.
 const bytes_per_request = 256 << 20
+
+// The server's own needs, such as the store's buffers and cache, and the uploads that are running.
+const bytes_for_server = 160 << 20
 
 // The bodies of all the uploads that run at once. Each takes a few times its size until it's saved.
 const upload_bytes = 16 << 20
@@ -22,19 +26,19 @@ fn max_reads(memory_limit: Int?) -> Int {
   (bytes / 2 / bytes_per_request - 1).clamp(1, 4)
 }
 
-// The server stops large requests at 75% of its memory. While what it holds leaves room below that
-// for all the reads and a decision, this needn't limit them, since the store runs one change at a
-// time.
-fn max_running(memory_limit: Int?, held: Int?) -> Int {
-  (some(limit), some(bytes)) = (memory_limit, held) else return system.no_limit
-  fitting = (limit / 10 * 7 - bytes) / bytes_per_request
+// The server stops large requests at 3/4 of its memory. If the studies leave room below that for
+// all the reads and a decision, this needn't limit them, since the store runs one change at a time.
+fn max_running(memory_limit: Int?, held: Int) -> Int {
+  limit = memory_limit else return system.no_limit
+  fitting = (limit / 4 * 3 - bytes_for_server - held) / bytes_per_request
   if fitting > max_reads(limit) { system.no_limit } else { max(fitting, 1) }
 }
 
 fn when_there_is_room<T>(f: fn() -> T fails error.Error) -> T {
+  limit = runtime.read(:memory_limit)
   slots.run_when_free(
     "memory",
-    () => max_running(runtime.read(:memory_limit), runtime.read(:memory_long_lived)),
+    () => max_running(limit, room.bytes_held(database.state())),
     max_wait,
     f,
   ) else fail error.new(429, "Too many requests are waiting. Try again.", code: "busy")
@@ -67,10 +71,10 @@ pub fn upload(member: Str, bytes: Size, run: fn() -> Response fails error.Error)
 fn when_it_fits(
   queue: Str,
   bytes: Size,
-  room: Size,
+  max_bytes: Size,
   run: fn() -> Response fails error.Error,
 ) -> Response {
-  slots.run_when_free_by_size(queue, bytes, room, max_wait, run)
+  slots.run_when_free_by_size(queue, bytes, max_bytes, max_wait, run)
     else fail error.new(429, "Too many uploads are waiting. Try again.", code: "busy")
 }
 

@@ -4,8 +4,8 @@ test "more memory lets more reads run at once, from one to four" {
 }
 
 test "reads and decisions wait for each other only when what's held leaves too little room" {
-  expect [60, 200].all(held => max_running(1 << 30, held << 20) == system.no_limit)
-  expect [210, 450, 1_024].all(held => max_running(1 << 30, held << 20) == 1)
-  expect [400, 500, 700].map(held => max_running(2 << 30, held << 20)) == [system.no_limit, 3, 2]
-  expect max_running(none, none) == system.no_limit
+  expect [0, 96].all(held => max_running(1 << 30, held << 20) == system.no_limit)
+  expect [97, 320, 1_024].all(held => max_running(1 << 30, held << 20) == 1)
+  expect [352, 353, 640].map(held => max_running(2 << 30, held << 20)) == [system.no_limit, 3, 2]
+  expect max_running(none, 1 << 40) == system.no_limit
 }
