@@ -3,7 +3,6 @@ import tasks
 import server/access_test { Customer }
 import server/request_search
 import server/scenarios { Reply, TestClient, anonymous, as_user, kill, start }
-import server/scenarios_disk
 import ./cabinet {
   add_accepted, add_member, id_of, invite, join, log_in, open_study, restart_with, restoring,
   retracting, server_settings, try_log_in, try_upload, upload,
@@ -999,13 +998,21 @@ fn member_path(curator: TestClient, name: Str) -> Text {
   "/members/{listed_member(curator, name).id}"
 }
 
-// Returns the number of rows that this edits or removes.
-fn rows_to_shut_out(curator: TestClient, name: Str) -> Int {
+// Returns the size of the rows that this writes to the store's journal.
+fn bytes_to_shut_out(curator: TestClient, name: Str) -> Int {
   path = member_path(curator, name)
-  before = scenarios_disk.disk_store_rows()
+  earlier = Disk.write_at.calls.size
   expect curator.delete(path).status() == 204
-  after = scenarios_disk.disk_store_rows()
-  before.count(row => not after.has(row))
+  written = Disk.write_at.calls[earlier..].sum(call => size_of_rows(call.args.data))
+  expect written > 0
+  written
+}
+
+// A line of the journal has a checksum, an offset and then any rows, in which 0xfb escapes a byte.
+// All but the rows themselves vary in length by chance.
+fn size_of_rows(line: [u8]) -> Int {
+  rows = line.cut(' ').1?.cut(' ').1 else return 0
+  rows.count(byte => byte != 0xfb)
 }
 
 type Deed = invite | add_member | open_study | upload
@@ -1027,7 +1034,7 @@ test "nothing that a member stores makes it more work to shut them out" (deeds: 
       }
     }
 
-    expect rows_to_shut_out(clara, "busy") == rows_to_shut_out(clara, "idle")
+    expect bytes_to_shut_out(clara, "busy") == bytes_to_shut_out(clara, "idle")
   })
 }
 
