@@ -2,7 +2,10 @@
 
 ## Open questions
 
-None.
+- Should retractions and invitations be refused on a server that uploads have filled? They're kept in
+  memory too, and the ticket on memory refuses only uploads, so they aren't. With 1 GB there's room for
+  about 100,000 more retractions with the longest reason. Well past that, curators would lock the
+  largest studies themselves, until the server is given more memory.
 
 ## Rules that must always hold
 

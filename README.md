@@ -79,6 +79,11 @@ makes no room, since a withdrawn batch is kept. So start the server again with m
 `STET_MEMORY=2G`, and send the batch again. Without that setting, the limit is the container's or the
 machine's. With any other code, check the disk too.
 
+Give it more memory also if an earlier release took more studies than that, or if curators go on to
+add much to a full server, such as over 100,000 retractions with the longest reason, or a flood of
+invitations. Past half of the memory, a repeat of a reply over 2,000 bytes gets `already_done`, and
+the largest studies may get 413, 503 or 507.
+
 ## If a head curator's password is stolen
 
 The head curator whom the settings added most recently is the *chief*. The chief can shut out any
@@ -106,7 +111,8 @@ Bodies are JSON. Members send `Authorization: Bearer TOKEN`. An error is
 A write that repeats an `Idempotency-Key` isn't done again. It gets the first reply, or 409
 `already_done` if that had a code or was over 1 MiB. A write that was refused saved nothing, so it
 does run again, and so does a login. A key lasts for 24 hours, even through a restart, and after that
-a repeat is a new request. The replies are kept on disk, so leave room there for a day's worth.
+a repeat is a new request. The replies are kept on disk, so leave room there for a day's worth, and
+for the 350 MB that the store holds in reserve. While the disk is low, large ones aren't kept.
 
 | Request | Who | Body, and what it does |
 |-|-|-|
@@ -240,7 +246,7 @@ hide a contradiction. The proofs about answers cover the function that each rout
 - Opening data from the release before there was a chief or retractions, with titles that would now
   be refused, restoring a retraction that the release before restorations stored, and moving an
   earlier release's restorations to the disk.
-- That uploads are refused while reads and decisions still have room.
+- That uploads are refused while reads and decisions still have room, even in a flood of them.
 - That keys take no memory, and that a repeat gets its first reply. slow/growing.py and
   slow/many_keys.py take minutes, so run those by hand.
 - Crashes, retries, simultaneous decisions, a crowd of reads and a study of the largest size.
