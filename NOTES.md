@@ -77,7 +77,7 @@
   for `retract` or `restore` and for `reason`, `study_changed`, `not_accepted` or `not_restorable`, and
   `contradictions`. A parameter in the URL, and then a body of the wrong shape, get 400 before any of
   those. `not_accepted` and `not_restorable` name the first such judgment in the list, and `field` the
-  first such parameter.
+  first such parameter. One with no name, as in `?=1`, is refused with no `field`.
 - The suspects are the 20 "same" judgments that clear the most, and none that clears nothing. Ties go
   to the batch that was uploaded first, and then to the lower index.
 - An upload doesn't change the revision, so it never makes a curator's preview stale.

@@ -28,6 +28,9 @@ test "an option in a decision's URL is refused, and nothing is saved" with scena
   })
 }
 
+// A parameter with no name, as in `?=1`, has none to put in `field`.
+const nameless_refusal = `{"error":"bad_request","message":"isn't taken in this URL"}`
+
 type ShortText = Text where it.size <= 20
 type Parameter = from | revision | other(ShortText)
 type Parameters = List<Parameter> where 1 <= it.size <= 3
@@ -59,7 +62,12 @@ test "no decision takes a parameter, and a preview takes only `from`" (parameter
     for path in paths {
       unknown =
         names.first_where(name => name != "from" or not path.ends_with("/preview")) else continue
-      expect refusal(clara.post("{path}?{query}", "\{}")) == "400 bad_request {unknown}"
+      reply = clara.post("{path}?{query}", "\{}")
+      if unknown.is_empty() {
+        expect reply.status() == 400 and reply.body == nameless_refusal
+      } else {
+        expect refusal(reply) == "400 bad_request {unknown}"
+      }
     }
 
     expect clara.get(study).int_at("revision") == 0
@@ -75,6 +83,7 @@ test "a parameter is refused after the caller is checked, and before anything is
       expect rita.post("{path}?x", "\{}").status()
         == if path.ends_with("/preview") { 400 } else { 403 }
       expect refusal(clara.post("{path}?x", "\{}")) == "400 bad_request x"
+      expect clara.post("{path}?=1", "\{}").body == nameless_refusal
       for nothing in ["?", "?&"] {
         expect clara.post("{path}{nothing}", "\{}").body == clara.post(path, "\{}").body
       }
