@@ -1085,13 +1085,17 @@ test "only a new name in the settings moves the chief's right" with scenarios {
 
 test "a thief who races the chief is shut out all the same" with scenarios {
   set_time_limit(2m)
+  head_start = each(0s, 1s)
   with_server(() => {
     thief = log_in("clara")
     restart_with("nora")
     nora = log_in("nora")
     (stolen, chief) = (member_path(nora, "clara"), member_path(nora, "nora"))
     replies = simulate(only: [], () => tasks.map_index(4, at => match at {
-      0 => nora.delete(stolen)
+      0 => {
+        scenarios.wait(head_start)
+        nora.delete(stolen)
+      }
       1 => thief.delete(chief)
       2 => invite(thief, "spare", "head_curator")
       else => change_password(thief, "clara password", "a new password")
