@@ -11,6 +11,11 @@ LOGIN = {"name": "clara", "password": "a long password"}
 token = ""
 
 
+def give_way():
+    """Scripts run side by side, so those that time nothing leave the cores to those with a crowd."""
+    os.nice(5)
+
+
 def start(**settings):
     settings.update(CURATOR_NAME=LOGIN["name"], CURATOR_PASSWORD=LOGIN["password"])
     started = subprocess.Popen(

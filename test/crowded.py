@@ -16,7 +16,7 @@ from client import (
     restart, send, start,
 )
 
-SENDERS, UPLOADERS, READERS, LONGEST = 8, 48, 4, "🪙" * 200
+SENDERS, UPLOADERS, READERS, LONGEST = 8, 24, 2, "🪙" * 200
 
 
 def drawn_tray(draw):

@@ -5,8 +5,8 @@ import sys
 
 sys.dont_write_bytecode = True
 from client import (
-    BATCH, STUDY, accepted_study, add_researcher, call, decide, log_in, named, open_study, pairs,
-    restart, send, start,
+    BATCH, STUDY, accepted_study, add_researcher, call, decide, give_way, log_in, named, open_study,
+    pairs, restart, send, start,
 )
 
 FULL = pairs(STUDY)
@@ -47,6 +47,7 @@ def still_works(study, batch, index):
     assert len(decide(f"{study}/retract", retract=named(batch, [index]))["removed_coins"]) == 2
 
 
+give_way()
 for is_withdrawn in [False, True]:
     data = f"data-{is_withdrawn}"
     server = start(STET_MEMORY="1G", DATA=data)

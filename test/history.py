@@ -4,7 +4,7 @@ import random
 import sys
 
 sys.dont_write_bytecode = True
-from client import accepted_study, call, log_in, named, pages, start, upload
+from client import accepted_study, call, give_way, log_in, named, pages, start, upload
 
 PAGE, REASON = 10_000, "🪙" * 200
 
@@ -75,6 +75,7 @@ def drawn_history(draw, total):
     check_pages(batch, sorted(expected))
 
 
+give_way()
 server = start(STET_MEMORY="1G")
 try:
     log_in()

@@ -4,8 +4,8 @@ import sys
 
 sys.dont_write_bytecode = True
 from client import (
-    BATCH, STUDY, accepted_study, call, decide, log_in, named, open_study, pairs, restart, send,
-    short_line, start, upload,
+    BATCH, STUDY, accepted_study, call, decide, give_way, log_in, named, open_study, pairs, restart,
+    send, short_line, start, upload,
 )
 
 DECISIONS = 500
@@ -28,6 +28,7 @@ def coins_after_retracting(study, batch, index):
     return decide(f"{study}/retract", retract=named(batch, [index]))["after"]["coins"]
 
 
+give_way()
 server = start(STET_MEMORY="1G")
 try:
     log_in()

@@ -9,7 +9,7 @@ import random
 import sys
 
 sys.dont_write_bytecode = True
-from client import BATCH, accepted_study, log_in, named, restart, send, short_line, start
+from client import BATCH, accepted_study, give_way, log_in, named, restart, send, short_line, start
 
 MEGABYTES = 256
 draw, sent = random.Random(1), []
@@ -41,6 +41,7 @@ def some_writes(study):
     write(f"{batch}/withdraw", {})
 
 
+give_way()
 server = start(STET_MEMORY=f"{MEGABYTES}M")
 try:
     log_in()
