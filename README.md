@@ -248,5 +248,5 @@ hide a contradiction. The proofs about answers cover the function that each rout
   earlier release's restorations to the disk.
 - That uploads are refused while reads and decisions still have room, even in a flood of them.
 - That keys take no memory, and that a repeat gets its first reply. slow/growing.py and
-  slow/many_keys.py take minutes, so run those by hand.
+  slow/no_key_limit.py take minutes, so run those by hand.
 - Crashes, retries, simultaneous decisions, a crowd of reads and a study of the largest size.

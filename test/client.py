@@ -1,14 +1,14 @@
-"""Helpers for the scripts that send full studies, with the longest names, to the built server."""
+"""Starts the built server and calls it, for the scripts here and in slow/."""
 import json
 import os
 import subprocess
+import sys
+import tempfile
 import time
-import urllib.error
-import urllib.request
+from contextlib import contextmanager
+from http.client import HTTPConnection
 
-BATCH, STUDY = 10_000, 100_000
-LOGIN = {"name": "clara", "password": "a long password"}
-token = ""
+token = ""  # Requests are sent as this member, unless they name another with `by`.
 
 
 def give_way():
@@ -16,108 +16,94 @@ def give_way():
     os.nice(5)
 
 
-def start(**settings):
-    settings.update(CURATOR_NAME=LOGIN["name"], CURATOR_PASSWORD=LOGIN["password"])
+@contextmanager
+def run_by_hand(port):
+    """Gives a script in slow/ what `stet test` gives those here: a program, a port and a data folder."""
+    with tempfile.TemporaryDirectory() as folder:
+        os.environ.setdefault("PORT", str(port))
+        os.environ.update(PROGRAM=sys.argv[1], DATA=folder)
+        yield
+
+
+def credentials(name):
+    return {"name": name, "password": f"{name} password"}
+
+
+@contextmanager
+def server(curator="clara", memory="1G", data=None, is_quiet=False):
+    """Runs the server until the block ends, and then kills it. The next one finds the same data."""
+    settings = {"CURATOR_NAME": curator, "CURATOR_PASSWORD": credentials(curator)["password"]}
+    if memory:
+        settings["STET_MEMORY"] = memory
+    if data:
+        settings["DATA"] = data
+    log = subprocess.DEVNULL if is_quiet else None
     started = subprocess.Popen(
-        [os.environ["PROGRAM"]], env={**os.environ, **settings}, stdout=subprocess.PIPE
+        [os.environ["PROGRAM"]], env={**os.environ, **settings}, stdout=subprocess.PIPE, stderr=log
     )
-    assert started.stdout.readline(), "the server didn't start"
-    return started
+    try:
+        assert started.stdout.readline(), "the server didn't start"
+        yield started
+    finally:
+        started.kill()
+        started.wait()
 
 
-def restart(server, **settings):
-    server.kill()
-    server.wait()
-    return start(**settings)
+def connect():
+    return HTTPConnection("127.0.0.1", int(os.environ["PORT"]))
 
 
-def send(path, body=None, key=None, by=None):
-    """Returns the reply's status and bytes. `by` is the token of a member other than the curator."""
-    headers = {"content-type": "application/json"}
-    if token:
-        headers["authorization"] = f"Bearer {by or token}"
+def send(path, body=None, key=None, by=None, method=None, connection=None):
+    """Returns the reply's status and bytes. By default it's a POST if it has a body, or else a GET."""
+    headers, sender = {"content-type": "application/json"}, token if by is None else by
+    if sender:
+        headers["authorization"] = f"Bearer {sender}"
     if key:
         headers["idempotency-key"] = key
+    if connection is None:
+        connection, headers["connection"] = connect(), "close"
     data = body if body is None or isinstance(body, bytes) else json.dumps(body).encode()
-    try:
-        reply = urllib.request.urlopen(urllib.request.Request(os.environ["URL"] + path, data, headers))
-    except urllib.error.HTTPError as refusal:
-        reply = refusal
-    with reply:
+    connection.request(method or ("GET" if data is None else "POST"), path, data, headers)
+    with connection.getresponse() as reply:
         return reply.status, reply.read()
 
 
-def call(path, body=None, status=200, key=None):
+def call(path, body=None, status=200, **options):
+    """Like `send`, but checks the status, prints the time taken, and returns the reply's JSON."""
     began = time.monotonic()
-    got, text = send(path, body, key)
+    got, text = send(path, body, **options)
     route = "/".join(part for part in path.split("/") if len(part) != 32)
     print(f"{time.monotonic() - began:5.2f} s {len(text):>10} bytes  {route}")
     assert got == status, (path, got, text[:300])
-    return json.loads(text)
+    return text and json.loads(text)
 
 
-def log_in():
+def token_of(name):
+    return call("/login", credentials(name), by="")["token"]
+
+
+def log_in(name="clara"):
     global token
-    token = call("/login", LOGIN)["token"]
+    token = token_of(name)
+
+
+def invite(name, role):
+    return call("/members", {"name": name, "role": role}, 201)
+
+
+def join(invitation, name, status=204):
+    call("/join", {"code": invitation["code"], "password": credentials(name)["password"]}, status, by="")
 
 
 def add_researcher(name):
     """Returns their token."""
-    code = call("/members", {"name": name, "role": "researcher"}, 201)["code"]
-    assert send("/join", {"code": code, "password": LOGIN["password"]})[0] == 204
-    return call("/login", {**LOGIN, "name": name})["token"]
+    join(invite(name, "researcher"), name)
+    return token_of(name)
 
 
-def coin(number):
-    return f"{'Ö' * 29}{number:06}"
-
-
-def judgment(a, b, verdict="same", side="front"):
-    return {"a": coin(a), "b": coin(b), "side": side, "verdict": verdict}
-
-
-def open_study():
-    return "/studies/" + call("/studies", {"title": "Carnuntum"}, 201)["id"]
-
-
-def upload(study, judgments):
-    """Returns the path of each batch."""
-    parts = [judgments[at : at + BATCH] for at in range(0, len(judgments), BATCH)]
-    replies = [call(f"{study}/batches", {"title": "Tray", "judgments": it}, 201) for it in parts]
-    return [f"{study}/batches/{reply['id']}" for reply in replies]
-
-
-def accepted_study(judgments):
-    """Returns the path of a new study, and of each of its batches."""
-    study = open_study()
-    batches = upload(study, judgments)
-    for batch in batches:
-        call(f"{batch}/accept", {})
-    return study, batches
-
-
-def pairs(count):
-    """No other judgments name as many coins, so these take the most memory to decide on."""
-    return [judgment(2 * n, 2 * n + 1, "different") for n in range(count)]
-
-
-def short_line(count):
-    return [{"a": f"c{n}", "b": f"c{n + 1}", "side": "front", "verdict": "same"} for n in range(count)]
-
-
-def named(batch, indexes):
-    return [{"batch": batch.split("/")[-1], "index": index} for index in indexes]
-
-
-def pages(batch):
-    page = call(batch)
+def pages(path):
+    page = call(path)
     yield page
     while "next" in page:
-        page = call(f"{batch}?from={page['next']}")
+        page = call(f"{path}{'&' if '?' in path else '?'}from={page['next']}")
         yield page
-
-
-def decide(path, **body):
-    preview, done = call(f"{path}/preview", body), call(path, body)
-    assert preview["changes"] == done["changes"]
-    return done["changes"]

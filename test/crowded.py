@@ -11,12 +11,10 @@ import threading
 from concurrent.futures import ThreadPoolExecutor
 
 sys.dont_write_bytecode = True
-from client import (
-    BATCH, STUDY, accepted_study, add_researcher, call, log_in, named, open_study, pairs,
-    restart, send, start,
-)
+from client import add_researcher, call, log_in, send, server
+from studies import BATCH, LISTED, LONGEST, STUDY, accepted_study, open_study, pairs, places, tray
 
-SENDERS, UPLOADERS, READERS, LONGEST = 8, 24, 2, "🪙" * 200
+SENDERS, UPLOADERS, READERS = 8, 24, 2
 
 
 def drawn_tray(draw):
@@ -43,10 +41,10 @@ def keep_sending(rita, path, body, status, done):
 
 
 def decide_in_a_crowd(rita, study, batch, turn):
-    done, listed = threading.Event(), named(batch, range(1_000))
-    largest = json.dumps({"title": "Tray", "judgments": pairs(BATCH)}).encode().ljust(8 << 20)
+    done, listed = threading.Event(), places(batch, range(LISTED))
+    largest = json.dumps(tray(pairs(BATCH))).encode().ljust(8 << 20)
     upload = (f"{open_study()}/batches", largest, 507)
-    preview = (f"{study}/retract/preview", {"retract": named(batch, [BATCH - 1])}, 200)
+    preview = (f"{study}/retract/preview", {"retract": places(batch, [BATCH - 1])}, 200)
     with ThreadPoolExecutor(UPLOADERS + READERS) as pool:
         crowd = [pool.submit(keep_sending, rita, *it, done) for it in [upload] * UPLOADERS + [preview] * READERS]
         try:
@@ -67,15 +65,14 @@ def link(number):
 
 
 def largest_replies(line, batch):
-    body = {"retract": named(batch, [1])}
+    body = {"retract": places(batch, [1])}
     with ThreadPoolExecutor(READERS) as pool:
         statuses = list(pool.map(lambda _: send(f"{line}/retract/preview", body)[0], range(3 * READERS)))
     assert set(statuses) == {200}, statuses
     assert call(f"{line}/retract", body)["changes"]["after"]["chains"] == 2
 
 
-server = start(STET_MEMORY="1G")
-try:
+with server():
     log_in()
     full, batches = accepted_study(pairs(STUDY))
     line, links = accepted_study([link(n) for n in range(STUDY)])
@@ -84,9 +81,7 @@ try:
         list(pool.map(upload_until_refused, [rita] * SENDERS, range(SENDERS)))
 
     decide_in_a_crowd(rita, full, batches[0], 1)
-    server = restart(server, STET_MEMORY="1G")
-    decide_in_a_crowd(rita, full, batches[0], 2)
 
+with server():
+    decide_in_a_crowd(rita, full, batches[0], 2)
     largest_replies(line, links[0])
-finally:
-    server.kill()

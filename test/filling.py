@@ -4,13 +4,11 @@ import json
 import sys
 
 sys.dont_write_bytecode = True
-from client import (
-    BATCH, STUDY, accepted_study, add_researcher, call, decide, give_way, log_in, named, open_study,
-    pairs, restart, send, start,
-)
+from client import add_researcher, call, give_way, log_in, pages, send, server
+from studies import BATCH, STUDY, accepted_study, decide, open_study, pairs, places, tray
 
 FULL = pairs(STUDY)
-TRAYS = [{"title": "Tray", "judgments": FULL[at : at + BATCH]} for at in range(0, STUDY, BATCH)]
+TRAYS = [tray(FULL[at : at + BATCH]) for at in range(0, STUDY, BATCH)]
 
 
 def fill(rita, is_withdrawn):
@@ -19,8 +17,8 @@ def fill(rita, is_withdrawn):
     while True:
         if taken == 0 or (taken % len(TRAYS) == 0 and not is_withdrawn):
             study, listed = open_study(), []
-        tray = TRAYS[taken % len(TRAYS)]
-        status, text = send(f"{study}/batches", tray, by=rita)
+        body = TRAYS[taken % len(TRAYS)]
+        status, text = send(f"{study}/batches", body, by=rita)
         if status != 201:
             break
         taken += 1
@@ -30,28 +28,19 @@ def fill(rita, is_withdrawn):
 
     print(f"{taken} batches were taken")
     assert status == 507 and taken >= 140, (status, taken, text)
-    assert batch_ids(study) == listed
-    return study, tray
-
-
-def batch_ids(study):
-    ids, page = [], {"next": ""}
-    while "next" in page:
-        page = call(f"{study}/batches?from={page['next']}")
-        ids += [it["id"] for it in page["batches"]]
-    return ids
+    assert [it["id"] for page in pages(f"{study}/batches") for it in page["batches"]] == listed
+    return study, body
 
 
 def still_works(study, batch, index):
     assert call(study)["counts"]["coins"] == 2 * (STUDY - index)
-    assert len(decide(f"{study}/retract", retract=named(batch, [index]))["removed_coins"]) == 2
+    assert len(decide(f"{study}/retract", retract=places(batch, [index]))["removed_coins"]) == 2
 
 
 give_way()
 for is_withdrawn in [False, True]:
     data = f"data-{is_withdrawn}"
-    server = start(STET_MEMORY="1G", DATA=data)
-    try:
+    with server(data=data):
         log_in()
         first, batches = accepted_study(FULL)
         rita = add_researcher("rita")
@@ -61,12 +50,9 @@ for is_withdrawn in [False, True]:
         assert taken[0] == 201 and send(*keyed) == taken
         still_works(first, batches[0], 0)
 
-        server = restart(server, STET_MEMORY="1G", DATA=data)
+    with server(data=data):
         still_works(first, batches[0], 1)
         assert send(f"{last}/batches", refused, by=rita)[0] == 507
 
-        server = restart(server, STET_MEMORY="2G", DATA=data)
+    with server(memory="2G", data=data):
         assert send(f"{last}/batches", refused, by=rita)[0] == 201
-    finally:
-        server.kill()
-        server.wait()

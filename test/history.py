@@ -4,9 +4,10 @@ import random
 import sys
 
 sys.dont_write_bytecode = True
-from client import accepted_study, call, give_way, log_in, named, pages, start, upload
+from client import call, give_way, log_in, pages, server
+from studies import BATCH, LISTED, LONGEST, accepted_study, add_accepted, judgment, places
 
-PAGE, REASON = 10_000, "🪙" * 200
+PAGE = 10_000
 
 
 def entries(page):
@@ -19,7 +20,7 @@ def entries(page):
 
 
 def retract_and_restore(study, listed):
-    retracted = call(f"{study}/retract", {"retract": listed, "reason": REASON})
+    retracted = call(f"{study}/retract", {"retract": listed, "reason": LONGEST})
     return retracted["revision"], call(f"{study}/restore", {"restore": listed})["revision"]
 
 
@@ -30,7 +31,7 @@ def same_pairs(count):
 def many_rounds():
     study, [batch] = accepted_study(same_pairs(1_000))
     for done in range(1, 131):
-        retract_and_restore(study, named(batch, range(1_000)))
+        retract_and_restore(study, places(batch, range(1_000)))
         if done == 10:
             page = call(batch)
             assert len(entries(page)) == PAGE and "next" not in page
@@ -43,6 +44,17 @@ def many_rounds():
     assert [len(it) for it in shown] == [PAGE] * 13
     assert shown[0][-1] == (76, 240, 241) and shown[1][0] == (76, 242, 243)
     assert sum(shown, []) == [(index, 2 * n, 2 * n + 1) for index in range(1_000) for n in range(1, 131)]
+
+
+def largest_page(rounds):
+    """Each judgment of a full batch ends up retracted, so every page has all of those reasons too."""
+    study, [batch] = accepted_study([judgment(0, 1)] * BATCH)
+    for _ in range(rounds):
+        retract_and_restore(study, places(batch, range(LISTED)))
+    for first in range(0, BATCH, LISTED):
+        call(f"{study}/retract", {"retract": places(batch, range(first, first + LISTED)), "reason": LONGEST})
+    last = [it for page in pages(batch) for it in entries(page) if it[0] == LISTED - 1]
+    assert last == [(LISTED - 1, 2 * n + 2, 2 * n + 3) for n in range(rounds)]
 
 
 def check_pages(batch, expected):
@@ -62,26 +74,23 @@ def drawn_history(draw, total):
     size = draw.choice([40, 300, 2_000])
     study, batches = accepted_study(same_pairs(5))
     for count in [size, 5]:
-        batches += upload(study, same_pairs(count))
-        call(f"{batches[-1]}/accept", {})
-    neighbors, batch, expected = named(batches[0], [4]) + named(batches[2], [0]), batches[1], []
+        batches += add_accepted(study, same_pairs(count))
+    neighbors, batch, expected = places(batches[0], [4]) + places(batches[2], [0]), batches[1], []
     while len(expected) < total:
         indexes = draw.sample(range(size), min(draw.randint(1, size), 998, total - len(expected)))
-        revisions = retract_and_restore(study, named(batch, indexes) + neighbors)
+        revisions = retract_and_restore(study, places(batch, indexes) + neighbors)
         expected += [(index, *revisions) for index in indexes]
-    call(f"{study}/retract", {"retract": named(batch, draw.sample(range(size), 10))})
+    call(f"{study}/retract", {"retract": places(batch, draw.sample(range(size), 10))})
     if draw.random() < 0.5:
         call(f"{batch}/withdraw", {})
     check_pages(batch, sorted(expected))
 
 
 give_way()
-server = start(STET_MEMORY="1G")
-try:
+with server():
     log_in()
     draw = random.Random(1)
     for total in [0, PAGE - 1, PAGE, PAGE + 1, 2 * PAGE, *draw.sample(range(4 * PAGE), 3)]:
         drawn_history(draw, total)
     many_rounds()
-finally:
-    server.kill()
+    largest_page(50)

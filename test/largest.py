@@ -4,18 +4,19 @@ import sys
 from concurrent.futures import ThreadPoolExecutor
 
 sys.dont_write_bytecode = True
-from client import BATCH, STUDY, call, coin, decide, judgment, log_in, named, open_study, start, upload
+from client import call, log_in, server
+from studies import (
+    BATCH, STUDY, accepted_study, coin, decide, judgment, line, open_study, pairs, places, tray, upload,
+)
 
 CROWD = 12
 
 
 def longest_chains():
-    study, last = open_study(), STUDY - BATCH
-    line = upload(study, [judgment(n, n + 1) for n in range(last)])
-    for batch in line:
-        call(f"{batch}/accept", {})
+    last = STUDY - BATCH
+    study, links = accepted_study(line(last))
     [denials] = upload(study, [judgment(n, last - n, "different") for n in range(BATCH)])
-    refused = call(f"{study}/batches", {"title": "More", "judgments": [judgment(0, 1)]}, 409)
+    refused = call(f"{study}/batches", tray([judgment(0, 1)]), 409)
     assert refused["error"] == "study_full"
 
     found = call(f"{denials}/accept", {}, 409)["contradictions"]
@@ -23,14 +24,13 @@ def longest_chains():
     found = call(f"{study}/contradictions?from={BATCH - 1}")["contradictions"]
     assert "next" not in found and len(found["items"][0]["chain"]) == last - 2 * (BATCH - 1)
     assert call(f"{denials}/accept/preview", {"leave_out": list(range(BATCH))})["changes"]
-    assert decide(f"{line[4]}/withdraw")["after"]["front_dies"] == 2
+    assert decide(f"{links[4]}/withdraw")["after"]["front_dies"] == 2
     assert decide(f"{denials}/accept")["after"]["front_dies"] == 2
 
 
 def widest_searches():
-    study, last = open_study(), STUDY - BATCH
-    for batch in upload(study, [judgment(0, n + 1) for n in range(last)]):
-        call(f"{batch}/accept", {})
+    last = STUDY - BATCH
+    study, _ = accepted_study([judgment(0, n + 1) for n in range(last)])
     [denials] = upload(study, [judgment(last - n, n + 1, "different") for n in range(BATCH)])
     found = call(f"{study}/contradictions")["contradictions"]
     assert found["total"] == BATCH and [len(it["chain"]) for it in found["items"]] == [2] * 50
@@ -38,17 +38,15 @@ def widest_searches():
 
 
 def most_coins():
-    study = open_study()
-    batches = upload(study, [judgment(2 * n, 2 * n + 1, "different") for n in range(STUDY)])
-    for batch in batches[:-1]:
-        call(f"{batch}/accept", {})
+    judgments = pairs(STUDY)
+    study, batches = accepted_study(judgments[:-BATCH])
+    batches += upload(study, judgments[-BATCH:])
     assert len(decide(f"{batches[-1]}/accept")["added_chains"]) == 2 * BATCH
     assert len(call(batches[0])["judgments"]) == BATCH
     assert len(call(f"{study}/batches")["batches"]) == STUDY // BATCH
     assert call(f"{study}/chains")["next"] == 1_000
     assert "next" not in call(f"{study}/dies/back?from={2 * STUDY - 1_000}")
-    too_many = [judgment(0, 1)] * (BATCH + 1)
-    call(f"{open_study()}/batches", {"title": "Tray", "judgments": too_many}, 400)
+    call(f"{open_study()}/batches", tray([judgment(0, 1)] * (BATCH + 1)), 400)
     return study, batches
 
 
@@ -62,35 +60,28 @@ def crowd(batches):
 
 def most_memory():
     """The last batch has one judgment, so the most chains are held both before and after it."""
-    study = open_study()
-    judgments = [judgment(2 * n, 2 * n + 1, "different") for n in range(STUDY)]
-    *batches, large = upload(study, judgments[:-1])
+    judgments = pairs(STUDY)
+    study, _ = accepted_study(judgments[:-BATCH])
+    [large] = upload(study, judgments[-BATCH:-1])
     [small] = upload(study, judgments[-1:])
-    for batch in batches:
-        call(f"{batch}/accept", {})
     coins = [coin(n) for n in range(2 * (STUDY - BATCH), 2 * STUDY - 2)]
     assert decide(f"{large}/accept")["added_coins"] == coins
     after = decide(f"{small}/accept")["after"]
     assert (after["unjudged_fronts"], after["unjudged_backs"]) == (0, 2 * STUDY)
-    assert len(decide(f"{study}/retract", retract=named(small, [0]))["removed_coins"]) == 2
-    assert len(decide(f"{study}/restore", restore=named(small, [0]))["added_coins"]) == 2
+    assert len(decide(f"{study}/retract", retract=places(small, [0]))["removed_coins"]) == 2
+    assert len(decide(f"{study}/restore", restore=places(small, [0]))["added_coins"]) == 2
     assert decide(f"{large}/withdraw")["removed_coins"] == coins
 
 
-server = start()
-try:
+with server(memory=None):
     log_in()
     longest_chains()
     widest_searches()
     full, its_batches = most_coins()
 
-    server.kill()
-    server.wait()
-    server = start(STET_MEMORY="1G")
+with server() as process:
     assert call(full)["counts"]["coins"] == 2 * STUDY
     crowd(its_batches)
     most_memory()
-    server.terminate()
-    assert server.wait(30) == 0
-finally:
-    server.kill()
+    process.terminate()
+    assert process.wait(30) == 0

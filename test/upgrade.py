@@ -11,86 +11,68 @@ batch.json is how that release showed the batch.
 before-disk is from when all of the tables were in memory. It has a batch.json too, for A=B and B=C
 after both were twice retracted and restored.
 """
-import http.client
 import json
-import os
-import subprocess
+import sys
 import tarfile
-from contextlib import contextmanager
 from pathlib import Path
 
-
-@contextmanager
-def server(folder, name, fixture="before-chief"):
-    if not os.path.exists(folder):
-        with tarfile.open(Path(__file__).parent / f"fixtures/{fixture}.tar.gz") as archive:
-            archive.extractall(folder)
-    settings = {"DATA": f"{folder}/data", "CURATOR_NAME": name, "CURATOR_PASSWORD": f"{name} password"}
-    started = subprocess.Popen(
-        [os.environ["PROGRAM"]], env={**os.environ, **settings}, stdout=subprocess.PIPE
-    )
-    try:
-        assert started.stdout.readline(), "the server didn't start"
-        yield
-    finally:
-        started.kill()
-        started.wait()
+sys.dont_write_bytecode = True
+from client import call, credentials, log_in, server
+from studies import places, upload
 
 
-def call(token, method, path, body=None, status=200):
-    headers = {"content-type": "application/json"}
-    if token:
-        headers["authorization"] = f"Bearer {token}"
-    connection = http.client.HTTPConnection("127.0.0.1", int(os.environ["PORT"]))
-    connection.request(method, path, None if body is None else json.dumps(body), headers)
-    reply = connection.getresponse()
-    text = reply.read()
-    assert reply.status == status, (method, path, reply.status, text)
-    return text and json.loads(text)
+def unpack(fixture, folder):
+    """Returns the folder of its data."""
+    with tarfile.open(Path(__file__).parent / f"fixtures/{fixture}.tar.gz") as archive:
+        archive.extractall(folder)
+    return f"{folder}/data"
 
 
-def log_in(name, status=200):
-    login = {"name": name, "password": f"{name} password"}
-    return call("", "POST", "/login", login, status).get("token")
-
-
-def members(token):
-    return {member["name"]: member for member in call(token, "GET", "/members")["members"]}
+def members():
+    return {member["name"]: member for member in call("/members")["members"]}
 
 
 def shut_out(caller, name, status):
-    token = log_in(caller)
-    call(token, "DELETE", f"/members/{members(token)[name]['id']}", status=status)
+    log_in(caller)
+    call(f"/members/{members()[name]['id']}", status=status, method="DELETE")
 
 
-def old_titles_work(token):
-    [study] = call(token, "GET", "/studies")["studies"]
-    batches = f"/studies/{study['id']}/batches"
-    [old] = call(token, "GET", batches)["batches"]
-    assert (study["title"], old["title"]) == ("   ", "a\nb")
+def only_study():
+    [study] = call("/studies")["studies"]
+    return f"/studies/{study['id']}"
+
+
+def old_titles_work():
+    study = only_study()
+    [old] = call(f"{study}/batches")["batches"]
+    assert (call("/studies")["studies"][0]["title"], old["title"]) == ("   ", "a\nb")
     assert old["retracted"] == []
 
-    judgment = {"a": "B", "b": "C", "side": "front", "verdict": "same"}
-    new = call(token, "POST", batches, {"title": "Tray 1", "judgments": [judgment]}, 201)
-    for batch, decision in [(new, "accept"), (old, "accept"), (old, "withdraw")]:
-        call(token, "POST", f"{batches}/{batch['id']}/{decision}", {})
+    [new] = upload(study, [{"a": "B", "b": "C", "side": "front", "verdict": "same"}])
+    call(f"{new}/accept", {})
+    for decision in ["accept", "withdraw"]:
+        call(f"{study}/batches/{old['id']}/{decision}", {})
 
 
-def old_retraction_is_restored(token, shown_before):
-    study = "/studies/" + call(token, "GET", "/studies")["studies"][0]["id"]
-    batch = shown_before["batch"]["id"]
-    assert call(token, "GET", f"{study}/batches/{batch}") == shown_before
+def batch_reads_as_before(folder):
+    """Returns the batch's path, and how it's shown."""
+    shown_before = json.loads(Path(f"{folder}/batch.json").read_text())
+    batch = f"{only_study()}/batches/{shown_before['batch']['id']}"
+    assert call(batch) == shown_before
+    return batch, shown_before
 
-    done = call(token, "POST", f"{study}/restore", {"restore": [{"batch": batch, "index": 1}]})
+
+def old_retraction_is_restored(batch, shown_before):
+    done = call(f"{only_study()}/restore", {"restore": places(batch, [1])})
     assert (done["revision"], done["changes"]["added_coins"]) == (3, ["C"])
-    [entry] = call(token, "GET", f"{study}/batches/{batch}")["judgments"][1]["earlier_retractions"]
+    [entry] = call(batch)["judgments"][1]["earlier_retractions"]
     assert entry.pop("restored")["revision"] == 3
     assert entry == shown_before["judgments"][1]["retracted"]
     assert (entry["revision"], entry["reason"]) == (2, "Worn")
 
 
 for known in ["", "otto", "clara", "hans"]:
-    with server(f"with-{known}", known):
+    with server(known, data=unpack("before-chief", f"with-{known}")):
         for caller in ["otto", "clara", "hans"]:
             shut_out(caller, "clara", 403)
         shut_out("otto", "hans", 403)
@@ -98,26 +80,30 @@ for known in ["", "otto", "clara", "hans"]:
         shut_out("clara", "otto", 204)
         shut_out("clara", "hans", 204)
 
-with server("recovered", "nora"):
-    old_titles_work(log_in("clara"))
+recovered = unpack("before-chief", "recovered")
+with server("nora", data=recovered):
+    log_in("clara")
+    old_titles_work()
     shut_out("clara", "nora", 403)
     shut_out("clara", "hans", 403)
-    assert [member["role"] for member in members(log_in("nora")).values()] == [2] * 4
+    log_in("nora")
+    assert [member["role"] for member in members().values()] == [2] * 4
     shut_out("nora", "clara", 204)
 
-with server("recovered", "clara"):
-    log_in("clara", 403)
+with server("clara", data=recovered):
+    call("/login", credentials("clara"), 403, by="")
 
-with server("recovered", "hans"):
+with server("hans", data=recovered):
     shut_out("hans", "nora", 403)
     shut_out("nora", "hans", 204)
 
-with server("retracted", "clara", "before-restoring"):
-    old_retraction_is_restored(log_in("clara"), json.loads(Path("retracted/batch.json").read_text()))
+with server(data=unpack("before-restoring", "retracted")):
+    log_in()
+    old_retraction_is_restored(*batch_reads_as_before("retracted"))
 
 # The first start moves the history to the disk, and the second finds it there.
+moved = unpack("before-disk", "moved")
 for _ in range(2):
-    with server("moved", "clara", "before-disk"):
-        token, shown_before = log_in("clara"), json.loads(Path("moved/batch.json").read_text())
-        [study] = call(token, "GET", "/studies")["studies"]
-        assert call(token, "GET", f"/studies/{study['id']}/batches/{shown_before['batch']['id']}") == shown_before
+    with server(data=moved):
+        log_in()
+        batch_reads_as_before("moved")

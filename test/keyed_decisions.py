@@ -1,12 +1,10 @@
 #!/usr/bin/env python3
-"""Sends hundreds of large decisions under idempotency keys to the built server with 1 GB."""
+"""Checks that hundreds of large decisions under idempotency keys don't lock a full study, with 1 GB."""
 import sys
 
 sys.dont_write_bytecode = True
-from client import (
-    BATCH, STUDY, accepted_study, call, decide, give_way, log_in, named, open_study, pairs, restart,
-    send, short_line, start, upload,
-)
+from client import call, give_way, log_in, send, server
+from studies import BATCH, STUDY, accepted_study, decide, open_study, pairs, places, short_line, upload
 
 DECISIONS = 500
 
@@ -16,7 +14,7 @@ def large_decisions(study, line):
     lost = 0
     for number in range(DECISIONS):
         verb = ["retract", "restore"][number % 2]
-        request = (f"{study}/{verb}", {verb: named(line, [1])}, f"key-{number}")
+        request = (f"{study}/{verb}", {verb: places(line, [1])}, f"key-{number}")
         first = send(*request)
         assert first[0] == 200 and 960_000 < len(first[1]) < 970_000
         lost += send(*request) != first
@@ -25,12 +23,11 @@ def large_decisions(study, line):
 
 
 def coins_after_retracting(study, batch, index):
-    return decide(f"{study}/retract", retract=named(batch, [index]))["after"]["coins"]
+    return decide(f"{study}/retract", retract=places(batch, [index]))["after"]["coins"]
 
 
 give_way()
-server = start(STET_MEMORY="1G")
-try:
+with server():
     log_in()
     full, batches = accepted_study(pairs(STUDY))
     smaller, [line] = accepted_study(short_line(BATCH))
@@ -43,8 +40,6 @@ try:
     first = call(f"{short}/accept", {}, key="short")
     assert call(f"{short}/accept", {}, key="short") == first
 
-    server = restart(server, STET_MEMORY="1G")
+with server():
     assert coins_after_retracting(full, batches[0], 1) == 199_996
     assert call(f"{short}/accept", {}, key="short") == first
-finally:
-    server.kill()

@@ -9,7 +9,8 @@ import random
 import sys
 
 sys.dont_write_bytecode = True
-from client import BATCH, accepted_study, give_way, log_in, named, restart, send, short_line, start
+from client import give_way, log_in, send, server
+from studies import BATCH, accepted_study, places, short_line, tray
 
 MEGABYTES = 256
 draw, sent = random.Random(1), []
@@ -33,24 +34,21 @@ def some_writes(study):
     """Each decision's reply has the study's whole line of coins, as it was and as it is."""
     write("/studies", {"title": "Carnuntum"})
     link = {"a": "c0", "b": f"new {len(sent)}", "side": "front", "verdict": "same"}
-    batch = f"{study}/batches/" + write(f"{study}/batches", {"title": "Tray", "judgments": [link]})["id"]
+    batch = f"{study}/batches/" + write(f"{study}/batches", tray([link]))["id"]
     write(f"{batch}/accept", {})
     for _ in range(draw.randrange(3)):
-        write(f"{study}/retract", {"retract": named(batch, [0])})
-        write(f"{study}/restore", {"restore": named(batch, [0])})
+        write(f"{study}/retract", {"retract": places(batch, [0])})
+        write(f"{study}/restore", {"restore": places(batch, [0])})
     write(f"{batch}/withdraw", {})
 
 
 give_way()
-server = start(STET_MEMORY=f"{MEGABYTES}M")
-try:
+with server(memory=f"{MEGABYTES}M"):
     log_in()
     studies = [accepted_study(short_line(size))[0] for size in [1, 30, 1_000, BATCH // 2, BATCH]]
     while sum(size for _, _, size, _ in sent) < 2 * MEGABYTES << 20:
         some_writes(draw.choice(studies))
 
-    server = restart(server, STET_MEMORY=f"{MEGABYTES}M")
+with server(memory=f"{MEGABYTES}M"):
     for it in sent:
         repeat(*it)
-finally:
-    server.kill()
