@@ -3,15 +3,13 @@ import tasks
 import server/access_test { Customer }
 import server/request_search
 import server/scenarios { Reply, TestClient, anonymous, as_user, kill, start }
-import ./cabinet {
-  add_accepted, add_member, id_of, invite, join, log_in, open_study, restart_with, restoring,
-  retracting, server_settings, try_log_in, try_upload, upload,
-}
 import ./judgments { Coin, Judgment, Side, Verdict }
 import ./model { Cited, Drawn, judged, Shown }
-import ./state { Role, Status }
-
-fn with_server(scene: fn()) { scenarios.run(main, settings: server_settings, scene) }
+import ./state { Status }
+import ./scenes/cabinet {
+  add_accepted, add_member, change_password, id_of, invite, log_in, open_study, restoring,
+  retracting, try_log_in, try_upload, upload, with_server,
+}
 
 test "a curator opens a study, which survives a crash" with scenarios {
   with_server(() => {
@@ -25,45 +23,6 @@ test "a curator opens a study, which survives a crash" with scenarios {
     expect listed.int_at("studies.size") == 1
     expect "/studies/{listed.text_at("studies.0.id")}" == study
     expect anonymous().get("/studies").status() == 401
-  })
-}
-
-test "an invitation works once, and gives just its role" with scenarios {
-  with_server(() => {
-    clara = log_in("clara")
-    invitation = invite(clara, "rita", "researcher")
-    expect join(invitation, "rita").status() == 204
-    expect join(invitation, "thief").status() == 403
-    expect invite(clara, "rita", "curator").status() == 409
-
-    rita = log_in("rita")
-    expect rita.get("/studies").status() == 200
-    expect rita.post("/studies", `{"title":"Mine"}`).status() == 403
-    expect invite(rita, "friend", "researcher").status() == 403
-
-    carl = add_member(clara, "carl", "curator")
-    expect carl.post("/studies", `{"title":"Mine"}`).status() == 201
-    expect invite(carl, "friend", "head_curator").status() == 403
-  })
-}
-
-test "a member can be shut out only by someone above them" with scenarios {
-  with_server(() => {
-    clara = log_in("clara")
-    carl = add_member(clara, "carl", "curator")
-    listed = clara.get("/members")
-    expect carl.delete("/members/{listed.text_at("members.0.id")}").status() == 403
-    expect clara.delete("/members/{listed.text_at("members.1.id")}").status() == 204
-    expect carl.get("/studies").status() == 401
-  })
-}
-
-test "shutting out an invited member voids their code" with scenarios {
-  with_server(() => {
-    clara = log_in("clara")
-    invitation = invite(clara, "rita", "researcher")
-    expect clara.delete("/members/{invitation.text_at("id")}").status() == 204
-    expect join(invitation, "rita").status() == 403
   })
 }
 
@@ -789,99 +748,6 @@ test "no sequence of requests breaks a rule" (seed: request_search.Seed) with sc
   request_search.run(with_server, seed, set_up_team)
 }
 
-test "a curator who is shut out can't come back by an invitation that they kept" with scenarios {
-  with_server(() => {
-    clara = log_in("clara")
-    carl = add_member(clara, "carl", "curator")
-    (rita, spare) = (add_member(carl, "rita"), invite(carl, "spare", "curator"))
-    other = invite(clara, "rolf", "researcher")
-    expect clara.delete("/members/{clara.get("/members").text_at("members.1.id")}").status() == 204
-    expect join(spare, "spare").status() == 403
-    expect join(other, "rolf").status() == 204 and rita.get("/studies").status() == 200
-    expect join(invite(clara, "spare", "researcher"), "spare").status() == 204
-  })
-}
-
-test "a new invitation replaces an earlier one" with scenarios {
-  with_server(() => {
-    clara = log_in("clara")
-    earlier = invite(add_member(clara, "carl", "curator"), "rita", "researcher")
-    later = invite(clara, "rita", "curator")
-    expect join(earlier, "rita").status() == 403 and join(later, "rita").status() == 204
-  })
-}
-
-test "a head curator can replace the code that they gave to another" with scenarios {
-  with_server(() => {
-    clara = log_in("clara")
-    (leaked, fresh) = (invite(clara, "hedy", "head_curator"), invite(clara, "hedy", "head_curator"))
-    expect fresh.status() == 201
-    expect join(leaked, "thief").status() == 403 and join(fresh, "hedy").status() == 204
-  })
-}
-
-test "only a higher role, or its giver while it's unused, can undo an invitation" with scenarios {
-  set_time_limit(2m)
-  with_server(() => {
-    (giver_role, role) = (each(Role.curator, Role.head_curator), each(Role.all))
-    if role.rank > giver_role.rank { return }
-    clara = log_in("clara")
-    giver = add_member(clara, "gina", giver_role.name)
-    (invitation, is_used) = (invite(giver, "ines", role.name), each(false, true))
-    if is_used { expect join(invitation, "ines").status() == 204 }
-
-    other_role: Role? = each(none, some(Role.curator), some(Role.head_curator))
-    caller = if other_role is some(other) { add_member(clara, "otto", other.name) } else { giver }
-    rank = (other_role else giver_role).rank
-    may_undo = rank > role.rank or (other_role is none and not is_used)
-
-    var is_undone = may_undo
-    if each(false, true) {
-      status = caller.delete("/members/{invitation.text_at("id")}").status()
-      expect status == if is_undone { 204 } else { 403 }
-    } else {
-      new_role = each(Role.all)
-      is_undone = may_undo and not is_used and new_role.rank <= rank
-      status = invite(caller, "Ines", new_role.name).status()
-      expect status == if is_undone { 201 } else if is_used { 409 } else { 403 }
-      expect clara.get("/members").int_at("members.2.role")
-        == if is_undone { new_role.rank } else { role.rank }
-    }
-
-    if not is_used {
-      expect join(invitation, "ines").status() == if is_undone { 403 } else { 204 }
-    }
-  })
-}
-
-test "an invitation that has expired can be given again" with scenarios {
-  with_server(() => {
-    clara = log_in("clara")
-    first = invite(clara, "rita", "researcher")
-    scenarios.wait(8 * 24h)
-    expect join(first, "rita").status() == 403
-    expect join(invite(clara, "rita", "researcher"), "rita").status() == 204
-  })
-}
-
-fn change_password(member: TestClient, current: Str, wanted: Str) -> Reply {
-  member.post(
-    "/password",
-    json.object().put("password", current).put("new_password", wanted).finish(),
-  )
-}
-
-test "a member changes their password by giving the current one" with scenarios {
-  with_server(() => {
-    clara = log_in("clara")
-    expect change_password(clara, "a wrong guess", "a new password").status() == 403
-    expect change_password(clara, "clara password", "a new password").status() == 200
-    expect clara.get("/studies").status() == 401
-    expect anonymous().post("/login", `{"name":"clara","password":"a new password"}`).status()
-      == 200
-  })
-}
-
 test "when curators decide at once on one preview, just one gets through" with scenarios {
   with_server(() => {
     clara = log_in("clara")
@@ -902,49 +768,6 @@ test "a title has up to 200 characters" with scenarios {
     (size, status) = each((200, 201), (201, 400))
     body = json.object().put("title", "Ö".repeat(size)).finish()
     expect log_in("clara").post("/studies", body).status() == status
-  })
-}
-
-test "an invitation lasts for seven days" with scenarios {
-  with_server(() => {
-    (waited, status) = each((7 * 24h - 1m, 204), (7 * 24h + 1m, 403))
-    invitation = invite(log_in("clara"), "rita", "researcher")
-    scenarios.wait(waited)
-    expect join(invitation, "rita").status() == status
-  })
-}
-
-test "a curator can't shut out an equal, or take over a head curator's invitation" with scenarios {
-  with_server(() => {
-    clara = log_in("clara")
-    (carl, cora) = (add_member(clara, "carl", "curator"), add_member(clara, "cora", "curator"))
-    expect carl.delete("/members/{clara.get("/members").text_at("members.2.id")}").status() == 403
-    expect cora.get("/studies").status() == 200
-
-    invitation = invite(clara, "hedy", "head_curator")
-    expect invite(carl, "hedy", each("researcher", "curator", "head_curator")).status() == 403
-    expect join(invitation, "hedy").status() == 204
-  })
-}
-
-test "a member who is shut out stays out, and their batches stay" with scenarios {
-  with_server(() => {
-    clara = log_in("clara")
-    study = open_study(clara)
-    batch = upload(add_member(clara, "rita"), study, "A=B")
-    expect clara.delete("/members/{clara.get("/members").text_at("members.1.id")}").status() == 204
-    expect invite(clara, "rita", "researcher").status() == 409
-    expect anonymous().post("/login", `{"name":"rita","password":"rita password"}`).status() == 403
-    expect clara.get(batch).text_at("batch.uploaded.by") == "rita"
-    expect clara.post("{batch}/accept", "\{}").status() == 200
-  })
-}
-
-test "logging out ends that session alone" with scenarios {
-  with_server(() => {
-    (first, second) = (log_in("clara"), log_in("clara"))
-    expect first.post("/logout", "\{}").status() == 204
-    expect first.get("/studies").status() == 401 and second.get("/studies").status() == 200
   })
 }
 
@@ -984,195 +807,6 @@ test "any other title is kept exactly as it was sent" with scenarios {
       expect clara.get("/studies").text_at("studies.{at + 1}.title") == title
       expect clara.get("{study}/batches").text_at("batches.{at}.title") == title
     }
-  })
-}
-
-data Listed is json.Json { id: Text, name: Text, role: Int, invited_by: Text? }
-
-fn listed_member(curator: TestClient, name: Str) -> Listed {
-  listed = json.decode<List<Listed>>(curator.get("/members").json_at("members"))
-  listed.first_where(member => member.name == name) else panic("no member has that name")
-}
-
-fn member_path(curator: TestClient, name: Str) -> Text {
-  "/members/{listed_member(curator, name).id}"
-}
-
-// Returns the size of the rows that this writes to the store's journal.
-fn bytes_to_shut_out(curator: TestClient, name: Str) -> Int {
-  path = member_path(curator, name)
-  earlier = Disk.write_at.calls.size
-  expect curator.delete(path).status() == 204
-  written = Disk.write_at.calls[earlier..].sum(call => size_of_rows(call.args.data))
-  expect written > 0
-  written
-}
-
-// A line of the journal has a checksum, an offset and then any rows, in which 0xfb escapes a byte.
-// All but the rows themselves vary in length by chance.
-fn size_of_rows(line: [u8]) -> Int {
-  rows = line.cut(' ').1?.cut(' ').1 else return 0
-  rows.count(byte => byte != 0xfb)
-}
-
-type Deed = invite | add_member | open_study | upload
-type Deeds = List<Deed> where it.size <= 6
-
-test "nothing that a member stores makes it more work to shut them out" (deeds: Deeds)
-    with scenarios {
-  set_time_limit(5m)
-  with_server(() => {
-    clara = log_in("clara")
-    (busy, _) = (add_member(clara, "busy", "curator"), add_member(clara, "idle", "curator"))
-    study = open_study(clara)
-    for at, deed in deeds {
-      match deed {
-        :invite => _ = invite(busy, "m{at}", "curator")
-        :add_member => _ = add_member(busy, "m{at}")
-        :open_study => _ = open_study(busy)
-        :upload => _ = upload(busy, study, "A=B")
-      }
-    }
-
-    expect bytes_to_shut_out(clara, "busy") == bytes_to_shut_out(clara, "idle")
-  })
-}
-
-test "the chief shuts out another head curator, and nobody shuts out the chief" with scenarios {
-  with_server(() => {
-    clara = log_in("clara")
-    hans = add_member(clara, "hans", "head_curator")
-    (_, ida) = (add_member(hans, "karl", "curator"), invite(hans, "ida", "head_curator"))
-    for caller in [hans, clara] {
-      expect caller.delete(member_path(clara, "clara")).status() == 403
-    }
-
-    expect clara.delete(member_path(clara, "hans")).status() == 204
-    expect hans.get("/studies").status() == 401
-    (login, joined) = (try_log_in("hans"), join(ida, "ida"))
-    expect login.status() == 403 and login.text_at("error") == "shut_out"
-    expect joined.status() == 403 and joined.text_at("error") == "bad_code"
-    expect try_log_in("ida").status() == 401 and try_log_in("karl").status() == 200
-    expect clara.delete("/members/none").status() == 404
-
-    expect listed_member(clara, "hans").invited_by == "clara"
-    for name in ["karl", "ida"] { expect listed_member(clara, name).invited_by == "hans" }
-    expect not clara.get("/members").json_at("members.0").contains("invited_by")
-  })
-}
-
-test "only a new name in the settings moves the chief's right" with scenarios {
-  with_server(() => {
-    clara = log_in("clara")
-    hans = add_member(clara, "hans", "head_curator")
-    expect invite(hans, "ida", "head_curator").status() == 201
-    scenarios.move_clock(each(0s, -24h))
-    restart_with("nora")
-    nora = log_in("nora")
-    for name in ["nora", "hans"] { expect clara.delete(member_path(nora, name)).status() == 403 }
-    expect listed_member(nora, "nora").role == 2
-    expect nora.delete(member_path(nora, "clara")).status() == 204
-
-    for name in ["clara", "", "ida", "HANS", "hans"] {
-      restart_with(name)
-      expect try_log_in("clara").status() == 403 and try_log_in("ida").status() == 401
-      expect hans.delete(member_path(nora, "nora")).status() == 403
-    }
-
-    expect nora.delete(member_path(nora, "hans")).status() == 204
-  })
-}
-
-test "a thief who races the chief is shut out all the same" with scenarios {
-  set_time_limit(2m)
-  head_start = each(0s, 1s)
-  with_server(() => {
-    thief = log_in("clara")
-    restart_with("nora")
-    nora = log_in("nora")
-    (stolen, chief) = (member_path(nora, "clara"), member_path(nora, "nora"))
-    replies = simulate(only: [], () => tasks.map_index(4, at => match at {
-      0 => {
-        scenarios.wait(head_start)
-        nora.delete(stolen)
-      }
-      1 => thief.delete(chief)
-      2 => invite(thief, "spare", "head_curator")
-      else => change_password(thief, "clara password", "a new password")
-    }))
-
-    expect replies[0].status() == 204 and nora.get("/studies").status() == 200
-    expect thief.get("/studies").status() == 401
-    if replies[2].status() == 201 { expect join(replies[2], "spare").status() == 403 }
-    if replies[3].status() == 200 {
-      expect as_user("clara").with_login(replies[3]).get("/studies").status() == 401
-    }
-  })
-}
-
-type Name = clara | hans | nora | ida
-type Move = restart(Name) | invite(Name, Name, Role, Bool) | shut_out(Name, Name)
-type Moves = List<Move> where it.size <= 10
-
-test "whatever members send, the settings' latest newcomer can shut them all out" (moves: Moves)
-    with scenarios {
-  set_time_limit(5m)
-  with_server(() => {
-    var chief = Name.clara, known = Set.of([Name.clara])
-    var clients = Map.of_pairs([(Name.clara, log_in("clara"))])
-    for move in moves {
-      match move {
-        :restart(name) => {
-          restart_with(name.name)
-          if not known.add(name) { continue }
-          chief = name
-          clients[name] = log_in(name.name)
-        }
-        :invite(by, name, role, joins) => {
-          invitation = invite(clients.get(by) else continue, name.name, role.name)
-          if invitation.status() != 201 { continue }
-          known.add(name)
-          if not joins { continue }
-          expect join(invitation, name.name).status() == 204
-          clients[name] = log_in(name.name)
-        }
-        :shut_out(by, name) => {
-          caller = clients.get(by) else continue
-          if known.has(name) { _ = caller.delete(member_path(clients[chief], name.name)) }
-        }
-      }
-    }
-
-    // Only the chief can shut out a head curator who has joined.
-    _ = add_member(clients[chief], "hedy", "head_curator")
-    for name, client in clients {
-      if name == chief { continue }
-      expect client.delete(member_path(clients[chief], "hedy")).status() is 401 | 403
-    }
-
-    for name in known {
-      status = clients[chief].delete(member_path(clients[chief], name.name)).status()
-      expect status == if name == chief { 403 } else { 204 }
-    }
-
-    for name, client in clients {
-      expect client.get("/studies").status() == if name == chief { 200 } else { 401 }
-    }
-  })
-}
-
-test "a member is listed with whoever gave their latest code" with scenarios {
-  with_server(() => {
-    clara = log_in("clara")
-    carl = add_member(clara, "carl", "curator")
-    for giver in [clara, carl] { expect invite(giver, "rita", "researcher").status() == 201 }
-    expect invite(carl, "clara", "researcher").status() == 409
-    restart_with("nora")
-
-    for name in ["clara", "nora"] { expect listed_member(clara, name).invited_by is none }
-    expect clara.get("/members").json_at("members.2").cut(',').1
-      == `"name":"rita","role":0,"shut":false,"invited":true,"guest":false,"unconfirmed":false,`
-        + `"invited_by":"carl"}`
   })
 }
 
@@ -1242,22 +876,5 @@ test "a side is unjudged until an accepted judgment of either verdict names it" 
     expect preview.json_at("changes.removed_coins") == "[]"
     expect unjudged(preview, "changes.before") == (0, 0)
     expect unjudged(preview, "changes.after") == sides
-  })
-}
-
-test "a server whose disk is full still starts, and keeps its chief" with scenarios {
-  with_server(() => {
-    clara = log_in("clara")
-    hans = add_member(clara, "hans", "head_curator")
-    kill()
-    scenarios.set_disk_fault(:full)
-    start([])
-    path = member_path(clara, "hans")
-    expect clara.delete(path).status() == 507
-
-    scenarios.set_disk_fault(:ok)
-    scenarios.wait(1m)
-    expect clara.delete(path).status() == 204
-    expect hans.get("/studies").status() == 401
   })
 }

@@ -1,3 +1,4 @@
+// Parameters in the URL of a decision or a preview.
 import server/scenarios { anonymous }
 import ./cabinet { add_member, id_of, refusal, restoring, retracting, upload, with_study }
 

@@ -1,3 +1,4 @@
+// Restoring retracted judgments.
 import json
 import tasks
 import server/scenarios { Reply, TestClient }

@@ -1,11 +1,22 @@
 // Helpers for scenes, which run the real server on a simulated network, disk and clock.
 import json
 import server/scenarios { Reply, TestClient, anonymous, as_user }
-import ./judgments { Judgment }
-import ./main
-import ./model { judged, Suspect }
+import ../judgments { Judgment }
+import ../main
+import ../model { judged, Suspect }
 
-pub const server_settings: List<Text> = ["CURATOR_NAME=clara", "CURATOR_PASSWORD=clara password"]
+const server_settings: List<Text> = ["CURATOR_NAME=clara", "CURATOR_PASSWORD=clara password"]
+
+// Runs a scene on a new server, whose chief is Clara.
+pub fn with_server(scene: fn()) { scenarios.run(main.main, settings: server_settings, scene) }
+
+// Runs a scene with Clara logged in, and a new study.
+pub fn with_study(scene: fn(TestClient, Text)) {
+  with_server(() => {
+    clara = log_in("clara")
+    scene(clara, open_study(clara))
+  })
+}
 
 pub fn restart_with(name: Str) {
   scenarios.start(["CURATOR_NAME={name}", "CURATOR_PASSWORD={name} password"])
@@ -35,6 +46,24 @@ pub fn join(invitation: Reply, name: Str) -> Reply {
 pub fn add_member(curator: TestClient, name: Str, role: Str = "researcher") -> TestClient {
   expect join(invite(curator, name, role), name).status() == 204
   log_in(name)
+}
+
+pub fn change_password(member: TestClient, current: Str, wanted: Str) -> Reply {
+  member.post(
+    "/password",
+    json.object().put("password", current).put("new_password", wanted).finish(),
+  )
+}
+
+pub data Listed is json.Json { id: Text, name: Text, role: Int, invited_by: Text? }
+
+pub fn listed_member(curator: TestClient, name: Str) -> Listed {
+  listed = json.decode<List<Listed>>(curator.get("/members").json_at("members"))
+  listed.first_where(member => member.name == name) else panic("no member has that name")
+}
+
+pub fn member_path(curator: TestClient, name: Str) -> Text {
+  "/members/{listed_member(curator, name).id}"
 }
 
 data SentJudgment { a: Text, b: Text, side: Text, verdict: Text }
@@ -73,14 +102,6 @@ pub fn restoring(named: [(Text, Int)]) -> json.Writer { listing("restore", named
 
 fn listing(field: Str, named: [(Text, Int)]) -> json.Writer {
   json.object().put(field, named.map(((path, index)) => SentName { batch: id_of(path), index }))
-}
-
-// Runs a scene with the curator Clara and a new study.
-pub fn with_study(scene: fn(TestClient, Text)) {
-  scenarios.run(main.main, settings: server_settings, () => {
-    clara = log_in("clara")
-    scene(clara, open_study(clara))
-  })
 }
 
 // A refusal's status and code, and its field if it's a 400.

@@ -1,3 +1,4 @@
+// Retracting judgments, alone or while accepting a batch.
 import json
 import tasks
 import server/scenarios { kill, start }
