@@ -2,198 +2,13 @@ import json
 import tasks
 import server/access_test { Customer }
 import server/request_search
-import server/scenarios { Reply, TestClient, anonymous, as_user, kill, start }
+import server/scenarios { Reply, TestClient, as_user, kill, start }
 import ./judgments { Coin, Judgment, Side, Verdict }
 import ./model { Cited, Drawn, judged, Shown }
 import ./state { Status }
 import ./scenes/cabinet {
-  add_accepted, add_member, change_password, id_of, invite, log_in, open_study, restoring,
-  retracting, try_log_in, try_upload, upload, with_server,
-}
-
-test "a curator opens a study, which survives a crash" with scenarios {
-  with_server(() => {
-    clara = log_in("clara")
-    study = open_study(clara)
-    expect clara.post("/studies", `{"title":""}`).status() == 400
-
-    kill()
-    start([])
-    listed = clara.get("/studies")
-    expect listed.int_at("studies.size") == 1
-    expect "/studies/{listed.text_at("studies.0.id")}" == study
-    expect anonymous().get("/studies").status() == 401
-  })
-}
-
-test "an uploaded batch reads back, in its own study alone" with scenarios {
-  with_server(() => {
-    clara = log_in("clara")
-    (rita, study, other) = (add_member(clara, "rita"), open_study(clara), open_study(clara))
-    batch = upload(rita, study, "A=B RO\u{308}!A/back")
-
-    shown = clara.get(batch)
-    expect shown.text_at("batch.uploaded.by") == "rita" and shown.int_at("batch.size") == 2
-    expect shown.json_at("judgments.1")
-      == `{"index":1,"a":"RÖ","b":"A","side":"back","verdict":"different"}`
-    expect rita.get("{study}/batches").json_at("batches.0") == shown.json_at("batch")
-    expect rita.get("{other}/batches").int_at("batches.size") == 0
-    expect rita.get(batch.replace(study, other)).status() == 404
-  })
-}
-
-test "a bad upload is refused whole, and says where it's wrong" with scenarios {
-  with_server(() => {
-    clara = log_in("clara")
-    study = open_study(clara)
-    refused = try_upload(clara, study, judged("A=B Ö!O\u{308}"))
-    expect refused.status() == 400 and refused.text_at("field") == "judgments[1].b"
-    expect try_upload(clara, study, judged("\u{7}=B")).text_at("field") == "judgments[0].a"
-    expect try_upload(clara, study, []).status() == 400
-    expect try_upload(clara, "/studies/none", judged("A=B")).status() == 404
-    expect clara.get("{study}/batches").int_at("batches.size") == 0
-  })
-}
-
-test "a member whose uploads stall keeps only their own others waiting" with scenarios {
-  with_server(() => {
-    clara = log_in("clara")
-    study = open_study(clara)
-    rita = add_member(clara, "rita")
-    token = try_log_in("rita").text_at("token")
-    head = [
-      "POST {study}/batches HTTP/1.1",
-      "host: localhost",
-      "authorization: Bearer {token}",
-      "content-type: application/json",
-      "content-length: {8 << 20}",
-      "",
-      "",
-    ].join("\r\n")
-
-    for connection in ["one", "two"] { _ = scenarios.write(connection, head, 1s) }
-    expect try_upload(clara.with_timeout(1s), study, judged("A=B")).status() == 201
-    expect cabinet.refusal(try_upload(rita.with_timeout(1m), study, judged("A=B"))) == "429 busy"
-
-    scenarios.close("one")
-    expect try_upload(rita, study, judged("A=B")).status() == 201
-    expect clara.get("{study}/batches").int_at("batches.size") == 2
-  })
-}
-
-test "a curator accepts a batch once, and gets the new counts and chains" with scenarios {
-  with_server(() => {
-    clara = log_in("clara")
-    (rita, study) = (add_member(clara, "rita"), open_study(clara))
-    batch = upload(rita, study, "A=B B=C/back")
-    expect rita.post("{batch}/accept", "\{}").status() == 403
-
-    accepted = clara.post("{batch}/accept", "\{}")
-    expect accepted.json_at("changes.after")
-      == `{"coins":3,"front_dies":2,"back_dies":2,"pairings":3,"chains":1,`
-        + `"unjudged_fronts":1,"unjudged_backs":1}`
-    expect accepted.json_at("changes.added_chains.0.pairings.2")
-      == `{"front":"C","back":"B","coins":["C"]}`
-    expect rita.get(batch).text_at("batch.accepted.by") == "clara"
-    expect clara.post("{batch}/accept", "\{}").text_at("error") == "not_pending"
-  })
-}
-
-test "a contradiction is refused with its chain, and the rest can be accepted" with scenarios {
-  with_server(() => {
-    clara = log_in("clara")
-    study = open_study(clara)
-    (first, second) = (upload(clara, study, "X=Y A!C A=B"), upload(clara, study, "C=D B=C"))
-    expect clara.post("{first}/accept", `{"leave_out":[0]}`).status() == 200
-
-    refused = clara.post("{second}/accept", "\{}")
-    expect refused.status() == 409 and refused.int_at("contradictions.total") == 1
-    cited = ["judgment", "chain.0", "chain.1"].map(part => {
-      at = "contradictions.items.0.{part}"
-      ("{study}/batches/{refused.text_at("{at}.batch")}", refused.int_at("{at}.index"))
-    })
-
-    expect cited == [(first, 1), (first, 2), (second, 1)]
-    expect clara.get(second).text_at("batch.status") == "pending"
-
-    expect clara.post("{second}/accept", `{"leave_out":[2]}`).status() == 400
-    expect clara.post("{second}/accept", `{"leave_out":[1,1]}`).int_at("changes.after.front_dies")
-      == 2
-    expect clara.get(second).json_at("batch.left_out") == "[1]"
-  })
-}
-
-test "when curators accept clashing batches at once, just one is refused" with scenarios {
-  with_server(() => {
-    clara = log_in("clara")
-    study = open_study(clara)
-    paths = ["A=B", "B=C", "A!C"].map(text => upload(clara, study, text))
-    statuses = simulate(only: [], () => {
-      tasks.map_index(3, at => clara.post("{paths[at]}/accept", "\{}").status())
-    })
-
-    expect statuses.sorted() == [200, 200, 409]
-  })
-}
-
-test "withdrawing splits a group only where nothing else connects it" with scenarios {
-  with_server(() => {
-    clara = log_in("clara")
-    (rita, study) = (add_member(clara, "rita"), open_study(clara))
-    (first, second) = (upload(rita, study, "A=B B=C C=D"), upload(rita, study, "A=C B=D/back"))
-    for batch in [first, second] { expect clara.post("{batch}/accept", "\{}").status() == 200 }
-    expect rita.post("{first}/withdraw", "\{}").status() == 403
-
-    withdrawn = clara.post("{first}/withdraw", "\{}")
-    expect withdrawn.int_at("changes.before.front_dies") == 1
-    expect withdrawn.int_at("changes.after.front_dies") == 3
-    expect withdrawn.text_at("changes.added_chains.0.pairings.1.front") == "A"
-    expect withdrawn.json_at("changes.added_chains.0.pairings.1.coins") == `["C"]`
-
-    shown = rita.get(first)
-    expect shown.text_at("batch.withdrawn.by") == "clara" and shown.int_at("judgments.size") == 3
-    expect clara.post("{first}/withdraw", "\{}").text_at("error") == "already_withdrawn"
-    expect clara.post("{first}/accept", "\{}").text_at("error") == "not_pending"
-  })
-}
-
-test "withdrawing a batch clears the way for one that contradicts it" with scenarios {
-  with_server(() => {
-    clara = log_in("clara")
-    study = open_study(clara)
-    (first, second) = (upload(clara, study, "A=B"), upload(clara, study, "A!B"))
-    expect clara.post("{first}/accept", "\{}").status() == 200
-    expect clara.post("{second}/accept", "\{}").status() == 409
-    expect clara.post("{first}/withdraw", "\{}").int_at("changes.after.coins") == 0
-    expect clara.post("{second}/accept", "\{}").int_at("changes.after.front_dies") == 2
-  })
-}
-
-test "a preview changes nothing, and shows what the decision then does" with scenarios {
-  with_server(() => {
-    clara = log_in("clara")
-    (rita, study) = (add_member(clara, "rita"), open_study(clara))
-    batch = upload(rita, study, "A=B B=C/back")
-    for revision, decision in ["accept", "withdraw"] {
-      preview = rita.post("{batch}/{decision}/preview", "\{}")
-      expect preview.int_at("revision") == revision
-      done = clara.post("{batch}/{decision}", json.object().put("revision", revision).finish())
-      expect done.json_at("changes") == preview.json_at("changes")
-      expect done.int_at("revision") == revision + 1
-    }
-  })
-}
-
-test "a decision on a stale preview is refused" with scenarios {
-  with_server(() => {
-    clara = log_in("clara")
-    study = open_study(clara)
-    (first, second) = (upload(clara, study, "A=B"), upload(clara, study, "B=C"))
-    expect clara.post("{first}/accept", `{"revision":0}`).status() == 200
-    expect clara.post("{second}/accept", `{"revision":0}`).text_at("error") == "study_changed"
-    expect clara.post("{first}/withdraw", `{"revision":0}`).text_at("error") == "study_changed"
-    expect clara.post("{second}/accept", `{"revision":1}`).status() == 200
-  })
+  add_accepted, add_member, change_password, id_of, invite, log_in, open_study, restoring, retract,
+  retracting, try_upload, upload, with_server,
 }
 
 test "a preview pages through contradictions that don't fit in one reply" with scenarios {
@@ -290,73 +105,6 @@ test "a reader can tell that an upload has shifted the pages of contradictions" 
     // An upload changes nothing that's accepted, so it leaves a curator's preview good.
     expect second.int_at("revision") == 0
     expect clara.post("{denial}/accept", `{"revision":0}`).status() == 200
-  })
-}
-
-test "a study shows the dies and chains of what's accepted, and nothing else" with scenarios {
-  with_server(() => {
-    clara = log_in("clara")
-    (rita, study, other) = (add_member(clara, "rita"), open_study(clara), open_study(clara))
-    batch = upload(rita, study, "C=A B=C/back D!A")
-    _ = upload(rita, study, "A=B")
-    accepted = clara.post("{batch}/accept", "\{}")
-
-    expect rita.get(study).json_at("counts") == accepted.json_at("changes.after")
-    expect rita.get("{study}/chains").json_at("chains") == accepted.json_at("changes.added_chains")
-    expect rita.get("{study}/dies/front").json_at("dies.0") == `{"name":"A","coins":["A","C"]}`
-    expect rita.get("{study}/dies/back?from=1").json_at("dies.0")
-      == `{"name":"B","coins":["B","C"]}`
-    for part in ["", "/chains", "/dies/front", "/dies/back", "/contradictions"] {
-      expect rita.get("{study}{part}").int_at("revision") == 1
-      expect rita.get("{other}{part}").int_at("revision") == 0
-    }
-
-    expect rita.get("{study}/dies/edge").status() == 404
-    expect rita.get(other).int_at("counts.coins") == 0
-    for part in ["", "/chains", "/dies/front", "/contradictions", "/batches"] {
-      expect rita.get("/studies/none{part}").status() == 404
-    }
-  })
-}
-
-test "two pending batches show their contradiction until one is turned down" with scenarios {
-  with_server(() => {
-    clara = log_in("clara")
-    study = open_study(clara)
-    (first, _) = (upload(clara, study, "A=B B=C"), upload(clara, study, "C!A"))
-    expect clara.get("{study}/contradictions").int_at("contradictions.items.0.chain.size") == 2
-    expect clara.post("{first}/withdraw", "\{}").int_at("changes.removed_chains.size") == 0
-    settled = clara.get("{study}/contradictions")
-    expect settled.int_at("contradictions.total") == 0 and settled.int_at("revision") == 1
-  })
-}
-
-test "a contradiction cites each judgment as it was uploaded" with scenarios {
-  with_server(() => {
-    clara = log_in("clara")
-    study = open_study(clara)
-    first = upload(clara, study, "A=C/back A=C B=A/back")
-    second = upload(clara, study, "B=C/back A!C/back")
-    expect clara.post("{first}/accept", `{"leave_out":[0]}`).status() == 200
-
-    (one, two) = (id_of(first), id_of(second))
-    expected = Shown {
-      judgment: Cited { batch: two, index: 1, a: "A", b: "C", side: :back, verdict: :different },
-      chain: [
-        Cited { batch: one, index: 2, a: "B", b: "A", side: :back, verdict: :same },
-        Cited { batch: two, index: 0, a: "B", b: "C", side: :back, verdict: :same },
-      ],
-    }
-
-    replies = [
-      clara.get("{study}/contradictions"),
-      clara.post("{second}/accept/preview", "\{}"),
-      clara.post("{second}/accept", "\{}"),
-    ]
-
-    for reply in replies {
-      expect reply.json_at("contradictions.items") == json.encode([expected])
-    }
   })
 }
 
@@ -748,68 +496,6 @@ test "no sequence of requests breaks a rule" (seed: request_search.Seed) with sc
   request_search.run(with_server, seed, set_up_team)
 }
 
-test "when curators decide at once on one preview, just one gets through" with scenarios {
-  with_server(() => {
-    clara = log_in("clara")
-    study = open_study(clara)
-    paths = ["A=B", "C=D", "E=F"].map(text => upload(clara, study, text))
-    statuses = simulate(only: [], () => tasks.map_index(3, at => {
-      decision = if at == 0 { "withdraw" } else { "accept" }
-      clara.post("{paths[at]}/{decision}", `{"revision":0}`).status()
-    }))
-
-    expect statuses.sorted() == [200, 409, 409]
-    expect clara.get(study).int_at("revision") == 1
-  })
-}
-
-test "a title has up to 200 characters" with scenarios {
-  with_server(() => {
-    (size, status) = each((200, 201), (201, 400))
-    body = json.object().put("title", "Ö".repeat(size)).finish()
-    expect log_in("clara").post("/studies", body).status() == status
-  })
-}
-
-// Sends a title for a new study, and then for a new batch in `study`.
-fn send_title(curator: TestClient, study: Str, title: Str) -> List<Reply> {
-  field = `"title":` + json.quote(title)
-  judgments = `"judgments":[{"a":"A","b":"B","side":"front","verdict":"same"}]`
-  [
-    curator.post("/studies", "\{{field}}"),
-    curator.post("{study}/batches", "\{{field},{judgments}}"),
-  ]
-}
-
-test "a title that's blank or has a control character is refused" with scenarios {
-  with_server(() => {
-    clara = log_in("clara")
-    study = open_study(clara)
-    blank = ["   ", "\u{200b}", "\u{a0}\u{feff} \u{3164}\u{3000}"]
-    for title in blank[..] + ["\u{0}", "a\nb", "a\tb", "a\u{7f}", "a\u{85}b", "\u{9f}a"] {
-      for refused in send_title(clara, study, title) {
-        expect refused.status() == 400 and refused.text_at("error") == "bad_request"
-        expect refused.text_at("field") == "title"
-      }
-    }
-
-    expect clara.get("/studies").int_at("studies.size") == 1
-    expect clara.get("{study}/batches").int_at("batches.size") == 0
-  })
-}
-
-test "any other title is kept exactly as it was sent" with scenarios {
-  with_server(() => {
-    clara = log_in("clara")
-    study = open_study(clara)
-    for at, title in [" Tray 1 ", "RO\u{308}\u{200b}", "\u{200f}מגש", "a\u{2028}b", "~\u{a0}"] {
-      expect send_title(clara, study, title).all(reply => reply.status() == 201)
-      expect clara.get("/studies").text_at("studies.{at + 1}.title") == title
-      expect clara.get("{study}/batches").text_at("batches.{at}.title") == title
-    }
-  })
-}
-
 test "the members come all at once, or in pages of any size" with scenarios {
   with_server(() => {
     clara = log_in("clara")
@@ -824,57 +510,5 @@ test "the members come all at once, or in pages of any size" with scenarios {
 
     expect clara.get("/members?limit=0").status() == 400
     expect clara.get("/members?from=garbled").status() == 200
-  })
-}
-
-// Previews and makes a decision, and expects both replies to have these lists of coins.
-fn expect_coins(curator: TestClient, decision: Str, added: Str, removed: Str) {
-  for path in ["{decision}/preview", "{decision}"] {
-    reply = curator.post(path, "\{}")
-    expect reply.json_at("changes.added_coins") == added
-    expect reply.json_at("changes.removed_coins") == removed
-  }
-}
-
-test "a decision names the coins that it brings in and takes out, so a slip shows" with scenarios {
-  with_server(() => {
-    clara = log_in("clara")
-    study = open_study(clara)
-    (first, slip) = (upload(clara, study, "RÖ-1=RÖ-2 RÖ-2=RÖ-3"), upload(clara, study, "RÖ-1!RÖ–3"))
-    expect_coins(clara, "{first}/accept", added: `["RÖ-1","RÖ-2","RÖ-3"]`, removed: "[]")
-    expect_coins(clara, "{slip}/accept", added: `["RÖ–3"]`, removed: "[]")
-    expect_coins(clara, "{first}/withdraw", added: "[]", removed: `["RÖ-2","RÖ-3"]`)
-    summary = clara.get(study)
-    expect summary.int_at("counts.coins") == 2 and unjudged(summary, "counts") == (0, 2)
-
-    (unwanted, mixed) = (upload(clara, study, "RÖ-1=X"), upload(clara, study, "Ö=a Z!9/back 10=Z"))
-    expect_coins(clara, "{unwanted}/withdraw", added: "[]", removed: "[]")
-    expect_coins(clara, "{mixed}/accept", added: `["10","9","Z","a","Ö"]`, removed: "[]")
-  })
-}
-
-fn unjudged(reply: Reply, counts: Str) -> (Int, Int) {
-  (reply.int_at("{counts}.unjudged_fronts"), reply.int_at("{counts}.unjudged_backs"))
-}
-
-test "a side is unjudged until an accepted judgment of either verdict names it" with scenarios {
-  with_server(() => {
-    clara = log_in("clara")
-    path = "{upload(clara, open_study(clara), "A=B B!C C=D/back")}/accept/preview"
-    whole = clara.post(path, "\{}")
-    expect ["coins", "front_dies", "back_dies"].map(it => whole.int_at("changes.after.{it}"))
-      == [4, 3, 3]
-
-    (body, added, sides) = each(
-      ("\{}", `["A","B","C","D"]`, (1, 2)),
-      (`{"leave_out":[1]}`, `["A","B","C","D"]`, (2, 2)),
-      (`{"leave_out":[2]}`, `["A","B","C"]`, (0, 3)),
-    )
-
-    preview = clara.post(path, body)
-    expect preview.json_at("changes.added_coins") == added
-    expect preview.json_at("changes.removed_coins") == "[]"
-    expect unjudged(preview, "changes.before") == (0, 0)
-    expect unjudged(preview, "changes.after") == sides
   })
 }

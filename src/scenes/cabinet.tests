@@ -104,6 +104,15 @@ fn listing(field: Str, named: [(Text, Int)]) -> json.Writer {
   json.object().put(field, named.map(((path, index)) => SentName { batch: id_of(path), index }))
 }
 
+// Retracts these judgments, and expects that to go through.
+pub fn retract(curator: TestClient, study: Str, named: [(Text, Int)]) {
+  expect curator.post("{study}/retract", retracting(named).finish()).status() == 200
+}
+
+pub fn try_restore(curator: TestClient, study: Str, named: [(Text, Int)]) -> Reply {
+  curator.post("{study}/restore", restoring(named).finish())
+}
+
 // A refusal's status and code, and its field if it's a 400.
 pub fn refusal(reply: Reply) -> Text {
   field = if reply.status() == 400 { " {reply.text_at("field")}" } else { "" }

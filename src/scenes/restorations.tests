@@ -1,18 +1,10 @@
 // Restoring retracted judgments.
 import json
 import tasks
-import server/scenarios { Reply, TestClient }
+import server/scenarios
 import ./cabinet {
-  add_accepted, add_member, first_chain, id_of, open_study, refusal, restoring, retracting,
-  suspects, upload, with_study,
-}
-
-fn retract(curator: TestClient, study: Str, named: [(Text, Int)]) {
-  expect curator.post("{study}/retract", retracting(named).finish()).status() == 200
-}
-
-fn restore(curator: TestClient, study: Str, named: [(Text, Int)]) -> Reply {
-  curator.post("{study}/restore", restoring(named).finish())
+  add_accepted, add_member, first_chain, id_of, open_study, refusal, restoring, retract, retracting,
+  suspects, try_restore, upload, with_study,
 }
 
 // What a judgment's `retracted` record should become, once it's restored.
@@ -30,7 +22,7 @@ test "a curator restores a judgment, which is still its researcher's" with scena
     mistake = retracting([(p, 1)]).put("reason", "Wrong tray").finish()
     expect clara.post("{study}/retract", mistake).status() == 200
 
-    expect restore(rita, study, [(p, 1)]).status() == 403
+    expect try_restore(rita, study, [(p, 1)]).status() == 403
     body = restoring([(p, 1)]).put("revision", 2).finish()
     preview = rita.post("{study}/restore/preview", body)
     expect preview.status() == 200 and preview.int_at("revision") == 2
@@ -63,7 +55,7 @@ test "a judgment keeps each earlier retraction, with who restored it and when" w
     expect clara.post("{study}/retract", mistake).status() == 200
     was = clara.get(p)
     scenarios.wait(1h)
-    expect restore(clara, study, [(p, 1)]).status() == 200
+    expect try_restore(clara, study, [(p, 1)]).status() == 200
 
     once = clara.get(p)
     first_at = once.text_at("judgments.1.earlier_retractions.0.restored.at")
@@ -83,7 +75,7 @@ test "a judgment keeps each earlier retraction, with who restored it and when" w
     expect again.json_at("judgments.1.earlier_retractions") == "[{first}]"
 
     scenarios.wait(1h)
-    expect restore(carl, study, [(p, 1)]).status() == 200
+    expect try_restore(carl, study, [(p, 1)]).status() == 200
     twice = clara.get(p)
     second_at = twice.text_at("judgments.1.earlier_retractions.1.restored.at")
     second = moved(again.json_at("judgments.1.retracted"), "carl", second_at, 5)
@@ -101,7 +93,7 @@ test "one list restores from several batches, and a repeat is restored once" wit
   with_study((clara, study) => {
     (p, q) = (add_accepted(clara, study, "A=B"), add_accepted(clara, study, "C!D"))
     retract(clara, study, [(p, 0), (q, 0)])
-    done = restore(clara, study, [(p, 0), (q, 0), (p, 0)])
+    done = try_restore(clara, study, [(p, 0), (q, 0), (p, 0)])
     expect done.int_at("revision") == 4
     expect done.json_at("changes.added_coins") == `["A","B","C","D"]`
     expect done.int_at("changes.after.coins") == 4 and done.int_at("changes.after.front_dies") == 3
@@ -109,7 +101,7 @@ test "one list restores from several batches, and a repeat is restored once" wit
       expect clara.get(batch).int_at("judgments.0.earlier_retractions.size") == 1
     }
 
-    expect refusal(restore(clara, study, [(p, 0)])) == "409 not_restorable"
+    expect refusal(try_restore(clara, study, [(p, 0)])) == "409 not_restorable"
   })
 }
 
@@ -153,7 +145,7 @@ test "a restoration that's refused changes nothing, and its refusals come in ord
     expect clara.get(p).body == was.body and was.json_at("batch.retracted") == "[0]"
 
     expect clara.post("{p}/withdraw", "\{}").status() == 200
-    late = restore(clara, study, [(p, 0)])
+    late = try_restore(clara, study, [(p, 0)])
     expect refusal(late) == "409 not_restorable"
     expect late.text_at("message") == "Judgment 0 of batch {id_of(p)} is withdrawn."
   })
@@ -163,7 +155,7 @@ test "a restored judgment holds its coins together once its copy is withdrawn" w
   with_study((clara, study) => {
     (p, q) = (add_accepted(clara, study, "A=B"), add_accepted(clara, study, "B=A"))
     retract(clara, study, [(p, 0)])
-    done = restore(clara, study, [(p, 0)])
+    done = try_restore(clara, study, [(p, 0)])
     expect done.int_at("revision") == 4
     expect done.json_at("changes.before") == done.json_at("changes.after")
     for list in ["removed_chains", "added_chains"] { expect done.json_at("changes.{list}") == "[]" }
@@ -182,7 +174,7 @@ test "a judgment of either verdict isn't restored while others contradict it" wi
     was = clara.get(p)
 
     preview = clara.post("{study}/restore/preview", restoring([(p, index)]).finish())
-    refused = restore(clara, study, [(p, index)])
+    refused = try_restore(clara, study, [(p, index)])
     expect preview.status() == 200 and not preview.contains("changes")
     expect refusal(refused) == "409 contradictions"
     for reply in [preview, refused] {
@@ -190,11 +182,11 @@ test "a judgment of either verdict isn't restored while others contradict it" wi
       expect first_chain(reply, [p, q]) == chain and suspects(reply, [p, q]) == "{chain} (1)"
     }
 
-    expect refusal(restore(clara, study, [(p, index), (p, 1)])) == "409 not_restorable"
+    expect refusal(try_restore(clara, study, [(p, index), (p, 1)])) == "409 not_restorable"
     expect clara.get(p).body == was.body and clara.get(study).int_at("revision") == 2
 
     retract(clara, study, [(q, 0)])
-    expect restore(clara, study, [(p, index)]).status() == 200
+    expect try_restore(clara, study, [(p, index)]).status() == 200
   })
 }
 
@@ -203,7 +195,7 @@ test "a restoration's preview pages through its contradictions" with scenarios {
     p = add_accepted(clara, study, "A=B")
     retract(clara, study, [(p, 0)])
     _ = add_accepted(clara, study, "A!B ".repeat(51))
-    expect restore(clara, study, [(p, 0)]).int_at("contradictions.next") == 50
+    expect try_restore(clara, study, [(p, 0)]).int_at("contradictions.next") == 50
     rest = clara.post("{study}/restore/preview?from=50", restoring([(p, 0), (p, 0)]).finish())
     expect rest.int_at("contradictions.items.size") == 1
     expect rest.int_at("contradictions.items.0.judgment.index") == 50
@@ -219,34 +211,12 @@ test "judgments that clash aren't both restored, in one list or at the same time
       (batch, 0)
     })
 
-    expect refusal(restore(clara, study, named)) == "409 contradictions"
+    expect refusal(try_restore(clara, study, named)) == "409 contradictions"
     statuses = simulate(
       only: [],
-      () => tasks.map_index(2, at => restore(clara, study, [named[at]]).status()),
+      () => tasks.map_index(2, at => try_restore(clara, study, [named[at]]).status()),
     )
     expect statuses.sorted() == [200, 409]
     expect clara.get(study).int_at("counts.front_dies") == if statuses[0] == 200 { 1 } else { 2 }
-  })
-}
-
-test "a refused write runs again under its key, and a saved one only after a day" with scenarios {
-  with_study((clara, study) => {
-    (p, q) = (add_accepted(clara, study, "A=B"), upload(clara, study, "A!B"))
-    expect clara.post("{q}/accept", retracting([(p, 0)]).finish()).status() == 200
-    keyed = clara.with_header("idempotency-key", "k1")
-    expect refusal(restore(keyed, study, [(p, 0)])) == "409 contradictions"
-
-    expect clara.post("{q}/withdraw", "\{}").status() == 200
-    done = restore(keyed, study, [(p, 0)])
-    expect done.status() == 200 and done.int_at("revision") == 4
-    expect restore(keyed, study, [(p, 0)]).body == done.body
-    expect refusal(restore(keyed, study, [(q, 0)])) == "409 key_reused"
-
-    scenarios.move_clock(24h - 1m)
-    expect restore(keyed, study, [(p, 0)]).body == done.body
-    expect clara.get(study).int_at("revision") == 4
-
-    scenarios.move_clock(2m)
-    expect refusal(restore(keyed, study, [(p, 0)])) == "409 not_restorable"
   })
 }

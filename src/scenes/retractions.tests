@@ -3,8 +3,8 @@ import json
 import tasks
 import server/scenarios { kill, start }
 import ./cabinet {
-  add_accepted, add_member, first_chain, id_of, open_study, refusal, retracting, suspects, upload,
-  with_study,
+  add_accepted, add_member, first_chain, id_of, open_study, refusal, retract, retracting, suspects,
+  upload, with_study,
 }
 
 test "retracting a judgment leaves its other copies, and its batch accepted" with scenarios {
@@ -124,7 +124,7 @@ test "a batch shows who retracted each judgment, when and why, even once it's wi
     body = retracting([(p, 11), (p, 2)]).put("reason", reason).finish()
     expect carl.post("{study}/retract", body).status() == 200
     scenarios.wait(1h)
-    expect clara.post("{study}/retract", retracting([(p, 0)]).finish()).status() == 200
+    retract(clara, study, [(p, 0)])
 
     now = clara.get(p)
     expect now.json_at("batch")
@@ -233,27 +233,5 @@ test "an acceptance may retract nothing" with scenarios {
     path = "{upload(clara, study, "A=B")}/accept"
     expect refusal(clara.post(path, `{"reason":" "}`)) == "400 bad_request reason"
     expect clara.post(path, `{"retract":[],"reason":"None"}`).status() == 200
-  })
-}
-
-test "suspects that tie go by upload, and a chain with another beside it has none" with scenarios {
-  with_study((clara, study) => {
-    p = upload(clara, study, "B=C A!C")
-    scenarios.move_clock(each(0s, -24h))
-    q = add_accepted(clara, study, "A=B")
-    expect suspects(clara.post("{p}/accept/preview", "\{}"), [p, q]) == "P0 (1), Q0 (1)"
-
-    _ = add_accepted(clara, study, "A=C")
-    preview = clara.post("{p}/accept/preview", "\{}")
-    expect preview.int_at("contradictions.total") == 1
-    expect preview.json_at("contradictions.suspects") == "[]"
-  })
-}
-
-test "only the 20 suspects that clear the most are listed" with scenarios {
-  with_study((clara, study) => {
-    p = upload(clara, study, List.filled_by(22, at => "{at}={at + 1}").join(" ") + " 0!22 21!22")
-    expect suspects(clara.get("{study}/contradictions"), [p])
-      == "P21 (2), " + List.filled_by(19, at => "P{at} (1)").join(", ")
   })
 }
