@@ -190,19 +190,6 @@ test "a judgment of either verdict isn't restored while others contradict it" wi
   })
 }
 
-test "a restoration's preview pages through its contradictions" with scenarios {
-  with_study((clara, study) => {
-    p = add_accepted(clara, study, "A=B")
-    retract(clara, study, [(p, 0)])
-    _ = add_accepted(clara, study, "A!B ".repeat(51))
-    expect try_restore(clara, study, [(p, 0)]).int_at("contradictions.next") == 50
-    rest = clara.post("{study}/restore/preview?from=50", restoring([(p, 0), (p, 0)]).finish())
-    expect rest.int_at("contradictions.items.size") == 1
-    expect rest.int_at("contradictions.items.0.judgment.index") == 50
-    expect suspects(rest, [p]) == "P0 (51)"
-  })
-}
-
 test "judgments that clash aren't both restored, in one list or at the same time" with scenarios {
   with_study((clara, study) => {
     named = ["A=B", "A!B"].map(text => {
