@@ -32,6 +32,15 @@ def fill(rita, is_withdrawn):
     return study, body
 
 
+def other_faults_come_first(rita, full, refused):
+    empty, (first, *rest) = open_study(), refused["judgments"]
+    assert call(f"{empty}/batches", refused, 507, by=rita)["error"] == "memory_full"
+    call("/studies/none/batches", refused, 404, by=rita)
+    assert call(f"{full}/batches", refused, 409, by=rita)["error"] == "study_full"
+    slip = tray([{**first, "a": "A", "b": "A", "verdict": "same"}, *rest])
+    assert call(f"{empty}/batches", slip, 400, by=rita)["field"] == "judgments[0].b"
+
+
 def still_works(study, batch, index):
     assert call(study)["counts"]["coins"] == 2 * (STUDY - index)
     assert len(decide(f"{study}/retract", retract=places(batch, [index]))["removed_coins"]) == 2
@@ -48,6 +57,7 @@ for is_withdrawn in [False, True]:
         taken = send(*keyed)
         last, refused = fill(rita, is_withdrawn)
         assert taken[0] == 201 and send(*keyed) == taken
+        other_faults_come_first(rita, first, refused)
         still_works(first, batches[0], 0)
 
     with server(data=data):

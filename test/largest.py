@@ -4,7 +4,7 @@ import sys
 from concurrent.futures import ThreadPoolExecutor
 
 sys.dont_write_bytecode = True
-from client import call, log_in, server
+from client import call, log_in, send, server
 from studies import (
     BATCH, STUDY, accepted_study, coin, decide, judgment, line, open_study, pairs, places, tray, upload,
 )
@@ -50,6 +50,20 @@ def most_coins():
     return study, batches
 
 
+def full_of_pending():
+    """Only withdrawing makes room in a study, and a reply of over 1 MiB isn't kept for a repeat."""
+    study, judgments = open_study(), pairs(STUDY + BATCH)
+    first, second, *_ = upload(study, judgments[:STUDY])
+    acceptance = (f"{first}/accept", {"leave_out": [0]})
+    status, text = send(*acceptance, key="large")
+    assert status == 200 and 6_700_000 < len(text) < 6_900_000, (status, len(text))
+    assert call(*acceptance, 409, key="large")["error"] == "already_done"
+    assert call(f"{study}/retract", {"retract": places(first, [1])})["revision"] == 2
+    assert call(f"{study}/batches", tray(line(1)), 409)["error"] == "study_full"
+    call(f"{second}/withdraw", {})
+    upload(study, judgments[STUDY:])
+
+
 def crowd(batches):
     """These previews would fill the server's memory if they all ran at once."""
     with ThreadPoolExecutor(CROWD) as pool:
@@ -77,6 +91,7 @@ with server(memory=None):
     log_in()
     longest_chains()
     widest_searches()
+    full_of_pending()
     full, its_batches = most_coins()
 
 with server() as process:

@@ -126,6 +126,13 @@ pub fn suspects(reply: Reply, batches: [Text]) -> Text {
     .join(", ")
 }
 
+// The "different" judgment of each of a reply's contradictions, labeled in the same way.
+pub fn denials(reply: Reply, batches: [Text]) -> Text {
+  json.decode<List<model.Shown>>(reply.json_at("contradictions.items"))
+    .map(it => label(it.judgment, batches))
+    .join(", ")
+}
+
 pub fn first_chain(reply: Reply, batches: [Text]) -> Text {
   json.decode<model.Shown>(reply.json_at("contradictions.items.0")).chain
     .map(it => label(it, batches))

@@ -2,7 +2,10 @@
 import json
 import tasks
 import server/scenarios { Reply, TestClient }
-import ./cabinet { add_member, upload, with_study }
+import ./cabinet {
+  add_accepted, add_member, denials, id_of, refusal, retract, retracting, try_restore, upload,
+  with_study,
+}
 
 test "a preview changes nothing, and shows what the decision then does" with scenarios {
   with_study((clara, study) => {
@@ -87,5 +90,59 @@ test "a side is unjudged until an accepted judgment of either verdict names it" 
     expect preview.json_at("changes.removed_coins") == "[]"
     expect unjudged(preview, "changes.before") == (0, 0)
     expect unjudged(preview, "changes.after") == sides
+  })
+}
+
+test "a decision that's wrong in several ways gets the first refusal, as its preview does"
+    with scenarios {
+  with_study((clara, study) => {
+    (p, ending) = (upload(clara, study, "A=B"), each("", "/preview"))
+    faults = [
+      (`"leave_out":[1]`, "400 bad_request leave_out"),
+      (`"retract":[{"batch":` + json.quote(id_of(p)) + `,"index":-1}]`, "400 bad_request retract"),
+      (`"reason":" "`, "400 bad_request reason"),
+      (`"revision":9`, "409 study_changed"),
+    ]
+
+    for first, (_, expected) in faults {
+      body = "\{{faults[first..].map(it => it.0).join(",")}}"
+      expect refusal(clara.post("{p}/accept{ending}", body)) == expected
+    }
+
+    expect clara.post("{p}/withdraw", "\{}").status() == 200
+    expect refusal(clara.post("{p}/withdraw{ending}", `{"revision":9}`)) == "409 already_withdrawn"
+  })
+}
+
+test "a refusal for contradictions has the revision, and says which decision it was"
+    with scenarios {
+  with_study((clara, study) => {
+    (p, q) = (add_accepted(clara, study, "A=B"), upload(clara, study, "A!B"))
+    harm = "these would put coins that are judged different in one die group."
+    acceptance = clara.post("{q}/accept", "\{}")
+    expect refusal(acceptance) == "409 contradictions" and acceptance.int_at("revision") == 1
+    expect acceptance.text_at("message") == "Accepting {harm}"
+
+    expect clara.post("{q}/accept", retracting([(p, 0)]).finish()).status() == 200
+    restoration = try_restore(clara, study, [(p, 0)])
+    expect refusal(restoration) == "409 contradictions" and restoration.int_at("revision") == 2
+    expect restoration.text_at("message") == "Restoring {harm}"
+  })
+}
+
+test "an acceptance's own contradictions come last, and a restoration's go by upload"
+    with scenarios {
+  with_study((clara, study) => {
+    p = upload(clara, study, "A!B A=B")
+    q = add_accepted(clara, study, "A!B A!B A!B")
+    expect denials(clara.post("{p}/accept", "\{}"), [p, q]) == "Q0, Q1, Q2, P0"
+
+    expect clara.post("{p}/accept", `{"leave_out":[1]}`).status() == 200
+    retract(clara, study, [(p, 0), (q, 0), (q, 1), (q, 2)])
+    r = add_accepted(clara, study, "A=B")
+    retract(clara, study, [(r, 0)])
+    expect try_restore(clara, study, [(q, 1)]).status() == 200
+    refused = try_restore(clara, study, [(q, 2), (r, 0), (p, 0), (q, 0)])
+    expect denials(refused, [p, q]) == "P0, Q0, Q1, Q2"
   })
 }

@@ -1,6 +1,9 @@
 // Parameters in the URL of a decision or a preview.
+import json
 import server/scenarios { anonymous }
-import ./cabinet { add_member, id_of, refusal, restoring, retracting, upload, with_study }
+import ./cabinet {
+  add_accepted, add_member, id_of, refusal, restoring, retract, retracting, upload, with_study,
+}
 
 test "an option in a decision's URL is refused, and nothing is saved" with scenarios {
   with_study((clara, study) => {
@@ -87,6 +90,33 @@ test "a parameter is refused after the caller is checked, and before anything is
       expect clara.post("{path}?=1", "\{}").body == nameless_refusal
       for nothing in ["?", "?&"] {
         expect clara.post("{path}{nothing}", "\{}").body == clara.post(path, "\{}").body
+      }
+    }
+  })
+}
+
+test "only a preview that can have contradictions reads its `from`" with scenarios {
+  with_study((clara, study) => {
+    p = add_accepted(clara, study, "A=B B=C")
+    retract(clara, study, [(p, 1)])
+    q = upload(clara, study, "C=D")
+    previews = [
+      ("{q}/accept/preview", json.object().finish(), true),
+      ("{study}/restore/preview", restoring([(p, 1)]).finish(), true),
+      ("{p}/withdraw/preview", json.object().finish(), false),
+      ("{study}/retract/preview", retracting([(p, 0)]).finish(), false),
+    ]
+
+    for (path, body, reads_from) in previews {
+      plain = clara.post(path, body)
+      expect plain.status() == 200
+      for from in ["abc", "-1", "7"] {
+        reply = clara.post("{path}?from={from}", body)
+        if reads_from and from != "7" {
+          expect reply.status() == 400 and reply.text_at("field") == "from"
+        } else {
+          expect reply.status() == 200 and reply.body == plain.body
+        }
       }
     }
   })

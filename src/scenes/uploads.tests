@@ -29,26 +29,49 @@ test "a bad upload is refused whole, and says where it's wrong" with scenarios {
   })
 }
 
+// Sends the head of an upload from Rita, and none of its body. `framing` is the header that says
+// how long that is.
+fn stall_upload(connection: Str, study: Str, framing: Str) {
+  head = [
+    "POST {study}/batches HTTP/1.1",
+    "host: localhost",
+    "authorization: Bearer {try_log_in("rita").text_at("token")}",
+    "content-type: application/json",
+    "{framing}",
+    "",
+    "",
+  ].join("\r\n")
+
+  _ = scenarios.write(connection, head, 1s)
+}
+
 test "a member whose uploads stall keeps only their own others waiting" with scenarios {
   with_study((clara, study) => {
     rita = add_member(clara, "rita")
-    token = try_log_in("rita").text_at("token")
-    head = [
-      "POST {study}/batches HTTP/1.1",
-      "host: localhost",
-      "authorization: Bearer {token}",
-      "content-type: application/json",
-      "content-length: {8 << 20}",
-      "",
-      "",
-    ].join("\r\n")
+    for connection in ["one", "two"] {
+      stall_upload(connection, study, "content-length: {8 << 20}")
+    }
 
-    for connection in ["one", "two"] { _ = scenarios.write(connection, head, 1s) }
     expect try_upload(clara.with_timeout(1s), study, judged("A=B")).status() == 201
     expect refusal(try_upload(rita.with_timeout(1m), study, judged("A=B"))) == "429 busy"
 
     scenarios.close("one")
     expect try_upload(rita, study, judged("A=B")).status() == 201
     expect clara.get("{study}/batches").int_at("batches.size") == 2
+  })
+}
+
+test "an upload that doesn't give its length takes all of its sender's share" with scenarios {
+  with_study((clara, study) => {
+    rita = add_member(clara, "rita")
+    stall_upload("chunked", study, "transfer-encoding: chunked")
+    expect try_upload(clara.with_timeout(1s), study, judged("A=B")).status() == 201
+
+    began = Clock.now()
+    expect refusal(try_upload(rita.with_timeout(1m), study, judged("A=B"))) == "429 busy"
+    expect 20s <= Clock.now() - began < 21s
+
+    scenarios.close("chunked")
+    expect try_upload(rita, study, judged("A=B")).status() == 201
   })
 }
