@@ -6,13 +6,14 @@ import server/http { Request, Response, SignedIn, Staff }
 import server/verbs { Verbs }
 import ./connection { connected }
 import ./contradictions { contradicted }
-import ./evidence { Evidence, Report, Source }
+import ./evidence { Evidence, Report }
 import ./findings { is_revision, Offset }
-import ./judgments { Coin, Judgment, Side }
+import ./judgments { Coin, Judgment, Place, Side }
+import ./places
 import ./production { Changes }
 import ./queries { NoQuery, OnlyFrom }
 import ./restorations
-import ./retractions { Named, names }
+import ./retractions
 import ./state { Acceptance, Batch, BatchKey, database, Retraction, Signature, State }
 import ./turns
 
@@ -31,14 +32,14 @@ pub fn add_routes(edit router: http.Router<Text>) {
 // request is refused unless the study is still at that one.
 data Accepting is Json {
   leave_out: List<Size> = [],
-  retract: List<Named> = [],
+  retract: List<Place> = [],
   reason: Text?,
   revision: Int?,
 }
 
 data Withdrawing is Json { revision: Int? }
-data Retracting is Json { retract: List<Named> = [], reason: Text?, revision: Int? }
-data Restoring is Json { restore: List<Named> = [], revision: Int? }
+data Retracting is Json { retract: List<Place> = [], reason: Text?, revision: Int? }
+data Restoring is Json { restore: List<Place> = [], revision: Int? }
 
 // A preview has either `changes` or `contradictions`.
 data Answer is Json { revision: Int, changes: Changes? = none, contradictions: Report? = none }
@@ -57,11 +58,11 @@ fn check_revision(saved: State, study: Str, expected: Int?) -> Int {
 fn check_retracting(
   saved: State,
   study: Str,
-  named: [Named],
+  named: [Place],
   reason: Text?,
   expected: Int?,
 ) -> Int {
-  retractions.check_uploaded(saved, study, named, "retract")
+  places.check_in_study(saved, study, named, "retract")
   _ = retractions.read_reason(reason)
   revision = check_revision(saved, study, expected)
   retractions.check_accepted(saved, study, named)
@@ -87,13 +88,13 @@ spec fn would_accept(
   saved: State,
   key: BatchKey,
   wanted: Accepting,
-  source: Source,
+  place: Place,
   judgment: Judgment,
 ) -> Bool {
-  (saved.accepts(key.0, source, judgment) and not names(wanted.retract, source))
-    or (source.batch == key.1
-      and saved.stands(key.0, source, judgment)
-      and not wanted.leave_out.has(source.index))
+  (saved.accepts(key.0, place, judgment) and not wanted.retract.has(place))
+    or (place.batch == key.1
+      and saved.stands(key.0, place, judgment)
+      and not wanted.leave_out.has(place.index))
 }
 
 spec data Gathered { before: Evidence, after: Evidence }
@@ -119,8 +120,8 @@ spec fn Answer.foresees_acceptance(
   any it: Gathered {
     saved.are_accepted(key.0, it.before.judgments)
       and it.after.has_no_repeats()
-      and (every source: Source, judgment: Judgment {
-        it.after.has(source, judgment) == would_accept(saved, key, wanted, source, judgment)
+      and (every place: Place, judgment: Judgment {
+        it.after.has(place, judgment) == would_accept(saved, key, wanted, place, judgment)
       })
       and @compares(it, from)
   }
@@ -147,16 +148,16 @@ fn weigh_acceptance(saved: State, key: BatchKey, wanted: Accepting, from: Size) 
   revision = check_retracting(saved, study, wanted.retract, wanted.reason, wanted.revision)
   before = saved.accepted(study)
   var after = retractions.remaining(before, wanted.retract)
-  prove every source in after.sources { source.batch != id } by {
-    if after.sources.find(source) is some(at) { prove after.has(source, after.judgments[at]) }
+  prove every place in after.places { place.batch != id } by {
+    if after.places.find(place) is some(at) { prove after.has(place, after.judgments[at]) }
   }
 
   if not saved.retracted_in(key).is_empty() { panic("only an accepted judgment is retracted") }
   after.add(id, saved.judgments_of(key), wanted.leave_out)
   spec compared = Gathered { before, after }
   prove compared.after.has_no_repeats() and saved.are_accepted(study, compared.before.judgments)
-  prove every source: Source, judgment: Judgment {
-    compared.after.has(source, judgment) == would_accept(saved, key, wanted, source, judgment)
+  prove every place: Place, judgment: Judgment {
+    compared.after.has(place, judgment) == would_accept(saved, key, wanted, place, judgment)
   }
 
   report = after.report(from)
@@ -173,8 +174,8 @@ spec fn may_withdraw(saved: State, key: BatchKey, wanted: Withdrawing) -> Bool {
 // Whether the list has just the judgments that are accepted from the study's other batches.
 spec fn would_remain(saved: State, key: BatchKey, listed: [Judgment]) -> Bool {
   every judgment: Judgment {
-    listed.has(judgment) == any source: Source {
-      saved.accepts(key.0, source, judgment) and source.batch != key.1
+    listed.has(judgment) == any place: Place {
+      saved.accepts(key.0, place, judgment) and place.batch != key.1
     }
   }
 }
@@ -202,7 +203,7 @@ fn weigh_withdrawal(saved: State, key: BatchKey, wanted: Withdrawing) -> Answer 
   revision = check_revision(saved, study, wanted.revision)
   (before, after) = (saved.accepted(study), saved.accepted_without(study, id))
   spec compared = Gathered { before, after }
-  proof evidence.has_each_from_a_source(after)
+  proof evidence.has_each_from_a_place(after)
   prove would_remain(saved, key, compared.after.judgments)
   Answer { revision, changes: production.changes(before.judgments, after.judgments) }
 }
@@ -263,13 +264,13 @@ spec fn is_next_revision(before: State, after: State, study: Text, revision: Int
 
 proof fn apart_unless_contradicted(saved: State, study: Text) {
   claim every it: Gathered {
-    if every source: Source, judgment: Judgment {
-      it.after.has(source, judgment) == saved.accepts(study, source, judgment)
+    if every place: Place, judgment: Judgment {
+      it.after.has(place, judgment) == saved.accepts(study, place, judgment)
     } {
       if contradicted(it.after.judgments).size == 0 { saved.keeps_apart(study) }
     }
   } by {
-    evidence.has_each_from_a_source(it.after)
+    evidence.has_each_from_a_place(it.after)
     state.settled_by(saved, study, it.after.judgments)
   }
 }
@@ -307,12 +308,12 @@ fn accept_batch(
   }
 
   claim if succeeds and result.contradictions is none {
-    saved.keeps_apart(key.0) and every study: Text, source: Source, judgment: Judgment {
-      saved.accepts(study, source, judgment)
+    saved.keeps_apart(key.0) and every study: Text, place: Place, judgment: Judgment {
+      saved.accepts(study, place, judgment)
         == if study == key.0 {
-          would_accept(old saved, key, wanted, source, judgment)
+          would_accept(old saved, key, wanted, place, judgment)
         } else {
-          (old saved).accepts(study, source, judgment)
+          (old saved).accepts(study, place, judgment)
         }
     }
   }
@@ -328,8 +329,8 @@ fn accept_batch(
   })
 
   retractions.record(edit saved, key.0, wanted.retract, Retraction { signature, revision, reason })
-  prove every source: Source, judgment: Judgment {
-    saved.accepts(key.0, source, judgment) == would_accept(old saved, key, wanted, source, judgment)
+  prove every place: Place, judgment: Judgment {
+    saved.accepts(key.0, place, judgment) == would_accept(old saved, key, wanted, place, judgment)
   }
 
   proof apart_unless_contradicted(saved, key.0)
@@ -387,9 +388,9 @@ fn withdraw_batch(
 
   // It takes away that batch's judgments, and no others.
   claim if succeeds {
-    every study: Text, source: Source, judgment: Judgment {
-      saved.accepts(study, source, judgment)
-        == ((old saved).accepts(study, source, judgment) and (study, source.batch) != key)
+    every study: Text, place: Place, judgment: Judgment {
+      saved.accepts(study, place, judgment)
+        == ((old saved).accepts(study, place, judgment) and (study, place.batch) != key)
     }
   }
 
@@ -423,15 +424,15 @@ spec fn may_retract(saved: State, study: Text, wanted: Retracting) -> Bool {
 }
 
 // Whether the list has just the study's accepted judgments, less those that are named.
-spec fn would_be_left(saved: State, study: Text, named: [Named], listed: [Judgment]) -> Bool {
+spec fn would_be_left(saved: State, study: Text, named: [Place], listed: [Judgment]) -> Bool {
   every judgment: Judgment {
-    listed.has(judgment) == any source: Source {
-      saved.accepts(study, source, judgment) and not names(named, source)
+    listed.has(judgment) == any place: Place {
+      saved.accepts(study, place, judgment) and not named.has(place)
     }
   }
 }
 
-spec fn Answer.foresees_retraction(self, saved: State, study: Text, named: [Named]) -> Bool {
+spec fn Answer.foresees_retraction(self, saved: State, study: Text, named: [Place]) -> Bool {
   @contradictions is none and @changes is some(changes) and any it: Gathered {
     saved.are_accepted(study, it.before.judgments)
       and would_be_left(saved, study, named, it.after.judgments)
@@ -448,15 +449,12 @@ fn weigh_retraction(saved: State, study: Str, wanted: Retracting) -> Answer {
   }
 
   _ = saved.study(study)
-  if wanted.retract.is_empty() {
-    fail error.with_field(error.bad_request("must have a judgment"), "retract")
-  }
-
+  places.check_not_empty(wanted.retract, "retract")
   revision = check_retracting(saved, study, wanted.retract, wanted.reason, wanted.revision)
   before = saved.accepted(study)
   after = retractions.remaining(before, wanted.retract)
   spec compared = Gathered { before, after }
-  proof evidence.has_each_from_a_source(after)
+  proof evidence.has_each_from_a_place(after)
   prove would_be_left(saved, study, wanted.retract, compared.after.judgments)
   Answer { revision, changes: production.changes(before.judgments, after.judgments) }
 }
@@ -513,10 +511,10 @@ fn retract_judgments(
 
   // It takes away the judgments that it names, and no others.
   claim if succeeds {
-    every of_study: Text, source: Source, judgment: Judgment {
-      saved.accepts(of_study, source, judgment)
-        == ((old saved).accepts(of_study, source, judgment)
-          and not (of_study == study and names(wanted.retract, source)))
+    every of_study: Text, place: Place, judgment: Judgment {
+      saved.accepts(of_study, place, judgment)
+        == ((old saved).accepts(of_study, place, judgment)
+          and not (of_study == study and wanted.retract.has(place)))
     }
   }
 
@@ -543,8 +541,8 @@ fn retract_judgments(
 
 spec fn may_restore(saved: State, study: Text, wanted: Restoring) -> Bool {
   is_current(saved, study, wanted.revision)
-    and 1 <= wanted.restore.size <= 1_000
-    and retractions.are_uploaded(saved, study, wanted.restore)
+    and wanted.restore.size > 0
+    and places.are_in_study(saved, study, wanted.restore)
     and every it in wanted.restore { restorations.is_restorable(saved, study, it) }
 }
 
@@ -552,29 +550,28 @@ spec fn may_restore(saved: State, study: Text, wanted: Restoring) -> Bool {
 spec fn is_accepted_or_named(
   saved: State,
   study: Text,
-  named: [Named],
-  source: Source,
+  named: [Place],
+  place: Place,
   judgment: Judgment,
 ) -> Bool {
-  saved.accepts(study, source, judgment)
-    or (names(named, source)
-      and saved.judgments.row((study, source.batch)) is some(judged)
-      and judged.get(source.index) == judgment)
+  saved.accepts(study, place, judgment)
+    or (named.has(place)
+      and saved.judgments.row((study, place.batch)) is some(judged)
+      and judged.get(place.index) == judgment)
 }
 
 spec fn Answer.foresees_restoration(
   self,
   saved: State,
   study: Text,
-  named: [Named],
+  named: [Place],
   from: Int,
 ) -> Bool {
   any it: Gathered {
     saved.are_accepted(study, it.before.judgments)
       and it.after.has_no_repeats()
-      and (every source: Source, judgment: Judgment {
-        it.after.has(source, judgment)
-          == is_accepted_or_named(saved, study, named, source, judgment)
+      and (every place: Place, judgment: Judgment {
+        it.after.has(place, judgment) == is_accepted_or_named(saved, study, named, place, judgment)
       })
       and @compares(it, from)
   }
@@ -591,19 +588,16 @@ fn weigh_restoration(saved: State, study: Str, wanted: Restoring, from: Size) ->
   }
 
   _ = saved.study(study)
-  if wanted.restore.is_empty() {
-    fail error.with_field(error.bad_request("must have a judgment"), "restore")
-  }
-
-  retractions.check_uploaded(saved, study, wanted.restore, "restore")
+  places.check_not_empty(wanted.restore, "restore")
+  places.check_in_study(saved, study, wanted.restore, "restore")
   revision = check_revision(saved, study, wanted.revision)
   restorations.check_restorable(saved, study, wanted.restore)
   before = saved.accepted(study)
-  after = saved.accepted_with(study, retractions.sources(wanted.restore))
+  after = saved.accepted_with(study, wanted.restore)
   spec compared = Gathered { before, after }
-  prove every source: Source, judgment: Judgment {
-    compared.after.has(source, judgment)
-      == is_accepted_or_named(saved, study, wanted.restore, source, judgment)
+  prove every place: Place, judgment: Judgment {
+    compared.after.has(place, judgment)
+      == is_accepted_or_named(saved, study, wanted.restore, place, judgment)
   }
 
   report = after.report(from)
@@ -659,12 +653,12 @@ fn restore_judgments(
 
   // It brings back the judgments that it names, and no others.
   claim if succeeds and result.contradictions is none {
-    every of_study: Text, source: Source, judgment: Judgment {
-      saved.accepts(of_study, source, judgment)
+    every of_study: Text, place: Place, judgment: Judgment {
+      saved.accepts(of_study, place, judgment)
         == if of_study == study {
-          is_accepted_or_named(old saved, study, wanted.restore, source, judgment)
+          is_accepted_or_named(old saved, study, wanted.restore, place, judgment)
         } else {
-          (old saved).accepts(of_study, source, judgment)
+          (old saved).accepts(of_study, place, judgment)
         }
     }
   }
@@ -676,9 +670,9 @@ fn restore_judgments(
   if answer.contradictions is not none { return answer }
   revision = revise(edit saved, study)
   restorations.record(edit saved, study, wanted.restore, signature, revision)
-  prove every source: Source, judgment: Judgment {
-    saved.accepts(study, source, judgment)
-      == is_accepted_or_named(old saved, study, wanted.restore, source, judgment)
+  prove every place: Place, judgment: Judgment {
+    saved.accepts(study, place, judgment)
+      == is_accepted_or_named(old saved, study, wanted.restore, place, judgment)
   }
 
   proof apart_unless_contradicted(saved, study)

@@ -3,102 +3,99 @@ import json { Json }
 import ./clearing { cleared_by }
 import ./connection { is_shortest, Walk }
 import ./contradictions { contradicted }
-import ./judgments { Judgment, Side, Verdict }
+import ./judgments { Judgment, Place, Side, Verdict }
 
 const max_suspects = 20
 
-pub data Source { batch: Text, index: Size }
-
 pub type Evidence {
   pub readonly judgments: List<Judgment> = [],
-  pub readonly sources: List<Source> = [],
+  pub readonly places: List<Place> = [],
 }
-  claim @sources.size == @judgments.size
+  claim @places.size == @judgments.size
 
 pub fn Evidence.new() -> Evidence { Evidence {} }
 
-// Whether this has that judgment, from that source.
-pub spec fn Evidence.has(self, source: Source, judgment: Judgment) -> Bool {
-  any at in 0..@sources.size { @sources[at] == source and @judgments.get(at) == judgment }
+// Whether this has that judgment, from that place.
+pub spec fn Evidence.has(self, place: Place, judgment: Judgment) -> Bool {
+  any at in 0..@places.size { @places[at] == place and @judgments.get(at) == judgment }
 }
 
-pub proof fn has_each_from_a_source(evidence: Evidence) {
+pub proof fn has_each_from_a_place(evidence: Evidence) {
   claim every judgment: Judgment {
-    evidence.judgments.has(judgment) == any source: Source { evidence.has(source, judgment) }
+    evidence.judgments.has(judgment) == any place: Place { evidence.has(place, judgment) }
   } by {
     if evidence.judgments.find(judgment) is some(at) {
-      prove evidence.has(evidence.sources[at], judgment)
+      prove evidence.has(evidence.places[at], judgment)
     }
   }
 }
 
 // Whether no judgment was gathered twice, which would show its contradiction twice.
-pub spec fn Evidence.has_no_repeats(self) -> Bool { @sources.all_distinct(source => source) }
+pub spec fn Evidence.has_no_repeats(self) -> Bool { @places.all_distinct(place => place) }
 
 // Adds a batch's judgments, apart from those whose indexes are in `left_out`.
 pub fn Evidence.add(edit self, batch: Str, judged: [Judgment], left_out: [Size]) {
-  claim every source: Source, judgment: Judgment {
-    @has(source, judgment)
-      == ((old self).has(source, judgment)
-        or (source.batch == batch
-          and judged.get(source.index) == judgment
-          and not left_out.has(source.index)))
+  claim every place: Place, judgment: Judgment {
+    @has(place, judgment)
+      == ((old self).has(place, judgment)
+        or (place.batch == batch
+          and judged.get(place.index) == judgment
+          and not left_out.has(place.index)))
   }
 
-  claim if (old self).has_no_repeats() and every source in old @sources { source.batch != batch } {
+  claim if (old self).has_no_repeats() and every place in old @places { place.batch != batch } {
     @has_no_repeats()
   }
 
   skipped = Set.of(left_out)
   for index, judgment in judged {
-    invariant every source: Source, done: Judgment {
-      @has(source, done)
-        == ((old self).has(source, done)
-          or (source.batch == batch
-            and source.index < index
-            and judged.get(source.index) == done
-            and not left_out.has(source.index)))
+    invariant every place: Place, done: Judgment {
+      @has(place, done)
+        == ((old self).has(place, done)
+          or (place.batch == batch
+            and place.index < index
+            and judged.get(place.index) == done
+            and not left_out.has(place.index)))
     }
 
     invariant if (old self).has_no_repeats()
-        and every source in old @sources { source.batch != batch } {
-      @has_no_repeats()
-        and every source in @sources { source.batch != batch or source.index < index }
+        and every place in old @places { place.batch != batch } {
+      @has_no_repeats() and every place in @places { place.batch != batch or place.index < index }
     }
 
     if skipped.has(index) { continue }
     @judgments.push(judgment)
-    @sources.push(Source { batch, index })
+    @places.push(Place { batch, index })
   }
 }
 
 // The same judgments in the same order, apart from those that came from `gone`.
-pub fn Evidence.without(self, gone: [Source]) -> Evidence {
+pub fn Evidence.without(self, gone: [Place]) -> Evidence {
   claim if @has_no_repeats() { result.has_no_repeats() }
-  claim every source: Source, judgment: Judgment {
-    result.has(source, judgment) == (@has(source, judgment) and not gone.has(source))
+  claim every place: Place, judgment: Judgment {
+    result.has(place, judgment) == (@has(place, judgment) and not gone.has(place))
   }
 
   skipped = Set.of(gone)
   var kept = Evidence.new()
-  for at, source in @sources {
-    invariant every from: Source, judgment: Judgment {
+  for at, place in @places {
+    invariant every from: Place, judgment: Judgment {
       kept.has(from, judgment)
         == (not gone.has(from)
-          and any done in 0..at { @sources[done] == from and @judgments[done] == judgment })
+          and any done in 0..at { @places[done] == from and @judgments[done] == judgment })
     }
 
-    invariant every from in kept.sources { @sources[..at].has(from) }
+    invariant every from in kept.places { @places[..at].has(from) }
 
-    if skipped.has(source) { continue }
+    if skipped.has(place) { continue }
     kept.judgments.push(@judgments[at])
-    kept.sources.push(source)
+    kept.places.push(place)
   }
 
   kept
 }
 
-data Citation { batch: Text, index: Size, a: Text, b: Text, side: Side, verdict: Verdict }
+data Citation { batch: Text, index: Int, a: Text, b: Text, side: Side, verdict: Verdict }
 data Contradiction { judgment: Citation, chain: List<Citation> }
 
 // A "same" judgment, and how many contradictions would go if it alone did.
@@ -110,10 +107,10 @@ pub Report is Json
 
 // Whether `cited` quotes the judgment at this position, and says where it came from.
 spec fn Evidence.quotes(self, at: Int, cited: Citation) -> Bool {
-  @sources.get(at) is some(source)
+  @places.get(at) is some(place)
     and @judgments.get(at) is some(judgment)
-    and cited.batch == source.batch
-    and cited.index == source.index
+    and cited.batch == place.batch
+    and cited.index == place.index
     and cited.a == judgment.a
     and cited.b == judgment.b
     and cited.side == judgment.side
@@ -136,8 +133,8 @@ spec fn Evidence.is_suspect(self, at: Int) -> Bool {
 
 spec fn Evidence.outranks(self, at: Int, other: Int) -> Bool {
   lead = cleared_by(@judgments, at) - cleared_by(@judgments, other)
-  @sources.get(at) is some(first)
-    and @sources.get(other) is some(second)
+  @places.get(at) is some(first)
+    and @places.get(other) is some(second)
     and if lead != 0 {
       lead > 0
     } else if first.batch != second.batch {
@@ -169,8 +166,8 @@ spec fn Evidence.has_suspects(self, listed: [Suspect]) -> Bool {
   any it: Ranking {
     @are_foremost(it.positions)
       and listed.size == it.positions.size
-      and every place, at in it.positions {
-        @quotes(at, listed[place].judgment) and listed[place].clears == cleared_by(@judgments, at)
+      and every rank, at in it.positions {
+        @quotes(at, listed[rank].judgment) and listed[rank].clears == cleared_by(@judgments, at)
       }
   }
 }
@@ -216,7 +213,7 @@ fn Evidence.suspects(self) -> List<Suspect> {
   ranked = List
     .filled_by(clears.size, at => at)
     .filter(at => clears[at] > 0)
-    .sorted_by(at => (-clears[at], @sources[at].batch[..], @sources[at].index))
+    .sorted_by(at => (-clears[at], @places[at].batch[..], @places[at].index))
   prove every at: Size { ranked.has(at) == @is_suspect(at) }
   prove every j in 0..ranked.size, i in 0..j { ranked[i] != ranked[j] }
   prove every j in 0..ranked.size, i in 0..j { not @outranks(ranked[j], ranked[i]) }
@@ -236,7 +233,7 @@ fn Evidence.show(self, found: contradictions.Contradiction) -> Contradiction {
 fn Evidence.cite(self, at: Size) -> Citation {
   claim @quotes(at, result)
 
-  Source { batch, index } = @sources[at]
+  Place { batch, index } = @places[at]
   Judgment { a, b, side, verdict } = @judgments[at]
   Citation { batch, index, a, b, side, verdict }
 }

@@ -5,8 +5,8 @@ import server/http { Request, SignedIn }
 import server/verbs { Verbs }
 import ./connection { connected }
 import ./dies
-import ./evidence { Evidence, Report, Source }
-import ./judgments { Coin, Judgment, Side }
+import ./evidence { Evidence, Report }
+import ./judgments { Coin, Judgment, Place, Side }
 import ./production { Chain, Counts }
 import ./state { State }
 import ./turns
@@ -176,8 +176,8 @@ fn disputes(saved: State, study: Str, from: Size) -> Disputes {
   claim if succeeds {
     is_revision(saved, study, result.revision) and any standing: Evidence {
       standing.has_no_repeats()
-        and (every source: Source, judgment: Judgment {
-          standing.has(source, judgment) == saved.stands(study, source, judgment)
+        and (every place: Place, judgment: Judgment {
+          standing.has(place, judgment) == saved.stands(study, place, judgment)
         })
         and standing.is_reported_by(from, result.contradictions)
     }

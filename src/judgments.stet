@@ -36,3 +36,7 @@ pub fn Judgment.links(self, side: Side) -> Bool { @side == side and @verdict is 
 pub fn Judgment.other(self, coin: Coin) -> Coin {
   if coin == @a { @b } else { @a }
 }
+
+// Where a judgment was uploaded: its batch's id, and its index there. One that a request gives may
+// have no judgment, so the index can be any number.
+pub data Place { batch: Text, index: Int }

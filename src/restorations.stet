@@ -1,23 +1,24 @@
 // Putting back judgments that were retracted.
 import error
-import ./retractions { are_uploaded, Named }
+import ./judgments { Place }
+import ./places
 import ./state { Restoration, Signature, State }
 
-pub spec fn is_restorable(saved: State, study: Text, it: Named) -> Bool {
+pub spec fn is_restorable(saved: State, study: Text, it: Place) -> Bool {
   saved.retractions.row((study, it.batch, it.index)) is not none
     and saved.batches.row((study, it.batch)) is some(batch)
     and batch.withdrawn is none
 }
 
 // Whether its batch was accepted, and didn't leave it out.
-pub spec fn was_accepted(saved: State, study: Text, it: Named) -> Bool {
+pub spec fn was_accepted(saved: State, study: Text, it: Place) -> Bool {
   saved.batches.row((study, it.batch))?.accepted is some(acceptance)
     and every index in acceptance.left_out { index != it.index }
 }
 
 // Fails with 409 at the first of these judgments that isn't retracted, or whose batch is withdrawn.
-pub fn check_restorable(saved: State, study: Str, named: [Named]) {
-  proved require are_uploaded(saved, study, named)
+pub fn check_restorable(saved: State, study: Str, named: [Place]) {
+  proved require places.are_in_study(saved, study, named)
   claim succeeds == every it in named { is_restorable(saved, study, it) }
   claim if succeeds {
     every it in named { was_accepted(saved, study, it) }
@@ -45,13 +46,13 @@ pub spec fn are_recorded(
   before: State,
   after: State,
   study: Text,
-  named: [Named],
+  named: [Place],
   signature: Signature,
   revision: Int,
 ) -> Bool {
   (every of_study: Text, batch: Text, index: Int {
     now = after.retractions.row((of_study, batch, index))
-    if of_study == study and named.has(Named { batch, index }) {
+    if of_study == study and named.has(Place { batch, index }) {
       now is none
     } else {
       now == before.retractions.row((of_study, batch, index))
@@ -60,7 +61,7 @@ pub spec fn are_recorded(
     and every of_study: Text, batch: Text, index: Int, at: Int {
       was = before.restorations.row((of_study, batch, index, at))
       now = after.restorations.row((of_study, batch, index, at))
-      if of_study == study and named.has(Named { batch, index }) and at == revision {
+      if of_study == study and named.has(Place { batch, index }) and at == revision {
         was is none
           and now is some(made)
           and made.signature == signature
@@ -71,7 +72,7 @@ pub spec fn are_recorded(
     }
 }
 
-pub fn record(edit saved: State, study: Str, named: [Named], signature: Signature, revision: Int) {
+pub fn record(edit saved: State, study: Str, named: [Place], signature: Signature, revision: Int) {
   proved require every it in named {
     saved.retractions.row((study, it.batch, it.index)) is not none
   }

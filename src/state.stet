@@ -6,8 +6,8 @@ import server/saved_state { Tx }
 import server/store
 import ./connection
 import ./contradictions { is_contradicted }
-import ./evidence { Evidence, Source }
-import ./judgments { Judgment }
+import ./evidence { Evidence }
+import ./judgments { Judgment, Place }
 import ./room
 
 // A head curator comes from the settings or is invited by another, and can shut out a curator.
@@ -168,28 +168,28 @@ pub fn State.live_batches(self, study: Str) -> List<(BatchKey, Batch)> {
   live
 }
 
-// Whether this judgment was uploaded at `source`, and wasn't left out or withdrawn.
+// Whether this judgment was uploaded at `place`, and wasn't left out or withdrawn.
 // These three read the rows' own fields, and share no helper with the code that they describe.
-pub spec fn State.holds(self, study: Text, source: Source, judgment: Judgment) -> Bool {
-  @batches.row((study, source.batch)) is some(batch)
+pub spec fn State.holds(self, study: Text, place: Place, judgment: Judgment) -> Bool {
+  @batches.row((study, place.batch)) is some(batch)
     and batch.withdrawn is none
-    and not (batch.accepted is some(acceptance) and acceptance.left_out.has(source.index))
-    and @judgments.row((study, source.batch)) is some(judged)
-    and judged.get(source.index) == judgment
+    and not (batch.accepted is some(acceptance) and acceptance.left_out.has(place.index))
+    and @judgments.row((study, place.batch)) is some(judged)
+    and judged.get(place.index) == judgment
 }
 
 // Whether it also isn't retracted.
-pub spec fn State.stands(self, study: Text, source: Source, judgment: Judgment) -> Bool {
-  @holds(study, source, judgment) and @retractions.row((study, source.batch, source.index)) is none
+pub spec fn State.stands(self, study: Text, place: Place, judgment: Judgment) -> Bool {
+  @holds(study, place, judgment) and @retractions.row((study, place.batch, place.index)) is none
 }
 
 // Whether it also has been accepted.
-pub spec fn State.accepts(self, study: Text, source: Source, judgment: Judgment) -> Bool {
-  @stands(study, source, judgment) and @batches.row((study, source.batch))?.accepted is not none
+pub spec fn State.accepts(self, study: Text, place: Place, judgment: Judgment) -> Bool {
+  @stands(study, place, judgment) and @batches.row((study, place.batch))?.accepted is not none
 }
 
 pub spec fn State.is_accepted(self, study: Text, judgment: Judgment) -> Bool {
-  any source: Source { @accepts(study, source, judgment) }
+  any place: Place { @accepts(study, place, judgment) }
 }
 
 // Whether the list has a study's accepted judgments, and no others.
@@ -238,33 +238,33 @@ fn State.is_consistent(self, study: Str) -> Bool {
 pub fn State.accepted(self, study: Str) -> Evidence {
   claim @are_accepted(study, result.judgments)
   claim result.has_no_repeats()
-  claim every source: Source, judgment: Judgment {
-    result.has(source, judgment) == @accepts(study, source, judgment)
+  claim every place: Place, judgment: Judgment {
+    result.has(place, judgment) == @accepts(study, place, judgment)
   }
 
   found = @gather(study, (_, status) => status is :accepted)
-  proof evidence.has_each_from_a_source(found)
+  proof evidence.has_each_from_a_place(found)
   found
 }
 
 // Those that would be left if one batch were withdrawn.
 pub fn State.accepted_without(self, study: Str, batch: Str) -> Evidence {
-  claim every source: Source, judgment: Judgment {
-    result.has(source, judgment) == (@accepts(study, source, judgment) and source.batch != batch)
+  claim every place: Place, judgment: Judgment {
+    result.has(place, judgment) == (@accepts(study, place, judgment) and place.batch != batch)
   }
 
   @gather(study, (id, status) => status is :accepted and id != batch)
 }
 
 // Those that would be accepted if these weren't retracted.
-pub fn State.accepted_with(self, study: Str, restored: [Source]) -> Evidence {
+pub fn State.accepted_with(self, study: Str, restored: [Place]) -> Evidence {
   claim result.has_no_repeats()
-  claim every source: Source, judgment: Judgment {
-    result.has(source, judgment)
-      == (@accepts(study, source, judgment)
-        or (restored.has(source)
-          and @holds(study, source, judgment)
-          and @batches.row((study, source.batch))?.accepted is not none))
+  claim every place: Place, judgment: Judgment {
+    result.has(place, judgment)
+      == (@accepts(study, place, judgment)
+        or (restored.has(place)
+          and @holds(study, place, judgment)
+          and @batches.row((study, place.batch))?.accepted is not none))
   }
 
   @gather(study, (_, status) => status is :accepted, Set.of(restored))
@@ -273,8 +273,8 @@ pub fn State.accepted_with(self, study: Str, restored: [Source]) -> Evidence {
 // The accepted judgments together with all that are pending.
 pub fn State.standing(self, study: Str) -> Evidence {
   claim result.has_no_repeats()
-  claim every source: Source, judgment: Judgment {
-    result.has(source, judgment) == @stands(study, source, judgment)
+  claim every place: Place, judgment: Judgment {
+    result.has(place, judgment) == @stands(study, place, judgment)
   }
 
   @gather(study, (_, _) => true)
@@ -283,11 +283,11 @@ pub fn State.standing(self, study: Str) -> Evidence {
 spec fn State.would_stand(
   self,
   study: Text,
-  restored: Set<Source>,
-  source: Source,
+  restored: Set<Place>,
+  place: Place,
   judgment: Judgment,
 ) -> Bool {
-  @stands(study, source, judgment) or (restored.has(source) and @holds(study, source, judgment))
+  @stands(study, place, judgment) or (restored.has(place) and @holds(study, place, judgment))
 }
 
 // The judgments of the batches that are wanted, oldest first, without any that were left out,
@@ -296,33 +296,33 @@ fn State.gather(
   self,
   study: Str,
   is_wanted: fn(Str, Status) -> Bool,
-  restored: Set<Source> = Set(),
+  restored: Set<Place> = Set(),
 ) -> Evidence {
   claim result.has_no_repeats()
-  claim every source: Source, judgment: Judgment {
-    result.has(source, judgment)
-      == (@would_stand(study, restored, source, judgment)
-        and @batches.row((study, source.batch)) is some(batch)
-        and is_wanted(source.batch, batch.status()))
+  claim every place: Place, judgment: Judgment {
+    result.has(place, judgment)
+      == (@would_stand(study, restored, place, judgment)
+        and @batches.row((study, place.batch)) is some(batch)
+        and is_wanted(place.batch, batch.status()))
   }
 
   rows = @live_batches(study)
   var found = Evidence.new()
   for done, (key, batch) in rows {
-    invariant every source in found.sources {
-      any at in 0..done { rows[at].0.1 == source.batch }
+    invariant every place in found.places {
+      any at in 0..done { rows[at].0.1 == place.batch }
     }
 
-    invariant every source: Source, judgment: Judgment {
-      found.has(source, judgment)
-        == (@would_stand(study, restored, source, judgment) and any at in 0..done {
-          rows[at].0.1 == source.batch and is_wanted(source.batch, rows[at].1.status())
+    invariant every place: Place, judgment: Judgment {
+      found.has(place, judgment)
+        == (@would_stand(study, restored, place, judgment) and any at in 0..done {
+          rows[at].0.1 == place.batch and is_wanted(place.batch, rows[at].1.status())
         })
     }
 
     if not is_wanted(key.1, batch.status()) { continue }
     judged = @judgments.get(key) else panic("a batch is saved with its judgments")
-    retracted = @retracted_in(key).filter(index => not restored.has(Source { batch: key.1, index }))
+    retracted = @retracted_in(key).filter(index => not restored.has(Place { batch: key.1, index }))
     found.add(key.1, judged, batch.left_out() + retracted)
   }
 
