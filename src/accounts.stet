@@ -90,12 +90,12 @@ fn change_password(caller: SignedIn<Text>, request: Request) -> Response {
 }
 
 type PageSize = Int where it >= 1
-data Cursor is http.Query { from: Text = "", limit: PageSize? }
+data SizedCursor is http.Query { from: Text = "", limit: PageSize? }
 data MemberView { member: format.Flat<members.Member>, invited_by: Text? }
 data MemberList is Json { members: List<MemberView>, next: Text? }
 
 // A member can invite more people than one reply can hold, so the list can also be read in pages.
-fn list(_: Staff<Text>, cursor: Cursor) -> MemberList {
+fn list(_: Staff<Text>, cursor: SizedCursor) -> MemberList {
   page = database.members().list(cursor.from, cursor.limit else system.no_limit)
   var listed = List<MemberView>()
   for member in take page.items {

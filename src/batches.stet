@@ -7,6 +7,7 @@ import server/http { Created, Reply, Request, Response, SignedIn }
 import server/members { Members }
 import server/verbs { Verbs }
 import ./judgments { Coin, Judgment, Side, Verdict }
+import ./pages { Cursor }
 import ./room
 import ./state {
   Batch, BatchKey, database, NewTitle, Restoration, Retraction, Signature, State, Status,
@@ -131,7 +132,6 @@ fn signed(people: Members, signature: Signature) -> SignatureView {
   SignatureView { by: member.name, at: signature.at }
 }
 
-data Cursor is http.Query { from: Text = "" }
 data BatchList is Json { batches: List<BatchView>, next: Text? }
 
 fn list(_: SignedIn<Text>, request: Request, study: Str, cursor: Cursor) -> BatchList {

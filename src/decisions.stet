@@ -7,13 +7,14 @@ import server/verbs { Verbs }
 import ./connection { connected }
 import ./contradictions { contradicted }
 import ./evidence { Evidence, Report }
-import ./findings { is_revision, Offset }
 import ./judgments { Coin, Judgment, Place, Side }
+import ./pages { Offset }
 import ./places
 import ./production { Changes }
 import ./queries { NoQuery, OnlyFrom }
 import ./restorations
 import ./retractions
+import ./revisions { check_revision, is_current, is_next_revision, is_revision, revise }
 import ./state { Acceptance, Batch, BatchKey, database, Retraction, Signature, State }
 import ./turns
 
@@ -44,15 +45,6 @@ data Restoring is Json { restore: List<Place> = [], revision: Int? }
 // A preview has either `changes` or `contradictions`.
 data Answer is Json { revision: Int, changes: Changes? = none, contradictions: Report? = none }
 
-fn check_revision(saved: State, study: Str, expected: Int?) -> Int {
-  revision = saved.study(study).revision
-  if expected is some(seen) and seen != revision {
-    fail error.conflict("The study is now at revision {revision}.", code: "study_changed")
-  }
-
-  revision
-}
-
 // Like `check_revision`, for a decision that can retract. Callers rely on the order of its
 // refusals.
 fn check_retracting(
@@ -67,10 +59,6 @@ fn check_retracting(
   revision = check_revision(saved, study, expected)
   retractions.check_accepted(saved, study, named)
   revision
-}
-
-spec fn is_current(saved: State, study: Text, seen: Int?) -> Bool {
-  saved.studies.row(study) is some(found) and (seen is none or seen == found.revision)
 }
 
 spec fn may_accept(saved: State, key: BatchKey, wanted: Accepting) -> Bool {
@@ -253,13 +241,6 @@ fn accept(
 spec fn is_one_decision(before: State, after: State, key: BatchKey, revision: Int) -> Bool {
   after.batches.differs_only_at(before.batches, key)
     and is_next_revision(before, after, key.0, revision)
-}
-
-spec fn is_next_revision(before: State, after: State, study: Text, revision: Int) -> Bool {
-  after.studies.differs_only_at(before.studies, study)
-    and identical(after.judgments, before.judgments)
-    and is_revision(before, study, revision - 1)
-    and is_revision(after, study, revision)
 }
 
 proof fn apart_unless_contradicted(saved: State, study: Text) {
@@ -683,11 +664,4 @@ fn restore_judgments(
 fn record(edit saved: State, key: BatchKey, take decided: Batch) -> Int {
   saved.batches.put(key, decided)
   revise(edit saved, key.0)
-}
-
-fn revise(edit saved: State, id: Str) -> Int {
-  var study = saved.study(id)
-  study.revision += 1
-  saved.studies.put(id, study)
-  study.revision
 }

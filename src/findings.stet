@@ -7,11 +7,11 @@ import ./connection { connected }
 import ./dies
 import ./evidence { Evidence, Report }
 import ./judgments { Coin, Judgment, Place, Side }
+import ./pages { is_page, Offset }
 import ./production { Chain, Counts }
+import ./revisions { is_revision }
 import ./state { State }
 import ./turns
-
-const page_size = 1_000
 
 pub fn add_routes(edit router: http.Router<Text>) {
   router.read("GET /studies/:study", summarize)
@@ -26,10 +26,6 @@ fn summarize(_: SignedIn<Text>, request: Request, study: Str) -> Summary {
   turns.read(request, saved => summary(saved, study))
 }
 
-pub spec fn is_revision(saved: State, study: Text, revision: Int) -> Bool {
-  saved.studies.row(study)?.revision == revision
-}
-
 fn summary(saved: State, study: Str) -> Summary {
   claim succeeds == (saved.studies.row(study) is not none)
   claim if succeeds {
@@ -42,30 +38,6 @@ fn summary(saved: State, study: Str) -> Summary {
   accepted = saved.accepted(study)
   counts = production.counts(accepted.judgments, production.chains(accepted.judgments))
   Summary { title: found.title, revision: found.revision, counts }
-}
-
-// `from` is the number of items to skip.
-pub data Offset { from: Size = 0 }
-pub Offset is http.Query
-
-// Whether these are the items that come next after `from` of them, with at least one if any is
-// left. So following `next` reaches each item once.
-spec fn is_page<T: Exact>(all: [T], from: Int, items: [T], next: Int?) -> Bool {
-  end = from + items.size
-  items.is_empty() == (from >= all.size)
-    and (every at, item in items { all.get(from + at) == item })
-    and if end < all.size { next is some(given) and given == end } else { next is none }
-}
-
-// Returns one page's items, and the `from` of the next page if there is one.
-fn page<T: Copy + Equal>(all: [T], from: Size, size: Size = page_size) -> (List<T>, Int?) {
-  require size > 0
-  claim is_page(all, from, result.0, result.1)
-
-  if from >= all.size { return ([], none) }
-  items = copy all[from..].first_items(size)
-  end = from + items.size
-  (items, if end < all.size { end } else { none })
 }
 
 data Die { name: Coin, coins: List<Coin> }
@@ -114,7 +86,7 @@ fn die_list(saved: State, study: Str, side: Side, from: Size) -> DieList {
   revision = saved.study(study).revision
   accepted = saved.accepted(study)
   all = dies.groups(accepted.judgments, side)
-  (groups, next) = page(all, from)
+  (groups, next) = pages.cut(all, from)
   listed = groups.map(coins => Die { name: coins[0], coins })
   spec listing = Listing { accepted, all }
   prove listed.map(die => die.coins) == groups
@@ -150,7 +122,7 @@ fn chain_list(saved: State, study: Str, from: Size) -> ChainList {
   revision = saved.study(study).revision
   accepted = saved.accepted(study)
   all = production.chains(accepted.judgments)
-  (chains, next) = page(all, from)
+  (chains, next) = pages.cut(all, from)
   spec listing = Listing { accepted, all }
   prove production.are_chains_of(listing.accepted.judgments, listing.all)
   ChainList { revision, chains, next }

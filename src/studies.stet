@@ -2,6 +2,7 @@
 import json { Json }
 import server/http { Created, Reply, Request, Response, SignedIn, Staff }
 import server/verbs { Verbs }
+import ./pages { Cursor }
 import ./state { database, NewTitle, Study }
 import ./turns
 
@@ -21,7 +22,6 @@ fn open(curator: Staff<Text>, request: Request, new: NewStudy) -> Response {
   })
 }
 
-data Cursor is http.Query { from: Text = "" }
 data StudyList is Json { studies: List<StudyView>, next: Text? }
 
 fn list(_: SignedIn<Text>, request: Request, cursor: Cursor) -> StudyList {

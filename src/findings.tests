@@ -1,5 +1,0 @@
-test "a page says where the next begins, until the last" {
-  expect page([1, 2, 3, 4], 0, 2) == ([1, 2], 2)
-  expect page([1, 2, 3, 4], 2, 2) == ([3, 4], none)
-  expect page([1, 2, 3, 4], each(4, 99), 2) == ([], none)
-}
