@@ -15,8 +15,10 @@ import ./batches
 import ./chief
 import ./decisions
 import ./findings
+import ./order
 import ./state { database, Role }
 import ./studies
+import ./uploads
 
 // Keys are kept on disk, so a curator needn't be refused for having used many.
 const store_options = saved_state.Options { max_idempotency_keys_per_caller: system.no_limit }
@@ -24,6 +26,7 @@ const store_options = saved_state.Options { max_idempotency_keys_per_caller: sys
 fn add_routes(edit router: http.Router<Text>) {
   accounts.add_routes(edit router)
   studies.add_routes(edit router)
+  uploads.add_routes(edit router)
   batches.add_routes(edit router)
 
   // These work through all of a study's judgments.
@@ -59,7 +62,7 @@ fn main() {
         http.coded_errors,
         add_routes,
         store: database.upkeep(),
-        order: batches.UploadsInTurn {},
+        order: order.UploadsInTurn {},
       )
     })
   }

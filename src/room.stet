@@ -1,4 +1,5 @@
-// Limits what uploads may store, so that reads and decisions keep the memory that they need.
+// The room for what's stored. Uploads may fill only a share of the memory, so that reads and
+// decisions keep what they need.
 //
 // This counts what's stored, and doesn't measure the memory in use, which swings with each large
 // request. So an upload gets the same answer after a restart, or among others that come at once.
@@ -42,7 +43,7 @@ pub fn bytes_held(saved: State) -> Int {
 }
 
 // Fails with 507 if a batch of these judgments wouldn't fit.
-pub fn check_memory(saved: State, added: [Judgment], memory_limit: Int?) {
+pub fn check_fits(saved: State, added: [Judgment], memory_limit: Int?) {
   limit = memory_limit else return
   if bytes_held(saved) + bytes_of_batch(added) > share_of(limit) {
     fail error.with_client_message(

@@ -16,6 +16,9 @@ const bytes_for_server = 160 << 20
 // The bodies of all the uploads that run at once. Each takes a few times its size until it's saved.
 const upload_bytes = 16 << 20
 
+// One member's part of that, so that their slow uploads hold up nobody else's.
+const upload_bytes_per_member = upload_bytes / 2
+
 // This leaves time for the read itself, within a request's 30 s.
 const max_wait = 20s
 
@@ -26,7 +29,7 @@ fn max_reads(memory_limit: Int?) -> Int {
   (bytes / 2 / bytes_per_request - 1).clamp(1, 4)
 }
 
-// The server stops large requests at 3/4 of its memory. If the studies leave room below that for
+// The server stops large requests at 3/4 of its memory. If the studies leave enough below that for
 // all the reads and a decision, this needn't limit them, since the store runs one change at a time.
 fn max_running(memory_limit: Int?, held: Int) -> Int {
   limit = memory_limit else return system.no_limit
@@ -34,7 +37,7 @@ fn max_running(memory_limit: Int?, held: Int) -> Int {
   if fitting > max_reads(limit) { system.no_limit } else { max(fitting, 1) }
 }
 
-fn when_there_is_room<T>(f: fn() -> T fails error.Error) -> T {
+fn when_memory_is_free<T>(f: fn() -> T fails error.Error) -> T {
   limit = runtime.read(:memory_limit)
   slots.run_when_free(
     "memory",
@@ -46,7 +49,7 @@ fn when_there_is_room<T>(f: fn() -> T fails error.Error) -> T {
 
 // Runs a decision's write. If memory is short, it waits for a read that's running, but not for
 // those that are in the queue.
-pub fn decide(write: fn() -> Response fails error.Error) -> Response { when_there_is_room(write) }
+pub fn decide(write: fn() -> Response fails error.Error) -> Response { when_memory_is_free(write) }
 
 // Runs `f` on the tables once it's the caller's turn. Members take turns, so one who sends many
 // requests doesn't keep the others waiting behind them all.
@@ -56,14 +59,16 @@ pub fn read<T: Copy + Owned>(request: Request, f: fn(State) -> T fails error.Err
     "reads",
     () => count,
     max_wait,
-    () => when_there_is_room(() => database.read(request, f)),
+    () => when_memory_is_free(() => database.read(request, f)),
   ) else fail error.new(429, "Too many reads are waiting. Try again.", code: "busy")
 }
 
-// Runs an upload whose body has `bytes`. A member has half of the room, so that their slow uploads
-// hold up nobody else's.
+// Runs an upload whose body has `bytes`.
 pub fn upload(member: Str, bytes: Size, run: fn() -> Response fails error.Error) -> Response {
-  when_it_fits("uploads by {member}", bytes, upload_bytes / 2, () => {
+  // So the largest body that the route allows has to fit in one member's part.
+  proved require bytes <= upload_bytes_per_member
+
+  when_it_fits("uploads by {member}", bytes, upload_bytes_per_member, () => {
     when_it_fits("uploads", bytes, upload_bytes, run)
   })
 }

@@ -3,7 +3,7 @@ test "more memory lets more reads run at once, from one to four" {
   expect max_reads(none) == 4
 }
 
-test "reads and decisions wait for each other only when what's held leaves too little room" {
+test "reads and decisions wait for each other only when what's held leaves too little memory" {
   expect [0, 96].all(held => max_running(1 << 30, held << 20) == system.no_limit)
   expect [97, 320, 1_024].all(held => max_running(1 << 30, held << 20) == 1)
   expect [352, 353, 640].map(held => max_running(2 << 30, held << 20)) == [system.no_limit, 3, 2]

@@ -1,5 +1,5 @@
 import tasks
-import ./state { Study }
+import ./state { Signature, Study }
 
 test "a study takes judgments up to its limit, whatever other studies hold" {
   var saved = State.new()
@@ -9,11 +9,11 @@ test "a study takes judgments up to its limit, whatever other studies hold" {
     saved.batches.insert((study, "first"), Batch { title: "Tray 1", size: 3, uploaded })
   }
 
-  check_room(saved, "one", 2, 5)
-  expect check_room(saved, "one", 3, 5) fails error.Error { status: 409, .. }
+  check_study_size(saved, "one", 2, 5)
+  expect check_study_size(saved, "one", 3, 5) fails error.Error { status: 409, .. }
 
   expect saved.batches.update(("one", "first"), batch => { batch.withdrawn = uploaded })
-  check_room(saved, "one", 5, 5)
+  check_study_size(saved, "one", 5, 5)
 }
 
 // Any number of batches can be uploaded to one study, so long as they're withdrawn.
@@ -26,5 +26,5 @@ test "a study's withdrawn batches take none of a request's memory" {
 
   limits = tasks.Limits { memory: 256 << 10 }
   expect tasks.isolated(limits, () => saved.accepted("one").judgments.size) == 0
-  tasks.isolated(limits, () => check_room(saved, "one", 5, 5))
+  tasks.isolated(limits, () => check_study_size(saved, "one", 5, 5))
 }
