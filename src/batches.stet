@@ -3,10 +3,13 @@ import json { Json }
 import system
 import server/http { Request, SignedIn }
 import server/members { Members }
+import server/store
 import server/verbs { Verbs }
 import ./judgments { Judgment, Side, Verdict }
 import ./pages { Cursor }
-import ./state { Batch, BatchKey, database, Restoration, Retraction, Signature, State, Status }
+import ./state {
+  Batch, BatchKey, database, Restoration, RestorationKey, Retraction, Signature, State, Status,
+}
 import ./turns
 
 // The most earlier retractions in one reply.
@@ -105,6 +108,26 @@ data JudgmentView {
 
 data BatchDetails is Json { batch: BatchView, judgments: List<JudgmentView>, next: Text? }
 
+// What the tables have on one batch. `retractions` goes by index, and `restorations` is one page.
+data StoredBatch {
+  batch: Batch,
+  judgments: List<Judgment>,
+  retractions: Map<Size, Retraction>,
+  restorations: store.Page<(RestorationKey, Restoration)>,
+}
+
+fn read_batch(saved: State, key: BatchKey, from: Str) -> StoredBatch {
+  retractions = saved.retractions.all().under(key).to_list()
+  StoredBatch {
+    batch: saved.batch(key),
+    judgments: saved.judgments_of(key),
+    retractions: Map.of(retractions, ((at, made)) => (Size(at.2), made)),
+    restorations: saved.restorations.all()
+      .under(key)
+      .page(from, history_page_size, (at, made) => (at, made), max_bytes: system.no_limit),
+  }
+}
+
 fn show(
   _: SignedIn<Text>,
   request: Request,
@@ -112,37 +135,23 @@ fn show(
   batch: Str,
   cursor: Cursor,
 ) -> BatchDetails {
-  key: BatchKey = (study, batch)
-  (found, judged, retractions, restorations) = turns.read(request, saved => {
-    rows = saved.retractions.all().under(key).to_list()
-    (
-      saved.batch(key),
-      saved.judgments_of(key),
-      Map.of(rows, ((at, made)) => (Size(at.2), made)),
-      saved.restorations.all()
-        .under(key)
-        .page(cursor.from, history_page_size, (at, made) => {
-          (at, made)
-        }, max_bytes: system.no_limit),
-    )
-  })
-
+  stored = turns.read(request, saved => read_batch(saved, (study, batch), cursor.from))
   people = database.members()
 
   // A judgment's restorations come in the order of their revisions.
   var earlier = Map<Int, List<RetractionView>>()
-  for ((_, _, index, revision), made) in take restorations.items {
+  for ((_, _, index, revision), made) in take stored.restorations.items {
     earlier.get_or_insert(index, []).push(earlier_view(people, made, revision))
   }
 
   BatchDetails {
-    batch: view(people, batch, found, retractions.keys()),
-    judgments: List.filled_by(judged.size, index => {
-      Judgment { a, b, side, verdict } = judged[index]
-      retracted = retractions.get(index).map(it => retraction_view(people, it))
+    batch: view(people, batch, stored.batch, stored.retractions.keys()),
+    judgments: List.filled_by(stored.judgments.size, index => {
+      Judgment { a, b, side, verdict } = stored.judgments[index]
+      retracted = stored.retractions.get(index).map(it => retraction_view(people, it))
       earlier_retractions = earlier.swap_remove(index)
       JudgmentView { index, a, b, side, verdict, retracted, earlier_retractions }
     }),
-    next: restorations.next,
+    next: stored.restorations.next,
   }
 }
