@@ -189,7 +189,8 @@ fn weigh_withdrawal(saved: State, key: BatchKey, wanted: Withdrawing) -> Answer 
   }
 
   revision = check_revision(saved, study, wanted.revision)
-  (before, after) = (saved.accepted(study), saved.accepted_without(study, id))
+  before = saved.accepted(study)
+  after = before.without(place => place.batch == id)
   spec compared = Gathered { before, after }
   proof evidence.has_each_from_a_place(after)
   prove would_remain(saved, key, compared.after.judgments)
@@ -536,9 +537,7 @@ spec fn is_accepted_or_named(
   judgment: Judgment,
 ) -> Bool {
   saved.accepts(study, place, judgment)
-    or (named.has(place)
-      and saved.judgments.row((study, place.batch)) is some(judged)
-      and judged.get(place.index) == judgment)
+    or (named.has(place) and saved.was_uploaded_at(study, place, judgment))
 }
 
 spec fn Answer.foresees_restoration(
@@ -574,7 +573,7 @@ fn weigh_restoration(saved: State, study: Str, wanted: Restoring, from: Size) ->
   revision = check_revision(saved, study, wanted.revision)
   restorations.check_restorable(saved, study, wanted.restore)
   before = saved.accepted(study)
-  after = saved.accepted_with(study, wanted.restore)
+  after = before.merged_with(restorations.uploaded_at(saved, study, wanted.restore))
   spec compared = Gathered { before, after }
   prove every place: Place, judgment: Judgment {
     compared.after.has(place, judgment)

@@ -69,30 +69,80 @@ pub fn Evidence.add(edit self, batch: Str, judged: [Judgment], left_out: [Size])
   }
 }
 
-// The same judgments in the same order, apart from those that came from `gone`.
-pub fn Evidence.without(self, gone: [Place]) -> Evidence {
-  claim if @has_no_repeats() { result.has_no_repeats() }
-  claim every place: Place, judgment: Judgment {
-    result.has(place, judgment) == (@has(place, judgment) and not gone.has(place))
+pub fn Evidence.push(edit self, take place: Place, take judgment: Judgment) {
+  claim @places == old @places + [old place]
+  claim every at: Place, it: Judgment {
+    @has(at, it) == ((old self).has(at, it) or (at == old place and it == old judgment))
   }
 
-  skipped = Set.of(gone)
+  @judgments.push(judgment)
+  @places.push(place)
+}
+
+// The same judgments in the same order, apart from those whose places are gone.
+pub fn Evidence.without(self, is_gone: fn(Place) -> Bool) -> Evidence {
+  claim if @has_no_repeats() { result.has_no_repeats() }
+  claim every place: Place, judgment: Judgment {
+    result.has(place, judgment) == (@has(place, judgment) and not is_gone(place))
+  }
+
   var kept = Evidence.new()
   for at, place in @places {
     invariant every from: Place, judgment: Judgment {
-      kept.has(from, judgment)
-        == (not gone.has(from)
-          and any done in 0..at { @places[done] == from and @judgments[done] == judgment })
+      kept.has(from, judgment) == (@has_in_first(at, from, judgment) and not is_gone(from))
     }
 
     invariant every from in kept.places { @places[..at].has(from) }
 
-    if skipped.has(place) { continue }
-    kept.judgments.push(@judgments[at])
-    kept.places.push(place)
+    if not is_gone(place) { kept.push(place, @judgments[at]) }
   }
 
   kept
+}
+
+// These judgments and the others. If each list is in the order of its places, so is the result.
+pub fn Evidence.merged_with(self, others: Evidence) -> Evidence {
+  claim if @is_apart_from(others) { result.has_no_repeats() }
+  claim every place: Place, judgment: Judgment {
+    result.has(place, judgment) == (@has(place, judgment) or others.has(place, judgment))
+  }
+
+  var merged = Evidence.new(), ours = 0, theirs = 0
+  while ours < @places.size or theirs < others.places.size {
+    invariant 0 <= ours <= @places.size and 0 <= theirs <= others.places.size
+    invariant every place: Place, judgment: Judgment {
+      merged.has(place, judgment)
+        == (@has_in_first(ours, place, judgment) or others.has_in_first(theirs, place, judgment))
+    }
+
+    invariant every place in merged.places {
+      @places[..ours].has(place) or others.places[..theirs].has(place)
+    }
+
+    invariant if @is_apart_from(others) { merged.has_no_repeats() }
+
+    if theirs == others.places.size
+        or (ours < @places.size and @places[ours] < others.places[theirs]) {
+      merged.push(@places[ours], @judgments[ours])
+      ours += 1
+    } else {
+      merged.push(others.places[theirs], others.judgments[theirs])
+      theirs += 1
+    }
+  }
+
+  merged
+}
+
+spec fn Evidence.has_in_first(self, count: Int, place: Place, judgment: Judgment) -> Bool {
+  any at in 0..count { @places.get(at) == place and @judgments.get(at) == judgment }
+}
+
+// Whether no place comes twice in the two lists together.
+pub spec fn Evidence.is_apart_from(self, others: Evidence) -> Bool {
+  @has_no_repeats()
+    and others.has_no_repeats()
+    and every place in others.places { not @places.has(place) }
 }
 
 data Citation { batch: Text, index: Int, a: Text, b: Text, side: Side, verdict: Verdict }

@@ -40,3 +40,6 @@ pub fn Judgment.other(self, coin: Coin) -> Coin {
 // Where a judgment was uploaded: its batch's id, and its index there. One that a request gives may
 // have no judgment, so the index can be any number.
 pub data Place { batch: Text, index: Int }
+
+// Places sort in the order of their upload, since batches' ids do.
+pub Place is Ordered

@@ -1,6 +1,7 @@
 // Putting back judgments that were retracted.
 import error
-import ./judgments { Place }
+import ./evidence { Evidence }
+import ./judgments { Judgment, Place }
 import ./places
 import ./state { Restoration, Signature, State }
 
@@ -38,6 +39,31 @@ pub fn check_restorable(saved: State, study: Str, named: [Place]) {
       panic("only an accepted judgment is retracted")
     }
   }
+}
+
+// The judgments that were uploaded at these places, once each and in the order of their places.
+pub fn uploaded_at(saved: State, study: Str, named: [Place]) -> Evidence {
+  claim result.has_no_repeats() and every place in result.places { named.has(place) }
+  claim every place: Place, judgment: Judgment {
+    result.has(place, judgment)
+      == (named.has(place) and saved.was_uploaded_at(study, place, judgment))
+  }
+
+  in_order = Set.of(named).keys().sorted()
+  var found = Evidence.new()
+  for done, place in in_order {
+    invariant found.places == in_order[..done]
+    invariant every at: Place, judgment: Judgment {
+      found.has(at, judgment)
+        == (in_order[..done].has(at) and saved.was_uploaded_at(study, at, judgment))
+    }
+
+    judgment = saved.judgments.read((study, place.batch), judged => judged[place.index])
+      else panic("a batch is saved with its judgments")
+    found.push(place, judgment)
+  }
+
+  found
 }
 
 // Whether each of these judgments' retractions has moved into a new restoration, with this

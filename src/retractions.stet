@@ -52,7 +52,8 @@ pub fn remaining(accepted: Evidence, named: [Place]) -> Evidence {
     result.has(place, judgment) == (accepted.has(place, judgment) and not named.has(place))
   }
 
-  accepted.without(named)
+  gone = Set.of(named)
+  accepted.without(place => gone.has(place))
 }
 
 // Whether each of these judgments now has this record, and every other has what it had.

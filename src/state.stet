@@ -168,19 +168,19 @@ pub fn State.live_batches(self, study: Str) -> List<(BatchKey, Batch)> {
   live
 }
 
-// Whether this judgment was uploaded at `place`, and wasn't left out or withdrawn.
-// These three read the rows' own fields, and share no helper with the code that they describe.
-pub spec fn State.holds(self, study: Text, place: Place, judgment: Judgment) -> Bool {
-  @batches.row((study, place.batch)) is some(batch)
-    and batch.withdrawn is none
-    and not (batch.accepted is some(acceptance) and acceptance.left_out.has(place.index))
-    and @judgments.row((study, place.batch)) is some(judged)
-    and judged.get(place.index) == judgment
+// Whether this judgment was uploaded at `place`.
+// These read the rows' own fields, and share no helper with the code that they describe.
+pub spec fn State.was_uploaded_at(self, study: Text, place: Place, judgment: Judgment) -> Bool {
+  @judgments.row((study, place.batch)) is some(judged) and judged.get(place.index) == judgment
 }
 
-// Whether it also isn't retracted.
+// Whether it also isn't left out, retracted or withdrawn.
 pub spec fn State.stands(self, study: Text, place: Place, judgment: Judgment) -> Bool {
-  @holds(study, place, judgment) and @retractions.row((study, place.batch, place.index)) is none
+  @was_uploaded_at(study, place, judgment)
+    and @batches.row((study, place.batch)) is some(batch)
+    and batch.withdrawn is none
+    and not (batch.accepted is some(acceptance) and acceptance.left_out.has(place.index))
+    and @retractions.row((study, place.batch, place.index)) is none
 }
 
 // Whether it also has been accepted.
@@ -242,32 +242,9 @@ pub fn State.accepted(self, study: Str) -> Evidence {
     result.has(place, judgment) == @accepts(study, place, judgment)
   }
 
-  found = @gather(study, (_, status) => status is :accepted)
+  found = @gather(study, status => status is :accepted)
   proof evidence.has_each_from_a_place(found)
   found
-}
-
-// Those that would be left if one batch were withdrawn.
-pub fn State.accepted_without(self, study: Str, batch: Str) -> Evidence {
-  claim every place: Place, judgment: Judgment {
-    result.has(place, judgment) == (@accepts(study, place, judgment) and place.batch != batch)
-  }
-
-  @gather(study, (id, status) => status is :accepted and id != batch)
-}
-
-// Those that would be accepted if these weren't retracted.
-pub fn State.accepted_with(self, study: Str, restored: [Place]) -> Evidence {
-  claim result.has_no_repeats()
-  claim every place: Place, judgment: Judgment {
-    result.has(place, judgment)
-      == (@accepts(study, place, judgment)
-        or (restored.has(place)
-          and @holds(study, place, judgment)
-          and @batches.row((study, place.batch))?.accepted is not none))
-  }
-
-  @gather(study, (_, status) => status is :accepted, Set.of(restored))
 }
 
 // The accepted judgments together with all that are pending.
@@ -277,33 +254,18 @@ pub fn State.standing(self, study: Str) -> Evidence {
     result.has(place, judgment) == @stands(study, place, judgment)
   }
 
-  @gather(study, (_, _) => true)
+  @gather(study, _ => true)
 }
 
-spec fn State.would_stand(
-  self,
-  study: Text,
-  restored: Set<Place>,
-  place: Place,
-  judgment: Judgment,
-) -> Bool {
-  @stands(study, place, judgment) or (restored.has(place) and @holds(study, place, judgment))
-}
-
-// The judgments of the batches that are wanted, oldest first, without any that were left out,
-// retracted or withdrawn. Those in `restored` don't count as retracted.
-fn State.gather(
-  self,
-  study: Str,
-  is_wanted: fn(Str, Status) -> Bool,
-  restored: Set<Place> = Set(),
-) -> Evidence {
+// The judgments of the batches whose status is wanted, in the order of their places, without any
+// that were left out, retracted or withdrawn.
+fn State.gather(self, study: Str, is_wanted: fn(Status) -> Bool) -> Evidence {
   claim result.has_no_repeats()
   claim every place: Place, judgment: Judgment {
     result.has(place, judgment)
-      == (@would_stand(study, restored, place, judgment)
+      == (@stands(study, place, judgment)
         and @batches.row((study, place.batch)) is some(batch)
-        and is_wanted(place.batch, batch.status()))
+        and is_wanted(batch.status()))
   }
 
   rows = @live_batches(study)
@@ -315,15 +277,14 @@ fn State.gather(
 
     invariant every place: Place, judgment: Judgment {
       found.has(place, judgment)
-        == (@would_stand(study, restored, place, judgment) and any at in 0..done {
-          rows[at].0.1 == place.batch and is_wanted(place.batch, rows[at].1.status())
+        == (@stands(study, place, judgment) and any at in 0..done {
+          rows[at].0.1 == place.batch and is_wanted(rows[at].1.status())
         })
     }
 
-    if not is_wanted(key.1, batch.status()) { continue }
+    if not is_wanted(batch.status()) { continue }
     judged = @judgments.get(key) else panic("a batch is saved with its judgments")
-    retracted = @retracted_in(key).filter(index => not restored.has(Place { batch: key.1, index }))
-    found.add(key.1, judged, batch.left_out() + retracted)
+    found.add(key.1, judged, batch.left_out() + @retracted_in(key))
   }
 
   found
