@@ -79,9 +79,9 @@ spec fn would_accept(
   place: Place,
   judgment: Judgment,
 ) -> Bool {
-  (saved.accepts(key.0, place, judgment) and not wanted.retract.has(place))
+  (saved.is_accepted_at(key.0, place, judgment) and not wanted.retract.has(place))
     or (place.batch == key.1
-      and saved.stands(key.0, place, judgment)
+      and saved.is_pending_or_accepted_at(key.0, place, judgment)
       and not wanted.leave_out.has(place.index))
 }
 
@@ -106,7 +106,7 @@ spec fn Answer.foresees_acceptance(
   from: Int,
 ) -> Bool {
   any it: Gathered {
-    saved.are_accepted(key.0, it.before.judgments)
+    saved.accepts_exactly(key.0, it.before.judgments)
       and it.after.has_no_repeats()
       and (every place: Place, judgment: Judgment {
         it.after.has(place, judgment) == would_accept(saved, key, wanted, place, judgment)
@@ -143,7 +143,7 @@ fn weigh_acceptance(saved: State, key: BatchKey, wanted: Accepting, from: Size) 
   if not saved.retracted_in(key).is_empty() { panic("only an accepted judgment is retracted") }
   after.add(id, saved.judgments_of(key), wanted.leave_out)
   spec compared = Gathered { before, after }
-  prove compared.after.has_no_repeats() and saved.are_accepted(study, compared.before.judgments)
+  prove compared.after.has_no_repeats() and saved.accepts_exactly(study, compared.before.judgments)
   prove every place: Place, judgment: Judgment {
     compared.after.has(place, judgment) == would_accept(saved, key, wanted, place, judgment)
   }
@@ -163,14 +163,14 @@ spec fn may_withdraw(saved: State, key: BatchKey, wanted: Withdrawing) -> Bool {
 spec fn would_remain(saved: State, key: BatchKey, listed: [Judgment]) -> Bool {
   every judgment: Judgment {
     listed.has(judgment) == any place: Place {
-      saved.accepts(key.0, place, judgment) and place.batch != key.1
+      saved.is_accepted_at(key.0, place, judgment) and place.batch != key.1
     }
   }
 }
 
 spec fn Answer.foresees_withdrawal(self, saved: State, key: BatchKey) -> Bool {
   @contradictions is none and @changes is some(changes) and any it: Gathered {
-    saved.are_accepted(key.0, it.before.judgments)
+    saved.accepts_exactly(key.0, it.before.judgments)
       and would_remain(saved, key, it.after.judgments)
       and changes.are_between(it.before.judgments, it.after.judgments)
   }
@@ -247,7 +247,7 @@ spec fn is_one_decision(before: State, after: State, key: BatchKey, revision: In
 proof fn apart_unless_contradicted(saved: State, study: Text) {
   claim every it: Gathered {
     if every place: Place, judgment: Judgment {
-      it.after.has(place, judgment) == saved.accepts(study, place, judgment)
+      it.after.has(place, judgment) == saved.is_accepted_at(study, place, judgment)
     } {
       if contradicted(it.after.judgments).size == 0 { saved.keeps_apart(study) }
     }
@@ -291,11 +291,11 @@ fn accept_batch(
 
   claim if succeeds and result.contradictions is none {
     saved.keeps_apart(key.0) and every study: Text, place: Place, judgment: Judgment {
-      saved.accepts(study, place, judgment)
+      saved.is_accepted_at(study, place, judgment)
         == if study == key.0 {
           would_accept(old saved, key, wanted, place, judgment)
         } else {
-          (old saved).accepts(study, place, judgment)
+          (old saved).is_accepted_at(study, place, judgment)
         }
     }
   }
@@ -312,7 +312,8 @@ fn accept_batch(
 
   retractions.record(edit saved, key.0, wanted.retract, Retraction { signature, revision, reason })
   prove every place: Place, judgment: Judgment {
-    saved.accepts(key.0, place, judgment) == would_accept(old saved, key, wanted, place, judgment)
+    saved.is_accepted_at(key.0, place, judgment)
+      == would_accept(old saved, key, wanted, place, judgment)
   }
 
   proof apart_unless_contradicted(saved, key.0)
@@ -371,8 +372,8 @@ fn withdraw_batch(
   // It takes away that batch's judgments, and no others.
   claim if succeeds {
     every study: Text, place: Place, judgment: Judgment {
-      saved.accepts(study, place, judgment)
-        == ((old saved).accepts(study, place, judgment) and (study, place.batch) != key)
+      saved.is_accepted_at(study, place, judgment)
+        == ((old saved).is_accepted_at(study, place, judgment) and (study, place.batch) != key)
     }
   }
 
@@ -381,8 +382,8 @@ fn withdraw_batch(
   // apart.
   claim every was: Evidence, now: Evidence, side: Side, a: Coin, b: Coin {
     if succeeds
-        and (old saved).are_accepted(key.0, was.judgments)
-        and saved.are_accepted(key.0, now.judgments) {
+        and (old saved).accepts_exactly(key.0, was.judgments)
+        and saved.accepts_exactly(key.0, now.judgments) {
       would_remain(old saved, key, now.judgments)
         and (every judgment in now.judgments { was.judgments.has(judgment) })
         and if connected(now.judgments, side, a, b) { connected(was.judgments, side, a, b) }
@@ -409,14 +410,14 @@ spec fn may_retract(saved: State, study: Text, wanted: Retracting) -> Bool {
 spec fn would_be_left(saved: State, study: Text, named: [Place], listed: [Judgment]) -> Bool {
   every judgment: Judgment {
     listed.has(judgment) == any place: Place {
-      saved.accepts(study, place, judgment) and not named.has(place)
+      saved.is_accepted_at(study, place, judgment) and not named.has(place)
     }
   }
 }
 
 spec fn Answer.foresees_retraction(self, saved: State, study: Text, named: [Place]) -> Bool {
   @contradictions is none and @changes is some(changes) and any it: Gathered {
-    saved.are_accepted(study, it.before.judgments)
+    saved.accepts_exactly(study, it.before.judgments)
       and would_be_left(saved, study, named, it.after.judgments)
       and changes.are_between(it.before.judgments, it.after.judgments)
   }
@@ -494,8 +495,8 @@ fn retract_judgments(
   // It takes away the judgments that it names, and no others.
   claim if succeeds {
     every of_study: Text, place: Place, judgment: Judgment {
-      saved.accepts(of_study, place, judgment)
-        == ((old saved).accepts(of_study, place, judgment)
+      saved.is_accepted_at(of_study, place, judgment)
+        == ((old saved).is_accepted_at(of_study, place, judgment)
           and not (of_study == study and wanted.retract.has(place)))
     }
   }
@@ -503,8 +504,8 @@ fn retract_judgments(
   // So the dies are then worked out from just the others, which join no coins that were apart.
   claim every was: Evidence, now: Evidence, side: Side, a: Coin, b: Coin {
     if succeeds
-        and (old saved).are_accepted(study, was.judgments)
-        and saved.are_accepted(study, now.judgments) {
+        and (old saved).accepts_exactly(study, was.judgments)
+        and saved.accepts_exactly(study, now.judgments) {
       would_be_left(old saved, study, wanted.retract, now.judgments)
         and if connected(now.judgments, side, a, b) { connected(was.judgments, side, a, b) }
     }
@@ -536,7 +537,7 @@ spec fn is_accepted_or_named(
   place: Place,
   judgment: Judgment,
 ) -> Bool {
-  saved.accepts(study, place, judgment)
+  saved.is_accepted_at(study, place, judgment)
     or (named.has(place) and saved.was_uploaded_at(study, place, judgment))
 }
 
@@ -548,7 +549,7 @@ spec fn Answer.foresees_restoration(
   from: Int,
 ) -> Bool {
   any it: Gathered {
-    saved.are_accepted(study, it.before.judgments)
+    saved.accepts_exactly(study, it.before.judgments)
       and it.after.has_no_repeats()
       and (every place: Place, judgment: Judgment {
         it.after.has(place, judgment) == is_accepted_or_named(saved, study, named, place, judgment)
@@ -634,11 +635,11 @@ fn restore_judgments(
   // It brings back the judgments that it names, and no others.
   claim if succeeds and result.contradictions is none {
     every of_study: Text, place: Place, judgment: Judgment {
-      saved.accepts(of_study, place, judgment)
+      saved.is_accepted_at(of_study, place, judgment)
         == if of_study == study {
           is_accepted_or_named(old saved, study, wanted.restore, place, judgment)
         } else {
-          (old saved).accepts(of_study, place, judgment)
+          (old saved).is_accepted_at(of_study, place, judgment)
         }
     }
   }
@@ -651,7 +652,7 @@ fn restore_judgments(
   revision = revise(edit saved, study)
   restorations.record(edit saved, study, wanted.restore, signature, revision)
   prove every place: Place, judgment: Judgment {
-    saved.accepts(study, place, judgment)
+    saved.is_accepted_at(study, place, judgment)
       == is_accepted_or_named(old saved, study, wanted.restore, place, judgment)
   }
 

@@ -30,7 +30,7 @@ fn summary(saved: State, study: Str) -> Summary {
   claim succeeds == (saved.studies.row(study) is not none)
   claim if succeeds {
     is_revision(saved, study, result.revision) and any accepted: Evidence {
-      saved.are_accepted(study, accepted.judgments) and result.counts.are_of(accepted.judgments)
+      saved.accepts_exactly(study, accepted.judgments) and result.counts.are_of(accepted.judgments)
     }
   }
 
@@ -58,7 +58,7 @@ spec data Listing<T> { accepted: Evidence, all: List<T> }
 
 spec fn is_denied(saved: State, study: Text, side: Side, coins: [Coin]) -> Bool {
   any denial: Judgment {
-    saved.is_accepted(study, denial)
+    saved.is_accepted_anywhere(study, denial)
       and denial.verdict is :different
       and denial.side == side
       and coins.has(denial.a)
@@ -72,7 +72,7 @@ fn die_list(saved: State, study: Str, side: Side, from: Size) -> DieList {
     is_revision(saved, study, result.revision)
       and (every die in result.dies { die.coins.first() == die.name })
       and any it: Listing<List<Coin>> {
-        saved.are_accepted(study, it.accepted.judgments)
+        saved.accepts_exactly(study, it.accepted.judgments)
           and dies.are_dies_of(it.accepted.judgments, side, it.all)
           and is_page(it.all, from, result.dies.map(die => die.coins), result.next)
       }
@@ -113,7 +113,7 @@ fn chain_list(saved: State, study: Str, from: Size) -> ChainList {
   claim succeeds == (saved.studies.row(study) is not none)
   claim if succeeds {
     is_revision(saved, study, result.revision) and any it: Listing<Chain> {
-      saved.are_accepted(study, it.accepted.judgments)
+      saved.accepts_exactly(study, it.accepted.judgments)
         and production.are_chains_of(it.accepted.judgments, it.all)
         and is_page(it.all, from, result.chains, result.next)
     }
@@ -146,12 +146,12 @@ fn list_contradictions(
 fn disputes(saved: State, study: Str, from: Size) -> Disputes {
   claim succeeds == (saved.studies.row(study) is not none)
   claim if succeeds {
-    is_revision(saved, study, result.revision) and any standing: Evidence {
-      standing.has_no_repeats()
+    is_revision(saved, study, result.revision) and any gathered: Evidence {
+      gathered.has_no_repeats()
         and (every place: Place, judgment: Judgment {
-          standing.has(place, judgment) == saved.stands(study, place, judgment)
+          gathered.has(place, judgment) == saved.is_pending_or_accepted_at(study, place, judgment)
         })
-        and standing.is_reported_by(from, result.contradictions)
+        and gathered.is_reported_by(from, result.contradictions)
     }
   }
 
@@ -159,10 +159,10 @@ fn disputes(saved: State, study: Str, from: Size) -> Disputes {
 
   // Every page is cut from one list, whose order doesn't depend on `from`.
   claim if succeeds {
-    saved.standing(study).is_reported_by(from, result.contradictions)
+    saved.pending_and_accepted(study).is_reported_by(from, result.contradictions)
   }
 
   revision = saved.study(study).revision
   uploads = saved.batches.count_under(study)
-  Disputes { revision, uploads, contradictions: saved.standing(study).report(from) }
+  Disputes { revision, uploads, contradictions: saved.pending_and_accepted(study).report(from) }
 }
