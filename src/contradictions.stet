@@ -1,7 +1,7 @@
 // Finds the judgments that call two coins different, though others put them in one die group.
 import ./connection { connected, is_shortest }
 import ./dies { Dies }
-import ./judgments { Coin, Judgment, Side }
+import ./judgments { Judgment }
 import ./search { Links }
 
 // Positions in a list of judgments: a "different" one, and the "same" ones that lead from its coin
@@ -21,11 +21,6 @@ pub spec fn is_contradicted(judgments: [Judgment], judgment: Judgment) -> Bool {
 
 pub spec fn contradicted(judgments: [Judgment]) -> [Int] {
   range_list(0, judgments.size).filter(at => is_contradicted(judgments, judgments[at]))
-}
-
-pub proof fn none_contradicted(judgments: [Judgment]) {
-  claim (contradicted(judgments).size == 0)
-    == every judgment in judgments { not is_contradicted(judgments, judgment) }
 }
 
 pub fn is_consistent(judgments: [Judgment]) -> Bool {
@@ -90,22 +85,4 @@ fn denials(judgments: [Judgment]) -> List<Size> {
   }
 
   found
-}
-
-// What a withdrawal does, where `remaining` is what's left of `before`, in any order.
-pub proof fn withdrawing(before: [Judgment], remaining: [Judgment], side: Side, a: Coin, b: Coin) {
-  require every judgment in remaining { before.has(judgment) }
-
-  // Two coins stay together if the remaining judgments connect them, and are otherwise apart.
-  claim Dies.of(remaining).share(side, a, b) == connected(remaining, side, a, b)
-
-  // It never joins two groups, and so never brings a contradiction.
-  claim if Dies.of(remaining).share(side, a, b) { Dies.of(before).share(side, a, b) }
-  claim if is_consistent(before) { is_consistent(remaining) }
-
-  prove every on: Side, from: Coin, to: Coin {
-    if connected(remaining, on, from, to) { connected(before, on, from, to) }
-  } by {
-    connection.kept_among_more(remaining, before, on, from, to)
-  }
 }

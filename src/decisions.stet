@@ -4,13 +4,11 @@ import error
 import json { Json }
 import server/http { Request, Response, SignedIn, Staff }
 import server/verbs { Verbs }
-import ./connection { connected }
-import ./contradictions { contradicted }
-import ./evidence { Evidence, Report }
-import ./judgments { Coin, Judgment, Place, Side }
+import ./decisions/answers { Answer, Gathered }
+import ./evidence { Report }
+import ./judgments { Judgment, Place }
 import ./pages { Offset }
 import ./places
-import ./production { Changes }
 import ./queries { NoQuery, OnlyFrom }
 import ./restorations
 import ./retractions
@@ -41,9 +39,6 @@ data Accepting is Json {
 data Withdrawing is Json { revision: Int? }
 data Retracting is Json { retract: List<Place> = [], reason: Text?, revision: Int? }
 data Restoring is Json { restore: List<Place> = [], revision: Int? }
-
-// A preview has either `changes` or `contradictions`.
-data Answer is Json { revision: Int, changes: Changes? = none, contradictions: Report? = none }
 
 // Like `check_revision`, for a decision that can retract. Callers rely on the order of its
 // refusals.
@@ -85,42 +80,16 @@ spec fn would_accept(
       and not wanted.leave_out.has(place.index))
 }
 
-spec data Gathered { before: Evidence, after: Evidence }
-
-// Whether the answer has a page of the contradictions that there would be afterward, or if there
-// are none, what would change.
-spec fn Answer.compares(self, it: Gathered, from: Int) -> Bool {
-  match (@changes, @contradictions) {
-    (some(changes), none) => contradicted(it.after.judgments).size == 0
-      and changes.are_between(it.before.judgments, it.after.judgments)
-    (none, some(report)) => report.total > 0 and it.after.is_reported_by(from, report)
-    else => false
-  }
-}
-
-spec fn Answer.foresees_acceptance(
-  self,
-  saved: State,
-  key: BatchKey,
-  wanted: Accepting,
-  from: Int,
-) -> Bool {
-  any it: Gathered {
-    saved.accepts_exactly(key.0, it.before.judgments)
-      and it.after.has_no_repeats()
-      and (every place: Place, judgment: Judgment {
-        it.after.has(place, judgment) == would_accept(saved, key, wanted, place, judgment)
-      })
-      and @compares(it, from)
-  }
-}
-
 // Works out what accepting a batch would do. `from` is the number of contradictions to skip.
 fn weigh_acceptance(saved: State, key: BatchKey, wanted: Accepting, from: Size) -> Answer {
   claim succeeds == may_accept(saved, key, wanted)
   claim if succeeds {
-    result.foresees_acceptance(saved, key, wanted, from)
-      and is_revision(saved, key.0, result.revision)
+    result.foresees_adding(
+      saved,
+      key.0,
+      from,
+      (place, it) => would_accept(saved, key, wanted, place, it),
+    ) and is_revision(saved, key.0, result.revision)
   }
 
   (study, id) = key
@@ -135,7 +104,8 @@ fn weigh_acceptance(saved: State, key: BatchKey, wanted: Accepting, from: Size) 
 
   revision = check_retracting(saved, study, wanted.retract, wanted.reason, wanted.revision)
   before = saved.accepted(study)
-  var after = retractions.remaining(before, wanted.retract)
+  gone = Set.of(wanted.retract)
+  var after = before.without(place => gone.has(place))
   prove every place in after.places { place.batch != id } by {
     if after.places.find(place) is some(at) { prove after.has(place, after.judgments[at]) }
   }
@@ -148,9 +118,7 @@ fn weigh_acceptance(saved: State, key: BatchKey, wanted: Accepting, from: Size) 
     compared.after.has(place, judgment) == would_accept(saved, key, wanted, place, judgment)
   }
 
-  report = after.report(from)
-  if report.total > 0 { return Answer { revision, contradictions: report } }
-  Answer { revision, changes: production.changes(before.judgments, after.judgments) }
+  answers.for_adding(revision, before, after, from)
 }
 
 spec fn may_withdraw(saved: State, key: BatchKey, wanted: Withdrawing) -> Bool {
@@ -159,28 +127,12 @@ spec fn may_withdraw(saved: State, key: BatchKey, wanted: Withdrawing) -> Bool {
     and batch.withdrawn is none
 }
 
-// Whether the list has just the judgments that are accepted from the study's other batches.
-spec fn would_remain(saved: State, key: BatchKey, listed: [Judgment]) -> Bool {
-  every judgment: Judgment {
-    listed.has(judgment) == any place: Place {
-      saved.is_accepted_at(key.0, place, judgment) and place.batch != key.1
-    }
-  }
-}
-
-spec fn Answer.foresees_withdrawal(self, saved: State, key: BatchKey) -> Bool {
-  @contradictions is none and @changes is some(changes) and any it: Gathered {
-    saved.accepts_exactly(key.0, it.before.judgments)
-      and would_remain(saved, key, it.after.judgments)
-      and changes.are_between(it.before.judgments, it.after.judgments)
-  }
-}
-
 // Works out what withdrawing a batch would do. Withdrawing a pending one is how it's turned down.
 fn weigh_withdrawal(saved: State, key: BatchKey, wanted: Withdrawing) -> Answer {
   claim succeeds == may_withdraw(saved, key, wanted)
   claim if succeeds {
-    result.foresees_withdrawal(saved, key) and is_revision(saved, key.0, result.revision)
+    result.foresees_removing(saved, key.0, place => place.batch == key.1)
+      and is_revision(saved, key.0, result.revision)
   }
 
   (study, id) = key
@@ -189,12 +141,7 @@ fn weigh_withdrawal(saved: State, key: BatchKey, wanted: Withdrawing) -> Answer 
   }
 
   revision = check_revision(saved, study, wanted.revision)
-  before = saved.accepted(study)
-  after = before.without(place => place.batch == id)
-  spec compared = Gathered { before, after }
-  proof evidence.has_each_from_a_place(after)
-  prove would_remain(saved, key, compared.after.judgments)
-  Answer { revision, changes: production.changes(before.judgments, after.judgments) }
+  answers.for_removing(revision, saved, study, place => place.batch == id)
 }
 
 // A preview's reply can take as much memory as working it out, so it's written within the turn.
@@ -244,19 +191,6 @@ spec fn is_one_decision(before: State, after: State, key: BatchKey, revision: In
     and is_next_revision(before, after, key.0, revision)
 }
 
-proof fn apart_unless_contradicted(saved: State, study: Text) {
-  claim every it: Gathered {
-    if every place: Place, judgment: Judgment {
-      it.after.has(place, judgment) == saved.is_accepted_at(study, place, judgment)
-    } {
-      if contradicted(it.after.judgments).size == 0 { saved.keeps_apart(study) }
-    }
-  } by {
-    evidence.has_each_from_a_place(it.after)
-    state.settled_by(saved, study, it.after.judgments)
-  }
-}
-
 // Accepts a batch, unless the answer has contradictions.
 fn accept_batch(
   edit saved: State,
@@ -265,7 +199,14 @@ fn accept_batch(
   signature: Signature,
 ) -> Answer {
   claim succeeds == may_accept(old saved, key, wanted)
-  claim if succeeds { result.foresees_acceptance(old saved, key, wanted, 0) }
+  claim if succeeds {
+    result.foresees_adding(
+      old saved,
+      key.0,
+      0,
+      (place, it) => would_accept(old saved, key, wanted, place, it),
+    )
+  }
 
   claim if fails or result.contradictions is not none { identical(saved, old saved) }
   claim if succeeds { is_revision(saved, key.0, result.revision) }
@@ -316,7 +257,7 @@ fn accept_batch(
       == would_accept(old saved, key, wanted, place, judgment)
   }
 
-  proof apart_unless_contradicted(saved, key.0)
+  proof answers.apart_unless_contradicted(saved, key.0)
   Answer { ..answer, revision }
 }
 
@@ -356,7 +297,7 @@ fn withdraw_batch(
 ) -> Answer {
   claim succeeds == may_withdraw(old saved, key, wanted)
   claim if succeeds {
-    result.foresees_withdrawal(old saved, key)
+    result.foresees_removing(old saved, key.0, place => place.batch == key.1)
   } else {
     identical(saved, old saved)
   }
@@ -369,34 +310,18 @@ fn withdraw_batch(
       and identical(saved.restorations, old saved.restorations)
   }
 
-  // It takes away that batch's judgments, and no others.
+  // It takes away that batch's judgments and no others, so groups split and never join.
   claim if succeeds {
-    every study: Text, place: Place, judgment: Judgment {
-      saved.is_accepted_at(study, place, judgment)
-        == ((old saved).is_accepted_at(study, place, judgment) and (study, place.batch) != key)
-    }
+    answers.removes_just(old saved, saved, key.0, place => place.batch == key.1)
   }
 
-  // So the dies are then worked out from just the other batches' judgments. Those were all accepted
-  // before, which is what `contradictions.withdrawing` requires, and they join no coins that were
-  // apart.
-  claim every was: Evidence, now: Evidence, side: Side, a: Coin, b: Coin {
-    if succeeds
-        and (old saved).accepts_exactly(key.0, was.judgments)
-        and saved.accepts_exactly(key.0, now.judgments) {
-      would_remain(old saved, key, now.judgments)
-        and (every judgment in now.judgments { was.judgments.has(judgment) })
-        and if connected(now.judgments, side, a, b) { connected(was.judgments, side, a, b) }
-    }
-  } by {
-    prove every judgment in now.judgments { was.judgments.has(judgment) }
-    if connected(now.judgments, side, a, b) {
-      connection.kept_among_more(now.judgments, was.judgments, side, a, b)
-    }
+  claim if succeeds {
+    answers.only_splits(old saved, saved, key.0, place => place.batch == key.1)
   }
 
   answer = weigh_withdrawal(saved, key, wanted)
   revision = record(edit saved, key, Batch { ..saved.batch(key), withdrawn: signature })
+  proof answers.removing_only_splits(old saved, saved, key.0, place => place.batch == key.1)
   Answer { ..answer, revision }
 }
 
@@ -406,40 +331,19 @@ spec fn may_retract(saved: State, study: Text, wanted: Retracting) -> Bool {
     and retractions.are_allowed(saved, study, wanted.retract, wanted.reason)
 }
 
-// Whether the list has just the study's accepted judgments, less those that are named.
-spec fn would_be_left(saved: State, study: Text, named: [Place], listed: [Judgment]) -> Bool {
-  every judgment: Judgment {
-    listed.has(judgment) == any place: Place {
-      saved.is_accepted_at(study, place, judgment) and not named.has(place)
-    }
-  }
-}
-
-spec fn Answer.foresees_retraction(self, saved: State, study: Text, named: [Place]) -> Bool {
-  @contradictions is none and @changes is some(changes) and any it: Gathered {
-    saved.accepts_exactly(study, it.before.judgments)
-      and would_be_left(saved, study, named, it.after.judgments)
-      and changes.are_between(it.before.judgments, it.after.judgments)
-  }
-}
-
 // Works out what retracting some judgments would do.
 fn weigh_retraction(saved: State, study: Str, wanted: Retracting) -> Answer {
   claim succeeds == may_retract(saved, study, wanted)
   claim if succeeds {
-    result.foresees_retraction(saved, study, wanted.retract)
+    result.foresees_removing(saved, study, place => wanted.retract.has(place))
       and is_revision(saved, study, result.revision)
   }
 
   _ = saved.study(study)
   places.check_not_empty(wanted.retract, "retract")
   revision = check_retracting(saved, study, wanted.retract, wanted.reason, wanted.revision)
-  before = saved.accepted(study)
-  after = retractions.remaining(before, wanted.retract)
-  spec compared = Gathered { before, after }
-  proof evidence.has_each_from_a_place(after)
-  prove would_be_left(saved, study, wanted.retract, compared.after.judgments)
-  Answer { revision, changes: production.changes(before.judgments, after.judgments) }
+  gone = Set.of(wanted.retract)
+  answers.for_removing(revision, saved, study, place => gone.has(place))
 }
 
 fn preview_retraction(
@@ -472,7 +376,7 @@ fn retract_judgments(
 ) -> Answer {
   claim succeeds == may_retract(old saved, study, wanted)
   claim if succeeds {
-    result.foresees_retraction(old saved, study, wanted.retract)
+    result.foresees_removing(old saved, study, place => wanted.retract.has(place))
   } else {
     identical(saved, old saved)
   }
@@ -492,33 +396,20 @@ fn retract_judgments(
       and is_next_revision(old saved, saved, study, result.revision)
   }
 
-  // It takes away the judgments that it names, and no others.
+  // It takes away the judgments that it names and no others, so groups split and never join.
   claim if succeeds {
-    every of_study: Text, place: Place, judgment: Judgment {
-      saved.is_accepted_at(of_study, place, judgment)
-        == ((old saved).is_accepted_at(of_study, place, judgment)
-          and not (of_study == study and wanted.retract.has(place)))
-    }
+    answers.removes_just(old saved, saved, study, it => wanted.retract.has(it))
   }
 
-  // So the dies are then worked out from just the others, which join no coins that were apart.
-  claim every was: Evidence, now: Evidence, side: Side, a: Coin, b: Coin {
-    if succeeds
-        and (old saved).accepts_exactly(study, was.judgments)
-        and saved.accepts_exactly(study, now.judgments) {
-      would_be_left(old saved, study, wanted.retract, now.judgments)
-        and if connected(now.judgments, side, a, b) { connected(was.judgments, side, a, b) }
-    }
-  } by {
-    if connected(now.judgments, side, a, b) {
-      connection.kept_among_more(now.judgments, was.judgments, side, a, b)
-    }
+  claim if succeeds {
+    answers.only_splits(old saved, saved, study, it => wanted.retract.has(it))
   }
 
   answer = weigh_retraction(saved, study, wanted)
   reason = retractions.read_reason(wanted.reason)
   revision = revise(edit saved, study)
   retractions.record(edit saved, study, wanted.retract, Retraction { signature, revision, reason })
+  proof answers.removing_only_splits(old saved, saved, study, it => wanted.retract.has(it))
   Answer { ..answer, revision }
 }
 
@@ -541,29 +432,17 @@ spec fn is_accepted_or_named(
     or (named.has(place) and saved.was_uploaded_at(study, place, judgment))
 }
 
-spec fn Answer.foresees_restoration(
-  self,
-  saved: State,
-  study: Text,
-  named: [Place],
-  from: Int,
-) -> Bool {
-  any it: Gathered {
-    saved.accepts_exactly(study, it.before.judgments)
-      and it.after.has_no_repeats()
-      and (every place: Place, judgment: Judgment {
-        it.after.has(place, judgment) == is_accepted_or_named(saved, study, named, place, judgment)
-      })
-      and @compares(it, from)
-  }
-}
-
 // Works out what restoring some judgments would do. They may contradict each other, or what has
 // been accepted since they were retracted. `from` is the number of contradictions to skip.
 fn weigh_restoration(saved: State, study: Str, wanted: Restoring, from: Size) -> Answer {
   claim succeeds == may_restore(saved, study, wanted)
   claim if succeeds {
-    result.foresees_restoration(saved, study, wanted.restore, from)
+    result.foresees_adding(
+      saved,
+      study,
+      from,
+      (place, it) => is_accepted_or_named(saved, study, wanted.restore, place, it),
+    )
       and is_revision(saved, study, result.revision)
       and every it in wanted.restore { restorations.was_accepted(saved, study, it) }
   }
@@ -574,16 +453,19 @@ fn weigh_restoration(saved: State, study: Str, wanted: Restoring, from: Size) ->
   revision = check_revision(saved, study, wanted.revision)
   restorations.check_restorable(saved, study, wanted.restore)
   before = saved.accepted(study)
+  prove every place in before.places { not wanted.restore.has(place) } by {
+    if before.places.find(place) is some(at) { prove before.has(place, before.judgments[at]) }
+  }
+
   after = before.merged_with(restorations.uploaded_at(saved, study, wanted.restore))
   spec compared = Gathered { before, after }
+  prove compared.after.has_no_repeats() and saved.accepts_exactly(study, compared.before.judgments)
   prove every place: Place, judgment: Judgment {
     compared.after.has(place, judgment)
       == is_accepted_or_named(saved, study, wanted.restore, place, judgment)
   }
 
-  report = after.report(from)
-  if report.total > 0 { return Answer { revision, contradictions: report } }
-  Answer { revision, changes: production.changes(before.judgments, after.judgments) }
+  answers.for_adding(revision, before, after, from)
 }
 
 fn preview_restoration(
@@ -621,8 +503,12 @@ fn restore_judgments(
 ) -> Answer {
   claim succeeds == may_restore(old saved, study, wanted)
   claim if succeeds {
-    result.foresees_restoration(old saved, study, wanted.restore, 0)
-      and is_revision(saved, study, result.revision)
+    result.foresees_adding(
+      old saved,
+      study,
+      0,
+      (place, it) => is_accepted_or_named(old saved, study, wanted.restore, place, it),
+    ) and is_revision(saved, study, result.revision)
   }
 
   claim if fails or result.contradictions is not none { identical(saved, old saved) }
@@ -656,7 +542,7 @@ fn restore_judgments(
       == is_accepted_or_named(old saved, study, wanted.restore, place, judgment)
   }
 
-  proof apart_unless_contradicted(saved, study)
+  proof answers.apart_unless_contradicted(saved, study)
   Answer { ..answer, revision }
 }
 

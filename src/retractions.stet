@@ -1,7 +1,6 @@
 // Taking back single judgments, which a decision may do by itself or while it accepts a batch.
 import error
-import ./evidence { Evidence }
-import ./judgments { Judgment, Place }
+import ./judgments { Place }
 import ./places
 import ./state { NewTitle, Retraction, Signature, State, Title }
 
@@ -43,17 +42,6 @@ pub fn check_accepted(saved: State, study: Str, named: [Place]) {
       fail error.conflict(message, code: "not_accepted")
     }
   }
-}
-
-// The judgments that would be left if these were retracted.
-pub fn remaining(accepted: Evidence, named: [Place]) -> Evidence {
-  claim if accepted.has_no_repeats() { result.has_no_repeats() }
-  claim every place: Place, judgment: Judgment {
-    result.has(place, judgment) == (accepted.has(place, judgment) and not named.has(place))
-  }
-
-  gone = Set.of(named)
-  accepted.without(place => gone.has(place))
 }
 
 // Whether each of these judgments now has this record, and every other has what it had.
