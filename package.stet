@@ -10,6 +10,9 @@ limits src/main.stet
   nobody may use saved_state.Tx.skip_proof
   // So no route can read a study without waiting for its turn.
   only src/turns may use saved_state.Database.read, saved_state.Database.state
+  // So no decision can be saved without waiting for its turn.
+  only src/accounts, src/studies, src/turns, src/uploads may use saved_state.Database.write
+  only src/chief may use saved_state.Database.change
   // So no route can change who the chief is.
   only src/chief may use src/state.State.appoint
   only src/main may use src/chief.stet

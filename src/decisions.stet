@@ -13,7 +13,7 @@ import ./queries { NoQuery, OnlyFrom }
 import ./restorations
 import ./retractions
 import ./revisions { check_revision, is_current, is_next_revision, is_revision, revise }
-import ./state { Acceptance, Batch, BatchKey, database, Retraction, Signature, State }
+import ./state { Acceptance, Batch, BatchKey, Retraction, Signature, State }
 import ./turns
 
 pub fn add_routes(edit router: http.Router<Text>) {
@@ -180,9 +180,9 @@ fn accept(
   wanted: Accepting,
 ) -> Response {
   key: BatchKey = (study, batch)
-  turns.decide(() => database.write(request, curator, (saved, tx) => {
-    respond(accept_batch(edit saved, key, wanted, state.signature(tx)), "Accepting")
-  }))
+  turns.decide(request, curator, (saved, signature) => {
+    respond(accept_batch(edit saved, key, wanted, signature), "Accepting")
+  })
 }
 
 // Whether no other batch or study was changed, and the study went on to `revision`.
@@ -284,9 +284,9 @@ fn withdraw(
   wanted: Withdrawing,
 ) -> Response {
   key: BatchKey = (study, batch)
-  turns.decide(() => database.write(request, curator, (saved, tx) => {
-    http.json_of(200, withdraw_batch(edit saved, key, wanted, state.signature(tx)))
-  }))
+  turns.decide(request, curator, (saved, signature) => {
+    http.json_of(200, withdraw_batch(edit saved, key, wanted, signature))
+  })
 }
 
 fn withdraw_batch(
@@ -363,9 +363,9 @@ fn retract(
   _query: NoQuery,
   wanted: Retracting,
 ) -> Response {
-  turns.decide(() => database.write(request, curator, (saved, tx) => {
-    http.json_of(200, retract_judgments(edit saved, study, wanted, state.signature(tx)))
-  }))
+  turns.decide(request, curator, (saved, signature) => {
+    http.json_of(200, retract_judgments(edit saved, study, wanted, signature))
+  })
 }
 
 fn retract_judgments(
@@ -489,9 +489,9 @@ fn restore(
   _query: NoQuery,
   wanted: Restoring,
 ) -> Response {
-  turns.decide(() => database.write(request, curator, (saved, tx) => {
-    respond(restore_judgments(edit saved, study, wanted, state.signature(tx)), "Restoring")
-  }))
+  turns.decide(request, curator, (saved, signature) => {
+    respond(restore_judgments(edit saved, study, wanted, signature), "Restoring")
+  })
 }
 
 // Restores some judgments, unless the answer has contradictions.

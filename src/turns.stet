@@ -2,10 +2,10 @@
 import error
 import runtime
 import system
-import server/http { Request, Response }
+import server/http { Request, Response, Staff }
 import server/slots
 import ./room
-import ./state { database, State }
+import ./state { database, Signature, State }
 
 // A decision on the largest study takes nearly this much, and so does its preview.
 const bytes_per_request = 256 << 20
@@ -47,9 +47,17 @@ fn when_memory_is_free<T>(f: fn() -> T fails error.Error) -> T {
   ) else fail error.new(429, "Too many requests are waiting. Try again.", code: "busy")
 }
 
-// Runs a decision's write. If memory is short, it waits for a read that's running, but not for
-// those that are in the queue.
-pub fn decide(write: fn() -> Response fails error.Error) -> Response { when_memory_is_free(write) }
+// Saves the decision that `f` makes and signs. If memory is short, it waits for a read that's
+// running, but not for those that are in the queue.
+pub fn decide(
+  request: Request,
+  curator: Staff<Text>,
+  f: fn(edit State, Signature) -> Response fails error.Error,
+) -> Response {
+  when_memory_is_free(() => {
+    database.write(request, curator, (saved, tx) => f(edit saved, state.signature(tx)))
+  })
+}
 
 // Runs `f` on the tables once it's the caller's turn. Members take turns, so one who sends many
 // requests doesn't keep the others waiting behind them all.
