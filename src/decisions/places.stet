@@ -1,7 +1,7 @@
 // The lists of judgments that a request gives, to retract or to restore.
 import error
-import ./judgments { Place }
-import ./state { State }
+import ../judgments { Place }
+import ../state { State }
 
 const max_places = 1_000
 
