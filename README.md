@@ -1,21 +1,31 @@
 # Coin Die Study Intake
 
-An HTTP service that merges researchers' judgments about which ancient coins share a die.
-Researchers upload batches of judgments. The service sorts the coins into die groups, shows each
-contradiction with a shortest chain of judgments, and links front and back dies into chains of
-production. A curator previews, accepts and withdraws batches, and retracts and restores single
-judgments.
+Ancient coins were struck by hand between two engraved stamps called *dies*, one for the front and
+one for the back. Scholars study a mint by working out which of its coins came from the same die.
 
-## Run it
+This HTTP service collects that work. A researcher uploads a *batch* of *judgments*, each of which
+says that two coins' fronts, or their backs, came from the "same" die or from "different" dies. A
+curator accepts the batch into a *study*, which usually covers one mint and shares nothing with other
+studies. The service then sorts the coins into one group for each die, and counts the dies. It refuses
+any decision that would put two coins that are judged different in one group.
+
+The word "chain" has two meanings, both here and in the API:
+
+- A **chain of production** is a set of dies that were used together. A front die and a back die that
+  struck the same coin are a *pairing*, and pairings that share a die belong to one chain.
+- A **chain of judgments** explains a *contradiction*. If A is judged the same as B, and B the same as
+  C, then those two judgments are a chain that contradicts "A is different from C".
+
+## Run a study
+
+Build the server, and start it with a name and a password for its first curator:
 
     stet build
     CURATOR_NAME=clara CURATOR_PASSWORD='a long password' tmp/main
 
-That adds a head curator, listens on `HOST` (127.0.0.1) and `PORT` (8080), and keeps its data in
-the folder `DATA` (data). For a study of the largest size, give it 1 GB of memory or more. It opens an
-earlier release's data, but that release then refuses it, so take a backup first. In another shell:
+In another shell, log in, open a study and upload a batch:
 
-    call() { curl -s "127.0.0.1:8080$1" -H "Authorization: Bearer $TOKEN" ${2:+--json "$2"}; echo; }
+    call() { curl -s "127.0.0.1:8080$1" -H "Authorization: Bearer $TOKEN" ${2:+--json} ${2:+"$2"}; echo; }
     field() { sed "s/.*\"$1\":\"\([^\"]*\)\".*/\1/"; }
 
     TOKEN=$(curl -s 127.0.0.1:8080/login -d 'name=clara&password=a long password' | field token)
@@ -26,14 +36,18 @@ earlier release's data, but that release then refuses it, so take a backup first
       {"a": "RÖ 1", "b": "RÖ 3", "side": "front", "verdict": "different"},
       {"a": "RÖ 2", "b": "RÖ 3", "side": "back", "verdict": "same"}]}' | field id)
 
-    call $BATCH/accept/preview '{}'                          # judgments 0 and 1 contradict 2
+The batch is now *pending*. A preview shows that its judgments 0 and 1 contradict judgment 2. The
+service never chooses which to drop, so the curator leaves one out and accepts the rest. Each decision
+raises the study's `revision`, and sending the preview's makes sure that nothing has changed since.
+
+    call $BATCH/accept/preview '{}'                          # 1 contradiction, at revision 0
     call $BATCH/accept '{"leave_out": [1], "revision": 0}'   # 2 front dies, 2 back dies, 1 chain
-    call $STUDY/chains
-    call $BATCH/withdraw '{}'
+    call $STUDY/chains                                       # that chain of production
+    call $BATCH/withdraw '{}'                                # no coins are left
 
-## If a tray is refused
+### If a batch is refused
 
-The slip may be in a batch that's already accepted. Going on in the same shell:
+The slip may be in a batch that's already accepted. This example goes on in the same shell:
 
     EARLIER=$(call $STUDY/batches '{"title": "Tray 2", "judgments": [
       {"a": "A", "b": "B", "side": "front", "verdict": "same"},
@@ -47,21 +61,22 @@ The slip may be in a batch that's already accepted. Going on in the same shell:
 
     call $TRAY/accept '{}'   # 409, with 3 contradictions
 
-The first of its `suspects` is index 1 of the earlier batch, B=C, which `clears` all three. That only
-says where to look, so compare the two coins again. If it was a slip, retract it as you accept the tray:
+The refusal lists `suspects`, which are the "same" judgments behind the most contradictions. The first
+is index 1 of the earlier batch, B=C, which `clears` all three. That only says where to look, so compare
+the two coins again. If it was a slip, *retract* it as you accept the new batch:
 
     MEND='"retract": [{"batch": "'$EARLIER'", "index": 1}], "reason": "Die break differs"'
     call $TRAY/accept/preview "{$MEND}"            # revision 3, and 1 front die would become 2
     call $TRAY/accept "{$MEND, \"revision\": 3}"
     call $STUDY/batches/$EARLIER                   # who retracted it, when and why
 
-If the preview still has contradictions, go on with its new suspects. One that's in the tray itself
-goes in `leave_out`. If there are no suspects, no single "same" judgment would clear anything, so read
-the chains.
+If the preview still has contradictions, go on with its new suspects. A suspect in the new batch itself
+goes in `leave_out`. If there are none, then no single "same" judgment would clear anything, so read the
+chains of judgments.
 
-## If the wrong judgment was retracted
+### If the wrong judgment was retracted
 
-Restore it, and it's accepted again under its own batch and index. That's refused while accepted
+*Restore* it, and it's accepted again under its own batch and index. That's refused while accepted
 judgments contradict it, as Tray 3 does here:
 
     UNDO='{"restore": [{"batch": "'$EARLIER'", "index": 1}]}'
@@ -70,12 +85,149 @@ judgments contradict it, as Tray 3 does here:
     call $STUDY/restore "$UNDO"    # revision 6, and 2 front dies become 1
     call $STUDY/batches/$EARLIER   # its earlier retraction, and who restored it
 
-## If an upload gets 507
+## API
+
+Bodies are JSON, and members send `Authorization: Bearer TOKEN`. An error is
+`{"error": CODE, "message": …}`. Below, `STUDY` is `/studies/:id` and `BATCH` is `STUDY/batches/:id`.
+Every member can read every study. NOTES.md gives the limits and the smaller rules.
+
+| Request | Who | Body, and what it does |
+|-|-|-|
+| `POST /studies` | curator | `{title}` opens a study |
+| `GET /studies`, `GET STUDY` | member | Lists studies, or gives one's `revision` and `counts` |
+| `POST STUDY/batches` | member | `{title, judgments}` uploads a pending batch |
+| `GET STUDY/batches`, `GET BATCH` | member | Lists batches, or gives one's judgments, each with its `index` from 0 |
+| `POST BATCH/accept` | curator | `{leave_out?, retract?, reason?, revision?}` accepts all but the indexes in `leave_out`, and retracts in the same decision |
+| `POST BATCH/withdraw` | curator | `{revision?}` withdraws an accepted batch, or turns down a pending one |
+| `POST STUDY/retract` | curator | `{retract, reason?, revision?}` takes back 1 to 1,000 accepted judgments, each given as `{batch, index}` |
+| `POST STUDY/restore` | curator | `{restore, revision?}` puts back 1 to 1,000 retracted judgments, given the same way. One that isn't retracted, or whose batch is withdrawn, gets 409 `not_restorable` |
+| Any of those four decisions, with `/preview` after its path | member | Takes the same body, and saves nothing |
+| `GET STUDY/dies/front`, `GET STUDY/dies/back` | member | Lists the accepted die groups |
+| `GET STUDY/chains` | member | Lists the accepted chains of production |
+| `GET STUDY/contradictions` | member | Lists those among the accepted and all the pending judgments together |
+| `POST /members` | curator | `{name, role}` invites a `researcher` or a `curator`, and returns a `code` to hand over |
+| `POST /join` | anyone | `{code, password}` takes up an invitation |
+| `POST /login` | anyone | `{name, password}` returns a `token` |
+| `POST /logout`, `POST /password` | member | Ends a session, or changes the password with `{password, new_password}` |
+| `GET /members` | curator | Lists all members, or with `?limit=N` a page of them. A `role` is 0 (researcher), 1 (curator) or 2 (head curator). `invited_by` names whoever gave their latest code, and is absent if the settings added them |
+| `DELETE /members/:id` | curator | Shuts out a member who has a lower role or an unused code from the caller. The chief (see below) can shut out anyone else |
+
+- **A decision or a preview returns `changes`.** They have the counts `before` and `after`, and the
+  `removed_chains` and `added_chains` of production. A chain that's altered is in both. Each of a chain's
+  `pairings` has a `front` die, a `back` die and the `coins` that they struck. `removed_coins` and
+  `added_coins` have the coins that are in the study only before, and only after, in byte order. Any name
+  makes a coin, so a misspelt one shows up there as a new coin.
+- **Counts** have `coins`, `front_dies`, `back_dies`, `pairings` and `chains`. Their `unjudged_fronts`
+  and `unjudged_backs` say how many of the coins no accepted judgment on that side names. Each such
+  side counts as a die of its own, so a die count is the most that the accepted judgments allow.
+- **An acceptance or a restoration may return `contradictions` instead,** with status 409, or 200 for
+  its preview. Each of their `items` has the `judgment` that calls two coins different, and the `chain`
+  of "same" judgments that leads from one to the other. Each judgment gives its `batch` and `index`.
+- **Contradictions come with up to 20 `suspects`,** which are the same on every page. Each has a "same"
+  `judgment`, and `clears`, which is how far `total` would fall if it alone were gone. The highest come
+  first, and ties go to the earlier batch and then to the lower index. None is listed that clears nothing.
+- **A batch has `retracted`,** which lists the indexes of its retracted judgments. In `GET BATCH`, each
+  of those has `retracted` too, as `{by, at, revision, reason?}`. Both stay when the batch is withdrawn.
+- **Restoring a judgment moves that record** to the end of its `earlier_retractions`, where it gains
+  `restored`, as `{by, at, revision}`. One reply has at most 10,000 such entries, taken by index and
+  then by revision. If it has a `next`, `?from=NEXT` gives the same batch and judgments with the
+  following entries. A judgment's list may go on across pages, and is absent from one with none of it.
+- **A decision's options go in its body.** It takes no query parameter, and a preview takes only
+  `from`. Any other gets 400, with its name in `field`, and nothing is saved.
+- **Send a preview's `revision` with the decision,** and it gets 409 `study_changed` if any other
+  decision has come between.
+- **If a list has a `next`,** ask again with `?from=NEXT` for more. For the rest of a refused
+  decision's contradictions, ask its preview. If `revision` changes between pages, the list may
+  have shifted, so start it again. A study's contradictions also shift with an upload, so their
+  pages have a count of `uploads` to watch as well.
+- **A write that repeats an `Idempotency-Key` isn't done again.** It gets the first reply, or 409
+  `already_done` if that had a code or was over 1 MiB. A write that was refused saved nothing, so it
+  does run again, and so does a login. A key lasts for 24 hours, even through a restart, and after that
+  a repeat is a new request.
+
+## What's proved, and what's only tested
+
+`stet prove` checks the proofs, and `stet test --scripts` runs the tests.
+
+**These are proved of every change that any route can save,** and are also checked before each save:
+
+- No accepted judgments connect two coins that an accepted judgment calls different.
+- Only a curator opens a study or makes a decision. Each decision raises its study's revision, which
+  never goes back.
+- A batch starts out pending and is accepted at most once, and withdrawing is final. Only an accepted
+  judgment is retracted. Only a retracted one is restored, and not once its batch is withdrawn.
+- No uploaded judgment is altered or lost. Each upload and decision is recorded with the member who made
+  it and the time, and no such record is ever lost or rewritten.
+- No new title or reason skips the check that it has something to see and no control character. The
+  check itself is only tested.
+
+**These are proved of all four decisions,** for any stored batches:
+
+- A decision goes through unless its request is stale or invalid, or it would accept or restore
+  judgments and leave a contradiction. If it's refused, it changes nothing.
+- It adds or takes away just the judgments that it should, and adds one to the revision. It changes no
+  other study, and no other batch's status, signatures or `left_out`.
+- Each judgment that it retracts or restores gets one new record, and no other does. A retraction's has
+  the request's reason.
+- Taking judgments away joins no groups, and splits one only where the others no longer connect it.
+- A decision and its preview each give the counts before and after, and just the chains of production
+  and the coins that differ. Or else they give the contradictions that it would bring.
+
+**These are proved of what a study shows,** for any stored batches:
+
+- Its dies, counts and chains of production come from just its accepted judgments. Its contradictions
+  come from those and the pending ones.
+- Two coins share a die if, and only if, "same" judgments on that side connect them. They're in one
+  chain of production if, and only if, "same" judgments on either side do. Each pairing has just the coins
+  that share both of its dies, and every count is exact.
+- Each contradiction is shown once, with a shortest chain of judgments, which are quoted as they're
+  stored. Nothing else is shown as one.
+- The suspects are the ones that clear the most, in the order given above, and each `clears` is exact.
+- The pages of its dies, chains and contradictions give its current revision. If no decision or upload
+  comes between them, they skip and repeat nothing.
+
+The compiler also checks that no route can appoint a chief.
+
+**The proofs have limits.** They cover calls that return, and not a panic or a request that runs out
+of time or memory. They trust the store to keep what's saved, sign-in for who the caller is and their
+role, and the machine's clock for the time. They know a coin only by its name, so a misspelt name can
+hide a contradiction. Those about decisions and what a study shows cover the function that each route
+calls, such as `accept_batch` or `die_list`, and not the route itself.
+
+**The rest is only tested,** mostly against a slow model or through the running server:
+
+- Each route passes its request to that function, and sends the answer as JSON. A bad request gets the
+  right refusal, and so does a parameter in a decision's URL.
+- A preview's reply equals its decision's, and its pages of contradictions keep one order.
+- An upload stores what was sent, within the limits on sizes and with coins' names tidied. Batches' ids,
+  which settle suspects' ties, go by upload.
+- The lists of studies and batches are whole, and so is a batch that's read back with its history.
+- Accounts work as described, including who becomes the chief and who can shut out whom.
+- Data from earlier releases opens.
+- Uploads are refused while reads and decisions still have the memory that they need. Keys take no
+  memory, and a repeat gets its first reply.
+- The server copes with crashes, retries, simultaneous decisions, crowds and studies of the largest size.
+
+The three scripts in slow/ take minutes each, so run them by hand, as in `slow/flood.py tmp/main`.
+
+## Running a server
+
+The server listens on `HOST` (127.0.0.1) and `PORT` (8080), and keeps its data in the folder `DATA`
+(data). `CURATOR_NAME` and `CURATOR_PASSWORD` add a *head curator*, who outranks the other curators.
+There's no reset for a forgotten password, so invite that person again under a new name.
+
+For a study of the largest size, give the server 1 GB of memory or more. Leave room on the disk for a
+day's replies to idempotency keys, and for the 350 MB that the store holds in reserve. While the disk is
+low, large replies aren't kept.
+
+The server opens an earlier release's data, but that release may then refuse it, so take a backup first.
+
+### If an upload gets 507
 
 With `memory_full`, uploads have taken their share of the memory, and the rest is kept for reads and
 decisions, which go on working. Nothing of that batch was stored. About 16 full studies fit in 1 GB,
 each with 100,000 judgments and the longest names, and as many again in each further GB. Withdrawing
-makes no room, since a withdrawn batch is kept. So start the server again with more memory, as with
+frees no memory, since a withdrawn batch is kept. So start the server again with more memory, as with
 `STET_MEMORY=2G`, and send the batch again. Without that setting, the limit is the container's or the
 machine's. With any other code, check the disk too.
 
@@ -84,10 +236,11 @@ add much to a full server, such as over 100,000 retractions with the longest rea
 invitations. Past half of the memory, a repeat of a reply over 2,000 bytes gets `already_done`, and
 the largest studies may get 413, 503 or 507.
 
-## If a head curator's password is stolen
+### If a head curator's password is stolen
 
 The head curator whom the settings added most recently is the *chief*. The chief can shut out any
-other member, and nobody can shut out the chief. So whoever runs the server can always recover:
+other member, and nobody can shut out the chief. Data from before there was a chief gets one at the first
+start. So whoever runs the server can always recover:
 
 1. Start the server again with a new `CURATOR_NAME` and `CURATOR_PASSWORD`. That newcomer alone is
    now the chief. A name that's already a member's moves nothing, even if they're only invited or
@@ -99,154 +252,4 @@ other member, and nobody can shut out the chief. So whoever runs the server can 
    those that it made in turn. Shut them out too.
 
 To keep the thief from loading the server meanwhile, use a `HOST` and `PORT` that they can't reach.
-If you get 507, they've filled its memory or its disk, so raise `STET_MEMORY` or make room.
-
-Data from an earlier release gets its chief at the first start.
-
-## API
-
-Bodies are JSON. Members send `Authorization: Bearer TOKEN`. An error is
-`{"error": CODE, "message": …}`.
-
-A write that repeats an `Idempotency-Key` isn't done again. It gets the first reply, or 409
-`already_done` if that had a code or was over 1 MiB. A write that was refused saved nothing, so it
-does run again, and so does a login. A key lasts for 24 hours, even through a restart, and after that
-a repeat is a new request. The replies are kept on disk, so leave room there for a day's worth, and
-for the 350 MB that the store holds in reserve. While the disk is low, large ones aren't kept.
-
-| Request | Who | Body, and what it does |
-|-|-|-|
-| `POST /members` | curator | `{name, role}` invites a `researcher` or a `curator`, and returns a `code` to hand over |
-| `POST /join` | anyone | `{code, password}` |
-| `POST /login` | anyone | `{name, password}` returns a `token` |
-| `POST /logout`, `POST /password` | member | The second takes `{password, new_password}` |
-| `GET /members` | curator | Lists all members, or with `?limit=N` a page of them. A `role` is 0 (researcher), 1 (curator) or 2 (head curator). `invited_by` names whoever gave their latest code, and is absent if the settings added them |
-| `DELETE /members/:id` | curator | Shuts out a member who has a lower role or an unused code from the caller. The chief can shut out anyone else |
-| `POST /studies` | curator | `{title}` opens a study, usually of one mint |
-| `GET /studies`, `GET STUDY` | member | Lists studies, or gives one's `revision` and `counts` |
-| `POST STUDY/batches` | member | `{title, judgments}` uploads a pending batch |
-| `GET STUDY/batches`, `GET BATCH` | member | Lists batches, or gives one's judgments, each with its `index` from 0 |
-| `POST BATCH/accept` | curator | `{leave_out?, retract?, reason?, revision?}` accepts all but the indexes in `leave_out`, and retracts in the same decision |
-| `POST BATCH/withdraw` | curator | `{revision?}` withdraws an accepted batch, or turns down a pending one |
-| `POST STUDY/retract` | curator | `{retract, reason?, revision?}` takes back 1 to 1,000 accepted judgments, each given as `{batch, index}` |
-| `POST STUDY/restore` | curator | `{restore, revision?}` puts back 1 to 1,000 retracted judgments, given the same way. One that isn't retracted, or whose batch is withdrawn, gets 409 `not_restorable` |
-| `POST BATCH/accept/preview`, `POST BATCH/withdraw/preview`, `POST STUDY/retract/preview`, `POST STUDY/restore/preview` | member | The same bodies, and nothing is saved |
-| `GET STUDY/dies/front`, `GET STUDY/dies/back` | member | The accepted die groups |
-| `GET STUDY/chains` | member | The accepted chains of production |
-| `GET STUDY/contradictions` | member | Those among the accepted and all the pending judgments together |
-
-- **A decision or a preview returns `changes`:** the counts `before` and `after`, and the
-  `removed_chains` and `added_chains`. A chain that's altered is in both. A chain is a list of
-  `pairings`, each a `front` die, a `back` die and the `coins` that they struck.
-  `removed_coins` and `added_coins` have all the coins that are in the study only before, and only
-  after, in byte order. A misspelt name shows up there as a new coin.
-- **Counts** have `coins`, `front_dies`, `back_dies`, `pairings` and `chains`. Their `unjudged_fronts`
-  and `unjudged_backs` say how many of the coins no accepted judgment on that side names. Each such
-  side is counted as a die of its own.
-- **Or it returns `contradictions`,** with status 409 for an acceptance or a restoration, and 200 for
-  its preview. Each of their `items` has the `judgment` that calls two coins different, and the `chain`
-  of "same" judgments that leads from one to the other. Each judgment gives its `batch` and `index`.
-- **Contradictions come with up to 20 `suspects`,** the same on every page. Each has a "same"
-  `judgment`, and `clears`, which is how far `total` would fall if it alone were gone. The highest
-  come first.
-- **A batch has `retracted`,** the indexes of its retracted judgments. In `GET BATCH`, each of those
-  has `retracted` too, as `{by, at, revision, reason?}`. Both stay when the batch is withdrawn.
-- **Restoring a judgment moves that record** to the end of its `earlier_retractions`, where it gains
-  `restored`, as `{by, at, revision}`. One reply has at most 10,000 such entries, taken by index and
-  then by revision. If it has a `next`, `?from=NEXT` gives the same batch and judgments with the
-  following entries. A judgment's list may go on across pages, and is absent from one with none of it.
-- **A decision's options go in its body.** It takes no query parameter, and a preview takes only
-  `from`. Any other gets 400, with its name in `field`, and nothing is saved.
-- **Send a preview's `revision` with the decision,** and it gets 409 `study_changed` if any other
-  decision has come between.
-- **If a list has a `next`,** ask again with `?from=NEXT` for more. For the rest of a refused
-  acceptance's contradictions, ask its preview. If `revision` changes between pages, the list may
-  have shifted, so start it again. A study's contradictions also shift with an upload, so their
-  pages have a count of `uploads` to watch as well.
-
-## What's proved, and what isn't
-
-**Proved of every change that any route can save,** and also checked before each save:
-
-- No accepted judgments connect two coins that an accepted judgment calls different. A new server
-  starts out that way, and every change keeps it so.
-- Only a curator opens a study, decides on a batch, or retracts or restores a judgment.
-- A batch starts out pending and is accepted at most once, and withdrawing is final.
-- No uploaded judgment is altered or lost. A batch's title, uploader and acceptance, with what it
-  left out, are never rewritten, and each step is signed by the member who took it.
-- Only an accepted judgment is retracted. Its record has the member who did it, the time and the
-  revision that the decision made, and is never lost or rewritten. Restoring the judgment moves that
-  record, whole, into the restoration's.
-- Only a retracted judgment is restored, and not once its batch is withdrawn. That record too has the
-  member, the time and the revision, and is never removed or rewritten.
-- Each decision raises its study's revision, which never goes back.
-- A new title or reason has something besides spaces and invisible characters, and no control
-  character. What's proved is that none skips that check. The check itself is only tested.
-
-**Checked by the compiler:** no route can appoint a chief. Only the code that runs at the start can.
-
-**Proved of the answers, for any stored batches:**
-
-- A study's dies, counts and chains come from just its accepted batches' judgments, less those left
-  out or retracted. Its contradictions come from those and the pending ones.
-- Two coins are listed under one die if, and only if, a chain of "same" judgments on that side
-  connects them. Since no change can save a contradiction, no listed die has two coins that an accepted
-  judgment calls different.
-- Each "different" judgment whose coins are connected is shown once, and no other. Its chain is a
-  real one, with no shorter one possible. Each judgment is quoted as it's stored, with its batch and
-  index.
-- Each suspect is a "same" judgment, and without it alone there would be exactly `clears` fewer
-  contradictions. The list has the 20 that clear the most, or all that clear any if there are fewer.
-  The highest come first, and ties go by batch id and then by index.
-- Two coins are in one chain of production if, and only if, "same" judgments on either side link them.
-  Each pairing has just the coins that share both of its dies, and a die is named after its first coin.
-- The counts of coins, dies, pairings, chains and unjudged sides are exact, and so are each chain's
-  die counts.
-- If no decision or upload comes between them, the pages of a study's dies, chains and contradictions
-  skip and repeat nothing.
-- A batch that's pending can be accepted, unless the request is stale, leaves out an index that isn't
-  in the batch, has a bad `retract` or `reason`, or leaves a contradiction. That adds just its
-  judgments, less those left out, and takes away just those that it retracts.
-- From 1 to 1,000 of a study's accepted judgments can be retracted, unless the request is stale or
-  has a bad reason. That takes away just those, so a group splits only where the others no longer
-  connect it, and none are joined.
-- A retraction, alone or with an acceptance, is recorded with the request's reason on each judgment
-  that it names, and on no other.
-- From 1 to 1,000 of a study's retracted judgments can be restored, unless the request is stale, one's
-  batch is withdrawn, or they'd bring a contradiction. Just those are accepted again, each under its
-  own batch and index and with one new record.
-- A batch that isn't withdrawn can be, unless the request is stale. That takes away just its
-  judgments, so a group splits only where the others no longer connect it, and none are joined.
-- A decision and its preview each give the counts before and after, just the chains that differ,
-  and just the coins that come in and go out, each once and in order. Or else they give the
-  contradictions that the acceptance or the restoration would bring.
-- A decision that's refused changes nothing. One that goes through adds one to the revision.
-- Accepting or withdrawing a batch sets its status. No decision changes any other batch's status,
-  signatures or `left_out`.
-- A decision that goes through gives the study's new revision. Previews, counts and the pages above
-  give its current one. `uploads` is the number of batches that it has ever had.
-
-**Where the proofs stop.** They cover calls that return, and not a panic or a request that runs out
-of time or memory. They trust the store to keep what's saved, sign-in for who the caller is and their
-role, and the machine's clock for the time. They know a coin only by its name, so a misspelt name can
-hide a contradiction. The proofs about answers cover the function that each route calls, such as
-`die_list` or `accept_batch`, and not the route itself.
-
-**Only tested,** mostly against a slow model or through the running server:
-
-- That each route passes its request, such as `from`, to that function, and sends the answer as JSON.
-- That a decision or a preview refuses any other parameter in its URL.
-- That an upload stores what was sent, the spelling of coins' names, and the limits on sizes.
-- That a preview's reply equals its decision's, and that its pages of contradictions keep one order.
-- The lists of studies and batches, with their pages, and reading a batch back with its retractions
-  and the pages of its restorations.
-- Which refusal a bad request gets, and that batches' ids, which settle suspects' ties, go by upload.
-- Accounts, including who becomes the chief, who can shut out whom, and `invited_by`. Recovering from
-  a flood of invitations takes minutes to test, so run slow/flood.py by hand.
-- Opening data from the release before there was a chief or retractions, with titles that would now
-  be refused, restoring a retraction that the release before restorations stored, and moving an
-  earlier release's restorations to the disk.
-- That uploads are refused while reads and decisions still have room, even in a flood of them.
-- That keys take no memory, and that a repeat gets its first reply. slow/growing.py and
-  slow/no_key_limit.py take minutes, so run those by hand.
-- Crashes, retries, simultaneous decisions, a crowd of reads and a study of the largest size.
+If you get 507, they've filled its memory or its disk, so raise `STET_MEMORY` or free some of the disk.
