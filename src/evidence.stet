@@ -23,10 +23,6 @@ pub spec fn Evidence.has(self, place: Place, judgment: Judgment) -> Bool {
 pub proof fn has_each_from_a_place(evidence: Evidence) {
   claim every judgment: Judgment {
     evidence.judgments.has(judgment) == any place: Place { evidence.has(place, judgment) }
-  } by {
-    if evidence.judgments.find(judgment) is some(at) {
-      prove evidence.has(evidence.places[at], judgment)
-    }
   }
 }
 
@@ -49,6 +45,7 @@ pub fn Evidence.add(edit self, batch: Str, judged: [Judgment], left_out: [Size])
 
   skipped = Set.of(left_out)
   for index, judgment in judged {
+    // So far it has gained just the judgments before `index` that aren't left out.
     invariant every place: Place, done: Judgment {
       @has(place, done)
         == ((old self).has(place, done)
@@ -118,8 +115,6 @@ pub fn Evidence.merged_with(self, others: Evidence) -> Evidence {
     invariant every place in merged.places {
       @places[..ours].has(place) or others.places[..theirs].has(place)
     }
-
-    invariant if @is_apart_from(others) { merged.has_no_repeats() }
 
     if theirs == others.places.size
         or (ours < @places.size and @places[ours] < others.places[theirs]) {

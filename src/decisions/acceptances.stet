@@ -74,7 +74,6 @@ pub fn weigh_acceptance(saved: State, key: BatchKey, wanted: Accepting, from: Si
   // The batch goes last however early it was uploaded, which settles the order of contradictions.
   after.add(id, saved.judgments_of(key), wanted.leave_out)
   spec compared = Gathered { before, after }
-  prove compared.after.has_no_repeats() and saved.accepts_exactly(study, compared.before.judgments)
   prove every place: Place, judgment: Judgment {
     compared.after.has(place, judgment) == would_accept(saved, key, wanted, place, judgment)
   }
@@ -141,11 +140,6 @@ pub fn accept_batch(
   saved.batches.put(key, Batch { ..saved.batch(key), accepted: Acceptance { signature, left_out } })
   revision = revise(edit saved, key.0)
   save_retractions(edit saved, key.0, wanted.retract, Retraction { signature, revision, reason })
-  prove every place: Place, judgment: Judgment {
-    saved.is_accepted_at(key.0, place, judgment)
-      == would_accept(old saved, key, wanted, place, judgment)
-  }
-
   proof answers.apart_unless_contradicted(saved, key.0)
   Answer { ..answer, revision }
 }

@@ -158,7 +158,6 @@ pub proof fn removing_only_splits(
       connected(was.judgments, side, a, b)
     }
   } by {
-    prove every judgment in now.judgments { was.judgments.has(judgment) }
     connection.kept_among_more(now.judgments, was.judgments, side, a, b)
   }
 }

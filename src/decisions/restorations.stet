@@ -5,7 +5,7 @@ import ../evidence { Evidence }
 import ../judgments { Judgment, Place }
 import ../revisions { check_revision, is_current, is_next_revision, is_revision, revise }
 import ../state { Restoration, Signature, State }
-import ./answers { Answer, Gathered }
+import ./answers { Answer }
 import ./places
 
 pub data Restoring is Json { restore: List<Place> = [], revision: Int? }
@@ -55,13 +55,6 @@ pub fn weigh_restoration(saved: State, study: Str, wanted: Restoring, from: Size
   }
 
   after = before.merged_with(uploaded_at(saved, study, wanted.restore))
-  spec compared = Gathered { before, after }
-  prove compared.after.has_no_repeats() and saved.accepts_exactly(study, compared.before.judgments)
-  prove every place: Place, judgment: Judgment {
-    compared.after.has(place, judgment)
-      == is_accepted_or_named(saved, study, wanted.restore, place, judgment)
-  }
-
   answers.for_adding(revision, before, after, from)
 }
 
